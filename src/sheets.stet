@@ -1,0 +1,79 @@
+// The rows that recorders wrote, and the sheets that they make up.
+import ./cells { Name, Year }
+
+// A trunk's girth in millimeters. No tree is 100 meters around.
+pub type Girth = Int where 0 <= it <= 100_000
+
+pub type Status = alive | dead | replanted
+
+pub data Row {
+  file: Text,
+  line: Int,
+  plot: Name,
+  year: Year,
+  number: u32,  // The recorder's count, which gives the walking order.
+  variety: Name?,
+  girth: Girth?,
+  pods: u32?,  // This is none if they weren't counted.
+  status: Status,
+}
+
+pub fn Row.pod_count(self) -> u32 { @pods else 0 }
+
+// Whether the row only notes that nothing grows here. A dead tree with pods still has a harvest.
+pub fn Row.is_gap(self) -> Bool { @status is :dead and @pod_count() == 0 }
+
+pub fn total_pods(rows: [Row]) -> Int { rows.sum(row => Int(row.pod_count())) }
+
+// One census, which is all the rows of one plot in one year, in walking order.
+pub data Sheet { year: Year, rows: List<Row> }
+
+pub fn Sheet.repeats_a_number(self) -> Bool {
+  Set.of(@rows.map(row => row.number)).size < @rows.size
+}
+
+// Sorts one plot's rows into its sheets, oldest first.
+pub fn by_year(rows: [Row]) -> List<Sheet> {
+  sorted = rows.sorted_by(row => (row.year, row.number))
+  sorted.chunks_by(row => row.year).map(run => Sheet { year: run[0].year, rows: copy run })
+}
+
+const columns: List<Text> = ["plot", "year", "number", "variety", "girth_cm", "pods", "status"]
+
+pub fn read_rows(file: Str, text: Str) -> List<Row> {
+  var rows = List<Row>()
+  cells.each_line(file, text, columns, line => {
+    rows.push(Row {
+      file,
+      line: line.number,
+      plot: line.name("plot"),
+      year: line.year("year"),
+      number: line.whole_number("number"),
+      variety: if line.has("variety") { line.name("variety") } else { none },
+      girth: if line.has("girth_cm") { read_girth(line) } else { none },
+      pods: if line.has("pods") { line.whole_number("pods") } else { none },
+      status: read_status(line),
+    })
+  })
+
+  rows
+}
+
+fn read_girth(line: cells.Line) -> Girth {
+  parse_girth(line.cell("girth_cm")) else fail line.expected("girth_cm", "a number from 0 to 10000")
+}
+
+fn parse_girth(text: Str) -> Girth? {
+  centimeters = try text.to_float()
+  if centimeters < 0.0 { return none }
+  Girth.of(try (centimeters * 10.0).round().to_int())
+}
+
+fn read_status(line: cells.Line) -> Status {
+  match line.cell("status").lower_ascii() {
+    "" | "alive" => :alive
+    "dead" | "gap" => :dead
+    "replanted" => :replanted
+    else => fail line.expected("status", "alive, dead, gap, replanted or blank")
+  }
+}

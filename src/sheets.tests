@@ -1,0 +1,49 @@
+const header = "plot,year,number,variety,girth_cm,pods,status\n"
+
+fn problem(line: Str) -> Text {
+  _ = read_rows("s.csv", header + line) catch e { return e.problem }
+  "no problem"
+}
+
+test "a row keeps what was written, and where" {
+  expect read_rows("s.csv", header + "\nA,2019,7,ICS 1,41.26,12,Replanted\n") == [
+    Row {
+      file: "s.csv",
+      line: 3,
+      plot: Name("A"),
+      year: 2019,
+      number: 7,
+      variety: Name("ICS 1"),
+      girth: 413,
+      pods: 12,
+      status: :replanted,
+    },
+  ]
+}
+
+test "a dead tree is a gap only if it has no pods" {
+  rows = read_rows("s.csv", header + "A,2019,1,,,,gap\nA,2019,2,,,0,dead\nA,2019,3,,,4,dead\n")
+  expect rows.map(row => row.is_gap()) == [true, true, false]
+  expect total_pods(rows) == 4
+}
+
+test "sheets go by year, and their rows by number" {
+  rows = read_rows("s.csv", header + "A,2020,2,,,,\nA,2019,5,,,,\nA,2020,1,,,,\nA,2019,5,,,,\n")
+  found = by_year(rows)
+  expect found.map(sheet => sheet.year) == [2019, 2020]
+  expect found[1].rows.map(row => row.line) == [4, 2]
+  expect found.map(sheet => sheet.repeats_a_number()) == [true, false]
+}
+
+test "a girth that isn't a length is refused" {
+  girth = each("-0.01", "nan", "inf", "1e300", "10000.1", "41 cm")
+  expect problem("A,2019,1,,{girth},,")
+    == "girth_cm should be a number from 0 to 10000, but is \"{girth}\""
+}
+
+test "other mistakes are refused" {
+  expect problem("A,2019,1,,,2.5,")
+    == `pods should be a whole number from 0 to 4294967295, but is "2.5"`
+  expect problem("A,2019,1,,,,sick")
+    == `status should be alive, dead, gap, replanted or blank, but is "sick"`
+}
