@@ -1,0 +1,57 @@
+// The patterns in which a recorder can walk a plot.
+import ./planting { Spot }
+
+// The top of a plot is its lowest row, and the left is its lowest position.
+pub table Corner | label: Str     | is_bottom: Bool | is_right: Bool {
+  top_left       | "top-left"     | false           | false
+  top_right      | "top-right"    | false           | true
+  bottom_left    | "bottom-left"  | true            | false
+  bottom_right   | "bottom-right" | true            | true
+}
+
+// The lines that the recorder walks along. A column is the same position in every row.
+pub type Lines = rows | columns
+
+// A snake comes back along the next line. A straight walk starts every line from the same side.
+pub type Turns = straight | snake
+
+pub data Walk { start: Corner, lines: Lines, turns: Turns }
+
+pub fn Walk.name(self) -> Text { "{@start.label}-{@lines.name}-{@turns.name}" }
+
+// Returns all 16 patterns, with the plainest first.
+pub fn all() -> List<Walk> {
+  var found = List<Walk>()
+  for lines in Lines.all {
+    for turns in Turns.all {
+      for start in Corner.all { found.push(Walk { start, lines, turns }) }
+    }
+  }
+
+  found
+}
+
+// Returns the indexes of the spots in the order in which this walk passes them.
+pub fn Walk.route(self, spots: [Spot]) -> List<Int> {
+  var order = List.filled_by(spots.size, index => index), route = List<Int>()
+  order.sort_by(index => @line_and_step(spots[index]))
+  for count, line in order.chunks_by(index => @line_and_step(spots[index]).0) {
+    if @turns is :snake and count % 2 == 1 {
+      route.extend(line.reversed())
+    } else {
+      route.extend(line)
+    }
+  }
+
+  route
+}
+
+// Returns which line a spot is on and how far along it, both rising away from the starting corner.
+fn Walk.line_and_step(self, spot: Spot) -> (Int, Int) {
+  down = if @start.is_bottom { -Int(spot.row) } else { Int(spot.row) }
+  across = if @start.is_right { -Int(spot.position) } else { Int(spot.position) }
+  match @lines {
+    :rows => (down, across)
+    :columns => (across, down)
+  }
+}

@@ -1,0 +1,37 @@
+fn spots_at(places: [(u32, u32)]) -> List<Spot> {
+  places.map(((row, position)) => Spot { row, position, planting: none })
+}
+
+test "every pattern, on two rows of three" {
+  // 0 1 2
+  // 3 4 5
+  spots = spots_at([(1, 1), (1, 2), (1, 3), (2, 1), (2, 2), (2, 3)])
+  expect all().map(walk => "{walk.name()} {walk.route(spots).map(at => "{at}").join("")}") == [
+    "top-left-rows-straight 012345",
+    "top-right-rows-straight 210543",
+    "bottom-left-rows-straight 345012",
+    "bottom-right-rows-straight 543210",
+    "top-left-rows-snake 012543",
+    "top-right-rows-snake 210345",
+    "bottom-left-rows-snake 345210",
+    "bottom-right-rows-snake 543012",
+    "top-left-columns-straight 031425",
+    "top-right-columns-straight 251403",
+    "bottom-left-columns-straight 304152",
+    "bottom-right-columns-straight 524130",
+    "top-left-columns-snake 034125",
+    "top-right-columns-snake 254103",
+    "bottom-left-columns-snake 301452",
+    "bottom-right-columns-snake 521430",
+  ]
+}
+
+test "a snake turns at each row that exists, however the rows are numbered" {
+  spots = spots_at([(1, 1), (1, 2), (3, 2), (3, 3), (3, 4), (5, 1), (5, 2)])
+  expect Walk { start: :top_left, lines: :rows, turns: :snake }.route(spots)
+    == [0, 1, 4, 3, 2, 5, 6]
+}
+
+test "a route passes every spot once" (walk: Walk, spots: List<Spot>) {
+  expect walk.route(spots).sorted() == List.filled_by(spots.size, index => index)
+}
