@@ -1,0 +1,75 @@
+// One tree's record, which can't be given a row that shows another tree.
+import ./cells { Name, Year }
+import ./planting { Planting }
+import ./sheets { Row }
+import ./trunks { Measure }
+
+// Why a tree has an identity of its own.
+pub type Origin =
+  | map            // It's on the planting map.
+  | marked         // A recorder marked it as replanted.
+  | filled_gap     // It was found where no tree was standing.
+  | thinner_trunk  // It's too thin to be the tree that was here.
+  | unconfirmed    // It may be the tree that was here, but the sheets can't show that.
+
+// What became of a tree. The year is the first in which it's known to be gone.
+pub type Fate = standing | missing(Year) | dead(Year) | replaced(Year)
+
+pub type Tree {
+  pub readonly origin: Origin,
+  // The year of planting for a tree on the map, and for any other the year it was first seen.
+  pub readonly since: Year?,
+  pub readonly variety: Name?,
+  pub readonly harvests: List<Row> = [],
+  pub fate: Fate = :standing,
+}
+  // No tree receives two rows from the same census.
+  claim every j in 0..@harvests.size {
+    every i in 0..j { @harvests[i].year < @harvests[j].year }
+  }
+  // No tree has a harvest from before it was planted as a replacement, or after it died.
+  claim every i in 1..@harvests.size {
+    @harvests[i].status is not :replanted and @harvests[i - 1].status is not :dead
+  }
+  // No tree has a harvest from a trunk that it's less than three quarters as thick as.
+  claim every j in 0..@harvests.size {
+    every i in 0..j {
+      if @harvests[i].girth is some(earlier) and @harvests[j].girth is some(later) {
+        4 * later >= 3 * earlier
+      }
+    }
+  }
+
+pub fn Tree.planted(planting: Planting) -> Tree {
+  Tree { origin: :map, since: planting.year, variety: planting.variety }
+}
+
+pub fn Tree.found(origin: Origin, row: Row) -> Tree {
+  Tree { origin, since: row.year, variety: row.variety, harvests: [row] }
+}
+
+pub fn Tree.add(edit self, row: Row) {
+  require @harvests.all(earlier => earlier.year < row.year and earlier.status is not :dead)
+  require row.status is not :replanted
+  require if row.girth is some(girth) { not @was_much_thicker_than(girth) } else { true }
+
+  @harvests.push(row)
+  if @variety is none { @variety = row.variety }
+}
+
+pub fn Tree.was_much_thicker_than(self, girth: sheets.Girth) -> Bool {
+  @harvests.any(row => row.girth is some(earlier) and trunks.has_collapsed(earlier, girth))
+}
+
+// Whether this trunk is too thin to be the tree's, going by its earlier measures or else its age.
+pub fn Tree.has_outgrown(self, trunk: Measure) -> Bool {
+  if @last_measure() is not none { return @was_much_thicker_than(trunk.girth) }
+  @since is some(since) and trunk.is_too_thin_for(since)
+}
+
+pub fn Tree.last_measure(self) -> Measure? {
+  trunks.measure(try @harvests.last_where(row => row.girth is not none))
+}
+
+// The last year in which the tree is known to have stood here.
+pub fn Tree.last_seen(self) -> Year? { @harvests.last()?.year else @since }
