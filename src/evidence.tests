@@ -1,0 +1,44 @@
+import ./planting { Planting }
+import ./samples { row }
+
+fn planted(variety: Str) -> Event { :planted(Planting { variety: Name(variety), year: 2000 }) }
+
+// How much better the row suits the first timeline than the second.
+fn preference(subject: Row, first: List<Event>, second: List<Event>) -> Int {
+  evidence = Evidence(sheets.Sheet { year: subject.year, rows: [subject] }, [first, second])
+  evidence.cost(0, 1) - evidence.cost(0, 0)
+}
+
+fn measured(year: Year, girth: sheets.Girth) -> List<Event> {
+  [planted("X"), :row(row(year, girth))]
+}
+
+test "a row prefers its own variety, and a blank prefers none" {
+  expect preference(row(2020, 400, "x"), [planted("X")], [planted("Y")]) >= 10
+  expect preference(row(2020, 400), [planted("X")], [planted("Y")]) == 0
+}
+
+test "a row prefers a trunk of its size, from an earlier year or a later one" {
+  year = each(2019, 2021)
+  expect preference(row(2020, 400), measured(year, 400), measured(year, 550)) >= 20
+}
+
+test "a girth is remembered past a year that has none" {
+  blank: List<Event> = [:row(row(2019, none))]
+  expect preference(row(2020, 430), measured(2018, 400) + blank, measured(2018, 550) + blank) >= 20
+}
+
+test "a sheet isn't evidence for itself" {
+  expect preference(row(2020, 400), measured(2020, 400), measured(2020, 550)) == 0
+}
+
+test "a grown tree avoids a gap" {
+  died = measured(2018, 400) + [Event.skipped(2019)]
+  expect preference(row(2020, 400), [planted("X")], []) >= 10
+  expect preference(row(2020, 430), measured(2018, 400), died) >= 20
+}
+
+test "a seedling may as well fill an old gap as replace a tree, since one tree died either way" {
+  died = measured(2018, 400) + [Event.skipped(2019)]
+  expect preference(row(2020, 30), died, measured(2019, 400)).abs() < 5
+}
