@@ -1,6 +1,7 @@
 // Splits what happened at one spot into the trees that have stood there.
 import ./cells { Name, Year }
 import ./planting { Planting }
+import ./reasons { Reason }
 import ./sheets { Row }
 import ./trees { Origin, Tree }
 import ./trunks { Measure }
@@ -20,14 +21,11 @@ pub fn Event.year(self) -> Year? {
   }
 }
 
-// Why a row whose spot is known can't be given to a tree.
-pub type Doubt = odd_girth | unclear_tree
-
 pub data History {
   trees: List<Tree> = [],
   listed_gaps: List<Row> = [],
   skipped: List<Year> = [],
-  withheld: List<(Row, Doubt)> = [],
+  withheld: List<(Row, Reason)> = [],
 }
 
 pub fn trace(timeline: [Event]) -> History {
@@ -59,12 +57,12 @@ pub fn trace(timeline: [Event]) -> History {
   history
 }
 
-type Verdict = gap | same_tree | new_tree(Origin) | withhold(Doubt)
+type Verdict = gap | same_tree | new_tree(Origin) | withhold(Reason)
 
 fn History.file(edit self, edit current: Tree?, row: Row, verdict: Verdict) {
   match verdict {
     :gap => @listed_gaps.push(row)
-    :withhold(doubt) => @withheld.push((row, doubt))
+    :withhold(reason) => @withheld.push((row, reason))
     :same_tree => {
       edit tree = current else panic("only a tree that's there can be the same one")
       tree.add(row)

@@ -1,5 +1,6 @@
 // Helpers for the tests of several modules.
 import ./cells { Name, Year }
+import ./planting
 import ./sheets { Girth, Row, Status }
 
 pub fn row(
@@ -20,4 +21,35 @@ pub fn row(
     pods,
     status,
   }
+}
+
+// Draws plot A with a word for each row and a letter for each variety. A dot is a gap.
+pub fn map_text(picture: Str) -> Text {
+  var text = "plot,row,position,variety,planted\n"
+  for row_index, word in picture.words().list() {
+    for position, letter in word.char_list() {
+      planting = if letter == '.' { "," } else { "{letter},2000" }
+      text.add("A,{row_index + 1},{position + 1},{planting}\n")
+    }
+  }
+
+  text
+}
+
+pub fn plot(picture: Str) -> planting.Plot {
+  plots = planting.read_map("map.csv", map_text(picture)) catch e { panic("{e}") }
+  plots["a"]
+}
+
+// Writes a sheet of plot A with a word for each row. That's a variety's letter and maybe a girth in
+// centimeters, or a dot for a dead tree. A dash uses up a number without writing a row.
+pub fn sheet(year: Year, words: Str) -> sheets.Sheet {
+  var text = "plot,year,number,variety,girth_cm,pods,status\n"
+  for at, word in words.words().list() {
+    if word == "-" { continue }
+    rest = if word == "." { ",,,dead" } else { "{word[..1]},{word[1..]},1," }
+    text.add("A,{year},{at + 1},{rest}\n")
+  }
+
+  sheets.Sheet { year, rows: sheets.read_rows("sheet.csv", text) catch e { panic("{e}") } }
 }

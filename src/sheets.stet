@@ -32,6 +32,16 @@ pub fn Sheet.repeats_a_number(self) -> Bool {
   Set.of(@rows.map(row => row.number)).size < @rows.size
 }
 
+// How many numbers the recorder left out just before each row.
+pub fn Sheet.unwritten_numbers(self) -> List<Int> {
+  List.filled_by(@rows.size, at => {
+    previous: Int = if at == 0 { 0 } else { @rows[at - 1].number }
+
+    // A sheet may start from 0.
+    max(Int(@rows[at].number) - previous - 1, 0)
+  })
+}
+
 // Sorts one plot's rows into its sheets, oldest first.
 pub fn by_year(rows: [Row]) -> List<Sheet> {
   sorted = rows.sorted_by(row => (row.year, row.number))

@@ -1,0 +1,79 @@
+import ./samples
+
+// Fits a sheet against the map alone.
+fn fitted(picture: Str, words: Str) -> Fit {
+  spots = samples.plot(picture).spots
+  timelines: List<List<Event>> = spots.map(spot => {
+    var events = List<Event>()
+    if spot.planting is some(planted) { events.push(:planted(planted)) }
+    events
+  })
+
+  fit_sheet(samples.sheet(2020, words), spots, timelines)
+}
+
+// Each row's spot, or a question mark if it's withheld.
+fn Fit.summary(self) -> Text {
+  @places.map(place => if place is :at(spot) { "{spot}" } else { "?" }).join(" ")
+}
+
+test "the varieties show where the recorder started, and that they snaked" {
+  found = fitted("ABCD EFGH IJKL", "L K J I E F G H D C B A")
+  expect found.walk?.name() == "bottom-right-rows-snake"
+  expect found.summary() == "11 10 9 8 4 5 6 7 3 2 1 0"
+}
+
+test "skipped gaps and dead trees are found" {
+  found = fitted("ABCDE F.GHI JKLMN", "A B D E F G H I J K L M N")
+  expect found.summary() == "0 1 3 4 5 7 8 9 10 11 12 13 14"
+  expect found.skipped == [2, 6]
+}
+
+test "one slip of the pen doesn't throw it off" {
+  expect fitted("ABCD EFGH IJKL", "A B C D E F A H I J K L").summary()
+    == "0 1 2 3 4 5 6 7 8 9 10 11"
+}
+
+test "listed gaps show the walk in a plot of one variety" {
+  found = fitted("A.AAAA ..AAAA AA.AAA", "A A A A . A  A A A A . .  A A A . A A")
+  expect found.walk?.name() == "top-right-rows-straight"
+  expect found.held is none
+}
+
+test "a sheet that fits two walks is held back" {
+  found = fitted("ABA CDC EFE", "A B A C D C E F E")
+  expect found.held == :two_patterns
+  expect found.rival?.lead == 0
+  expect found.places.all(place => place == :withheld(:two_patterns))
+  expect found.skipped.is_empty()
+}
+
+test "two trees, which may have been replaced, aren't enough to choose between two walks" {
+  expect fitted("ABCBD", "A B C B D").held == :two_patterns
+  expect fitted("ABCED", "A B C E D").held is none
+}
+
+test "walks that give the same order aren't rivals" {
+  expect fitted("ABCD", "D C B A").summary() == "3 2 1 0"
+  expect fitted("A", "A").summary() == "0"
+}
+
+test "only the rows that could be on either side of a gap are withheld" {
+  found = fitted("ABCCCDE", "A B C C D E")
+  expect found.summary() == "0 1 ? ? 5 6"
+  expect found.places[2] == :withheld(:unsure_position)
+  expect found.skipped.is_empty()
+}
+
+test "a number that was left out settles where the gap is" {
+  found = fitted("ABCCCDE", "A B C - C D E")
+  expect found.summary() == "0 1 2 4 5 6"
+  expect found.skipped == [3]
+}
+
+test "a sheet that can't be a walk of this plot is held back" {
+  expect fitted("AB", "A B A").held == :too_many_rows
+  twice = samples.sheet(2020, "A").rows + samples.sheet(2020, "B").rows
+  expect fit_sheet(Sheet { year: 2020, rows: twice }, samples.plot("AB").spots, [[], []]).held
+    == :repeated_number
+}
