@@ -1,0 +1,34 @@
+import ./samples
+
+// The map can't tell left from right here, except by a census that lists both of its gaps.
+const picture = "..AAAAAA"
+
+test "girths carry a known walk to the years before and after it" {
+  years = [
+    samples.sheet(2018, "A79 A69 A59 A49 A39 A29"),
+    samples.sheet(2019, "A30 A40 A50 A60 A70 A80"),
+    samples.sheet(2020, ". . A31 A41 A51 A61 A71 A81"),
+    samples.sheet(2021, "A83 A73 A53 A43 A33"),
+  ]
+  fits = fit_all(samples.plot(picture), years)
+  expect fits.all(found => found.held is none)
+  expect fits[0].places == [:at(7), :at(6), :at(5), :at(4), :at(3), :at(2)]
+  expect fits[1].places == [:at(2), :at(3), :at(4), :at(5), :at(6), :at(7)]
+  expect fits[3].places == [:at(7), :at(6), :at(4), :at(3), :at(2)]
+  expect fits[3].skipped.sorted() == [0, 1, 5]
+}
+
+test "sheets that agree only with each other are all held back" {
+  years = [
+    samples.sheet(2018, "A79 A69 A59 A49 A39 A29"),
+    samples.sheet(2019, "A30 A40 A50 A60 A70 A80"),
+  ]
+  expect fit_all(samples.plot(picture), years).all(found => found.held == :two_patterns)
+}
+
+test "a planting takes its place among the censuses" {
+  years = [samples.sheet(1999, "A"), samples.sheet(2000, "A"), samples.sheet(2001, "A A")]
+  plot = samples.plot("A")
+  [timeline] = timelines(plot, years, fit_all(plot, years)) else panic("there's one spot")
+  expect timeline is [:row(_), :planted(_), :row(_), :unknown(2001)]
+}
