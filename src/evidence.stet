@@ -24,12 +24,7 @@ type State = tree(Sight) | empty(since: Year) | never_planted
 // The spot as it was before a census, and as it was after, if that's known.
 data Surroundings { before: State, after: State? }
 
-pub type Evidence {
-  rows: List<Sight>,
-  spots: List<Surroundings>,
-  skip_costs: List<Int>,
-  year: Year,
-}
+pub type Evidence { rows: List<Sight>, spots: List<Surroundings>, skip_costs: List<Int> }
 
 // Whatever the timelines say about the sheet's own year is left out.
 pub fn Evidence.new(sheet: sheets.Sheet, timelines: [List<Event>]) -> Evidence {
@@ -43,16 +38,14 @@ pub fn Evidence.new(sheet: sheets.Sheet, timelines: [List<Event>]) -> Evidence {
   }
 
   skip_costs = spots.map(spot => spot.cost_if_empty(sheet.year))
-  Evidence { rows, spots, skip_costs, year: sheet.year }
+  Evidence { rows, spots, skip_costs }
 }
 
 // How much worse it is to put this row on the spot than to skip the spot.
 pub fn Evidence.cost(self, row: Int, spot: Int) -> Int {
   sight = @rows[row]
   around = @spots[spot]
-  if sight.status is not :dead {
-    return around.cost_if_alive(sight, @year) - @skip_costs[spot]
-  }
+  if sight.status is not :dead { return around.cost_if_alive(sight) - @skip_costs[spot] }
 
   // A dead tree is as good as a skipped one, but it may still have a variety.
   if around.before is :tree(earlier) and differ(earlier.variety, sight.variety) {
@@ -133,7 +126,7 @@ fn state_after(year: Year, timeline: [Event], edit varieties: Map<Text, Int>) ->
   state
 }
 
-fn Surroundings.cost_if_alive(self, sight: Sight, year: Year) -> Int {
+fn Surroundings.cost_if_alive(self, sight: Sight) -> Int {
   cost = change_cost(@before, :tree(sight))
   after = @after else return cost
   is_old_tree = sight.status is :alive

@@ -97,7 +97,7 @@ fn gaps_file(plots: [PlotRecord]) -> Text {
       }
 
       for year in record.history.skipped { gaps.push((year, ["skipped", "", "", ""])) }
-      for (year, how) in gaps.sorted() { out.write_row(place + ["{year}"] + how) }
+      for (year, how) in gaps.sorted() { out.write_row(copy place + ["{year}"] + how) }
     }
   }
 

@@ -1,0 +1,88 @@
+// These tests run the real main on a simulated machine.
+import server/scenarios {
+  CommandResult, check_all_or_nothing, check_concurrent, read_file, run_command, write_file,
+}
+import ./samples
+
+const header = "plot,year,number,variety,girth_cm,pods,status\n"
+const convert = "--map map.csv --out records 2019.csv 2020.csv"
+
+fn with_tool(scene: fn()) {
+  scenarios.run(
+    main,
+    autostart: false,
+    files: [
+      ("map.csv", samples.map_text("ABCD")),
+      (
+        "2019.csv",
+        header + "A,2019,1,A,40,10,\nA,2019,2,B,50,20,\nA,2019,3,C,60,30,\nA,2019,4,D,70,40,\n",
+      ),
+      (
+        "2020.csv",
+        header + "A,2020,1,D,71,4,\nA,2020,2,B,51,2,\nA,2020,3,A,41,1,\nB,2020,1,,,5,\n",
+      ),
+    ],
+    scene,
+  )
+}
+
+fn failure(exit_code: u8, message: Str) -> CommandResult {
+  CommandResult { exit_code, stderr: "tree-histories: {message}\n" }
+}
+
+test "it saves the records, and prints what became of each sheet" with scenarios {
+  with_tool(() => {
+    expect run_command(convert) == CommandResult {
+      stdout: """
+        A 2019: top-left-rows-straight, 0 gaps skipped
+        A 2020: top-right-rows-straight, 1 gap skipped
+        B 2020: held back, as the plot isn't on the map
+        trees: 4 on the map + 0 new = 4
+        rows: 7 placed + 1 withheld = 8
+        pods: 107 placed + 5 withheld = 112
+
+        """,
+    }
+
+    expect read_file("records/harvests.csv") is some(text)
+      and text.contains("A-r1-p4,2019,40,70.0,D,4,2019.csv,5\nA-r1-p4,2020,4,71.0,D,1,2020.csv,2\n")
+  })
+}
+
+test "a sheet that's given twice isn't counted twice for any tree" with scenarios {
+  with_tool(() => {
+    expect run_command("--map map.csv --out records 2019.csv 2019.csv").stdout
+      .starts_with("A 2019: held back, as two rows have the same number\n")
+  })
+}
+
+test "bad input is reported, and nothing is saved" with scenarios {
+  with_tool(() => {
+    expect run_command("--map map.csv --out records x.csv")
+      == failure(2, "x.csv: no such file or folder")
+    expect run_command("--map map.csv --out records").exit_code == 2
+    write_file("2020.csv", header + "A,2020,1,D,71,4,\n,2020,2,B,51,2,\n")
+    expect run_command(convert) == failure(1, "2020.csv:3: plot is blank")
+    expect read_file("records/trees.csv") is none
+  })
+}
+
+test "nothing is overwritten" with scenarios {
+  with_tool(() => {
+    expect run_command(convert).exit_code == 0
+    first = read_file("records/harvests.csv")
+    expect run_command("--map map.csv --out records 2019.csv")
+      == failure(3, "can't save the records in records: it already exists")
+    expect read_file("records/harvests.csv") == first
+    expect run_command("--map map.csv --out map.csv 2019.csv").exit_code == 3
+    expect read_file("map.csv") == samples.map_text("ABCD")
+  })
+}
+
+test "whatever fails, all of the records are saved or none" with scenarios {
+  with_tool(() => check_all_or_nothing(convert))
+}
+
+test "two runs at once don't mix their records" with scenarios {
+  with_tool(() => check_concurrent(convert, "--map map.csv --out records 2019.csv"))
+}
