@@ -61,14 +61,15 @@ pub fn Alignment.best_spots(self) -> List<Int> {
   spots.reversed()
 }
 
-// Calls `visit(row, spot)` for each pair that's part of some layout that costs less than `limit`.
-pub fn Alignment.each_option(self, limit: Int, cost: fn(Int, Int) -> Int, visit: fn(Int, Int)) {
+// Calls `visit(row, spot, cost)` for each spot that a row could be on, with the least cost of a
+// whole layout that puts it there.
+pub fn Alignment.each_option(self, cost: fn(Int, Int) -> Int, visit: fn(Int, Int, Int)) {
   // This is the least cost of the later rows, for each offset of the current one.
   var rest = List.filled(@route.size - @so_far.size + 1, 0)
   for row, costs in reverse @so_far {
     for offset, edit total in rest {
       spot = @route[row + offset]
-      if costs[offset] + total < limit { visit(row, spot) }
+      visit(row, spot, costs[offset] + total)
       total += cost(row, spot)
     }
 

@@ -45,23 +45,23 @@ test "it agrees with trying every layout" (seed: u32) {
   every_layout = layouts(stops, count)
   least =
     every_layout.map(layout => price(layout, route, unwritten, costs)).min() else panic("none")
-  var cheapest = List<List<Int>>(), close = Set<(Int, Int)>()
+  var cheapest = List<List<Int>>(), least_with = Map<(Int, Int), Int>()
   for layout in every_layout {
     total = price(layout, route, unwritten, costs)
     if total == least { cheapest.push(layout.map(stop => route[stop])) }
-    if total < least + 20 {
-      for row, stop in layout { close.add((row, route[stop])) }
+    for row, stop in layout {
+      edit known = least_with.get_or_insert((row, route[stop]), total)
+      known = min(known, total)
     }
   }
 
   found = Alignment(route, unwritten, (row, spot) => costs[row][spot])
   expect found.least_cost() == least
   expect cheapest.has(found.best_spots())
-  var options = Set<(Int, Int)>()
+  var options = Map<(Int, Int), Int>()
   found.each_option(
-    least + 20,
     (row, spot) => costs[row][spot],
-    (row, spot) => { options.add((row, spot)) },
+    (row, spot, cost) => { options[(row, spot)] = cost },
   )
-  expect options == close
+  expect options == least_with
 }

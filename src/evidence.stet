@@ -55,6 +55,55 @@ pub fn Evidence.cost(self, row: Int, spot: Int) -> Int {
   0
 }
 
+// Counts the row's variety and its girth, each if it contradicts the spot's past or its future and
+// agrees with neither. One slip in another year then isn't held against this row.
+pub fn Evidence.clashes(self, row: Int, spot: Int) -> Int {
+  sight = @rows[row]
+  around = @spots[spot]
+  if sight.status is :dead { return 0 }
+
+  past = compare(around.before, sight)
+  future = if around.after is some(:tree(later)) {
+    compare(:tree(sight), later)
+  } else {
+    Agreement {}
+  }
+
+  [[past.variety, future.variety], [past.girth, future.girth]].count(
+    sides => sides.has(false) and not sides.has(true)
+  )
+}
+
+// Each is none if there's nothing to compare.
+data Agreement { variety: Bool? = none, girth: Bool? = none }
+
+fn compare(earlier: State, later: Sight) -> Agreement {
+  if later.status is :replanted { return Agreement {} }
+  match earlier {
+    :never_planted => Agreement { girth: false }
+    :empty(since) => {
+      if later.trunk is some(trunk) and not trunk.could_date_from(since) {
+        Agreement { girth: false }
+      } else {
+        Agreement {}
+      }
+    }
+    :tree(first) if is_plainly_new(first, later) => Agreement {}
+    :tree(first) => {
+      var found = Agreement {}
+      if (first.variety, later.variety) is (some(a), some(b)) { found.variety = a == b }
+      if (first.trunk, later.trunk) is (some(a), some(b)) { found.girth = trunks.is_steady(a, b) }
+      found
+    }
+  }
+}
+
+fn is_plainly_new(earlier: Sight, later: Sight) -> Bool {
+  (some(year), some(trunk)) = (earlier.year, later.trunk) else return false
+  previous = earlier.trunk else return trunk.is_too_thin_for(year)
+  trunk.could_date_from(previous.year) and trunks.has_collapsed(previous.girth, trunk.girth)
+}
+
 fn number_of(variety: Name?, edit varieties: Map<Text, Int>) -> Int? {
   next = varieties.size
   varieties.get_or_insert((try variety).key, next)

@@ -5,12 +5,13 @@ import ./history { Event }
 import ./planting { Spot }
 import ./reasons { Reason }
 import ./sheets { Sheet }
+import ./stretches
 import ./walks { Walk }
 
 // The lead, in the points of the evidence module, that the best walk needs over its rival: odds of
 // 1,000 to 1. One row's spot needs only 20 to 1, so that a variety can tell it from its neighbor.
-const walk_margin = 30
-const spot_margin = 13
+const wide_margin = 30
+const narrow_margin = 13
 
 pub type Place = at(spot: Int) | withheld(Reason)
 
@@ -43,12 +44,35 @@ pub fn fit_sheet(sheet: Sheet, spots: [Spot], timelines: [List<Event>]) -> Fit {
   var readings = walks.all().map(walk => read_as(walk, sheet, spots, evidence))
   readings.sort_by(reading => reading.cost)
   best = readings[0]
+  clashes = List.filled_by(sheet.rows.size, row => evidence.clashes(row, best.spots[row]))
+  is_astray = stretches.find_astray(clashes)
+  if is_astray.count(astray => astray) * 2 > sheet.rows.size {
+    return Fit.held_back(sheet, :no_pattern)
+  }
+
   rival = find_rival(readings)
-  if rival is some(second) and second.lead < walk_margin {
+  if rival is some(second) and second.lead < wide_margin {
     return Fit { ..Fit.held_back(sheet, :two_patterns), walk: best.walk, rival }
   }
 
-  Fit { ..place_rows(sheet, readings, evidence), walk: best.walk, rival }
+  var found = Fit { ..place_rows(sheet, readings, evidence, clashes), walk: best.walk, rival }
+  found.withhold_astray(best, is_astray)
+  found
+}
+
+// Withholds the rows that are astray. The gaps among and beside them are no longer sure either.
+fn Fit.withhold_astray(edit self, best: Reading, is_astray: [Bool]) {
+  var doubtful = Set<Int>(), next = 0  // The first row that the route hasn't reached.
+  for spot in best.route {
+    if best.spots.get(next) == spot {
+      if is_astray[next] { @places[next] = :withheld(:out_of_step) }
+      next += 1
+    } else if is_astray.get(next - 1) == true or is_astray.get(next) == true {
+      _ = doubtful.add(spot)
+    }
+  }
+
+  @skipped.retain(spot => not doubtful.has(spot))
 }
 
 fn lay_along(route: [Int], sheet: Sheet, evidence: Evidence) -> Alignment {
@@ -71,19 +95,21 @@ fn find_rival(readings: [Reading]) -> Rival? {
   Rival { walk: second.walk, lead: second.cost - best.cost }
 }
 
-// A row is placed only if every layout that's close to the best has it on the same spot.
-fn place_rows(sheet: Sheet, readings: [Reading], evidence: Evidence) -> Fit {
+// A row is placed only if every layout that's close to the best has it on the same spot. One that
+// clashes with its spot needs the wider margin, or a single slip could move it into the gap next
+// door, and the other years' rows would follow it there.
+fn place_rows(sheet: Sheet, readings: [Reading], evidence: Evidence, clashes: [Int]) -> Fit {
   best = readings[0]
-  limit = best.cost + spot_margin
   var places = best.spots.map(spot => Place.at(spot))
   var may_have_row = List.filled(best.route.size, false)
   for reading in readings {
-    if reading.cost >= limit { break }
+    if reading.cost - best.cost >= wide_margin { break }
     alignment = lay_along(reading.route, sheet, evidence)
     alignment.each_option(
-      limit,
       (row, spot) => evidence.cost(row, spot),
-      (row, spot) => {
+      (row, spot, cost) => {
+        margin = if clashes[row] > 0 { wide_margin } else { narrow_margin }
+        if cost - best.cost >= margin { return }
         may_have_row[spot] = true
         if spot != best.spots[row] { places[row] = :withheld(:unsure_position) }
       },

@@ -77,3 +77,30 @@ test "a sheet that can't be a walk of this plot is held back" {
   expect fit_sheet(Sheet { year: 2020, rows: twice }, samples.plot("AB").spots, [[], []]).held
     == :repeated_number
 }
+
+test "a line that was walked backward is withheld, and the rest is placed" {
+  found = fitted(
+    "ABCDEF GHIJKL MNOPQR STUVWX YZabcd",
+    "A B C D E F G H I J K L R Q P O N M S T U V W X Y Z a b c d",
+  )
+  expect found.held is none
+  expect found.summary() == "0 1 2 3 4 5 6 7 8 9 ? ? ? ? ? ? ? ? ? ? 20 21 22 23 24 25 26 27 28 29"
+  expect found.places[12] == :withheld(:out_of_step)
+}
+
+test "a sheet from another plot fits no walk" {
+  expect fitted("ABCD EFGH", "W X Y Z W X Y Z").held == :no_pattern
+}
+
+test "a slip isn't enough to move a tree into the gap next door" {
+  // The third tree has died, and the fourth was written down with the third's variety.
+  spots = samples.plot("ABCDEF").spots
+  timelines: List<List<Event>> = samples.sheet(2019, "A30 B40 C50 D60 E70 F80").rows.map(row => {
+    [Event.planted(planting.Planting { variety: row.variety, year: 2000 }), Event.row(row)].map(
+      event => event
+    )
+  })
+
+  expect fit_sheet(samples.sheet(2020, "A31 B41 C59 E71 F81"), spots, timelines).summary()
+    == "0 1 ? 4 5"
+}

@@ -6,9 +6,11 @@ pub table Reason  | explanation: Str {
   repeated_number | "two rows have the same number"
   too_many_rows   | "it has more rows than the plot has positions"
   two_patterns    | "two walking patterns fit it about equally well"
+  no_pattern      | "no walking pattern fits it"
 
   // These hold back one row.
   unsure_position | "it could be on either side of a skipped gap"
+  out_of_step     | "it's in a stretch of rows that contradict the map or the other years"
   odd_girth       | "its girth is out of line with the years on both sides"
   unclear_tree    | "it could be the old tree's or its replacement's"
 }

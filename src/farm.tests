@@ -1,0 +1,278 @@
+// Grows an imaginary plot, has it recorded each year by a careless walker, and scores the records
+// against what really stood where. It calls none of the code that it judges, apart from `convert`.
+import random { Rng }
+import ./cells { Name, Year }
+import ./planting { Planting, Plot, Spot }
+import ./records { PlotRecord, SpotRecord }
+import ./sheets { Row }
+import ./trees
+
+pub type Layout = mixed | by_row | one_variety
+
+pub data Habits {
+  layout: Layout = :mixed,
+  planted: Year = 2000,
+  years: Int = 6,
+  slips: F64 = 0.02,    // How often a variety or a girth is wrong.
+  blanks: F64 = 0.05,   // How often one is left out.
+  marks: F64 = 0.5,     // How often a seedling is marked as replanted.
+  listers: F64 = 0.3,   // How many recorders list the gaps.
+  blunders: F64 = 0.0,  // How often a recorder walks one line backward, or writes a tree twice.
+}
+
+data Living { id: Int, variety: Int, girth: F64, vigor: F64, is_new: Bool }
+
+// Where a row was written, and the tree that stood there.
+pub data Truth { spot: Int, tree: Int? }
+
+// A row's `line` is its index in `rows` and `truths`.
+pub data Farm { plot: Plot, rows: List<Row> = [], truths: List<Truth> = [] }
+
+const varieties = 5
+const first_census = 2015
+
+fn variety_name(number: Int) -> Name { Name("V{number}") }
+
+fn seedling(id: Int, variety: Int, edit rng: Rng) -> Living {
+  Living { id, variety, girth: 20.0 + 30.0 * rng.float(), vigor: 0.4 + rng.float(), is_new: true }
+}
+
+fn Living.grow(edit self, edit rng: Rng) {
+  @girth += @vigor * (if @girth < 200.0 { 38.0 } else { 18.0 }) * (0.6 + 0.8 * rng.float())
+}
+
+pub fn grow_farm(seed: Int, habits: Habits) -> Farm {
+  var rng = random.new(seed)
+  height = rng.between(4, 9)
+  width = rng.between(5, 11)
+  var spots = List<Spot>(), standing = List<Living?>()
+  for at in 0..height * width {
+    variety = match habits.layout {
+      :mixed => rng.below(varieties)
+      :by_row => (at / width) % varieties
+      :one_variety => 0
+    }
+
+    is_gap = rng.chance(0.05)
+    planted: Planting? = if is_gap {
+      none
+    } else {
+      Planting { variety: variety_name(variety), year: habits.planted }
+    }
+
+    spots.push(Spot { row: u32(at / width + 1), position: u32(at % width + 1), planting: planted })
+    standing.push(if is_gap { none } else { seedling(at, variety, edit rng) })
+  }
+
+  var farm = Farm { plot: Plot { name: Name("A"), spots } }
+  for year in habits.planted + 1..first_census + habits.years {
+    for at, edit tree in standing {
+      if edit tree is some(living) {
+        living.grow(edit rng)
+        living.is_new = false
+      }
+
+      if rng.chance(if year < first_census { 0.01 } else { 0.03 }) { tree = none }
+      if tree is none and farm.plot.spots[at].planting is not none and rng.chance(0.3) {
+        tree = seedling(year * 1000 + at, rng.below(varieties), edit rng)
+      }
+    }
+
+    if year >= first_census {
+      farm.take_census(
+        Year(year),
+        walk(height, width, habits, edit rng),
+        standing,
+        habits,
+        edit rng,
+      )
+    }
+  }
+
+  farm
+}
+
+fn walk(height: Int, width: Int, habits: Habits, edit rng: Rng) -> List<Int> {
+  var lines = if rng.chance(0.7) {
+    List.filled_by(height, row => List.filled_by(width, position => row * width + position))
+  } else {
+    List.filled_by(width, position => List.filled_by(height, row => row * width + position))
+  }
+
+  if rng.chance(0.5) { lines.reverse() }
+  from_far_side = rng.chance(0.5)
+  snakes = rng.chance(0.5)
+  for count, edit line in lines {
+    if from_far_side != (snakes and count % 2 == 1) { line.reverse() }
+  }
+
+  if rng.chance(habits.blunders) {
+    at = rng.below(lines.size)
+    if rng.chance(0.5) { lines[at].reverse() } else { lines[at].insert(1, copy lines[at][0]) }
+  }
+
+  lines.flat_map(line => line)
+}
+
+fn Farm.take_census(
+  edit self,
+  year: Year,
+  route: [Int],
+  standing: [Living?],
+  habits: Habits,
+  edit rng: Rng,
+) {
+  lists_gaps = rng.chance(habits.listers)
+  var number: u32 = 0
+  for spot in route {
+    tree = standing[spot]
+    is_missed = rng.chance(habits.slips / 5.0)
+    if is_missed or (tree is none and not lists_gaps) { continue }
+    number += 1
+    var row = Row {
+      file: "",
+      line: @rows.size,
+      plot: @plot.name,
+      year,
+      number,
+      variety: none,
+      girth: none,
+      pods: none,
+      status: :dead,
+    }
+
+    if tree is some(living) { living.describe(edit row, habits, edit rng) }
+    @rows.push(row)
+    @truths.push(Truth { spot, tree: tree?.id })
+  }
+}
+
+fn Living.describe(self, edit row: Row, habits: Habits, edit rng: Rng) {
+  row.status = if @is_new and rng.chance(habits.marks) { :replanted } else { :alive }
+  row.pods = if @girth > 150.0 { u32(rng.below(60)) } else { 0 }
+  if not rng.chance(habits.blanks) {
+    row.variety =
+      variety_name(if rng.chance(habits.slips) { rng.below(varieties) } else { @variety })
+  }
+
+  if not rng.chance(habits.blanks) {
+    error = if rng.chance(habits.slips / 2.0) {
+      0.1 + 2.0 * rng.float()
+    } else {
+      1.0 + 0.02 * rng.normal()
+    }
+
+    row.girth = (@girth * error).to_int_clamped(0, 100_000)
+  }
+}
+
+pub fn Farm.converted(self) -> PlotRecord {
+  records.convert(Map.of_pairs([("a", @plot)]), @rows)[0]
+}
+
+pub data Score {
+  sheets: Int = 0,
+  held_sheets: Int = 0,
+  rows: Int = 0,
+  withheld: Int = 0,
+  misplaced: Int = 0,     // Harvests that were put on the wrong spot.
+  replacements: Int = 0,  // Seedlings with a harvest, on a spot where an earlier tree has one.
+  merged: Int = 0,        // Those of them that were taken for the earlier tree.
+  split: Int = 0,         // Trees that were taken for their own replacement.
+}
+
+pub fn score(seeds: Int, habits: Habits) -> Score {
+  var total = Score {}
+  for seed in 0..seeds {
+    farm = grow_farm(seed, habits)
+    plot = farm.converted()
+    total.sheets += plot.censuses.size
+    total.held_sheets += plot.censuses.count(census => census.fit.held is not none)
+    total.rows += farm.rows.size
+    total.withheld += plot.withheld().size
+    for spot, record in plot.spots { total.add_spot(spot, record.history.trees, farm.truths) }
+  }
+
+  total
+}
+
+fn Score.add_spot(edit self, spot: Int, found: [trees.Tree], truths: [Truth]) {
+  var previous: (Int, Int?)? = none  // The last harvest's record, and its real tree.
+  for index, tree in found {
+    for row in tree.harvests {
+      truth = truths[row.line]
+      if truth.spot != spot {
+        @misplaced += 1
+        continue
+      }
+
+      if previous is some((record, real)) {
+        if real != truth.tree { @replacements += 1 }
+        if real != truth.tree and record == index { @merged += 1 }
+        if real == truth.tree and record != index { @split += 1 }
+      }
+
+      previous = (index, truth.tree)
+    }
+  }
+}
+
+test "with faultless sheets, no harvest is misplaced and every seedling is found" {
+  found = score(30, Habits { slips: 0.0, blanks: 0.0, marks: each(0.0, 1.0) })
+  expect found.misplaced == 0 and found.merged == 0 and found.replacements > 100
+  expect found.withheld * 100 < found.rows
+}
+
+test "with careless sheets, nearly every row is still placed, and placed rightly" {
+  found = score(30, Habits { planted: each(2000, 2013), listers: each(0.0, 0.3) })
+  expect found.withheld * 30 < found.rows
+  expect found.misplaced * 1000 < found.rows
+  expect found.split * 150 < found.rows
+  expect found.merged * 100 < found.replacements
+}
+
+test "in plots that look alike from several corners, sheets are held back and not misplaced" {
+  found = score(30, Habits { layout: each(Layout.by_row, Layout.one_variety) })
+  expect 0 < found.held_sheets < found.sheets
+  expect found.misplaced * 1000 < found.rows
+}
+
+test "when recorders leave the pattern, the rows are withheld and seldom misplaced" {
+  found = score(30, Habits { blunders: 0.3 })
+  expect found.withheld * 5 < found.rows
+  expect found.misplaced * 200 < found.rows
+}
+
+type Percent = Int where 0 <= it <= 100
+
+test "however bad the sheets are, the three rules hold" (
+  seed: u32,
+  layout: Layout,
+  slips: Percent,
+  blanks: Percent,
+) {
+  habits = Habits {
+    layout,
+    slips: F64(slips) / 100.0,
+    blanks: F64(blanks) / 100.0,
+    blunders: 0.2,
+    years: 4,
+  }
+
+  farm = grow_farm(seed, habits)
+  plot = farm.converted()
+  var written = plot.withheld().map(((row, _)) => row), ids = Set<Text>()
+  for SpotRecord { spot, history } in plot.spots {
+    written.extend(history.listed_gaps)
+    for tree in history.trees {
+      written.extend(tree.harvests)
+      expect ids.add(records.tree_id(plot.name, spot, tree))
+      expect Set.of(tree.harvests.map(row => row.year)).size == tree.harvests.size
+      for row in tree.harvests {
+        if row.status is :replanted { expect tree.harvests.all(other => other.year >= row.year) }
+      }
+    }
+  }
+
+  expect written.sorted_by(row => row.line) == farm.rows
+}
