@@ -41,7 +41,8 @@ pub fn fit_sheet(sheet: Sheet, spots: [Spot], timelines: [List<Event>]) -> Fit {
   if sheet.rows.size > spots.size { return Fit.held_back(sheet, :too_many_rows) }
 
   evidence = Evidence(sheet, timelines)
-  var readings = walks.all().map(walk => read_as(walk, sheet, spots, evidence))
+  candidates: List<Walk> = if sheet.known_walk is some(walk) { [walk] } else { walks.all() }
+  var readings = candidates.map(walk => read_as(walk, sheet, spots, evidence))
   readings.sort_by(reading => reading.cost)
   best = readings[0]
   clashes = List.filled_by(sheet.rows.size, row => evidence.clashes(row, best.spots[row]))

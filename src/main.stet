@@ -9,18 +9,20 @@ import ./planting
 import ./records
 import ./report
 import ./sheets { Row }
+import ./walks { KnownWalks }
 
 // Turns yearly orchard sheets, numbered in walking order, into permanent tree records.
 data Options {
   map: cli.File,       // the planting map, with the columns plot, row, position, variety, planted
   out: cli.File,       // a new folder for the records
+  walks: cli.File?,    // any walks that are known, with the columns plot, year, walk
   sheets: SheetFiles,  // with the columns plot, year, number, variety, girth_cm, pods, status
 }
 
 type SheetFiles = List<cli.File> where it.size > 0
 
 Options is cli.Cli {
-  map as "--map FILE", out as "--out FOLDER", sheets as "SHEET"
+  map as "--map FILE", out as "--out FOLDER", walks as "--walks FILE", sheets as "SHEET"
 }
 
 type NotSaved { reason: Text }
@@ -46,7 +48,13 @@ fn run(options: Options) {
     rows.append(sheets.read_rows(file.text(), io.read_text(file.path())))
   }
 
-  converted = records.convert(plots, rows)
+  known: KnownWalks = if options.walks is some(file) {
+    walks.read_known(file.text(), io.read_text(file.path()))
+  } else {
+    Map()
+  }
+
+  converted = records.convert(plots, rows, known)
   save(options.out, report.files(converted))
   for line in report.summary(converted, rows) { Console.print(printf.replace_control_chars(line)) }
 }

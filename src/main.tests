@@ -49,6 +49,32 @@ test "it saves the records, and prints what became of each sheet" with scenarios
   })
 }
 
+test "one known walk settles its own sheet, and the others through their girths" with scenarios {
+  with_tool(() => {
+    write_file("map.csv", samples.map_text("AAAA"))
+    write_file(
+      "2019.csv",
+      header + "A,2019,1,,40,,\nA,2019,2,,50,,\nA,2019,3,,60,,\nA,2019,4,,70,,\n",
+    )
+    write_file(
+      "2020.csv",
+      header + "A,2020,1,,71,,\nA,2020,2,,61,,\nA,2020,3,,51,,\nA,2020,4,,41,,\n",
+    )
+    expect run_command(convert).stdout.lines()[..2] == [
+      "A 2019: held back, as it fits both top-left-rows-straight and top-right-rows-straight",
+      "A 2020: held back, as it fits both top-left-rows-straight and top-right-rows-straight",
+    ]
+
+    write_file("walks.csv", "plot,year,walk\na,2020,top-left-rows-snake\n")
+    expect run_command("--map map.csv --walks walks.csv --out again 2019.csv 2020.csv").stdout
+        .lines()[..2]
+      == [
+        "A 2019: top-right-rows-straight, 0 gaps skipped",
+        "A 2020: top-left-rows-snake, 0 gaps skipped",
+      ]
+  })
+}
+
 test "a sheet that's given twice isn't counted twice for any tree" with scenarios {
   with_tool(() => {
     expect run_command("--map map.csv --out records 2019.csv 2019.csv").stdout

@@ -7,6 +7,7 @@ import ./reasons { Reason }
 import ./sheets { Row, Sheet }
 import ./survey
 import ./trees { Tree }
+import ./walks { KnownWalks }
 
 pub data SpotRecord { spot: Spot, history: History }
 pub data Census { sheet: Sheet, fit: Fit }
@@ -14,11 +15,11 @@ pub data Census { sheet: Sheet, fit: Fit }
 pub data PlotRecord { name: Name, spots: List<SpotRecord>, censuses: List<Census> }
 
 // The records go by the plots' names, so the order of the files makes no difference.
-pub fn convert(plots: Map<Text, Plot>, rows: [Row]) -> List<PlotRecord> {
+pub fn convert(plots: Map<Text, Plot>, rows: [Row], known: KnownWalks = Map()) -> List<PlotRecord> {
   var records = List<PlotRecord>()
   by_plot = rows.group_by(row => row.plot.key)
   for key, plot_rows in by_plot {
-    years = sheets.by_year(plot_rows)
+    years = sheets.by_year(plot_rows, known)
     records.push(
       if plots.get(key) is some(plot) {
         convert_plot(plot, years)

@@ -1,5 +1,6 @@
 // The rows that recorders wrote, and the sheets that they make up.
 import ./cells { Name, Year }
+import ./walks { KnownWalks, Walk }
 
 // A trunk's girth in millimeters. No tree is 100 meters around.
 pub type Girth = Int where 0 <= it <= 100_000
@@ -26,7 +27,7 @@ pub fn Row.is_gap(self) -> Bool { @status is :dead and @pod_count() == 0 }
 pub fn total_pods(rows: [Row]) -> Int { rows.sum(row => Int(row.pod_count())) }
 
 // One census, which is all the rows of one plot in one year, in walking order.
-pub data Sheet { year: Year, rows: List<Row> }
+pub data Sheet { year: Year, rows: List<Row>, known_walk: Walk? = none }
 
 pub fn Sheet.repeats_a_number(self) -> Bool {
   Set.of(@rows.map(row => row.number)).size < @rows.size
@@ -43,9 +44,12 @@ pub fn Sheet.unwritten_numbers(self) -> List<Int> {
 }
 
 // Sorts one plot's rows into its sheets, oldest first.
-pub fn by_year(rows: [Row]) -> List<Sheet> {
+pub fn by_year(rows: [Row], known: KnownWalks) -> List<Sheet> {
   sorted = rows.sorted_by(row => (row.year, row.number))
-  sorted.chunks_by(row => row.year).map(run => Sheet { year: run[0].year, rows: copy run })
+  sorted.chunks_by(row => row.year).map(run => {
+    year = run[0].year
+    Sheet { year, rows: copy run, known_walk: known.get((run[0].plot.key, year)) }
+  })
 }
 
 const columns: List<Text> = ["plot", "year", "number", "variety", "girth_cm", "pods", "status"]

@@ -29,7 +29,7 @@ test "a dead tree is a gap only if it has no pods" {
 
 test "sheets go by year, and their rows by number" {
   rows = read_rows("s.csv", header + "A,2020,2,,,,\nA,2019,5,,,,\nA,2020,1,,,,\nA,2019,5,,,,\n")
-  found = by_year(rows)
+  found = by_year(rows, Map())
   expect found.map(sheet => sheet.year) == [2019, 2020]
   expect found[1].rows.map(row => row.line) == [4, 2]
   expect found.map(sheet => sheet.repeats_a_number()) == [true, false]

@@ -1,4 +1,5 @@
 // The patterns in which a recorder can walk a plot.
+import ./cells { Year }
 import ./planting { Spot }
 
 // The top of a plot is its lowest row, and the left is its lowest position.
@@ -54,4 +55,25 @@ fn Walk.line_and_step(self, spot: Spot) -> (Int, Int) {
     :rows => (down, across)
     :columns => (across, down)
   }
+}
+
+// The walks that someone remembers, by the plot's key and the year.
+pub type KnownWalks = Map<(Text, Year), Walk>
+
+const columns: List<Text> = ["plot", "year", "walk"]
+
+pub fn read_known(file: Str, text: Str) -> KnownWalks {
+  var known = Map<(Text, Year), Walk>()
+  cells.each_line(file, text, columns, line => {
+    plot = line.name("plot")
+    year = line.year("year")
+    name = line.cell("walk").lower_ascii()
+    patterns = all()
+    walk = patterns.first_where(pattern => pattern.name() == name)
+      else fail line.expected("walk", "a name such as top-left-rows-snake")
+    if known.has((plot.key, year)) { fail line.mistake("{plot.text} {year} is listed twice") }
+    known[(plot.key, year)] = walk
+  })
+
+  known
 }

@@ -35,3 +35,15 @@ test "a snake turns at each row that exists, however the rows are numbered" {
 test "a route passes every spot once" (walk: Walk, spots: List<Spot>) {
   expect walk.route(spots).sorted() == List.filled_by(spots.size, index => index)
 }
+
+test "a known walk is read by its name" (walk: Walk) {
+  expect read_known("w.csv", "plot,year,walk\nA,2019,{walk.name()}\n")[("a", 2019)] == walk
+}
+
+test "an unknown name or a second walk for one sheet is refused" {
+  expect read_known("w.csv", "plot,year,walk\nA,2019,zigzag\n") fails cells.BadInput { line: 2, .. }
+  expect read_known(
+    "w.csv",
+    "plot,year,walk\n" + "A,2019,top-left-rows-snake\n".repeat(2),
+  ) fails cells.BadInput { line: 3, .. }
+}
