@@ -189,7 +189,7 @@ pub fn score(seeds: Int, habits: Habits) -> Score {
     total.sheets += plot.censuses.size
     total.held_sheets += plot.censuses.count(census => census.fit.held is not none)
     total.rows += farm.rows.size
-    total.withheld += plot.withheld().size
+    total.withheld += plot.withheld.size
     for spot, record in plot.spots { total.add_spot(spot, record.history.trees, farm.truths) }
   }
 
@@ -261,7 +261,7 @@ test "however bad the sheets are, the three rules hold" (
 
   farm = grow_farm(seed, habits)
   plot = farm.converted()
-  var written = plot.withheld().map(((row, _)) => row), ids = Set<Text>()
+  var written = plot.withheld.map(((row, _)) => row), ids = Set<Text>()
   for SpotRecord { spot, history } in plot.spots {
     written.extend(history.listed_gaps)
     for tree in history.trees {

@@ -37,6 +37,14 @@ data Reading { walk: Walk, route: List<Int>, cost: Int, spots: List<Int> }
 pub fn fit_sheet(sheet: Sheet, spots: [Spot], timelines: [List<Event>]) -> Fit {
   require sheet.rows.size > 0, timelines.size == spots.size
 
+  // A sheet is placed only if the rival that was found is far behind.
+  claim if result.rival is some(rival) and rival.lead < 30 { result.held is not none }
+
+  // No row of a sheet that's held back is placed.
+  claim if result.held is not none {
+    every place in result.places { place is :withheld(_) }
+  }
+
   if sheet.repeats_a_number() { return Fit.held_back(sheet, :repeated_number) }
   if sheet.rows.size > spots.size { return Fit.held_back(sheet, :too_many_rows) }
 

@@ -28,13 +28,86 @@ pub data History {
   withheld: List<(Row, Reason)> = [],
 }
 
+pub spec fn pods_at(event: Event) -> Int {
+  if event is :row(row) { sheets.pods_of(row) } else { 0 }
+}
+
+pub spec fn pods_along(timeline: [Event]) -> Int { timeline.sum(event => pods_at(event)) }
+
+pub spec fn History.placed_pods(self) -> Int {
+  @trees.sum(tree => sheets.pods_in(tree.harvests)) + sheets.pods_in(@listed_gaps)
+}
+
+pub spec fn History.pods(self) -> Int { @placed_pods() + withheld_pods(@withheld) }
+
+pub spec fn withheld_pods(withheld: [(Row, Reason)]) -> Int {
+  withheld.sum(held => sheets.pods_of(held.0))
+}
+
+spec fn pods_on(current: Tree?) -> Int {
+  if current is some(tree) { sheets.pods_in(tree.harvests) } else { 0 }
+}
+
+// `mark` is a row that says dead or replanted. Its own pods are the old tree's if it says dead.
+spec fn is_wholly_before(tree: Tree, mark: Row) -> Bool {
+  every row in tree.harvests {
+    row.year < mark.year or (row.year == mark.year and mark.status is :dead)
+  }
+}
+
+spec fn is_wholly_after(tree: Tree, mark: Row) -> Bool {
+  every row in tree.harvests {
+    row.year > mark.year or (row.year == mark.year and mark.status is :replanted)
+  }
+}
+
 pub fn trace(timeline: [Event]) -> History {
+  // A spot has at most one row a year.
+  require every j in 0..timeline.size {
+    every i in 0..j {
+      if timeline[i] is :row(earlier) and timeline[j] is :row(later) { earlier.year < later.year }
+    }
+  }
+
+  claim result.pods() == pods_along(timeline)
+
+  // No tree has harvests from both sides of a death or a replanting at its spot.
+  claim every event in timeline {
+    if event is :row(mark) and mark.status is not :alive {
+      every tree in result.trees { is_wholly_before(tree, mark) or is_wholly_after(tree, mark) }
+    }
+  }
+
   var history = History {}, current: Tree? = none
   var has_lost_sight = false  // Whether a census has missed the current tree since its last row.
   for at, event in timeline {
+    invariant history.pods() + pods_on(current) == pods_along(timeline[..at])
+    invariant every i in 0..at {
+      if timeline[i] is :row(mark) and mark.status is not :alive {
+        (every tree in history.trees {
+          is_wholly_before(tree, mark) or is_wholly_after(tree, mark)
+        }) and (if current is some(tree) { is_wholly_after(tree, mark) })
+      }
+    }
+
+    invariant every i in at..timeline.size {
+      if timeline[i] is :row(next) {
+        (every tree in history.trees {
+          every row in tree.harvests { row.year < next.year }
+        })
+          and (if current is some(tree) {
+            every row in tree.harvests { row.year < next.year }
+          })
+      }
+    }
+
     match event {
       :planted(planting) => {
-        if planting.year is some(year) { history.retire(current.take(), :replaced(year)) }
+        if current is not none {
+          year = planting.year else panic("a planting with no year comes first")
+          history.retire(current.take(), :replaced(year))
+        }
+
         current = Tree.planted(planting)
         has_lost_sight = false
       }
@@ -60,6 +133,8 @@ pub fn trace(timeline: [Event]) -> History {
 type Verdict = gap | same_tree | new_tree(Origin) | withhold(Reason)
 
 fn History.file(edit self, edit current: Tree?, row: Row, verdict: Verdict) {
+  claim @pods() + pods_on(current) == (old self).pods() + pods_on(old current) + sheets.pods_of(row)
+
   match verdict {
     :gap => @listed_gaps.push(row)
     :withhold(reason) => @withheld.push((row, reason))

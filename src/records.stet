@@ -12,59 +12,65 @@ import ./walks { KnownWalks }
 pub data SpotRecord { spot: Spot, history: History }
 pub data Census { sheet: Sheet, fit: Fit }
 
-pub data PlotRecord { name: Name, spots: List<SpotRecord>, censuses: List<Census> }
+pub data PlotRecord {
+  name: Name,
+  spots: List<SpotRecord>,
+  censuses: List<Census>,
+  withheld: List<(Row, Reason)>,  // These found no spot, or a spot but no tree.
+}
+
+spec fn PlotRecord.pods(self) -> Int {
+  @spots.sum(record => record.history.placed_pods()) + history.withheld_pods(@withheld)
+}
 
 // The records go by the plots' names, so the order of the files makes no difference.
 pub fn convert(plots: Map<Text, Plot>, rows: [Row], known: KnownWalks = Map()) -> List<PlotRecord> {
+  // Pod counts in placed and withheld rows add up to the source total.
+  claim result.sum(record => record.pods()) == sheets.pods_in(rows)
+
   var records = List<PlotRecord>()
   by_plot = rows.group_by(row => row.plot.key)
-  for key, plot_rows in by_plot {
+  proof sum_by_groups(rows, row => row.plot.key, by_plot, row => sheets.pods_of(row))
+  groups = by_plot.entry_list()
+  for at, MapEntry { key, value: plot_rows } in groups {
+    invariant records.sum(record => record.pods())
+      == groups[..at].sum(done => done.value.sum(row => sheets.pods_of(row)))
+
     years = sheets.by_year(plot_rows, known)
-    records.push(
-      if plots.get(key) is some(plot) {
-        convert_plot(plot, years)
-      } else {
-        unmapped(plot_rows[0].plot, years)
-      }
-    )
+    if plots.get(key) is some(plot) {
+      records.push(record_plot(plot, years, survey.fit_all(plot, years)))
+    } else {
+      fits = years.map(sheet => Fit.held_back(sheet, :unknown_plot))
+      records.push(record_plot(Plot { name: plot_rows[0].plot, spots: [] }, years, fits))
+    }
   }
 
   for key, plot in plots {
-    if not by_plot.has(key) { records.push(convert_plot(plot, [])) }
+    invariant records.sum(record => record.pods()) == sheets.pods_in(rows)
+
+    if not by_plot.has(key) { records.push(record_plot(plot, [], [])) }
   }
 
   records.sort_by(record => record.name.key)
   records
 }
 
-fn convert_plot(plot: Plot, years: [Sheet]) -> PlotRecord {
-  fits = survey.fit_all(plot, years)
-  timelines = survey.timelines(plot, years, fits)
-  PlotRecord {
-    name: plot.name,
-    spots: List.filled_by(plot.spots.size, at => {
-      SpotRecord { spot: plot.spots[at], history: history.trace(timelines[at]) }
-    }),
-    censuses: List.filled_by(years.size, at => Census { sheet: years[at], fit: fits[at] }),
-  }
-}
+fn record_plot(plot: Plot, years: [Sheet], fits: [Fit]) -> PlotRecord {
+  claim result.pods() == years.sum(sheet => sheets.pods_in(sheet.rows))
 
-fn unmapped(name: Name, years: [Sheet]) -> PlotRecord {
-  censuses = years.map(sheet => Census { sheet, fit: Fit.held_back(sheet, :unknown_plot) })
-  PlotRecord { name, spots: [], censuses }
-}
+  survey.Layout { timelines, unplaced } = survey.lay_out(plot, years, fits)
+  censuses = List.filled_by(years.size, at => Census { sheet: years[at], fit: fits[at] })
+  spec unplaced_pods = history.withheld_pods(unplaced)
+  var record = PlotRecord { name: plot.name, spots: [], censuses, withheld: unplaced }
+  for at, timeline in timelines {
+    invariant record.pods() == unplaced_pods + timelines[..at].sum(done => history.pods_along(done))
 
-// Returns the rows that found no spot, and then those that found a spot but no tree.
-pub fn PlotRecord.withheld(self) -> List<(Row, Reason)> {
-  var found = List<(Row, Reason)>()
-  for census in @censuses {
-    for at, row in census.sheet.rows {
-      if census.fit.places[at] is :withheld(reason) { found.push((row, reason)) }
-    }
+    traced = history.trace(timeline)
+    record.withheld.extend(traced.withheld)
+    record.spots.push(SpotRecord { spot: plot.spots[at], history: traced })
   }
 
-  for record in @spots { found.extend(record.history.withheld) }
-  found
+  record
 }
 
 // An id is never given to another tree, even if a later run finds a tree that this one missed. So

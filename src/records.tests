@@ -14,17 +14,17 @@ test "a seedling on a sheet that was walked backward gets a new id" {
   expect plot.ids() == ["A-r1-p1", "A-r1-p2", "A-r1-p2-2020", "A-r1-p3", "A-r1-p4"]
   expect plot.spots[1].history.trees.map(tree => tree.harvests.map(row => row.girth))
     == [[500], [40]]
-  expect plot.withheld().is_empty()
+  expect plot.withheld.is_empty()
 }
 
 test "a plot with no sheets keeps its trees, and a sheet with no plot is withheld" {
   stray = Row { ..samples.row(2020, none), plot: Name("B") }
   found = converted("A.A", [Sheet { year: 2020, rows: [stray] }])
   expect found.map(plot => plot.ids()) == [["A-r1-p1", "A-r1-p3"], []]
-  expect found[1].withheld() == [(stray, :unknown_plot)]
+  expect found[1].withheld == [(stray, :unknown_plot)]
 }
 
 test "a row with a spot but no tree is withheld too" {
   years = [samples.sheet(2019, "A40"), samples.sheet(2020, "A"), samples.sheet(2021, "A7")]
-  expect converted("A", years)[0].withheld() == [(years[1].rows[0], :unclear_tree)]
+  expect converted("A", years)[0].withheld == [(years[1].rows[0], :unclear_tree)]
 }

@@ -107,7 +107,7 @@ fn gaps_file(plots: [PlotRecord]) -> Text {
 fn withheld_file(plots: [PlotRecord]) -> Text {
   var out = start_file("reason,plot,year,pods,girth_cm,variety,status,number,file,line")
   for plot in plots {
-    for (row, reason) in plot.withheld().sorted_by(((row, _)) => (row.year, row.number)) {
+    for (row, reason) in plot.withheld.sorted_by(((row, _)) => (row.year, row.number)) {
       out.write_row(
         [reason.name, plot.name.text, "{row.year}", number_cell(row.pods), girth_cell(row)]
           + [name_cell(row.variety), row.status.name]
@@ -122,7 +122,6 @@ fn withheld_file(plots: [PlotRecord]) -> Text {
 fn sheets_file(plots: [PlotRecord]) -> Text {
   var out = start_file("plot,year,result,walk,rival,lead,rows,withheld,skipped")
   for plot in plots {
-    withheld = plot.withheld()
     for Census { sheet, fit } in plot.censuses {
       out.write_row([
         plot.name.text,
@@ -132,7 +131,7 @@ fn sheets_file(plots: [PlotRecord]) -> Text {
         fit.rival?.walk.name() else "",
         number_cell(fit.rival?.lead),
         "{sheet.rows.size}",
-        "{withheld.count(((row, _)) => row.year == sheet.year)}",
+        "{plot.withheld.count(((row, _)) => row.year == sheet.year)}",
         "{fit.skipped.size}",
       ])
     }
@@ -150,7 +149,7 @@ pub fn summary(plots: [PlotRecord], source: [Row]) -> List<Text> {
       lines.push("{plot.name.text} {census.sheet.year}: {outcome(census)}")
     }
 
-    for (row, _) in plot.withheld() { withheld.push(row) }
+    for (row, _) in plot.withheld { withheld.push(row) }
     for record in plot.spots {
       placed.extend(record.history.listed_gaps)
       for tree in record.history.trees { placed.extend(tree.harvests) }

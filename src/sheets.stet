@@ -24,7 +24,17 @@ pub fn Row.pod_count(self) -> u32 { @pods else 0 }
 // Whether the row only notes that nothing grows here. A dead tree with pods still has a harvest.
 pub fn Row.is_gap(self) -> Bool { @status is :dead and @pod_count() == 0 }
 
-pub fn total_pods(rows: [Row]) -> Int { rows.sum(row => Int(row.pod_count())) }
+pub fn total_pods(rows: [Row]) -> Int {
+  claim result == pods_in(rows)
+
+  rows.sum(row => Int(row.pod_count()))
+}
+
+pub spec fn pods_of(row: Row) -> Int {
+  if row.pods is some(count) { count } else { 0 }
+}
+
+pub spec fn pods_in(rows: [Row]) -> Int { rows.sum(row => pods_of(row)) }
 
 // One census, which is all the rows of one plot in one year, in walking order.
 pub data Sheet { year: Year, rows: List<Row>, known_walk: Walk? = none }
@@ -45,11 +55,22 @@ pub fn Sheet.unwritten_numbers(self) -> List<Int> {
 
 // Sorts one plot's rows into its sheets, oldest first.
 pub fn by_year(rows: [Row], known: KnownWalks) -> List<Sheet> {
+  claim result.sum(sheet => pods_in(sheet.rows)) == pods_in(rows)
+
   sorted = rows.sorted_by(row => (row.year, row.number))
-  sorted.chunks_by(row => row.year).map(run => {
+  runs = sorted.chunks_by(row => row.year)
+  proof permutation_sum(rows, sorted, row => pods_of(row))
+  proof sum_by_pieces(sorted, runs, row => pods_of(row))
+  var found = List<Sheet>()
+  for at, run in runs {
+    invariant found.sum(sheet => pods_in(sheet.rows))
+      == runs[..at].sum(done => done.sum(row => pods_of(row)))
+
     year = run[0].year
-    Sheet { year, rows: copy run, known_walk: known.get((run[0].plot.key, year)) }
-  })
+    found.push(Sheet { year, rows: copy run, known_walk: known.get((run[0].plot.key, year)) })
+  }
+
+  found
 }
 
 const columns: List<Text> = ["plot", "year", "number", "variety", "girth_cm", "pods", "status"]

@@ -2,7 +2,8 @@
 import ./fit { Fit }
 import ./history { Event }
 import ./planting { Planting, Plot }
-import ./sheets { Sheet }
+import ./reasons { Reason }
+import ./sheets { Row, Sheet }
 
 // The fits nearly always settle in three or four sweeps. This ends the rare case in which a row on
 // the margin goes in and out forever.
@@ -17,7 +18,7 @@ pub fn fit_all(plot: Plot, years: [Sheet]) -> List<Fit> {
     for step in 0..years.size {
       at = if sweep % 2 == 0 { step } else { years.size - 1 - step }
       if not is_stale[at] { continue }
-      found = fit.fit_sheet(years[at], plot.spots, timelines(plot, years, fits))
+      found = fit.fit_sheet(years[at], plot.spots, lay_out(plot, years, fits).timelines)
       if found.places != fits[at].places or found.skipped != fits[at].skipped {
         is_stale = List.filled(years.size, true)
       }
@@ -30,38 +31,66 @@ pub fn fit_all(plot: Plot, years: [Sheet]) -> List<Fit> {
   fits
 }
 
-// Returns what the map and the fitted sheets say about each spot.
-pub fn timelines(plot: Plot, years: [Sheet], fits: [Fit]) -> List<List<Event>> {
-  require fits.size == years.size
+// What the map and the fitted sheets say about each spot, and the rows that found no spot.
+pub data Layout { timelines: List<List<Event>>, unplaced: List<(Row, Reason)> = [] }
 
-  var found = List.filled(plot.spots.size, List<Event>())
+pub spec fn Layout.pods(self) -> Int {
+  @timelines.sum(timeline => history.pods_along(timeline)) + history.withheld_pods(@unplaced)
+}
+
+pub fn lay_out(plot: Plot, years: [Sheet], fits: [Fit]) -> Layout {
+  require fits.size == years.size
+  claim result.timelines.size == plot.spots.size
+  claim result.pods() == years.sum(sheet => sheets.pods_in(sheet.rows))
+
+  var layout = Layout { timelines: List.filled(plot.spots.size, List<Event>()) }
   for at, sheet in years {
-    for spot, event in events_of(sheet, fits[at], plot.spots.size) { found[spot].push(event) }
+    invariant layout.timelines.size == plot.spots.size
+    invariant layout.pods() == years[..at].sum(done => sheets.pods_in(done.rows))
+
+    layout.add_sheet(sheet, fits[at])
   }
 
   for at, spot in plot.spots {
-    if spot.planting is some(planted) { add_planting(edit found[at], planted) }
+    invariant layout.timelines.size == plot.spots.size
+    invariant layout.pods() == years.sum(sheet => sheets.pods_in(sheet.rows))
+
+    if spot.planting is some(planted) { add_planting(edit layout.timelines[at], planted) }
   }
 
-  found
+  layout
 }
 
-// Returns one event for each spot.
-fn events_of(sheet: Sheet, fitted: Fit, spot_count: Size) -> List<Event> {
-  var events = List.filled(spot_count, Event.unknown(sheet.year))
-  for spot in fitted.skipped { events[spot] = :skipped(sheet.year) }
+fn Layout.add_sheet(edit self, sheet: Sheet, fitted: Fit) {
+  claim @timelines.size == old @timelines.size
+  claim @pods() == (old self).pods() + sheets.pods_in(sheet.rows)
+
   for at, row in sheet.rows {
-    if fitted.places[at] is :at(spot) {
-      if events[spot] is :row(_) { panic("two rows of one sheet are on the same spot") }
-      events[spot] = :row(row)
+    invariant @timelines.size == old @timelines.size
+    invariant @pods() == (old self).pods() + sheets.pods_in(sheet.rows[..at])
+
+    match fitted.places[at] {
+      :at(spot) => @timelines[spot].push(:row(row))
+      :withheld(reason) => @unplaced.push((row, reason))
     }
   }
 
-  events
+  skipped = Set.of(fitted.skipped)
+  for spot in 0..@timelines.size {
+    invariant @timelines.size == old @timelines.size
+    invariant @pods() == (old self).pods() + sheets.pods_in(sheet.rows)
+
+    if @timelines[spot].last()?.year() == sheet.year { continue }
+    @timelines[spot].push(
+      if skipped.has(spot) { :skipped(sheet.year) } else { :unknown(sheet.year) }
+    )
+  }
 }
 
 // A tree is taken to be planted before that year's census, or before all of them if it has no year.
 fn add_planting(edit timeline: List<Event>, planted: Planting) {
+  claim history.pods_along(timeline) == history.pods_along(old timeline)
+
   earlier = timeline.count(
     event => event.year() is some(seen) and planted.year is some(year) and seen < year
   )
