@@ -61,6 +61,15 @@ spec fn is_wholly_after(tree: Tree, mark: Row) -> Bool {
   }
 }
 
+spec fn none_spans(found: [Tree], mark: Row) -> Bool {
+  every tree in found { is_wholly_before(tree, mark) or is_wholly_after(tree, mark) }
+}
+
+spec fn all_predate(retired: [Tree], current: Tree?, year: Year) -> Bool {
+  if current is some(tree) and not tree.predates(year) { return false }
+  every tree in retired { tree.predates(year) }
+}
+
 pub fn trace(timeline: [Event]) -> History {
   // A spot has at most one row a year.
   require every j in 0..timeline.size {
@@ -73,32 +82,22 @@ pub fn trace(timeline: [Event]) -> History {
 
   // No tree has harvests from both sides of a death or a replanting at its spot.
   claim every event in timeline {
-    if event is :row(mark) and mark.status is not :alive {
-      every tree in result.trees { is_wholly_before(tree, mark) or is_wholly_after(tree, mark) }
-    }
+    if event is :row(mark) and mark.status is not :alive { none_spans(result.trees, mark) }
   }
 
   var history = History {}, current: Tree? = none
   var has_lost_sight = false  // Whether a census has missed the current tree since its last row.
   for at, event in timeline {
     invariant history.pods() + pods_on(current) == pods_along(timeline[..at])
+    invariant if current is some(tree) { tree.has_not_died() }
     invariant every i in 0..at {
       if timeline[i] is :row(mark) and mark.status is not :alive {
-        (every tree in history.trees {
-          is_wholly_before(tree, mark) or is_wholly_after(tree, mark)
-        }) and (if current is some(tree) { is_wholly_after(tree, mark) })
+        none_spans(history.trees, mark) and if current is some(tree) { is_wholly_after(tree, mark) }
       }
     }
 
     invariant every i in at..timeline.size {
-      if timeline[i] is :row(next) {
-        (every tree in history.trees {
-          every row in tree.harvests { row.year < next.year }
-        })
-          and (if current is some(tree) {
-            every row in tree.harvests { row.year < next.year }
-          })
-      }
+      if timeline[i] is :row(next) { all_predate(history.trees, current, next.year) }
     }
 
     match event {
@@ -133,6 +132,13 @@ pub fn trace(timeline: [Event]) -> History {
 type Verdict = gap | same_tree | new_tree(Origin) | withhold(Reason)
 
 fn History.file(edit self, edit current: Tree?, row: Row, verdict: Verdict) {
+  proved require if verdict is :same_tree {
+    current is some(tree)
+      and tree.predates(row.year)
+      and tree.has_not_died()
+      and tree.could_have(row)
+  }
+
   claim @pods() + pods_on(current) == (old self).pods() + pods_on(old current) + sheets.pods_of(row)
 
   match verdict {
@@ -161,6 +167,8 @@ fn History.retire(edit self, take current: Tree?, fate: trees.Fate) {
 // Decides whose row this is. Where it could be the old tree's or a replacement's, it's never given
 // to the old tree, since two identities can be joined later but mixed harvests can't be parted.
 fn judge(current: Tree?, has_lost_sight: Bool, row: Row, later: [Event]) -> Verdict {
+  claim if result is :same_tree { current is some(same) and same.could_have(row) }
+
   if row.is_gap() { return :gap }
   if row.status is :replanted { return :new_tree(:marked) }
   tree = current else return :new_tree(:filled_gap)

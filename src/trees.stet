@@ -48,10 +48,20 @@ pub fn Tree.found(origin: Origin, row: Row) -> Tree {
   Tree { origin, since: row.year, variety: row.variety, harvests: [row] }
 }
 
+pub spec fn Tree.predates(self, year: Year) -> Bool {
+  every row in @harvests { row.year < year }
+}
+
+pub spec fn Tree.has_not_died(self) -> Bool {
+  every row in @harvests { row.status is not :dead }
+}
+
+pub spec fn Tree.could_have(self, row: Row) -> Bool {
+  row.status is not :replanted and not (row.girth is some(girth) and @was_much_thicker_than(girth))
+}
+
 pub fn Tree.add(edit self, row: Row) {
-  require @harvests.all(earlier => earlier.year < row.year and earlier.status is not :dead)
-  require row.status is not :replanted
-  require if row.girth is some(girth) { not @was_much_thicker_than(girth) } else { true }
+  proved require @predates(row.year) and @has_not_died() and @could_have(row)
 
   @harvests.push(row)
   if @variety is none { @variety = row.variety }
