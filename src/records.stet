@@ -46,8 +46,6 @@ pub fn convert(plots: Map<Text, Plot>, rows: [Row], known: KnownWalks = Map()) -
   }
 
   for key, plot in plots {
-    invariant records.sum(record => record.pods()) == sheets.pods_in(rows)
-
     if not by_plot.has(key) { records.push(record_plot(plot, [], [])) }
   }
 

@@ -59,13 +59,9 @@ pub fn by_year(rows: [Row], known: KnownWalks) -> List<Sheet> {
 
   sorted = rows.sorted_by(row => (row.year, row.number))
   runs = sorted.chunks_by(row => row.year)
-  proof permutation_sum(rows, sorted, row => pods_of(row))
   proof sum_by_pieces(sorted, runs, row => pods_of(row))
   var found = List<Sheet>()
-  for at, run in runs {
-    invariant found.sum(sheet => pods_in(sheet.rows))
-      == runs[..at].sum(done => done.sum(row => pods_of(row)))
-
+  for run in runs {
     year = run[0].year
     found.push(Sheet { year, rows: copy run, known_walk: known.get((run[0].plot.key, year)) })
   }

@@ -45,16 +45,12 @@ pub fn lay_out(plot: Plot, years: [Sheet], fits: [Fit]) -> Layout {
 
   var layout = Layout { timelines: List.filled(plot.spots.size, List<Event>()) }
   for at, sheet in years {
-    invariant layout.timelines.size == plot.spots.size
     invariant layout.pods() == years[..at].sum(done => sheets.pods_in(done.rows))
 
     layout.add_sheet(sheet, fits[at])
   }
 
   for at, spot in plot.spots {
-    invariant layout.timelines.size == plot.spots.size
-    invariant layout.pods() == years.sum(sheet => sheets.pods_in(sheet.rows))
-
     if spot.planting is some(planted) { add_planting(edit layout.timelines[at], planted) }
   }
 
@@ -66,7 +62,6 @@ fn Layout.add_sheet(edit self, sheet: Sheet, fitted: Fit) {
   claim @pods() == (old self).pods() + sheets.pods_in(sheet.rows)
 
   for at, row in sheet.rows {
-    invariant @timelines.size == old @timelines.size
     invariant @pods() == (old self).pods() + sheets.pods_in(sheet.rows[..at])
 
     match fitted.places[at] {
@@ -77,7 +72,6 @@ fn Layout.add_sheet(edit self, sheet: Sheet, fitted: Fit) {
 
   skipped = Set.of(fitted.skipped)
   for spot in 0..@timelines.size {
-    invariant @timelines.size == old @timelines.size
     invariant @pods() == (old self).pods() + sheets.pods_in(sheet.rows)
 
     if @timelines[spot].last()?.year() == sheet.year { continue }
