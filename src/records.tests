@@ -28,3 +28,45 @@ test "a row with a spot but no tree is withheld too" {
   years = [samples.sheet(2019, "A40"), samples.sheet(2020, "A"), samples.sheet(2021, "A7")]
   expect converted("A", years)[0].withheld == [(years[1].rows[0], :unclear_tree)]
 }
+
+type Few = Int where 0 <= it <= 3
+
+// Few values, so that rows and plantings often fall on the same year and the same spot.
+table When | year: Year {
+  earliest | 1000
+  first    | 2019
+  second   | 2020
+  third    | 2021
+  latest   | 9999
+}
+
+data OddRow { when: When, variety: Few, girth: sheets.Girth?, pods: u32?, status: sheets.Status }
+
+test "any rows on any map come out once each" (
+  plantings: [When?; 3],
+  spot_count: Few,
+  odd_rows: List<OddRow>,
+) {
+  spots = List.filled_by(spot_count, at => {
+    planted = planting.Planting { variety: Name("{at}"), year: plantings[at]?.year }
+    Spot { row: 1, position: u32(at), planting: planted }
+  })
+
+  var rows = List<Row>(), counts = Map<Year, Int>()
+  for line, odd in odd_rows {
+    year = odd.when.year
+    counts.increment(year)
+    written = samples.row(year, odd.girth, "{odd.variety}", odd.status)
+    rows.push(Row { ..written, line, number: u32(counts[year]), pods: odd.pods })
+  }
+
+  plot = convert(Map.of_pairs([("a", Plot { name: Name("A"), spots })]), rows)[0]
+  var found = plot.withheld.map(((row, _)) => row)
+  for record in plot.spots {
+    found.extend(record.history.listed_gaps)
+    for tree in record.history.trees { found.extend(tree.harvests) }
+  }
+
+  expect found.sorted_by(row => row.line) == rows
+  expect Set.of(plot.ids()).size == plot.ids().size
+}

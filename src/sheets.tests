@@ -47,3 +47,15 @@ test "other mistakes are refused" {
   expect problem("A,2019,1,,,,sick")
     == `status should be alive, dead, gap, replanted or blank, but is "sick"`
 }
+
+test "a damaged file is read or refused, and never crashes the reader" (position: u16, byte: u8?) {
+  var input = (header + "A,2019,1,\"ICS 1\",41.5,12,replanted\r\nA,2019,2,,,,dead\n").into_bytes()
+  at = Int(position) % input.size
+  if byte is some(other) { input[at] = other } else { input.truncate(at) }
+  rows = read_rows("s.csv", input.utf8_lossy()) catch e {
+    expect 1 <= e.line <= 4
+    return
+  }
+
+  expect rows.size <= 2
+}
