@@ -3,8 +3,11 @@
 ## Open questions about the spec
 - The spec gives no file formats. I chose CSV in and out, with the columns that README.md lists.
 - It doesn't say what "about equally well" is. I chose odds of less than 1,000 to 1.
-- It gives no growth or error rates. Mine are estimates for cocoa, and have never met the farm's
-  real sheets.
+- It gives no growth or error rates. Those in src/trunks.stet and src/evidence.stet are estimates
+  for cocoa, and have never met the farm's real sheets.
+- A seedling "always" gets a new identity, but some replacements leave no sign on the sheets. Where
+  there's a doubtful sign, the tree gets a new identity. Where there's none, it keeps the old one.
+- Do recorders write `replanted` only in a seedling's first year? Each such row starts a new tree.
 
 ## Rules that must always hold
 1. No tree receives two rows from the same census.
@@ -13,3 +16,26 @@
    before it.
 4. A sheet that fits two walking patterns about equally well is held back, and never guessed at.
 5. A run writes all of its records or none, and never overwrites a file.
+
+## Other rules
+- The first mistake in any file stops the run, and nothing is saved.
+- Names of plots and varieties match whatever their case. Ids use the map's first spelling.
+- Girths are kept to the millimeter. A girth of 0 is a measure, and not a blank.
+- A blank pod count stays blank, and adds nothing to a total.
+- Recorders walk only the positions that the map lists, and a snake turns at every listed line.
+- Numbers that a sheet leaves out are taken as skipped positions, unless the trees say otherwise.
+- A row is placed if its position is 20 times likelier than any other. It needs 1,000 times if its
+  variety or girth contradicts that position.
+- A known walk doesn't force rows in. Those that don't fit it are still withheld.
+- A line in the walks file that matches no sheet is ignored.
+- A `dead` or `gap` row ends the tree, even if a thick trunk is found there later. If the row has
+  pods, it's that tree's last harvest.
+- A skipped tree is `missing`, and not `dead`. `standing` only means that no placed sheet says
+  otherwise, so read it with `last_seen`, which is the planting year for a tree with no rows.
+- A new tree is `unconfirmed` if it follows a skipped or withheld year, a lasting change of variety
+  or a thinner girth, and its trunk is unmeasured or thin enough for a seedling.
+- A withheld census before a tree's first harvest doesn't cost it the map's identity.
+- The map's tree is taken to be planted before that year's census. Earlier rows are another tree's.
+- A tree's variety is the map's, or else the first that was written. harvests.csv has each row's own.
+- Each run works from all of its input. More sheets can move a row, or change the year in a
+  replacement's id, so import the records once the held sheets are settled.

@@ -106,9 +106,30 @@ test "nothing is overwritten" with scenarios {
 }
 
 test "whatever fails, all of the records are saved or none" with scenarios {
+  set_time_limit(120s)
   with_tool(() => check_all_or_nothing(convert))
 }
 
 test "two runs at once don't mix their records" with scenarios {
   with_tool(() => check_concurrent(convert, "--map map.csv --out records 2019.csv"))
+}
+
+const example = embed "../example/"
+
+test "the example in the README" with scenarios {
+  with_tool(() => {
+    for (name, contents) in example { write_file(name, contents) }
+    expect run_command(convert).stdout == """
+      North 2019: top-left-rows-straight, 0 gaps skipped
+      North 2020: bottom-right-rows-snake, 2 gaps skipped
+      River 2019: held back, as it fits both top-left-rows-straight and top-right-rows-straight
+      River 2020: held back, as it fits both top-left-rows-straight and top-right-rows-straight
+      trees: 15 on the map + 1 new = 16
+      rows: 22 placed + 8 withheld = 30
+      pods: 478 placed + 127 withheld = 605
+
+      """
+    expect run_command("--map map.csv --walks walks.csv --out settled 2019.csv 2020.csv").stdout
+      .ends_with("pods: 605 placed + 0 withheld = 605\n")
+  })
 }

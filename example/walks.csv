@@ -1,0 +1,2 @@
+plot,year,walk
+River,2019,top-left-rows-snake
