@@ -133,3 +133,141 @@ test "the example in the README" with scenarios {
       .ends_with("pods: 605 placed + 0 withheld = 605\n")
   })
 }
+
+const east_varieties: List<Text> = ["Amelonado", "ICS 1", "IMC 67", "SCA 6", "PA 150", "UF 613"]
+
+// The sheets of six grown trees from 2019 on, with a year for each of the second tree's girths.
+fn east_sheets(girths: [Str]) -> Text {
+  var text: Text = header
+  for age, second in girths {
+    for at, first_girth in [40, 50, 60, 45, 55, 35] {
+      girth = if at == 1 { "{second}" } else { "{first_girth + age}" }
+      text.add("East,{2019 + age},{at + 1},{east_varieties[at]},{girth},{10 * age + at + 11},\n")
+    }
+  }
+
+  text
+}
+
+// Expects every sheet to be placed, and returns the totals that are printed after them.
+fn convert_east(sheets: Str) -> Text {
+  var map = "plot,row,position,variety,planted\n", placed = ""
+  for at, variety in east_varieties { map.add("East,1,{at + 1},{variety},2000\n") }
+  for age in 0..sheets.count("East") / east_varieties.size {
+    placed.add("East {2019 + age}: top-left-rows-straight, 0 gaps skipped\n")
+  }
+
+  write_file("map.csv", map)
+  write_file("sheets.csv", sheets)
+  run = run_command("--map map.csv --out records sheets.csv")
+  expect run.exit_code == 0 and run.stdout.starts_with(placed)
+  run.stdout[placed.size..]
+}
+
+// The lines of a saved file, after its header, that contain `word`.
+fn saved_lines(file: Str, word: Str = "") -> List<Text> {
+  text = read_file("records/{file}") else panic("{file} wasn't saved")
+  text.lines()[1..].filter(line => line.contains(word)).map(line => "{line}")
+}
+
+test "a miswritten first girth is withheld" with scenarios {
+  with_tool(() => {
+    expect convert_east(east_sheets(["500", "51", "52"])) == """
+      trees: 6 on the map + 0 new = 6
+      rows: 17 placed + 1 withheld = 18
+      pods: 411 placed + 12 withheld = 423
+
+      """
+    expect saved_lines("withheld.csv")
+      == ["odd_girth,East,2019,12,500.0,ICS 1,alive,2,sheets.csv,3"]
+  })
+}
+
+test "a miswritten last girth is withheld" with scenarios {
+  with_tool(() => {
+    expect convert_east(east_sheets(["50", "51", "25.2"])) == """
+      trees: 6 on the map + 0 new = 6
+      rows: 17 placed + 1 withheld = 18
+      pods: 391 placed + 32 withheld = 423
+
+      """
+    expect saved_lines("withheld.csv")
+      == ["odd_girth,East,2021,32,25.2,ICS 1,alive,2,sheets.csv,15"]
+  })
+}
+
+test "a year after the last measure, 11.0 cm is a seedling and 11.1 is a slip" with scenarios {
+  with_tool(() => {
+    sheets = east_sheets(["50", "51", "11.0"])
+    expect convert_east(sheets.replace("11.0,32", "11.0,0").replace("57,35", "11.1,1")) == """
+      trees: 6 on the map + 1 new = 7
+      rows: 17 placed + 1 withheld = 18
+      pods: 356 placed + 1 withheld = 357
+
+      """
+    expect saved_lines("trees.csv", "p2-2021")
+      == ["East-r1-p2-2021,East,1,2,ICS 1,thinner_trunk,2021,2021,standing,,East-r1-p2,0"]
+  })
+}
+
+test "a row with no girth is placed after a miswritten first girth" with scenarios {
+  with_tool(() => {
+    expect convert_east(east_sheets(["500", "", "52", "53"])) == """
+      trees: 6 on the map + 0 new = 6
+      rows: 23 placed + 1 withheld = 24
+      pods: 672 placed + 12 withheld = 684
+
+      """
+  })
+}
+
+test "a row with no girth is placed before a miswritten last girth" with scenarios {
+  with_tool(() => {
+    expect convert_east(east_sheets(["50", "51", "", "25.3"])) == """
+      trees: 6 on the map + 0 new = 6
+      rows: 23 placed + 1 withheld = 24
+      pods: 642 placed + 42 withheld = 684
+
+      """
+  })
+}
+
+test "two measures can't settle an impossible drop" with scenarios {
+  with_tool(() => {
+    expect convert_east(east_sheets(["50", "25.1"])) == """
+      trees: 6 on the map + 1 new = 7
+      rows: 12 placed + 0 withheld = 12
+      pods: 222 placed + 0 withheld = 222
+
+      """
+    expect saved_lines("trees.csv", "p2-2020")
+      == ["East-r1-p2-2020,East,1,2,ICS 1,unconfirmed,2020,2020,standing,,East-r1-p2,22"]
+  })
+}
+
+test "an impossible drop that lasts is an unconfirmed tree" with scenarios {
+  with_tool(() => {
+    expect convert_east(east_sheets(["50", "51", "30", "31"])) == """
+      trees: 6 on the map + 1 new = 7
+      rows: 24 placed + 0 withheld = 24
+      pods: 684 placed + 0 withheld = 684
+
+      """
+    expect saved_lines("trees.csv", "p2-2021")
+      == ["East-r1-p2-2021,East,1,2,ICS 1,unconfirmed,2021,2022,standing,,East-r1-p2,74"]
+  })
+}
+
+test "a tree that's marked as replanted is new, however thick it is" with scenarios {
+  with_tool(() => {
+    sheets = east_sheets(["50", "51", "25.2"])
+    expect convert_east(sheets.replace("25.2,32,", "25.2,32,replanted")) == """
+      trees: 6 on the map + 1 new = 7
+      rows: 18 placed + 0 withheld = 18
+      pods: 423 placed + 0 withheld = 423
+
+      """
+    expect saved_lines("trees.csv", "p2-2021")
+      == ["East-r1-p2-2021,East,1,2,ICS 1,marked,2021,2021,standing,,East-r1-p2,32"]
+  })
+}
