@@ -70,6 +70,21 @@ spec fn all_predate(retired: [Tree], current: Tree?, year: Year) -> Bool {
   every tree in retired { tree.predates(year) }
 }
 
+// Whether `tree` began thin enough to have been planted since `previous` was last measured.
+spec fn began_as_seedling(tree: Tree, previous: Tree) -> Bool {
+  first = tree.harvests.first() else return false
+  girth = first.girth else return false
+  every row in previous.harvests {
+    if row.girth is not none { girth <= 50 + 60 * (first.year - row.year) }
+  }
+}
+
+spec fn thinner_trunks_are_seedlings(found: [Tree]) -> Bool {
+  every i in 0..found.size {
+    if found[i].origin is :thinner_trunk { i > 0 and began_as_seedling(found[i], found[i - 1]) }
+  }
+}
+
 pub fn trace(timeline: [Event]) -> History {
   // A spot has at most one row a year.
   require every j in 0..timeline.size {
@@ -84,6 +99,9 @@ pub fn trace(timeline: [Event]) -> History {
   claim every event in timeline {
     if event is :row(mark) and mark.status is not :alive { none_spans(result.trees, mark) }
   }
+
+  // A trunk too thick to be a seedling is never a sure replacement on its girth alone.
+  claim thinner_trunks_are_seedlings(result.trees)
 
   var history = History {}, current: Tree? = none
   var has_lost_sight = false  // Whether a census has missed the current tree since its last row.

@@ -88,3 +88,44 @@ test "each tree's fate is recorded" {
       .map(tree => tree.fate)
     == [:replaced(2020), :standing]
 }
+
+// A step from one measure of a grown tree to the next, maybe with a row that has no girth between.
+data Step { growth: Growth, has_blank: Bool }
+type Growth = Int where 0 <= it <= 30
+type Steps = List<Step> where 2 <= it.size <= 6
+type GrownGirth = Int where 600 <= it <= 1200
+
+// This is over 17 cm, which is the most that a seedling has two years on.
+type NoSeedling = Int where 170 < it <= 12_000
+
+test "no one miswritten girth splits a grown tree, unless it looks like a seedling's" (
+  start: GrownGirth,
+  steps: Steps,
+  miswritten: NoSeedling,
+) {
+  for slip_at in 0..=steps.size {
+    var timeline: List<Event> = [
+      planted(),
+      seen(2019, if slip_at == 0 { miswritten } else { start }),
+    ]
+    var year: Year = 2019, girth: Girth = start
+    for at, step in steps {
+      if step.has_blank {
+        year += 1
+        timeline.push(seen(year, none))
+      }
+
+      year += 1
+      girth += step.growth
+      timeline.push(seen(year, if slip_at == at + 1 { miswritten } else { girth }))
+    }
+
+    history = trace(timeline)
+    expect history.trees.map(tree => tree.origin) == [:map]
+
+    // Every true measure is kept. A slip at either end costs no row but its own.
+    held = history.withheld.map(((held_row, _)) => held_row.girth)
+    expect held.all(held_girth => held_girth is none or held_girth == miswritten)
+    if slip_at == 0 or slip_at == steps.size { expect held.is_empty() or held == [miswritten] }
+  }
+}
