@@ -3,6 +3,7 @@ import ./cells { Name, Year }
 import ./planting { Planting }
 import ./reasons { Reason }
 import ./sheets { Row }
+import ./slips
 import ./trees { Origin, Tree }
 import ./trunks { Measure }
 
@@ -70,13 +71,16 @@ spec fn all_predate(retired: [Tree], current: Tree?, year: Year) -> Bool {
   every tree in retired { tree.predates(year) }
 }
 
-// Whether `tree` began thin enough to have been planted since `previous` was last measured.
-spec fn began_as_seedling(tree: Tree, previous: Tree) -> Bool {
-  first = tree.harvests.first() else return false
-  girth = first.girth else return false
-  every row in previous.harvests {
-    if row.girth is not none { girth <= 50 + 60 * (first.year - row.year) }
+// Whether the row's trunk is thin enough to have been planted since `previous` was last measured.
+spec fn is_seedling(row: Row, previous: Tree) -> Bool {
+  girth = row.girth else return false
+  every earlier in previous.harvests {
+    if earlier.girth is not none { girth <= 50 + 60 * (row.year - earlier.year) }
   }
+}
+
+spec fn began_as_seedling(tree: Tree, previous: Tree) -> Bool {
+  tree.harvests.size > 0 and is_seedling(tree.harvests[0], previous)
 }
 
 spec fn thinner_trunks_are_seedlings(found: [Tree]) -> Bool {
@@ -85,14 +89,22 @@ spec fn thinner_trunks_are_seedlings(found: [Tree]) -> Bool {
   }
 }
 
-pub fn trace(timeline: [Event]) -> History {
-  // A spot has at most one row a year.
-  require every j in 0..timeline.size {
+// A spot has at most one row a year.
+fn has_rows_in_order(timeline: [Event]) -> Bool {
+  every j in 0..timeline.size {
     every i in 0..j {
-      if timeline[i] is :row(earlier) and timeline[j] is :row(later) { earlier.year < later.year }
+      not (timeline[i] is :row(earlier)
+        and timeline[j] is :row(later)
+        and earlier.year >= later.year)
     }
   }
+}
 
+// The girth of this year is a tree's first or last, and was miswritten.
+type EndSlip { year: Year }
+
+pub fn trace(timeline: [Event]) -> History {
+  require has_rows_in_order(timeline)
   claim result.pods() == pods_along(timeline)
 
   // No tree has harvests from both sides of a death or a replanting at its spot.
@@ -103,11 +115,39 @@ pub fn trace(timeline: [Event]) -> History {
   // A trunk too thick to be a seedling is never a sure replacement on its girth alone.
   claim thinner_trunks_are_seedlings(result.trees)
 
+  // A slip has already swayed the rows before it when it's found, so they're all judged again.
+  var end_slips = List<Year>()
+  loop {
+    return trace_without(end_slips, timeline) catch slip {
+      end_slips.push(slip.year)
+      continue
+    }
+  }
+}
+
+// Withholds the rows of the years in `end_slips`, and judges the others as if those had never been
+// written. Fails if it finds another such row.
+fn trace_without(end_slips: [Year], timeline: [Event]) -> History {
+  proved require has_rows_in_order(timeline)
+  claim if succeeds { result.pods() == pods_along(timeline) }
+  claim if succeeds {
+    every event in timeline {
+      if event is :row(mark) and mark.status is not :alive { none_spans(result.trees, mark) }
+    }
+  }
+
+  claim if succeeds { thinner_trunks_are_seedlings(result.trees) }
+
   var history = History {}, current: Tree? = none
   var has_lost_sight = false  // Whether a census has missed the current tree since its last row.
   for at, event in timeline {
     invariant history.pods() + pods_on(current) == pods_along(timeline[..at])
     invariant if current is some(tree) { tree.has_not_died() }
+    invariant thinner_trunks_are_seedlings(history.trees)
+    invariant if current is some(tree) and tree.origin is :thinner_trunk {
+      history.trees.last() is some(previous) and began_as_seedling(tree, previous)
+    }
+
     invariant every i in 0..at {
       if timeline[i] is :row(mark) and mark.status is not :alive {
         none_spans(history.trees, mark) and if current is some(tree) { is_wholly_after(tree, mark) }
@@ -135,8 +175,19 @@ pub fn trace(timeline: [Event]) -> History {
       }
       // Until a tree has a harvest, a withheld census is no different from one never taken.
       :unknown(_) => if current is some(tree) and tree.harvests.size > 0 { has_lost_sight = true }
+      :row(row) if end_slips.has(row.year) => {
+        // Its mark still counts.
+        if row.status is :replanted {
+          history.retire(current.take(), :replaced(row.year))
+          current = Tree.marked(row.year)
+          has_lost_sight = false
+        }
+
+        history.file(edit current, row, :withhold(:odd_girth))
+      }
       :row(row) => {
-        verdict = judge(current, has_lost_sight, row, timeline[at + 1..])
+        ahead = rows_ahead(row, timeline[at + 1..], end_slips)
+        verdict = judge(current, has_lost_sight, row, ahead)
         history.file(edit current, row, verdict)
         has_lost_sight = verdict is :withhold(_)
       }
@@ -184,18 +235,29 @@ fn History.retire(edit self, take current: Tree?, fate: trees.Fate) {
 
 // Decides whose row this is. Where it could be the old tree's or a replacement's, it's never given
 // to the old tree, since two identities can be joined later but mixed harvests can't be parted.
-fn judge(current: Tree?, has_lost_sight: Bool, row: Row, later: [Event]) -> Verdict {
-  claim if result is :same_tree { current is some(same) and same.could_have(row) }
+fn judge(current: Tree?, has_lost_sight: Bool, row: Row, ahead: [Row]) -> Verdict fails EndSlip {
+  claim if succeeds and result is :same_tree { current is some(same) and same.could_have(row) }
+  claim if succeeds and result is :new_tree(:thinner_trunk) {
+    current is some(previous) and is_seedling(row, previous)
+  }
 
   if row.is_gap() { return :gap }
   if row.status is :replanted { return :new_tree(:marked) }
   tree = current else return :new_tree(:filled_gap)
 
-  ahead = rows_ahead(row, later)
-  next_trunk = ahead.filter_map(next => trunks.measure(next)).first()
+  next_trunks = ahead.filter_map(next => trunks.measure(next))
+  next_trunk = next_trunks.first()
   own_trunk = trunks.measure(row)
   if own_trunk is some(trunk) {
-    if is_slip(tree.last_measure(), trunk, next_trunk) { return :withhold(:odd_girth) }
+    if slips.is_middle_slip(tree.last_measure(), trunk, next_trunk) { return :withhold(:odd_girth) }
+    if tree.is_impossible_drop(trunk) {
+      if slips.find_end_slip(tree.measures(), trunk, next_trunks) is some(year) {
+        fail EndSlip { year }
+      }
+
+      return :new_tree(:unconfirmed)
+    }
+
     if tree.has_outgrown(trunk) { return :new_tree(:thinner_trunk) }
   } else if next_trunk is some(trunk) and tree.has_outgrown(trunk) {
     // The tree was replaced before the next measure, but that may be before or after this row.
@@ -211,7 +273,7 @@ fn judge(current: Tree?, has_lost_sight: Bool, row: Row, later: [Event]) -> Verd
 }
 
 // Returns the rows after this one, for as long as nothing says that its tree has gone.
-fn rows_ahead(row: Row, later: [Event]) -> List<Row> {
+fn rows_ahead(row: Row, later: [Event], end_slips: [Year]) -> List<Row> {
   var rows = List<Row>()
   if row.status is :dead { return rows }
   for event in later {
@@ -220,21 +282,13 @@ fn rows_ahead(row: Row, later: [Event]) -> List<Row> {
       :skipped(_) | :unknown(_) => {}
       :row(next) => {
         if next.is_gap() or next.status is :replanted { break }
-        rows.push(next)
+        if not end_slips.has(next.year) { rows.push(next) }
         if next.status is :dead { break }
       }
     }
   }
 
   rows
-}
-
-// Whether the measures on either side of this one agree with each other, and neither with it.
-fn is_slip(previous: Measure?, trunk: Measure, next: Measure?) -> Bool {
-  (some(before), some(after)) = (previous, next) else return false
-  trunks.is_steady(before, after)
-    and not trunks.is_steady(before, trunk)
-    and not trunks.is_steady(trunk, after)
 }
 
 // A variety that's back to the old one at its next mention was only a slip of the pen.

@@ -78,6 +78,92 @@ test "a misplaced decimal point doesn't split a tree" {
     == "map [2019, 2021], odd_girth 2020"
 }
 
+test "a thinner trunk is a sure replacement only if a seedling could have grown to it" {
+  expect story([planted(), seen(2019, 500), seen(2020, 110)]) == "map [2019], thinner_trunk [2020]"
+  expect story([planted(), seen(2019, 500), seen(2020, 111)]) == "map [2019], unconfirmed [2020]"
+
+  // The years are counted from the last measure, and not from the last row.
+  expect story([planted(), seen(2019, 500), seen(2020, none), seen(2021, 170)])
+    == "map [2019], thinner_trunk [2021], unclear_tree 2020"
+  expect story([planted(), seen(2019, 500), seen(2020, none), seen(2021, 171)])
+    == "map [2019], unconfirmed [2021], unclear_tree 2020"
+}
+
+// The story of the map's tree, with these girths from 2019 on.
+fn story_of(girths: [Girth?]) -> Text {
+  story([planted()] + List.filled_by(girths.size, at => seen(Year(2019 + at), girths[at])))
+}
+
+test "a slip is withheld at either end of a tree's measures, or at both" {
+  expect story_of([none, 5000, none, 510, 520]) == "map [2019, 2021, 2022, 2023], odd_girth 2020"
+  expect story_of([500, 510, 520, 252, none]) == "map [2019, 2020, 2021, 2023], odd_girth 2022"
+  expect story_of([5000, 510, 520, 252]) == "map [2020, 2021], odd_girth 2019, odd_girth 2022"
+  expect story_of([500, 5100, 520, 252]) == "map [2019, 2021], odd_girth 2020, odd_girth 2022"
+}
+
+test "an impossible drop that no two measures settle starts an unconfirmed tree" {
+  expect story_of([5000, 510, 700]) == "map [2019], unconfirmed [2020, 2021]"
+  expect story_of([400, 510, 252]) == "map [2019, 2020], unconfirmed [2021]"
+  expect story_of([500, 510, 520, 300, 310]) == "map [2019, 2020, 2021], unconfirmed [2022, 2023]"
+  expect story_of([500, 510, 300, 200])
+    == "map [2019, 2020], unconfirmed [2021], unconfirmed [2022]"
+  expect story_of([500, 510, 300, 31, 320])
+    == "map [2019, 2020], unconfirmed [2021, 2023], odd_girth 2022"
+}
+
+test "of a drop that came by degrees, the end that's out of line is withheld" {
+  expect story_of([500, 380, 370]) == "map [2020, 2021], odd_girth 2019"
+  expect story_of([500, 400, 390, 370]) == "map [2020, 2021, 2022], odd_girth 2019"
+  expect story_of([500, 490, 480, 370]) == "map [2019, 2020, 2021], odd_girth 2022"
+}
+
+test "each tree at a spot has its own first and last measure" {
+  expect story_of([500, 510, 252, 40]) == "map [2019, 2020], thinner_trunk [2022], odd_girth 2021"
+  expect story_of([500, 510, 900, 200, 210]) == "map [2019, 2020, 2021], unconfirmed [2022, 2023]"
+  expect story_of([500, 510, 300, 200, 210])
+    == "map [2019, 2020], unconfirmed [2022, 2023], odd_girth 2021"
+  expect story([planted(), gap(2018), seen(2019, 900), seen(2020, 120), seen(2021, 150)])
+    == "map [], filled_gap [2020, 2021], odd_girth 2019"
+}
+
+test "a withheld first girth doesn't hide a tree that's too thin for its age" {
+  expect story_of([none, 500, 120, 150])
+    == "map [], thinner_trunk [2021, 2022], unclear_tree 2019, odd_girth 2020"
+}
+
+test "measures aren't compared across a mark" {
+  mark = each(gap(2021), seen(2021, none, status: :dead), seen(2021, none, status: :replanted))
+  expect trace([planted(), seen(2019, 5000), seen(2020, 510), mark, seen(2022, 530)]).withheld == []
+  expect story([
+    planted(),
+    seen(2018, 500),
+    seen(2019, 510),
+    seen(2020, 252),
+    mark,
+    seen(2022, 270),
+  ]).ends_with("2022], odd_girth 2020")
+}
+
+test "the mark on a withheld slip still parts two trees" {
+  died = [planted(), seen(2019, 500), seen(2020, 510), seen(2021, 252, status: :dead)]
+  expect trace(died).trees.map(tree => tree.fate) == [:dead(2021)]
+  expect story(copy died + [seen(2022, none)])
+    == "map [2019, 2020], filled_gap [2022], odd_girth 2021"
+
+  marked = seen(2020, 900, status: :replanted)
+  replanted = [
+    planted(none),
+    seen(2018, none),
+    :skipped(2019),
+    marked,
+    seen(2021, 120),
+    seen(2022, 150),
+  ]
+  expect story(replanted) == "map [2018], marked [2021, 2022], odd_girth 2020"
+  expect trace(replanted).trees.map(tree => (tree.since, tree.fate))
+    == [(none, :replaced(2020)), (2020, :standing)]
+}
+
 test "each tree's fate is recorded" {
   history =
     trace([planted(), gap(2018), seen(2019, 90), seen(2020, 30), :skipped(2021), :skipped(2022)])
@@ -128,4 +214,43 @@ test "no one miswritten girth splits a grown tree, unless it looks like a seedli
     expect held.all(held_girth => held_girth is none or held_girth == miswritten)
     if slip_at == 0 or slip_at == steps.size { expect held.is_empty() or held == [miswritten] }
   }
+}
+
+// What a census may say of a tree, short of measuring it.
+type Unmeasured = blank | other_variety | skipped | unknown
+type UnmeasuredYears = List<Unmeasured> where it.size <= 2
+
+test "the other rows are judged as if a slip at either end had never been written" (
+  between: [UnmeasuredYears; 4],
+  is_first: Bool,
+  has_wrong_variety: Bool,
+) {
+  girths: [Girth; 3] = if is_first { [5000, 510, 520] } else { [500, 510, 252] }
+  slip_at = if is_first { 0 } else { 2 }
+  var timeline: List<Event> = [planted()], without: List<Event> = [planted()], year: Year = 2010
+  for at, years in between {
+    for unmeasured in years {
+      year += 1
+      event: Event = match unmeasured {
+        :blank => seen(year, none)
+        :other_variety => seen(year, none, "Y")
+        :skipped => :skipped(year)
+        :unknown => :unknown(year)
+      }
+
+      timeline.push(event)
+      without.push(event)
+    }
+
+    girth = girths.get(at) else break
+    year += 1
+    timeline.push(seen(year, girth, if at == slip_at and has_wrong_variety { "Y" } else { "X" }))
+    if at != slip_at { without.push(seen(year, girth)) }
+  }
+
+  found = trace(timeline)
+  expected = trace(without)
+  expect found.trees == expected.trees
+  expect found.withheld.map(((held, reason)) => (held.girth, reason))
+    == [(girths[slip_at], :odd_girth)]
 }

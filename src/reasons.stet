@@ -11,6 +11,6 @@ pub table Reason  | explanation: Str {
   // These hold back one row.
   unsure_position | "it could be on either side of a skipped gap"
   out_of_step     | "it's in a stretch of rows that contradict the map or the other years"
-  odd_girth       | "its girth is out of line with the years on both sides"
+  odd_girth       | "its girth is out of line with the tree's other measures"
   unclear_tree    | "it could be the old tree's or its replacement's"
 }

@@ -9,7 +9,7 @@ pub type Origin =
   | map            // It's on the planting map.
   | marked         // A recorder marked it as replanted.
   | filled_gap     // It was found where no tree was standing.
-  | thinner_trunk  // It's too thin to be the tree that was here.
+  | thinner_trunk  // It's too thin to be the tree that was here, and could be a seedling.
   | unconfirmed    // It may be the tree that was here, but the sheets can't show that.
 
 // What became of a tree. The year is the first in which it's known to be gone.
@@ -48,6 +48,9 @@ pub fn Tree.found(origin: Origin, row: Row) -> Tree {
   Tree { origin, since: row.year, variety: row.variety, harvests: [row] }
 }
 
+// A replacement that's known only from the mark on a row that's withheld.
+pub fn Tree.marked(year: Year) -> Tree { Tree { origin: :marked, since: year, variety: none } }
+
 pub spec fn Tree.predates(self, year: Year) -> Bool {
   every row in @harvests { row.year < year }
 }
@@ -76,6 +79,15 @@ pub fn Tree.has_outgrown(self, trunk: Measure) -> Bool {
   if @last_measure() is not none { return @was_much_thicker_than(trunk.girth) }
   @since is some(since) and trunk.is_too_thin_for(since)
 }
+
+// Whether this trunk is too thin to be the tree's, and yet too thick for a seedling that was
+// planted since the tree was last measured.
+pub fn Tree.is_impossible_drop(self, trunk: Measure) -> Bool {
+  last = @last_measure() else return false
+  @was_much_thicker_than(trunk.girth) and not trunk.could_date_from(last.year)
+}
+
+pub fn Tree.measures(self) -> List<Measure> { @harvests.filter_map(row => trunks.measure(row)) }
 
 pub fn Tree.last_measure(self) -> Measure? {
   trunks.measure(try @harvests.last_where(row => row.girth is not none))
