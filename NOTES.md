@@ -8,6 +8,10 @@
 - A seedling "always" gets a new identity, but some replacements leave no sign on the sheets. Where
   there's a doubtful sign, the tree gets a new identity. Where there's none, it keeps the old one.
 - Do recorders write `replanted` only in a seedling's first year? Each such row starts a new tree.
+- What if the slip behind an impossible drop is on a `dead` or `replanted` row? I withhold the row
+  and keep its mark, so it still ends the tree or starts a `marked` one. Its variety doesn't count.
+- Is a girth a tree's last if an unmarked seedling follows it? I say so: of 50, 51, 25.2 and 4 cm,
+  the 25.2 is withheld, and the 4 is a `thinner_trunk`.
 
 ## Rules that must always hold
 1. No tree receives two rows from the same census.
@@ -16,6 +20,7 @@
    before it.
 4. A sheet that fits two walking patterns about equally well is held back, and never guessed at.
 5. A run writes all of its records or none, and never overwrites a file.
+6. A trunk too thick to be a seedling is never reported as a sure replacement on its girth alone.
 
 ## Other rules
 - The first mistake in any file stops the run, and nothing is saved.
@@ -34,6 +39,13 @@
   otherwise, so read it with `last_seen`, which is the planting year for a tree with no rows.
 - A new tree is `unconfirmed` if it follows a skipped or withheld year, a lasting change of variety
   or a thinner girth, and its trunk is unmeasured or thin enough for a seedling.
+- A tree's first girth is the slip behind an impossible drop only if no other is that thick. If
+  either end could be the slip, it's the last where the first two measures agree, and else the first.
+- The measures before a girth are those that its tree was given. The measures after it are those
+  that were written, even if one turns out to be a slip between two that agree.
+- A tree with no girth is judged by its age, even if that's because its first was withheld. So 50,
+  12 and 15 cm for a tree of twenty years is an `odd_girth` and then a `thinner_trunk`.
+- A row that's withheld as `odd_girth` still counts in working out the walks and the positions.
 - A withheld census before a tree's first harvest doesn't cost it the map's identity.
 - The map's tree is taken to be planted before that year's census. Earlier rows are another tree's.
 - A tree's variety is the map's, or else the first that was written. harvests.csv has each row's own.
