@@ -103,8 +103,14 @@ fn has_rows_in_order(timeline: [Event]) -> Bool {
 // The girth of this year is a tree's first or last, and was miswritten.
 type EndSlip { year: Year }
 
+// How many years could still turn out to have a slip.
+spec fn years_left(end_slips: [Year]) -> Int {
+  range_list(1000, 10_000).count(year => every slip in end_slips { slip != year })
+}
+
 pub fn trace(timeline: [Event]) -> History {
   require has_rows_in_order(timeline)
+  claim terminates
   claim result.pods() == pods_along(timeline)
 
   // No tree has harvests from both sides of a death or a replanting at its spot.
@@ -118,7 +124,15 @@ pub fn trace(timeline: [Event]) -> History {
   // A slip has already swayed the rows before it when it's found, so they're all judged again.
   var end_slips = List<Year>()
   loop {
+    decreases years_left(end_slips)
+
     return trace_without(end_slips, timeline) catch slip {
+      proof count_differs_at(
+        range_list(1000, 10_000),
+        slip.year - 1000,
+        year => every known in end_slips { known != year },
+        year => every known in end_slips + [slip.year] { known != year },
+      )
       end_slips.push(slip.year)
       continue
     }
@@ -138,11 +152,18 @@ fn trace_without(end_slips: [Year], timeline: [Event]) -> History {
 
   claim if succeeds { thinner_trunks_are_seedlings(result.trees) }
 
+  // No slip is found twice.
+  claim if fails EndSlip(slip) { not end_slips.has(slip.year) }
+
   var history = History {}, current: Tree? = none
   var has_lost_sight = false  // Whether a census has missed the current tree since its last row.
   for at, event in timeline {
     invariant history.pods() + pods_on(current) == pods_along(timeline[..at])
     invariant if current is some(tree) { tree.has_not_died() }
+    invariant if current is some(tree) {
+      every row in tree.harvests { not end_slips.has(row.year) }
+    }
+
     invariant thinner_trunks_are_seedlings(history.trees)
     invariant if current is some(tree) and tree.origin is :thinner_trunk {
       history.trees.last() is some(previous) and began_as_seedling(tree, previous)
@@ -239,6 +260,11 @@ fn judge(current: Tree?, has_lost_sight: Bool, row: Row, ahead: [Row]) -> Verdic
   claim if succeeds and result is :same_tree { current is some(same) and same.could_have(row) }
   claim if succeeds and result is :new_tree(:thinner_trunk) {
     current is some(previous) and is_seedling(row, previous)
+  }
+
+  claim if fails EndSlip(slip) {
+    slip.year == row.year
+      or (current is some(measured) and measured.harvests.any(earlier => earlier.year == slip.year))
   }
 
   if row.is_gap() { return :gap }

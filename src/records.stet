@@ -25,6 +25,8 @@ spec fn PlotRecord.pods(self) -> Int {
 
 // The records go by the plots' names, so the order of the files makes no difference.
 pub fn convert(plots: Map<Text, Plot>, rows: [Row], known: KnownWalks = Map()) -> List<PlotRecord> {
+  claim terminates
+
   // Pod counts in placed and withheld rows add up to the source total.
   claim result.sum(record => record.pods()) == sheets.pods_in(rows)
 
