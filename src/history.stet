@@ -71,10 +71,19 @@ spec fn all_predate(retired: [Tree], current: Tree?, year: Year) -> Bool {
   every tree in retired { tree.predates(year) }
 }
 
-// Whether the row's trunk is thin enough to have been planted since `previous` was last measured.
+// Whether the row's trunk is too thin to be `previous`, and thin enough to have been planted since
+// that was last measured. If it never was, its age decides.
 spec fn is_seedling(row: Row, previous: Tree) -> Bool {
   girth = row.girth else return false
-  every earlier in previous.harvests {
+  if every earlier in previous.harvests { earlier.girth is none } {
+    return previous.since is some(since) and girth < 150 and girth < 10 * (row.year - since)
+  }
+
+  is_too_thin = any earlier in previous.harvests {
+    earlier.girth is some(was) and 4 * girth < 3 * was
+  }
+
+  is_too_thin and every earlier in previous.harvests {
     if earlier.girth is not none { girth <= 50 + 60 * (row.year - earlier.year) }
   }
 }

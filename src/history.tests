@@ -89,6 +89,55 @@ test "a thinner trunk is a sure replacement only if a seedling could have grown 
     == "map [2019], unconfirmed [2021], unclear_tree 2020"
 }
 
+test "a tree with no girth is surely replaced only by a trunk that's too thin for its age" {
+  expect story([planted(), seen(2019, 149)]) == "map [], thinner_trunk [2019]"
+  expect story([planted(), seen(2019, 150)]) == "map [2019]"
+  expect story([planted(2015), seen(2019, 39)]) == "map [], thinner_trunk [2019]"
+  expect story([planted(2015), seen(2019, 40)]) == "map [2019]"
+  expect story([planted(none), seen(2019, 0)]) == "map [2019]"
+
+  // No seedling is 14 cm around in a year, so the row before it can't go to the old tree.
+  expect story([planted(), seen(2019, none), seen(2020, 140)])
+    == "map [], thinner_trunk [2020], unclear_tree 2019"
+}
+
+// All that a census could say of a spot, with girths on both sides of a seedling's.
+fn possible_events(year: Year) -> List<Event> {
+  [
+    :skipped(year),
+    gap(year),
+    seen(year, none),
+    seen(year, none, "Y"),
+    seen(year, none, status: :replanted),
+    seen(year, 40),
+    seen(year, 140),
+    seen(year, 500),
+  ]
+}
+
+test "a sure replacement could have grown since the last harvest of a tree with no girth" {
+  var timelines: List<List<Event>> = [[planted()]], tried = 0
+  for year in 2019..2023 {
+    timelines = timelines.flat_map(start => possible_events(Year(year)).map(next => start + [next]))
+  }
+
+  for timeline in timelines {
+    found = trace(timeline).trees
+    for at in 1..found.size {
+      previous = found[at - 1]
+      if found[at].origin is not :thinner_trunk { continue }
+      if previous.harvests.any(earlier => earlier.girth is not none) { continue }
+      first = found[at].harvests[0]
+      last_seen = previous.harvests.last()?.year else previous.since
+      expect (first.girth, last_seen) is (some(girth), some(year))
+        and girth <= 50 + 60 * (first.year - year)
+      tried += 1
+    }
+  }
+
+  expect tried > 100
+}
+
 // The story of the map's tree, with these girths from 2019 on.
 fn story_of(girths: [Girth?]) -> Text {
   story([planted()] + List.filled_by(girths.size, at => seen(Year(2019 + at), girths[at])))
