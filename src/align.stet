@@ -8,11 +8,12 @@
 const miscount = 25
 
 pub type Alignment {
-  route: List<Int>,
-  unwritten: List<Int>,
+  pub readonly route: List<Int>,
+  pub readonly unwritten: List<Int>,
   // The least cost of the rows up to i, if row i has offset k, is at [i][k].
   so_far: List<List<Int>>,
 }
+  claim @so_far.size == @unwritten.size
 
 // `unwritten` says how many numbers were left out before each row. `cost(row, spot)` is how much
 // worse it is to put that row on the spot than to skip the spot.
@@ -47,8 +48,22 @@ pub fn Alignment.least_cost(self) -> Int {
 
 // Returns each row's spot in one of the cheapest ways to lay them out.
 pub fn Alignment.best_spots(self) -> List<Int> {
+  claim result.size == @unwritten.size
+  claim every spot in result { @route.has(spot) }
+
+  // No two rows share a spot.
+  claim if @route.all_distinct(spot => spot) { result.all_distinct(spot => spot) }
+
   var spots = List<Int>(), next = @route.size - @so_far.size, left_out = 0
   for row, costs in reverse @so_far {
+    invariant spots.size == @so_far.size - row
+    invariant every spot in spots { @route.has(spot) }
+    invariant if @route.all_distinct(spot => spot) {
+      spots.all_distinct(spot => spot) and every spot in spots {
+        every stop in 0..@route.size { stop >= row + next or @route[stop] != spot }
+      }
+    }
+
     totals = List.filled_by(next + 1, offset => {
       costs[offset] + if next - offset < left_out { miscount } else { 0 }
     })

@@ -26,6 +26,12 @@ pub data Fit {
   skipped: List<Int> = [],  // The spots that surely have no row.
 }
 
+pub spec fn Fit.has_one_row_per_spot(self) -> Bool {
+  every j in 0..@places.size {
+    every i in 0..j { @places[i] is :withheld(_) or @places[i] != @places[j] }
+  }
+}
+
 pub fn Fit.held_back(sheet: Sheet, reason: Reason) -> Fit {
   Fit { places: List.filled(sheet.rows.size, Place.withheld(reason)), held: reason }
 }
@@ -36,6 +42,7 @@ data Reading { walk: Walk, route: List<Int>, cost: Int, spots: List<Int> }
 // `timelines` has what's known so far about each spot.
 pub fn fit_sheet(sheet: Sheet, spots: [Spot], timelines: [List<Event>]) -> Fit {
   require sheet.rows.size > 0, timelines.size == spots.size
+  claim result.has_one_row_per_spot()
 
   // A sheet is placed only if the rival that was found is far behind.
   claim if result.rival is some(rival) and rival.lead < 30 { result.held is not none }
@@ -71,6 +78,9 @@ pub fn fit_sheet(sheet: Sheet, spots: [Spot], timelines: [List<Event>]) -> Fit {
 
 // Withholds the rows that are astray. The gaps among and beside them are no longer sure either.
 fn Fit.withhold_astray(edit self, best: Reading, is_astray: [Bool]) {
+  claim @places.size == old @places.size
+  claim every row, place in @places { place is :withheld(_) or place == (old @places)[row] }
+
   var doubtful = Set<Int>(), next = 0  // The first row that the route hasn't reached.
   for spot in best.route {
     if best.spots.get(next) == spot {
@@ -89,6 +99,8 @@ fn lay_along(route: [Int], sheet: Sheet, evidence: Evidence) -> Alignment {
 }
 
 fn read_as(walk: Walk, sheet: Sheet, spots: [Spot], evidence: Evidence) -> Reading {
+  claim result.spots.all_distinct(spot => spot)
+
   route = walk.route(spots)
   alignment = lay_along(route, sheet, evidence)
   Reading { walk, route, cost: alignment.least_cost(), spots: alignment.best_spots() }
@@ -108,6 +120,11 @@ fn find_rival(readings: [Reading]) -> Rival? {
 // clashes with its spot needs the wider margin, or a single slip could move it into the gap next
 // door, and the other years' rows would follow it there.
 fn place_rows(sheet: Sheet, readings: [Reading], evidence: Evidence, clashes: [Int]) -> Fit {
+  claim result.held is none and result.places.size == readings[0].spots.size
+  claim every row, place in result.places {
+    place is :withheld(_) or place == :at(readings[0].spots[row])
+  }
+
   best = readings[0]
   var places = best.spots.map(spot => Place.at(spot))
   var may_have_row = List.filled(best.route.size, false)

@@ -99,7 +99,7 @@ spec fn thinner_trunks_are_seedlings(found: [Tree]) -> Bool {
 }
 
 // A spot has at most one row a year.
-fn has_rows_in_order(timeline: [Event]) -> Bool {
+pub spec fn has_rows_in_order(timeline: [Event]) -> Bool {
   every j in 0..timeline.size {
     every i in 0..j {
       not (timeline[i] is :row(earlier)
@@ -118,7 +118,7 @@ spec fn years_left(end_slips: [Year]) -> Int {
 }
 
 pub fn trace(timeline: [Event]) -> History {
-  require has_rows_in_order(timeline)
+  proved require has_rows_in_order(timeline)
   claim terminates
   claim result.pods() == pods_along(timeline)
 

@@ -56,6 +56,7 @@ pub fn convert(plots: Map<Text, Plot>, rows: [Row], known: KnownWalks = Map()) -
 }
 
 fn record_plot(plot: Plot, years: [Sheet], fits: [Fit]) -> PlotRecord {
+  proved require sheets.are_in_order(years), every found in fits { found.has_one_row_per_spot() }
   claim result.pods() == years.sum(sheet => sheets.pods_in(sheet.rows))
 
   survey.Layout { timelines, unplaced } = survey.lay_out(plot, years, fits)

@@ -53,15 +53,47 @@ pub fn Sheet.unwritten_numbers(self) -> List<Int> {
   })
 }
 
+// Whether each sheet is of one year, which is later than those of the sheets before it.
+pub spec fn are_in_order(years: [Sheet]) -> Bool {
+  every j, sheet in years {
+    (every row in sheet.rows { row.year == sheet.year })
+      and every i in 0..j { years[i].year < sheet.year }
+  }
+}
+
+// The runs of a list that's sorted by year each have one year, and no two have the same.
+proof fn runs_are_in_order(rows: [Row]) {
+  require every j in 0..rows.size {
+    every i in 0..j { rows[i].year <= rows[j].year }
+  }
+
+  decreases rows.size
+
+  spec runs = rows.chunks_by(row => row.year)
+  claim every j, run in runs {
+    (every row in run { row.year == run[0].year })
+      and rows[0].year <= run[0].year
+      and every i in 0..j { runs[i][0].year < run[0].year }
+  }
+
+  if rows.size > 0 { runs_are_in_order(rows[runs[0].size..]) }
+}
+
 // Sorts one plot's rows into its sheets, oldest first.
 pub fn by_year(rows: [Row], known: KnownWalks) -> List<Sheet> {
+  claim are_in_order(result)
   claim result.sum(sheet => pods_in(sheet.rows)) == pods_in(rows)
 
   sorted = rows.sorted_by(row => (row.year, row.number))
   runs = sorted.chunks_by(row => row.year)
   proof sum_by_pieces(sorted, runs, row => pods_of(row))
+  proof runs_are_in_order(sorted)
   var found = List<Sheet>()
-  for run in runs {
+  for at, run in runs {
+    invariant found.size == at and every i in 0..at {
+      found[i].year == runs[i][0].year and identical(found[i].rows, runs[i])
+    }
+
     year = run[0].year
     found.push(Sheet { year, rows: copy run, known_walk: known.get((run[0].plot.key, year)) })
   }

@@ -12,6 +12,9 @@ const max_sweeps = 8
 // Returns a fit for each sheet. The sweeps go forward and backward through the years in turn, since
 // the girths on one placed sheet can settle the sheets before it as well as those after it.
 pub fn fit_all(plot: Plot, years: [Sheet]) -> List<Fit> {
+  proved require sheets.are_in_order(years)
+  claim every found in result { found.has_one_row_per_spot() }
+
   var fits = years.map(sheet => Fit.held_back(sheet, :two_patterns))
   var is_stale = List.filled(years.size, true)
   for sweep in 0..max_sweeps {
@@ -38,19 +41,39 @@ pub spec fn Layout.pods(self) -> Int {
   @timelines.sum(timeline => history.pods_along(timeline)) + history.withheld_pods(@unplaced)
 }
 
+pub spec fn Layout.is_in_order(self) -> Bool {
+  every timeline in @timelines { history.has_rows_in_order(timeline) }
+}
+
+spec fn ends_before(timeline: [Event], year: Int) -> Bool {
+  every event in timeline {
+    if event is :row(row) { row.year < year }
+  }
+}
+
+spec fn Layout.ends_before(self, year: Int) -> Bool {
+  every timeline in @timelines { ends_before(timeline, year) }
+}
+
 pub fn lay_out(plot: Plot, years: [Sheet], fits: [Fit]) -> Layout {
   require fits.size == years.size
+  proved require sheets.are_in_order(years), every found in fits { found.has_one_row_per_spot() }
   claim result.timelines.size == plot.spots.size
+  claim result.is_in_order()
   claim result.pods() == years.sum(sheet => sheets.pods_in(sheet.rows))
 
   var layout = Layout { timelines: List.filled(plot.spots.size, List<Event>()) }
   for at, sheet in years {
     invariant layout.pods() == years[..at].sum(done => sheets.pods_in(done.rows))
+    invariant layout.is_in_order()
+    invariant if at < years.size { layout.ends_before(years[at].year) }
 
     layout.add_sheet(sheet, fits[at])
   }
 
   for at, spot in plot.spots {
+    invariant layout.is_in_order()
+
     if spot.planting is some(planted) { add_planting(edit layout.timelines[at], planted) }
   }
 
@@ -58,11 +81,20 @@ pub fn lay_out(plot: Plot, years: [Sheet], fits: [Fit]) -> Layout {
 }
 
 fn Layout.add_sheet(edit self, sheet: Sheet, fitted: Fit) {
+  proved require fitted.has_one_row_per_spot(), every row in sheet.rows { row.year == sheet.year }
+  proved require @is_in_order() and @ends_before(sheet.year)
+  claim @is_in_order() and @ends_before(sheet.year + 1)
   claim @timelines.size == old @timelines.size
   claim @pods() == (old self).pods() + sheets.pods_in(sheet.rows)
 
   for at, row in sheet.rows {
     invariant @pods() == (old self).pods() + sheets.pods_in(sheet.rows[..at])
+    invariant @is_in_order() and @ends_before(sheet.year + 1)
+    invariant every i in at..fitted.places.size {
+      if fitted.places[i] is :at(spot) and 0 <= spot < @timelines.size {
+        ends_before(@timelines[spot], sheet.year)
+      }
+    }
 
     match fitted.places[at] {
       :at(spot) => @timelines[spot].push(:row(row))
@@ -73,6 +105,7 @@ fn Layout.add_sheet(edit self, sheet: Sheet, fitted: Fit) {
   skipped = Set.of(fitted.skipped)
   for spot in 0..@timelines.size {
     invariant @pods() == (old self).pods() + sheets.pods_in(sheet.rows)
+    invariant @is_in_order() and @ends_before(sheet.year + 1)
 
     if @timelines[spot].last()?.year() == sheet.year { continue }
     @timelines[spot].push(
@@ -83,6 +116,7 @@ fn Layout.add_sheet(edit self, sheet: Sheet, fitted: Fit) {
 
 // A tree is taken to be planted before that year's census, or before all of them if it has no year.
 fn add_planting(edit timeline: List<Event>, planted: Planting) {
+  claim if history.has_rows_in_order(old timeline) { history.has_rows_in_order(timeline) }
   claim history.pods_along(timeline) == history.pods_along(old timeline)
 
   earlier = timeline.count(

@@ -34,9 +34,19 @@ pub fn all() -> List<Walk> {
 
 // Returns the indexes of the spots in the order in which this walk passes them.
 pub fn Walk.route(self, spots: [Spot]) -> List<Int> {
+  // Every spot is passed once.
+  claim is_permutation(result, range_list(0, spots.size))
+  claim result.size == spots.size and result.all_distinct(spot => spot)
+  claim every spot in result { 0 <= spot < spots.size }
+
   var order = List.filled_by(spots.size, index => index), route = List<Int>()
+  prove identical(order, range_list(0, spots.size))
   order.sort_by(index => @line_and_step(spots[index]))
-  for count, line in order.chunks_by(index => @line_and_step(spots[index]).0) {
+  prove is_permutation(order, range_list(0, spots.size))
+  lines = order.chunks_by(index => @line_and_step(spots[index]).0)
+  for count, line in lines {
+    invariant is_permutation(route, lines[..count].flat_map(done => done))
+
     if @turns is :snake and count % 2 == 1 {
       route.extend(line.reversed())
     } else {
@@ -44,6 +54,7 @@ pub fn Walk.route(self, spots: [Spot]) -> List<Int> {
     }
   }
 
+  prove is_permutation(route, order)
   route
 }
 
