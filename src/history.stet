@@ -29,24 +29,21 @@ pub data History {
   withheld: List<(Row, Reason)> = [],
 }
 
-pub spec fn pods_at(event: Event) -> Int {
-  if event is :row(row) { sheets.pods_of(row) } else { 0 }
+// These count how many times a row is in each place, so that claims can follow every row.
+pub spec fn copies_along(timeline: [Event], row: Row) -> Int {
+  timeline.count(event => event is :row(written) and written == row)
 }
 
-pub spec fn pods_along(timeline: [Event]) -> Int { timeline.sum(event => pods_at(event)) }
+pub spec fn withheld_rows(withheld: [(Row, Reason)]) -> List<Row> { withheld.map(held => held.0) }
 
-pub spec fn History.placed_pods(self) -> Int {
-  @trees.sum(tree => sheets.pods_in(tree.harvests)) + sheets.pods_in(@listed_gaps)
+pub spec fn History.harvests(self) -> List<Row> { @trees.flat_map(tree => tree.harvests) }
+
+pub spec fn History.copies_of(self, row: Row) -> Int {
+  @harvests().count_of(row) + @listed_gaps.count_of(row) + withheld_rows(@withheld).count_of(row)
 }
 
-pub spec fn History.pods(self) -> Int { @placed_pods() + withheld_pods(@withheld) }
-
-pub spec fn withheld_pods(withheld: [(Row, Reason)]) -> Int {
-  withheld.sum(held => sheets.pods_of(held.0))
-}
-
-spec fn pods_on(current: Tree?) -> Int {
-  if current is some(tree) { sheets.pods_in(tree.harvests) } else { 0 }
+spec fn copies_on(current: Tree?, row: Row) -> Int {
+  if current is some(tree) { tree.harvests.count_of(row) } else { 0 }
 }
 
 // `mark` is a row that says dead or replanted. Its own pods are the old tree's if it says dead.
@@ -120,7 +117,7 @@ spec fn years_left(end_slips: [Year]) -> Int {
 pub fn trace(timeline: [Event]) -> History {
   proved require has_rows_in_order(timeline)
   claim terminates
-  claim result.pods() == pods_along(timeline)
+  claim every row: Row { result.copies_of(row) == copies_along(timeline, row) }
 
   // No tree has harvests from both sides of a death or a replanting at its spot.
   claim every event in timeline {
@@ -152,7 +149,10 @@ pub fn trace(timeline: [Event]) -> History {
 // written. Fails if it finds another such row.
 fn trace_without(end_slips: [Year], timeline: [Event]) -> History {
   proved require has_rows_in_order(timeline)
-  claim if succeeds { result.pods() == pods_along(timeline) }
+  claim if succeeds {
+    every row: Row { result.copies_of(row) == copies_along(timeline, row) }
+  }
+
   claim if succeeds {
     every event in timeline {
       if event is :row(mark) and mark.status is not :alive { none_spans(result.trees, mark) }
@@ -167,7 +167,10 @@ fn trace_without(end_slips: [Year], timeline: [Event]) -> History {
   var history = History {}, current: Tree? = none
   var has_lost_sight = false  // Whether a census has missed the current tree since its last row.
   for at, event in timeline {
-    invariant history.pods() + pods_on(current) == pods_along(timeline[..at])
+    invariant every row: Row {
+      history.copies_of(row) + copies_on(current, row) == copies_along(timeline[..at], row)
+    }
+
     invariant if current is some(tree) { tree.has_not_died() }
     invariant if current is some(tree) {
       every row in tree.harvests { not end_slips.has(row.year) }
@@ -238,7 +241,10 @@ fn History.file(edit self, edit current: Tree?, row: Row, verdict: Verdict) {
       and tree.could_have(row)
   }
 
-  claim @pods() + pods_on(current) == (old self).pods() + pods_on(old current) + sheets.pods_of(row)
+  claim every other: Row {
+    @copies_of(other) + copies_on(current, other)
+      == (old self).copies_of(other) + copies_on(old current, other) + Int(other == row)
+  }
 
   match verdict {
     :gap => @listed_gaps.push(row)

@@ -19,24 +19,67 @@ pub data PlotRecord {
   withheld: List<(Row, Reason)>,  // These found no spot, or a spot but no tree.
 }
 
-spec fn PlotRecord.pods(self) -> Int {
-  @spots.sum(record => record.history.placed_pods()) + history.withheld_pods(@withheld)
+pub spec fn PlotRecord.harvests(self) -> List<Row> {
+  @spots.flat_map(record => record.history.harvests())
+}
+
+pub spec fn PlotRecord.listed_gaps(self) -> List<Row> {
+  @spots.flat_map(record => record.history.listed_gaps)
+}
+
+spec fn PlotRecord.copies_of(self, row: Row) -> Int {
+  @harvests().count_of(row)
+    + @listed_gaps().count_of(row)
+    + history.withheld_rows(@withheld).count_of(row)
+}
+
+pub spec fn harvests(plots: [PlotRecord]) -> List<Row> { plots.flat_map(plot => plot.harvests()) }
+
+pub spec fn listed_gaps(plots: [PlotRecord]) -> List<Row> {
+  plots.flat_map(plot => plot.listed_gaps())
+}
+
+pub spec fn withheld(plots: [PlotRecord]) -> List<Row> {
+  plots.flat_map(plot => history.withheld_rows(plot.withheld))
+}
+
+pub spec fn all_rows(plots: [PlotRecord]) -> List<Row> {
+  harvests(plots) + listed_gaps(plots) + withheld(plots)
+}
+
+proof fn copies_by_plot(plots: [PlotRecord], row: Row) {
+  claim all_rows(plots).count_of(row) == plots.sum(plot => plot.copies_of(row))
+}
+
+proof fn copies_by_group(rows: [Row], by_plot: Map<Text, List<Row>>, row: Row) {
+  require every item in rows { by_plot.has(item.plot.key) }
+  require every key, group in by_plot {
+    identical(group, rows.filter(item => item.plot.key == key))
+  }
+
+  claim by_plot.entry_list().sum(group => group.value.count_of(row)) == rows.count_of(row)
+
+  sum_by_groups(rows, item => item.plot.key, by_plot, item => Int(item == row))
 }
 
 // The records go by the plots' names, so the order of the files makes no difference.
 pub fn convert(plots: Map<Text, Plot>, rows: [Row], known: KnownWalks = Map()) -> List<PlotRecord> {
   claim terminates
 
+  // Each row comes out exactly once, and just as it was written.
+  claim is_permutation(all_rows(result), rows)
+
   // Pod counts in placed and withheld rows add up to the source total.
-  claim result.sum(record => record.pods()) == sheets.pods_in(rows)
+  claim sheets.pods_in(all_rows(result)) == sheets.pods_in(rows)
 
   var records = List<PlotRecord>()
   by_plot = rows.group_by(row => row.plot.key)
-  proof sum_by_groups(rows, row => row.plot.key, by_plot, row => sheets.pods_of(row))
   groups = by_plot.entry_list()
   for at, MapEntry { key, value: plot_rows } in groups {
-    invariant records.sum(record => record.pods())
-      == groups[..at].sum(done => done.value.sum(row => sheets.pods_of(row)))
+    invariant every row: Row {
+      records.sum(record => record.copies_of(row))
+        == groups[..at].sum(done => done.value.count_of(row))
+    }
 
     years = sheets.by_year(plot_rows, known)
     if plots.get(key) is some(plot) {
@@ -47,24 +90,42 @@ pub fn convert(plots: Map<Text, Plot>, rows: [Row], known: KnownWalks = Map()) -
     }
   }
 
+  prove every row: Row {
+    records.sum(record => record.copies_of(row)) == rows.count_of(row)
+  } by {
+    copies_by_group(rows, by_plot, row)
+  }
+
   for key, plot in plots {
+    invariant every row: Row {
+      records.sum(record => record.copies_of(row)) == rows.count_of(row)
+    }
+
     if not by_plot.has(key) { records.push(record_plot(plot, [], [])) }
   }
 
   records.sort_by(record => record.name.key)
+  prove every row: Row { all_rows(records).count_of(row) == rows.count_of(row) } by {
+    copies_by_plot(records, row)
+  }
+
   records
 }
 
 fn record_plot(plot: Plot, years: [Sheet], fits: [Fit]) -> PlotRecord {
   proved require sheets.are_in_order(years), every found in fits { found.has_one_row_per_spot() }
-  claim result.pods() == years.sum(sheet => sheets.pods_in(sheet.rows))
+  claim every row: Row { result.copies_of(row) == sheets.copies_in(years, row) }
 
   survey.Layout { timelines, unplaced } = survey.lay_out(plot, years, fits)
   censuses = List.filled_by(years.size, at => Census { sheet: years[at], fit: fits[at] })
-  spec unplaced_pods = history.withheld_pods(unplaced)
+  spec unplaced_rows = history.withheld_rows(unplaced)
   var record = PlotRecord { name: plot.name, spots: [], censuses, withheld: unplaced }
   for at, timeline in timelines {
-    invariant record.pods() == unplaced_pods + timelines[..at].sum(done => history.pods_along(done))
+    invariant every row: Row {
+      record.copies_of(row)
+        == unplaced_rows.count_of(row)
+          + timelines[..at].sum(done => history.copies_along(done, row))
+    }
 
     traced = history.trace(timeline)
     record.withheld.extend(traced.withheld)

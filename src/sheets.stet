@@ -53,6 +53,11 @@ pub fn Sheet.unwritten_numbers(self) -> List<Int> {
   })
 }
 
+// How many times a row is on these sheets.
+pub spec fn copies_in(years: [Sheet], row: Row) -> Int {
+  years.sum(sheet => sheet.rows.count_of(row))
+}
+
 // Whether each sheet is of one year, which is later than those of the sheets before it.
 pub spec fn are_in_order(years: [Sheet]) -> Bool {
   every j, sheet in years {
@@ -79,19 +84,32 @@ proof fn runs_are_in_order(rows: [Row]) {
   if rows.size > 0 { runs_are_in_order(rows[runs[0].size..]) }
 }
 
+proof fn copies_by_run(runs: [List<Row>], row: Row) {
+  claim runs.flat_map(run => run).count_of(row) == runs.sum(run => run.count_of(row))
+}
+
 // Sorts one plot's rows into its sheets, oldest first.
 pub fn by_year(rows: [Row], known: KnownWalks) -> List<Sheet> {
   claim are_in_order(result)
-  claim result.sum(sheet => pods_in(sheet.rows)) == pods_in(rows)
+  claim every row: Row { copies_in(result, row) == rows.count_of(row) }
 
   sorted = rows.sorted_by(row => (row.year, row.number))
   runs = sorted.chunks_by(row => row.year)
-  proof sum_by_pieces(sorted, runs, row => pods_of(row))
   proof runs_are_in_order(sorted)
+  prove every row: Row { runs.sum(run => run.count_of(row)) == rows.count_of(row) } by {
+    copies_by_run(runs, row)
+    prove identical(runs.flat_map(run => run), sorted)
+    permutation_count_of(sorted, rows, row)
+  }
+
   var found = List<Sheet>()
   for at, run in runs {
     invariant found.size == at and every i in 0..at {
       found[i].year == runs[i][0].year and identical(found[i].rows, runs[i])
+    }
+
+    invariant every row: Row {
+      copies_in(found, row) == runs[..at].sum(done => done.count_of(row))
     }
 
     year = run[0].year

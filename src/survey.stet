@@ -37,8 +37,9 @@ pub fn fit_all(plot: Plot, years: [Sheet]) -> List<Fit> {
 // What the map and the fitted sheets say about each spot, and the rows that found no spot.
 pub data Layout { timelines: List<List<Event>>, unplaced: List<(Row, Reason)> = [] }
 
-pub spec fn Layout.pods(self) -> Int {
-  @timelines.sum(timeline => history.pods_along(timeline)) + history.withheld_pods(@unplaced)
+pub spec fn Layout.copies_of(self, row: Row) -> Int {
+  @timelines.sum(timeline => history.copies_along(timeline, row))
+    + history.withheld_rows(@unplaced).count_of(row)
 }
 
 pub spec fn Layout.is_in_order(self) -> Bool {
@@ -60,11 +61,11 @@ pub fn lay_out(plot: Plot, years: [Sheet], fits: [Fit]) -> Layout {
   proved require sheets.are_in_order(years), every found in fits { found.has_one_row_per_spot() }
   claim result.timelines.size == plot.spots.size
   claim result.is_in_order()
-  claim result.pods() == years.sum(sheet => sheets.pods_in(sheet.rows))
+  claim every row: Row { result.copies_of(row) == sheets.copies_in(years, row) }
 
   var layout = Layout { timelines: List.filled(plot.spots.size, List<Event>()) }
   for at, sheet in years {
-    invariant layout.pods() == years[..at].sum(done => sheets.pods_in(done.rows))
+    invariant every row: Row { layout.copies_of(row) == sheets.copies_in(years[..at], row) }
     invariant layout.is_in_order()
     invariant if at < years.size { layout.ends_before(years[at].year) }
 
@@ -72,6 +73,7 @@ pub fn lay_out(plot: Plot, years: [Sheet], fits: [Fit]) -> Layout {
   }
 
   for at, spot in plot.spots {
+    invariant every row: Row { layout.copies_of(row) == sheets.copies_in(years, row) }
     invariant layout.is_in_order()
 
     if spot.planting is some(planted) { add_planting(edit layout.timelines[at], planted) }
@@ -85,10 +87,15 @@ fn Layout.add_sheet(edit self, sheet: Sheet, fitted: Fit) {
   proved require @is_in_order() and @ends_before(sheet.year)
   claim @is_in_order() and @ends_before(sheet.year + 1)
   claim @timelines.size == old @timelines.size
-  claim @pods() == (old self).pods() + sheets.pods_in(sheet.rows)
+  claim every row: Row {
+    @copies_of(row) == (old self).copies_of(row) + sheet.rows.count_of(row)
+  }
 
   for at, row in sheet.rows {
-    invariant @pods() == (old self).pods() + sheets.pods_in(sheet.rows[..at])
+    invariant every other: Row {
+      @copies_of(other) == (old self).copies_of(other) + sheet.rows[..at].count_of(other)
+    }
+
     invariant @is_in_order() and @ends_before(sheet.year + 1)
     invariant every i in at..fitted.places.size {
       if fitted.places[i] is :at(spot) and 0 <= spot < @timelines.size {
@@ -104,7 +111,10 @@ fn Layout.add_sheet(edit self, sheet: Sheet, fitted: Fit) {
 
   skipped = Set.of(fitted.skipped)
   for spot in 0..@timelines.size {
-    invariant @pods() == (old self).pods() + sheets.pods_in(sheet.rows)
+    invariant every row: Row {
+      @copies_of(row) == (old self).copies_of(row) + sheet.rows.count_of(row)
+    }
+
     invariant @is_in_order() and @ends_before(sheet.year + 1)
 
     if @timelines[spot].last()?.year() == sheet.year { continue }
@@ -117,7 +127,9 @@ fn Layout.add_sheet(edit self, sheet: Sheet, fitted: Fit) {
 // A tree is taken to be planted before that year's census, or before all of them if it has no year.
 fn add_planting(edit timeline: List<Event>, planted: Planting) {
   claim if history.has_rows_in_order(old timeline) { history.has_rows_in_order(timeline) }
-  claim history.pods_along(timeline) == history.pods_along(old timeline)
+  claim every row: Row {
+    history.copies_along(timeline, row) == history.copies_along(old timeline, row)
+  }
 
   earlier = timeline.count(
     event => event.year() is some(seen) and planted.year is some(year) and seen < year
