@@ -42,6 +42,11 @@ pub spec fn History.copies_of(self, row: Row) -> Int {
   @harvests().count_of(row) + @listed_gaps.count_of(row) + withheld_rows(@withheld).count_of(row)
 }
 
+// gaps.csv has no column for pods, so a row that has any mustn't go there.
+pub spec fn History.lists_only_gaps(self) -> Bool {
+  every row in @listed_gaps { row.status is :dead and sheets.pods_of(row) == 0 }
+}
+
 spec fn copies_on(current: Tree?, row: Row) -> Int {
   if current is some(tree) { tree.harvests.count_of(row) } else { 0 }
 }
@@ -117,6 +122,7 @@ spec fn years_left(end_slips: [Year]) -> Int {
 pub fn trace(timeline: [Event]) -> History {
   proved require has_rows_in_order(timeline)
   claim terminates
+  claim result.lists_only_gaps()
   claim every row: Row { result.copies_of(row) == copies_along(timeline, row) }
 
   // No tree has harvests from both sides of a death or a replanting at its spot.
@@ -159,6 +165,7 @@ fn trace_without(end_slips: [Year], timeline: [Event]) -> History {
     }
   }
 
+  claim if succeeds { result.lists_only_gaps() }
   claim if succeeds { thinner_trunks_are_seedlings(result.trees) }
 
   // No slip is found twice.
@@ -176,6 +183,7 @@ fn trace_without(end_slips: [Year], timeline: [Event]) -> History {
       every row in tree.harvests { not end_slips.has(row.year) }
     }
 
+    invariant history.lists_only_gaps()
     invariant thinner_trunks_are_seedlings(history.trees)
     invariant if current is some(tree) and tree.origin is :thinner_trunk {
       history.trees.last() is some(previous) and began_as_seedling(tree, previous)
@@ -272,6 +280,7 @@ fn History.retire(edit self, take current: Tree?, fate: trees.Fate) {
 // Decides whose row this is. Where it could be the old tree's or a replacement's, it's never given
 // to the old tree, since two identities can be joined later but mixed harvests can't be parted.
 fn judge(current: Tree?, has_lost_sight: Bool, row: Row, ahead: [Row]) -> Verdict fails EndSlip {
+  claim if succeeds and result is :gap { row.status is :dead and sheets.pods_of(row) == 0 }
   claim if succeeds and result is :same_tree { current is some(same) and same.could_have(row) }
   claim if succeeds and result is :new_tree(:thinner_trunk) {
     current is some(previous) and is_seedling(row, previous)

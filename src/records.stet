@@ -1,4 +1,6 @@
 // Turns the map and all of the rows into the records that are written out.
+part proofs/records
+
 import ./cells { Name, Year }
 import ./fit { Fit }
 import ./history { History }
@@ -47,19 +49,8 @@ pub spec fn all_rows(plots: [PlotRecord]) -> List<Row> {
   harvests(plots) + listed_gaps(plots) + withheld(plots)
 }
 
-proof fn copies_by_plot(plots: [PlotRecord], row: Row) {
-  claim all_rows(plots).count_of(row) == plots.sum(plot => plot.copies_of(row))
-}
-
-proof fn copies_by_group(rows: [Row], by_plot: Map<Text, List<Row>>, row: Row) {
-  require every item in rows { by_plot.has(item.plot.key) }
-  require every key, group in by_plot {
-    identical(group, rows.filter(item => item.plot.key == key))
-  }
-
-  claim by_plot.entry_list().sum(group => group.value.count_of(row)) == rows.count_of(row)
-
-  sum_by_groups(rows, item => item.plot.key, by_plot, item => Int(item == row))
+spec fn PlotRecord.lists_only_gaps(self) -> Bool {
+  every record in @spots { record.history.lists_only_gaps() }
 }
 
 // The records go by the plots' names, so the order of the files makes no difference.
@@ -70,7 +61,8 @@ pub fn convert(plots: Map<Text, Plot>, rows: [Row], known: KnownWalks = Map()) -
   claim is_permutation(all_rows(result), rows)
 
   // Pod counts in placed and withheld rows add up to the source total.
-  claim sheets.pods_in(all_rows(result)) == sheets.pods_in(rows)
+  claim sheets.pods_in(harvests(result)) + sheets.pods_in(withheld(result)) == sheets.pods_in(rows)
+  claim every row in listed_gaps(result) { row.status is :dead and sheets.pods_of(row) == 0 }
 
   var records = List<PlotRecord>()
   by_plot = rows.group_by(row => row.plot.key)
@@ -80,6 +72,8 @@ pub fn convert(plots: Map<Text, Plot>, rows: [Row], known: KnownWalks = Map()) -
       records.sum(record => record.copies_of(row))
         == groups[..at].sum(done => done.value.count_of(row))
     }
+
+    invariant every record in records { record.lists_only_gaps() }
 
     years = sheets.by_year(plot_rows, known)
     if plots.get(key) is some(plot) {
@@ -101,6 +95,8 @@ pub fn convert(plots: Map<Text, Plot>, rows: [Row], known: KnownWalks = Map()) -
       records.sum(record => record.copies_of(row)) == rows.count_of(row)
     }
 
+    invariant every record in records { record.lists_only_gaps() }
+
     if not by_plot.has(key) { records.push(record_plot(plot, [], [])) }
   }
 
@@ -109,12 +105,15 @@ pub fn convert(plots: Map<Text, Plot>, rows: [Row], known: KnownWalks = Map()) -
     copies_by_plot(records, row)
   }
 
+  proof gaps_have_no_pods(records)
+  proof pods_add_up(records, rows)
   records
 }
 
 fn record_plot(plot: Plot, years: [Sheet], fits: [Fit]) -> PlotRecord {
   proved require sheets.are_in_order(years), every found in fits { found.has_one_row_per_spot() }
   claim every row: Row { result.copies_of(row) == sheets.copies_in(years, row) }
+  claim result.lists_only_gaps()
 
   survey.Layout { timelines, unplaced } = survey.lay_out(plot, years, fits)
   censuses = List.filled_by(years.size, at => Census { sheet: years[at], fit: fits[at] })
@@ -126,6 +125,8 @@ fn record_plot(plot: Plot, years: [Sheet], fits: [Fit]) -> PlotRecord {
         == unplaced_rows.count_of(row)
           + timelines[..at].sum(done => history.copies_along(done, row))
     }
+
+    invariant record.lists_only_gaps()
 
     traced = history.trace(timeline)
     record.withheld.extend(traced.withheld)

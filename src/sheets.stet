@@ -1,4 +1,6 @@
 // The rows that recorders wrote, and the sheets that they make up.
+part proofs/sheets
+
 import ./cells { Name, Year }
 import ./walks { KnownWalks, Walk }
 
@@ -64,28 +66,6 @@ pub spec fn are_in_order(years: [Sheet]) -> Bool {
     (every row in sheet.rows { row.year == sheet.year })
       and every i in 0..j { years[i].year < sheet.year }
   }
-}
-
-// The runs of a list that's sorted by year each have one year, and no two have the same.
-proof fn runs_are_in_order(rows: [Row]) {
-  require every j in 0..rows.size {
-    every i in 0..j { rows[i].year <= rows[j].year }
-  }
-
-  decreases rows.size
-
-  spec runs = rows.chunks_by(row => row.year)
-  claim every j, run in runs {
-    (every row in run { row.year == run[0].year })
-      and rows[0].year <= run[0].year
-      and every i in 0..j { runs[i][0].year < run[0].year }
-  }
-
-  if rows.size > 0 { runs_are_in_order(rows[runs[0].size..]) }
-}
-
-proof fn copies_by_run(runs: [List<Row>], row: Row) {
-  claim runs.flat_map(run => run).count_of(row) == runs.sum(run => run.count_of(row))
 }
 
 // Sorts one plot's rows into its sheets, oldest first.
