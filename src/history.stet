@@ -1,4 +1,6 @@
 // Splits what happened at one spot into the trees that have stood there.
+part proofs/history
+
 import ./cells { Name, Year }
 import ./planting { Planting }
 import ./reasons { Reason }
@@ -19,6 +21,14 @@ pub fn Event.year(self) -> Year? {
     :planted(planting) => planting.year
     :row(row) => row.year
     :skipped(year) | :unknown(year) => year
+  }
+}
+
+pub spec fn Event.time(self) -> Int {
+  match self {
+    :planted(planting) => trees.planting_time(planting.year)
+    :row(row) => trees.census_time(row.year)
+    :skipped(year) | :unknown(year) => trees.census_time(year)
   }
 }
 
@@ -47,10 +57,6 @@ pub spec fn History.lists_only_gaps(self) -> Bool {
   every row in @listed_gaps { row.status is :dead and sheets.pods_of(row) == 0 }
 }
 
-spec fn copies_on(current: Tree?, row: Row) -> Int {
-  if current is some(tree) { tree.harvests.count_of(row) } else { 0 }
-}
-
 // `mark` is a row that says dead or replanted. Its own pods are the old tree's if it says dead.
 spec fn is_wholly_before(tree: Tree, mark: Row) -> Bool {
   every row in tree.harvests {
@@ -66,11 +72,6 @@ spec fn is_wholly_after(tree: Tree, mark: Row) -> Bool {
 
 spec fn none_spans(found: [Tree], mark: Row) -> Bool {
   every tree in found { is_wholly_before(tree, mark) or is_wholly_after(tree, mark) }
-}
-
-spec fn all_predate(retired: [Tree], current: Tree?, year: Year) -> Bool {
-  if current is some(tree) and not tree.predates(year) { return false }
-  every tree in retired { tree.predates(year) }
 }
 
 // Whether the row's trunk is too thin to be `previous`, and thin enough to have been planted since
@@ -100,13 +101,12 @@ spec fn thinner_trunks_are_seedlings(found: [Tree]) -> Bool {
   }
 }
 
-// A spot has at most one row a year.
-pub spec fn has_rows_in_order(timeline: [Event]) -> Bool {
+// A spot has one event for each census, so at most one row a year. The map plants it at most once.
+pub spec fn is_in_order(timeline: [Event]) -> Bool {
   every j in 0..timeline.size {
     every i in 0..j {
-      not (timeline[i] is :row(earlier)
-        and timeline[j] is :row(later)
-        and earlier.year >= later.year)
+      timeline[i].time() < timeline[j].time()
+        and not (timeline[i] is :planted(_) and timeline[j] is :planted(_))
     }
   }
 }
@@ -114,16 +114,14 @@ pub spec fn has_rows_in_order(timeline: [Event]) -> Bool {
 // The girth of this year is a tree's first or last, and was miswritten.
 type EndSlip { year: Year }
 
-// How many years could still turn out to have a slip.
-spec fn years_left(end_slips: [Year]) -> Int {
-  range_list(1000, 10_000).count(year => every slip in end_slips { slip != year })
-}
-
 pub fn trace(timeline: [Event]) -> History {
-  proved require has_rows_in_order(timeline)
+  proved require is_in_order(timeline)
   claim terminates
   claim result.lists_only_gaps()
   claim every row: Row { result.copies_of(row) == copies_along(timeline, row) }
+
+  // A replacement never inherits the harvests of a tree before it.
+  claim trees.follow_each_other(result.trees)
 
   // No tree has harvests from both sides of a death or a replanting at its spot.
   claim every event in timeline {
@@ -154,7 +152,7 @@ pub fn trace(timeline: [Event]) -> History {
 // Withholds the rows of the years in `end_slips`, and judges the others as if those had never been
 // written. Fails if it finds another such row.
 fn trace_without(end_slips: [Year], timeline: [Event]) -> History {
-  proved require has_rows_in_order(timeline)
+  proved require is_in_order(timeline)
   claim if succeeds {
     every row: Row { result.copies_of(row) == copies_along(timeline, row) }
   }
@@ -166,6 +164,7 @@ fn trace_without(end_slips: [Year], timeline: [Event]) -> History {
   }
 
   claim if succeeds { result.lists_only_gaps() }
+  claim if succeeds { trees.follow_each_other(result.trees) }
   claim if succeeds { thinner_trunks_are_seedlings(result.trees) }
 
   // No slip is found twice.
@@ -184,19 +183,17 @@ fn trace_without(end_slips: [Year], timeline: [Event]) -> History {
     }
 
     invariant history.lists_only_gaps()
-    invariant thinner_trunks_are_seedlings(history.trees)
-    invariant if current is some(tree) and tree.origin is :thinner_trunk {
-      history.trees.last() is some(previous) and began_as_seedling(tree, previous)
-    }
-
+    invariant began_as_seedlings(history.trees, current)
     invariant every i in 0..at {
       if timeline[i] is :row(mark) and mark.status is not :alive {
-        none_spans(history.trees, mark) and if current is some(tree) { is_wholly_after(tree, mark) }
+        is_parted_at(history.trees, current, mark)
       }
     }
 
+    invariant follow_each_other(history.trees, current)
+    invariant if at < timeline.size { all_predate(history.trees, current, timeline[at].time()) }
     invariant every i in at..timeline.size {
-      if timeline[i] is :row(next) { all_predate(history.trees, current, next.year) }
+      if timeline[i] is :planted(_) { none_is_on_map(history.trees, current) }
     }
 
     match event {
@@ -244,9 +241,29 @@ type Verdict = gap | same_tree | new_tree(Origin) | withhold(Reason)
 fn History.file(edit self, edit current: Tree?, row: Row, verdict: Verdict) {
   proved require if verdict is :same_tree {
     current is some(tree)
-      and tree.predates(row.year)
+      and tree.predates(trees.census_time(row.year))
       and tree.has_not_died()
       and tree.could_have(row)
+  }
+
+  proved require if verdict is :new_tree(origin) {
+    origin is not :map and (origin is :marked or row.status is not :replanted)
+  }
+
+  proved require if verdict is :new_tree(:thinner_trunk) {
+    current is some(previous) and is_seedling(row, previous)
+  }
+
+  claim if began_as_seedlings(old @trees, old current) { began_as_seedlings(@trees, current) }
+  claim every mark: Row {
+    if mark.year < row.year and is_parted_at(old @trees, old current, mark) {
+      is_parted_at(@trees, current, mark)
+    }
+  }
+
+  claim if follow_each_other(old @trees, old current)
+      and all_predate(old @trees, old current, trees.census_time(row.year)) {
+    follow_each_other(@trees, current)
   }
 
   claim every other: Row {

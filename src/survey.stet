@@ -1,4 +1,7 @@
 // Fits all of a plot's sheets, each with the help of the others.
+part proofs/survey
+
+import ./cells { Year }
 import ./fit { Fit }
 import ./history { Event }
 import ./planting { Planting, Plot }
@@ -43,13 +46,12 @@ pub spec fn Layout.copies_of(self, row: Row) -> Int {
 }
 
 pub spec fn Layout.is_in_order(self) -> Bool {
-  every timeline in @timelines { history.has_rows_in_order(timeline) }
+  every timeline in @timelines { history.is_in_order(timeline) }
 }
 
+// Whether the timeline has only censuses so far, and all from before this year.
 spec fn ends_before(timeline: [Event], year: Int) -> Bool {
-  every event in timeline {
-    if event is :row(row) { row.year < year }
-  }
+  every event in timeline { event is not :planted(_) and event.time() <= 2 * year }
 }
 
 spec fn Layout.ends_before(self, year: Int) -> Bool {
@@ -67,14 +69,15 @@ pub fn lay_out(plot: Plot, years: [Sheet], fits: [Fit]) -> Layout {
   for at, sheet in years {
     invariant every row: Row { layout.copies_of(row) == sheets.copies_in(years[..at], row) }
     invariant layout.is_in_order()
-    invariant if at < years.size { layout.ends_before(years[at].year) }
+    invariant layout.ends_before(if at < years.size { years[at].year } else { 10_000 })
 
     layout.add_sheet(sheet, fits[at])
   }
 
   for at, spot in plot.spots {
     invariant every row: Row { layout.copies_of(row) == sheets.copies_in(years, row) }
-    invariant layout.is_in_order()
+    invariant layout.is_in_order() and layout.timelines.size == plot.spots.size
+    invariant every i in at..layout.timelines.size { ends_before(layout.timelines[i], 10_000) }
 
     if spot.planting is some(planted) { add_planting(edit layout.timelines[at], planted) }
   }
@@ -126,7 +129,8 @@ fn Layout.add_sheet(edit self, sheet: Sheet, fitted: Fit) {
 
 // A tree is taken to be planted before that year's census, or before all of them if it has no year.
 fn add_planting(edit timeline: List<Event>, planted: Planting) {
-  claim if history.has_rows_in_order(old timeline) { history.has_rows_in_order(timeline) }
+  proved require history.is_in_order(timeline) and ends_before(timeline, 10_000)
+  claim history.is_in_order(timeline)
   claim every row: Row {
     history.copies_along(timeline, row) == history.copies_along(old timeline, row)
   }
@@ -134,5 +138,6 @@ fn add_planting(edit timeline: List<Event>, planted: Planting) {
   earlier = timeline.count(
     event => event.year() is some(seen) and planted.year is some(year) and seen < year
   )
+  proof earlier_events_come_first(timeline, planted.year)
   timeline.insert(earlier, :planted(planted))
 }

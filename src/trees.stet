@@ -31,6 +31,13 @@ pub type Tree {
   claim every i in 1..@harvests.size {
     @harvests[i].status is not :replanted and @harvests[i - 1].status is not :dead
   }
+  // No tree has a harvest from before it was planted, or first seen.
+  claim every row in @harvests { (@since else 0) <= row.year }
+  claim @origin is :map or @since is not none
+  // A row that's marked as replanted is never the map's tree's, or any older tree's.
+  claim every row in @harvests {
+    if row.status is :replanted { @origin is :marked and @since == row.year }
+  }
   // No tree has a harvest from a trunk that it's less than three quarters as thick as.
   claim every j in 0..@harvests.size {
     every i in 0..j {
@@ -45,14 +52,45 @@ pub fn Tree.planted(planting: Planting) -> Tree {
 }
 
 pub fn Tree.found(origin: Origin, row: Row) -> Tree {
+  proved require origin is not :map and (origin is :marked or row.status is not :replanted)
+
   Tree { origin, since: row.year, variety: row.variety, harvests: [row] }
 }
 
 // A replacement that's known only from the mark on a row that's withheld.
 pub fn Tree.marked(year: Year) -> Tree { Tree { origin: :marked, since: year, variety: none } }
 
-pub spec fn Tree.predates(self, year: Year) -> Bool {
-  every row in @harvests { row.year < year }
+// These put plantings and censuses in one order. A tree on the map is taken to be planted before
+// that year's census, or before all of them if it has no year.
+pub spec fn planting_time(year: Year?) -> Int {
+  if year is some(known) { 2 * known } else { 0 }
+}
+
+pub spec fn census_time(year: Year) -> Int { 2 * year + 1 }
+
+pub spec fn Tree.start(self) -> Int {
+  if @origin is not :map and @since is some(year) {
+    census_time(year)
+  } else {
+    planting_time(@since)
+  }
+}
+
+// Whether the tree's start and all of its harvests come before this time.
+pub spec fn Tree.predates(self, time: Int) -> Bool {
+  @start() < time and every row in @harvests { census_time(row.year) < time }
+}
+
+// Whether each of a spot's trees starts after the last harvest of those before it, and at most one
+// is the map's.
+pub spec fn follow_each_other(found: [Tree]) -> Bool {
+  every j in 0..found.size {
+    every i in 0..j { found[j].follows(found[i]) }
+  }
+}
+
+pub spec fn Tree.follows(self, earlier: Tree) -> Bool {
+  earlier.predates(@start()) and not (earlier.origin is :map and @origin is :map)
 }
 
 pub spec fn Tree.has_not_died(self) -> Bool {
@@ -64,7 +102,7 @@ pub spec fn Tree.could_have(self, row: Row) -> Bool {
 }
 
 pub fn Tree.add(edit self, row: Row) {
-  proved require @predates(row.year) and @has_not_died() and @could_have(row)
+  proved require @predates(census_time(row.year)) and @has_not_died() and @could_have(row)
 
   @harvests.push(row)
   if @variety is none { @variety = row.variety }
