@@ -53,7 +53,7 @@ pub spec fn History.copies_of(self, row: Row) -> Int {
 }
 
 // gaps.csv has no column for pods, so a row that has any mustn't go there.
-pub spec fn History.lists_only_gaps(self) -> Bool {
+spec fn History.lists_only_gaps(self) -> Bool {
   every row in @listed_gaps { row.status is :dead and sheets.pods_of(row) == 0 }
 }
 
@@ -99,6 +99,11 @@ spec fn thinner_trunks_are_seedlings(found: [Tree]) -> Bool {
   every i in 0..found.size {
     if found[i].origin is :thinner_trunk { i > 0 and began_as_seedling(found[i], found[i - 1]) }
   }
+}
+
+// The rules that can be told from a history alone, which `trace` explains.
+pub spec fn History.is_sound(self) -> Bool {
+  @lists_only_gaps() and trees.follow_each_other(@trees) and thinner_trunks_are_seedlings(@trees)
 }
 
 // A spot has one event for each census, so at most one row a year. The map plants it at most once.

@@ -1,4 +1,5 @@
 // The planting map, which says what was planted at each position of each plot.
+import unicode
 import ./cells { Name, Year }
 
 // A tree as the map gives it.
@@ -10,12 +11,33 @@ pub data Spot { row: u32, position: u32, planting: Planting? }
 // The rest of the program refers to a spot by its index in `spots`, which go row by row.
 pub data Plot { name: Name, spots: List<Spot> }
 
+pub spec fn Plot.lists_each_spot_once(self) -> Bool {
+  @spots.all_distinct(spot => (spot.row, spot.position))
+}
+
+// Whether no position is listed twice, and no two plots are spelled alike.
+pub spec fn is_map(plots: Map<Text, Plot>) -> Bool {
+  every key, plot in plots {
+    plot.name.key == key
+      and plot.lists_each_spot_once()
+      and every other_key, other in plots { other_key == key or other.name.text != plot.name.text }
+  }
+}
+
 const columns: List<Text> = ["plot", "row", "position", "variety", "planted"]
 
 // Returns the plots by the keys of their names.
 pub fn read_map(file: Str, text: Str) -> Map<Text, Plot> {
+  claim if succeeds { is_map(result) }
+
   var plots = Map<Text, Plot>(), listed = Set<(Text, u32, u32)>()
   cells.each_line(file, text, columns, line => {
+    invariant every key, plot in plots { plot.name.key == key and plot.lists_each_spot_once() }
+    invariant every key, plot in plots { unicode.name_key(plot.name.text) == key }
+    invariant every key, plot in plots {
+      every spot in plot.spots { listed.has((key, spot.row, spot.position)) }
+    }
+
     name = line.name("plot")
     spot = Spot {
       row: line.whole_number("row"),

@@ -49,13 +49,38 @@ pub spec fn all_rows(plots: [PlotRecord]) -> List<Row> {
   harvests(plots) + listed_gaps(plots) + withheld(plots)
 }
 
-spec fn PlotRecord.lists_only_gaps(self) -> Bool {
-  every record in @spots { record.history.lists_only_gaps() }
+pub spec fn id_of(plot: Name, spot: Spot, tree: Tree) -> List<u8> {
+  opaque
+  row = plot.text + "-" + ("r" + signed_decimal(spot.row))
+  id = row + "-" + ("p" + signed_decimal(spot.position))
+  if tree.origin is :map { id } else { id + "-" + signed_decimal(tree.since else 0) }
+}
+
+pub spec fn SpotRecord.tree_ids(self, plot: Name) -> List<List<u8>> {
+  @history.trees.map(tree => id_of(plot, @spot, tree))
+}
+
+pub spec fn PlotRecord.tree_ids(self) -> List<List<u8>> {
+  @spots.flat_map(record => record.tree_ids(@name))
+}
+
+pub spec fn tree_ids(plots: [PlotRecord]) -> List<List<u8>> {
+  plots.flat_map(plot => plot.tree_ids())
+}
+
+pub spec fn PlotRecord.is_sound(self) -> Bool {
+  @spots.all_distinct(record => (record.spot.row, record.spot.position))
+    and every record in @spots { record.history.is_sound() }
 }
 
 // The records go by the plots' names, so the order of the files makes no difference.
 pub fn convert(plots: Map<Text, Plot>, rows: [Row], known: KnownWalks = Map()) -> List<PlotRecord> {
+  proved require planting.is_map(plots)
   claim terminates
+  claim every plot in result { plot.is_sound() }
+
+  // No two trees share an id.
+  claim tree_ids(result).all_distinct(id => id)
 
   // Each row comes out exactly once, and just as it was written.
   claim is_permutation(all_rows(result), rows)
@@ -73,7 +98,8 @@ pub fn convert(plots: Map<Text, Plot>, rows: [Row], known: KnownWalks = Map()) -
         == groups[..at].sum(done => done.value.count_of(row))
     }
 
-    invariant every record in records { record.lists_only_gaps() }
+    invariant every record in records { record.is_sound() and record.is_named_by(plots) }
+    invariant records.size == at and every i in 0..at { records[i].name.key == groups[i].key }
 
     years = sheets.by_year(plot_rows, known)
     if plots.get(key) is some(plot) {
@@ -95,7 +121,11 @@ pub fn convert(plots: Map<Text, Plot>, rows: [Row], known: KnownWalks = Map()) -
       records.sum(record => record.copies_of(row)) == rows.count_of(row)
     }
 
-    invariant every record in records { record.lists_only_gaps() }
+    invariant every record in records { record.is_sound() and record.is_named_by(plots) }
+    invariant records.all_distinct(record => record.name.key)
+    invariant every record in records {
+      by_plot.has(record.name.key) or not _rest.has(record.name.key)
+    }
 
     if not by_plot.has(key) { records.push(record_plot(plot, [], [])) }
   }
@@ -105,6 +135,7 @@ pub fn convert(plots: Map<Text, Plot>, rows: [Row], known: KnownWalks = Map()) -
     copies_by_plot(records, row)
   }
 
+  proof ids_differ(records, plots)
   proof gaps_have_no_pods(records)
   proof pods_add_up(records, rows)
   records
@@ -113,7 +144,8 @@ pub fn convert(plots: Map<Text, Plot>, rows: [Row], known: KnownWalks = Map()) -
 fn record_plot(plot: Plot, years: [Sheet], fits: [Fit]) -> PlotRecord {
   proved require sheets.are_in_order(years), every found in fits { found.has_one_row_per_spot() }
   claim every row: Row { result.copies_of(row) == sheets.copies_in(years, row) }
-  claim result.lists_only_gaps()
+  proved require plot.lists_each_spot_once()
+  claim result.is_sound() and result.name == plot.name and result.spots.size == plot.spots.size
 
   survey.Layout { timelines, unplaced } = survey.lay_out(plot, years, fits)
   censuses = List.filled_by(years.size, at => Census { sheet: years[at], fit: fits[at] })
@@ -126,7 +158,10 @@ fn record_plot(plot: Plot, years: [Sheet], fits: [Fit]) -> PlotRecord {
           + timelines[..at].sum(done => history.copies_along(done, row))
     }
 
-    invariant record.lists_only_gaps()
+    invariant record.name == plot.name and record.spots.size == at
+    invariant every i, done in record.spots {
+      done.spot == plot.spots[i] and done.history.is_sound()
+    }
 
     traced = history.trace(timeline)
     record.withheld.extend(traced.withheld)
@@ -139,6 +174,8 @@ fn record_plot(plot: Plot, years: [Sheet], fits: [Fit]) -> PlotRecord {
 // An id is never given to another tree, even if a later run finds a tree that this one missed. So
 // it has the year in which a replacement was first seen, and not a count of the spot's trees.
 pub fn tree_id(plot: Name, spot: Spot, tree: Tree) -> Text {
+  claim result == id_of(plot, spot, tree)
+
   id = "{plot.text}-r{spot.row}-p{spot.position}"
   if tree.origin is :map { return id }
   "{id}-{tree.since else panic("a tree that isn't on the map was seen in some year")}"

@@ -29,6 +29,15 @@ test "a row with a spot but no tree is withheld too" {
   expect converted("A", years)[0].withheld == [(years[1].rows[0], :unclear_tree)]
 }
 
+test "ids differ even where one plot is named like another's tree" {
+  map = planting.read_map(
+    "map.csv",
+    "plot,row,position,variety,planted\nA,1,1,X,\nA,11,1,X,\nA,1,11,X,\nA-r1-p1,1,1,X,\na,2,1,X,\n",
+  )
+  expect convert(map, []).flat_map(plot => plot.ids())
+    == ["A-r1-p1", "A-r1-p11", "A-r2-p1", "A-r11-p1", "A-r1-p1-r1-p1"]
+}
+
 type Few = Int where 0 <= it <= 3
 
 // Few values, so that rows and plantings often fall on the same year and the same spot.
