@@ -39,13 +39,54 @@ pub fn Fit.held_back(sheet: Sheet, reason: Reason) -> Fit {
 // One walk's best account of the sheet, with a spot for each row.
 data Reading { walk: Walk, route: List<Int>, cost: Int, spots: List<Int> }
 
+// Whether this reading's route passes the other's rows in the order in which they were written.
+spec fn Reading.agrees_with(self, other: Reading) -> Bool {
+  other.spots.map(spot => @route.find(spot) else 0).is_sorted()
+}
+
 // `timelines` has what's known so far about each spot.
 pub fn fit_sheet(sheet: Sheet, spots: [Spot], timelines: [List<Event>]) -> Fit {
   require sheet.rows.size > 0, timelines.size == spots.size
   claim result.has_one_row_per_spot()
 
-  // A sheet is placed only if the rival that was found is far behind.
-  claim if result.rival is some(rival) and rival.lead < 30 { result.held is not none }
+  // A sheet that's placed fits no walk better, and none about as well, unless that agrees with it.
+  claim if result.held is none {
+    result.walk is some(chosen) and sheet.allows(chosen) and every walk: Walk {
+      if sheet.allows(walk) {
+        best = read_as(chosen, sheet, spots, Evidence(sheet, timelines))
+        other = read_as(walk, sheet, spots, Evidence(sheet, timelines))
+        other.cost >= best.cost and (other.cost >= best.cost + 30 or best.agrees_with(other))
+      }
+    }
+  }
+
+  // Its rows are where that walk puts them.
+  claim if result.held is none and result.walk is some(chosen) {
+    best = read_as(chosen, sheet, spots, Evidence(sheet, timelines))
+    every row, place in result.places { place is :withheld(_) or place == :at(best.spots[row]) }
+  }
+
+  // The rival that's reported is a real one, and no other is closer.
+  claim if result.rival is some(rival) {
+    result.walk is some(chosen) and sheet.allows(rival.walk) and {
+      best = read_as(chosen, sheet, spots, Evidence(sheet, timelines))
+      second = read_as(rival.walk, sheet, spots, Evidence(sheet, timelines))
+      not best.agrees_with(second) and rival.lead == second.cost - best.cost
+    }
+  }
+
+  claim if result.walk is some(chosen) {
+    every walk: Walk {
+      best = read_as(chosen, sheet, spots, Evidence(sheet, timelines))
+      other = read_as(walk, sheet, spots, Evidence(sheet, timelines))
+      if sheet.allows(walk) and not best.agrees_with(other) {
+        result.rival is some(rival) and rival.lead <= other.cost - best.cost
+      }
+    }
+  }
+
+  // A sheet is held back for fitting two patterns just when its rival is close.
+  claim (result.held == :two_patterns) == (result.rival is some(rival) and rival.lead < 30)
 
   // No row of a sheet that's held back is placed.
   claim if result.held is not none {
@@ -99,7 +140,10 @@ fn lay_along(route: [Int], sheet: Sheet, evidence: Evidence) -> Alignment {
 }
 
 fn read_as(walk: Walk, sheet: Sheet, spots: [Spot], evidence: Evidence) -> Reading {
-  claim result.spots.all_distinct(spot => spot)
+  claim result.walk == walk and result.route == walk.route(spots)
+  claim result.spots.size == sheet.rows.size
+    and every spot in result.spots { result.route.has(spot) }
+  claim result.route.all_distinct(spot => spot) and result.spots.all_distinct(spot => spot)
 
   route = walk.route(spots)
   alignment = lay_along(route, sheet, evidence)
@@ -109,9 +153,34 @@ fn read_as(walk: Walk, sheet: Sheet, spots: [Spot], evidence: Evidence) -> Readi
 // A walk is no rival if the best one passes its spots in the same order, as a snake and a straight
 // walk do in a plot of one row. `readings` has the cheapest first.
 fn find_rival(readings: [Reading]) -> Rival? {
+  proved require readings.size > 0 and readings[0].route.all_distinct(spot => spot)
+  proved require every j in 0..readings.size {
+    every i in 0..j { readings[i].cost <= readings[j].cost }
+  }
+
+  claim if result is some(rival) {
+    any other in readings {
+      not readings[0].agrees_with(other)
+        and rival.walk == other.walk
+        and rival.lead == other.cost - readings[0].cost
+    }
+  }
+
+  claim every other in readings {
+    readings[0].agrees_with(other)
+      or (result is some(rival) and rival.lead <= other.cost - readings[0].cost)
+  }
+
   best = readings[0]
   var turn_of = List.filled(best.route.size, 0)
-  for turn, spot in best.route { turn_of[spot] = turn }
+  for turn, spot in best.route {
+    invariant every passed in 0..turn_of.size {
+      turn_of[passed] == (best.route[..turn].find(passed) else 0)
+    }
+
+    turn_of[spot] = turn
+  }
+
   second = try readings.first_where(other => not other.spots.map(spot => turn_of[spot]).is_sorted())
   Rival { walk: second.walk, lead: second.cost - best.cost }
 }

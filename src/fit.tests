@@ -1,3 +1,4 @@
+import random
 import ./samples
 
 // Fits a sheet against the map alone.
@@ -103,4 +104,65 @@ test "a slip isn't enough to move a tree into the gap next door" {
 
   expect fit_sheet(samples.sheet(2020, "A31 B41 C59 E71 F81"), spots, timelines).summary()
     == "0 1 ? 4 5"
+}
+
+// Every way to put `count` rows on a route of this many stops, in order.
+fn layouts(stops: Int, count: Int) -> List<List<Int>> {
+  if count == 0 { return [[]] }
+  if stops < count { return [] }
+  layouts(stops - 1, count) + layouts(stops - 1, count - 1).map(layout => layout + [stops - 1])
+}
+
+data Account { walk: Walk, spots: List<Int>, cost: Int }
+
+// Tries every layout along every walk, for a sheet that leaves no number out.
+fn every_account(sheet: Sheet, spots: [Spot], evidence: Evidence) -> List<Account> {
+  walks.all().flat_map(walk => {
+    route = walk.route(spots)
+    layouts(spots.size, sheet.rows.size).map(layout => {
+      placed = layout.map(stop => route[stop])
+      costs = List.filled_by(placed.size, row => evidence.cost(row, placed[row]))
+      Account { walk, spots: placed, cost: costs.sum() }
+    })
+  })
+}
+
+test "no row is placed and no gap is skipped that a close layout of any walk disputes" {
+  var rng = random.new(1), placed = 0, withheld = 0
+  spots = samples.plot("AAA AAA").spots
+  for _ in 0..300 {
+    varieties = spots.map(_ => rng.choice(["A", "B", "C", "D"]) else panic("there are four"))
+    girths = spots.map(_ => 30 + 5 * rng.below(8))
+    timelines = List.filled_by(spots.size, spot => {
+      List.filled(1, Event.row(samples.row(2019, sheets.Girth(10 * girths[spot]), varieties[spot])))
+    })
+
+    // The recorder misses some trees, and gets some varieties wrong.
+    var words = List<Text>()
+    for spot in walks.all()[rng.below(16)].route(spots) {
+      if words.size > 0 and rng.chance(0.2) { continue }
+      words.push("{if rng.chance(0.15) { "A" } else { varieties[spot] }}{girths[spot] + 1}")
+    }
+
+    sheet = samples.sheet(2020, words.join(" "))
+    found = fit_sheet(sheet, spots, timelines)
+    if found.held is not none { continue }
+    evidence = Evidence(sheet, timelines)
+    accounts = every_account(sheet, spots, evidence).sorted_by(account => account.cost)
+    expect accounts.any(other => other.walk == found.walk and other.cost == accounts[0].cost)
+    for row, place in found.places {
+      :at(spot) = place else {
+        withheld += 1
+        continue
+      }
+
+      placed += 1
+      margin = if evidence.clashes(row, spot) > 0 { 30 } else { 13 }
+      close = accounts.filter(other => other.cost < accounts[0].cost + margin)
+      expect close.all(other => other.spots[row] == spot)
+      expect not close.any(other => found.skipped.has(other.spots[row]))
+    }
+  }
+
+  expect placed > 500 and withheld > 10
 }

@@ -41,6 +41,8 @@ pub spec fn pods_in(rows: [Row]) -> Int { rows.sum(row => pods_of(row)) }
 // One census, which is all the rows of one plot in one year, in walking order.
 pub data Sheet { year: Year, rows: List<Row>, known_walk: Walk? = none }
 
+pub spec fn Sheet.allows(self, walk: Walk) -> Bool { @known_walk is none or @known_walk == walk }
+
 pub fn Sheet.repeats_a_number(self) -> Bool {
   Set.of(@rows.map(row => row.number)).size < @rows.size
 }

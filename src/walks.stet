@@ -22,6 +22,8 @@ pub fn Walk.name(self) -> Text { "{@start.label}-{@lines.name}-{@turns.name}" }
 
 // Returns all 16 patterns, with the plainest first.
 pub fn all() -> List<Walk> {
+  claim every walk: Walk { result.has(walk) }
+
   var found = List<Walk>()
   for lines in Lines.all {
     for turns in Turns.all {
