@@ -31,6 +31,10 @@
 - Numbers that a sheet leaves out are taken as skipped positions, unless the trees say otherwise.
 - A row is placed if its position is 20 times likelier than any other. It needs 1,000 times if its
   variety or girth contradicts that position.
+- Each walk is judged by its best layout of the rows. It's no rival if the best walk passes those
+  positions in the same order.
+- If a plot's sheets keep changing each other's fit, any whose walk doesn't stand against the
+  finished records is held back. If it would now take another walk, it's `two_patterns` with no rival.
 - A known walk doesn't force rows in. Those that don't fit it are still withheld.
 - A line in the walks file that matches no sheet is ignored.
 - A `dead` or `gap` row ends the tree, even if a thick trunk is found there later. If the row has

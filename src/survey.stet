@@ -34,7 +34,34 @@ pub fn fit_all(plot: Plot, years: [Sheet]) -> List<Fit> {
     }
   }
 
+  if is_stale.has(true) { hold_back_unsettled(plot, years, edit fits) }
   fits
+}
+
+// When the sweeps run out, a sheet may be placed on evidence that has since changed. This holds
+// back each one whose walk no longer stands, which may in turn unsettle others.
+fn hold_back_unsettled(plot: Plot, years: [Sheet], edit fits: List<Fit>) {
+  proved require sheets.are_in_order(years), every found in fits { found.has_one_row_per_spot() }
+  claim every found in fits { found.has_one_row_per_spot() }
+
+  loop {
+    decreases fits.count(found => found.held is none)
+
+    spec placed = fits.count(found => found.held is none)
+    timelines = lay_out(plot, years, fits).timelines
+    var is_settled = true
+    for at, sheet in years {
+      invariant fits.count(found => found.held is none) + Int(not is_settled) <= placed
+
+      if fits[at].held is not none { continue }
+      again = fit.fit_sheet(sheet, plot.spots, timelines)
+      if again.held is none and again.walk == fits[at].walk { continue }
+      fits[at] = if again.held is none { Fit.held_back(sheet, :two_patterns) } else { again }
+      is_settled = false
+    }
+
+    if is_settled { return }
+  }
 }
 
 // What the map and the fitted sheets say about each spot, and the rows that found no spot.

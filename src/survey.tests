@@ -1,3 +1,4 @@
+import ./farm { Habits }
 import ./samples
 
 // The map can't tell left from right here, except by a census that lists both of its gaps.
@@ -24,6 +25,33 @@ test "sheets that agree only with each other are all held back" {
     samples.sheet(2019, "A30 A40 A50 A60 A70 A80"),
   ]
   expect fit_all(samples.plot(picture), years).all(found => found.held == :two_patterns)
+}
+
+// Expects each sheet that's placed to have the same walk when it's fitted to the finished records.
+fn expect_placed_sheets_to_stand(grown: farm.Farm) {
+  years = sheets.by_year(grown.rows, Map())
+  fits = fit_all(grown.plot, years)
+  timelines = lay_out(grown.plot, years, fits).timelines
+  for at, sheet in years {
+    if fits[at].held is not none { continue }
+    again = fit.fit_sheet(sheet, grown.plot.spots, timelines)
+    expect again.held is none and again.walk == fits[at].walk
+  }
+}
+
+test "a sheet isn't left placed on evidence that has since changed" {
+  // These farms never settle. The first had a sheet placed whose rival was only 4 points behind.
+  (seed, habits) = each(
+    (269, Habits { layout: :by_row, slips: 0.25, blunders: 0.2 }),
+    (398, Habits { slips: 0.1, blanks: 0.5, blunders: 0.2 }),
+    (38, Habits { blanks: 0.3, blunders: 0.2 }),
+  )
+  expect_placed_sheets_to_stand(farm.grow_farm(seed, habits))
+}
+
+test "on any farm, the placed sheets fit the finished records" (seed: u32, layout: farm.Layout) {
+  habits = Habits { layout, slips: 0.2, blunders: 0.2, years: 4 }
+  expect_placed_sheets_to_stand(farm.grow_farm(seed, habits))
 }
 
 test "a planting takes its place among the censuses" {
