@@ -32,6 +32,14 @@ pub spec fn Fit.has_one_row_per_spot(self) -> Bool {
   }
 }
 
+pub spec fn Fit.is_sound(self) -> Bool {
+  @has_one_row_per_spot()
+    and (if @rival is some(second) and second.lead < 30 { @held == :two_patterns })
+    and if @held is not none {
+      every place in @places { place is :withheld(_) }
+    }
+}
+
 pub fn Fit.held_back(sheet: Sheet, reason: Reason) -> Fit {
   Fit { places: List.filled(sheet.rows.size, Place.withheld(reason)), held: reason }
 }
@@ -47,7 +55,9 @@ spec fn Reading.agrees_with(self, other: Reading) -> Bool {
 // `timelines` has what's known so far about each spot.
 pub fn fit_sheet(sheet: Sheet, spots: [Spot], timelines: [List<Event>]) -> Fit {
   require sheet.rows.size > 0, timelines.size == spots.size
-  claim result.has_one_row_per_spot()
+
+  // No two rows share a spot, and no row of a sheet that's held back is placed.
+  claim result.is_sound()
 
   // A sheet that's placed fits no walk better, and none about as well, unless that agrees with it.
   claim if result.held is none {
@@ -87,11 +97,6 @@ pub fn fit_sheet(sheet: Sheet, spots: [Spot], timelines: [List<Event>]) -> Fit {
 
   // A sheet is held back for fitting two patterns just when its rival is close.
   claim (result.held == :two_patterns) == (result.rival is some(rival) and rival.lead < 30)
-
-  // No row of a sheet that's held back is placed.
-  claim if result.held is not none {
-    every place in result.places { place is :withheld(_) }
-  }
 
   if sheet.repeats_a_number() { return Fit.held_back(sheet, :repeated_number) }
   if sheet.rows.size > spots.size { return Fit.held_back(sheet, :too_many_rows) }

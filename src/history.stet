@@ -46,6 +46,12 @@ pub spec fn copies_along(timeline: [Event], row: Row) -> Int {
 
 pub spec fn withheld_rows(withheld: [(Row, Reason)]) -> List<Row> { withheld.map(held => held.0) }
 
+pub spec fn withholds_all(withheld: [(Row, Reason)], rows: [Row]) -> Bool {
+  every row in rows {
+    any held in withheld { held.0 == row }
+  }
+}
+
 pub spec fn History.harvests(self) -> List<Row> { @trees.flat_map(tree => tree.harvests) }
 
 pub spec fn History.copies_of(self, row: Row) -> Int {

@@ -68,8 +68,17 @@ pub spec fn tree_ids(plots: [PlotRecord]) -> List<List<u8>> {
   plots.flat_map(plot => plot.tree_ids())
 }
 
+// A sheet with a close rival is held back, and every row of a sheet that's held back is withheld.
+pub spec fn PlotRecord.withholds_held_sheets(self) -> Bool {
+  every census in @censuses {
+    census.fit.is_sound()
+      and if census.fit.held is not none { history.withholds_all(@withheld, census.sheet.rows) }
+  }
+}
+
 pub spec fn PlotRecord.is_sound(self) -> Bool {
-  @spots.all_distinct(record => (record.spot.row, record.spot.position))
+  @withholds_held_sheets()
+    and @spots.all_distinct(record => (record.spot.row, record.spot.position))
     and every record in @spots { record.history.is_sound() }
 }
 
@@ -142,9 +151,10 @@ pub fn convert(plots: Map<Text, Plot>, rows: [Row], known: KnownWalks = Map()) -
 }
 
 fn record_plot(plot: Plot, years: [Sheet], fits: [Fit]) -> PlotRecord {
-  proved require sheets.are_in_order(years), every found in fits { found.has_one_row_per_spot() }
+  proved require sheets.are_in_order(years), every found in fits { found.is_sound() }
   claim every row: Row { result.copies_of(row) == sheets.copies_in(years, row) }
   proved require plot.lists_each_spot_once()
+  claim identical(result.censuses.map(census => census.sheet), years)
   claim result.is_sound() and result.name == plot.name and result.spots.size == plot.spots.size
 
   survey.Layout { timelines, unplaced } = survey.lay_out(plot, years, fits)
@@ -158,6 +168,7 @@ fn record_plot(plot: Plot, years: [Sheet], fits: [Fit]) -> PlotRecord {
           + timelines[..at].sum(done => history.copies_along(done, row))
     }
 
+    invariant record.withholds_held_sheets()
     invariant record.name == plot.name and record.spots.size == at
     invariant every i, done in record.spots {
       done.spot == plot.spots[i] and done.history.is_sound()

@@ -16,7 +16,7 @@ const max_sweeps = 8
 // the girths on one placed sheet can settle the sheets before it as well as those after it.
 pub fn fit_all(plot: Plot, years: [Sheet]) -> List<Fit> {
   proved require sheets.are_in_order(years)
-  claim every found in result { found.has_one_row_per_spot() }
+  claim every found in result { found.is_sound() }
 
   var fits = years.map(sheet => Fit.held_back(sheet, :two_patterns))
   var is_stale = List.filled(years.size, true)
@@ -41,8 +41,8 @@ pub fn fit_all(plot: Plot, years: [Sheet]) -> List<Fit> {
 // When the sweeps run out, a sheet may be placed on evidence that has since changed. This holds
 // back each one whose walk no longer stands, which may in turn unsettle others.
 fn hold_back_unsettled(plot: Plot, years: [Sheet], edit fits: List<Fit>) {
-  proved require sheets.are_in_order(years), every found in fits { found.has_one_row_per_spot() }
-  claim every found in fits { found.has_one_row_per_spot() }
+  proved require sheets.are_in_order(years), every found in fits { found.is_sound() }
+  claim every found in fits { found.is_sound() }
 
   loop {
     decreases fits.count(found => found.held is none)
@@ -87,15 +87,23 @@ spec fn Layout.ends_before(self, year: Int) -> Bool {
 
 pub fn lay_out(plot: Plot, years: [Sheet], fits: [Fit]) -> Layout {
   require fits.size == years.size
-  proved require sheets.are_in_order(years), every found in fits { found.has_one_row_per_spot() }
+  proved require sheets.are_in_order(years), every found in fits { found.is_sound() }
   claim result.timelines.size == plot.spots.size
   claim result.is_in_order()
+  claim every at, sheet in years {
+    if fits[at].held is not none { history.withholds_all(result.unplaced, sheet.rows) }
+  }
+
   claim every row: Row { result.copies_of(row) == sheets.copies_in(years, row) }
 
   var layout = Layout { timelines: List.filled(plot.spots.size, List<Event>()) }
   for at, sheet in years {
     invariant every row: Row { layout.copies_of(row) == sheets.copies_in(years[..at], row) }
     invariant layout.is_in_order()
+    invariant every i in 0..at {
+      if fits[i].held is not none { history.withholds_all(layout.unplaced, years[i].rows) }
+    }
+
     invariant layout.ends_before(if at < years.size { years[at].year } else { 10_000 })
 
     layout.add_sheet(sheet, fits[at])
@@ -113,9 +121,11 @@ pub fn lay_out(plot: Plot, years: [Sheet], fits: [Fit]) -> Layout {
 }
 
 fn Layout.add_sheet(edit self, sheet: Sheet, fitted: Fit) {
-  proved require fitted.has_one_row_per_spot(), every row in sheet.rows { row.year == sheet.year }
+  proved require fitted.is_sound(), every row in sheet.rows { row.year == sheet.year }
   proved require @is_in_order() and @ends_before(sheet.year)
   claim @is_in_order() and @ends_before(sheet.year + 1)
+  claim (old @unplaced).is_prefix_of(@unplaced)
+  claim if fitted.held is not none { history.withholds_all(@unplaced, sheet.rows) }
   claim @timelines.size == old @timelines.size
   claim every row: Row {
     @copies_of(row) == (old self).copies_of(row) + sheet.rows.count_of(row)
@@ -127,6 +137,8 @@ fn Layout.add_sheet(edit self, sheet: Sheet, fitted: Fit) {
     }
 
     invariant @is_in_order() and @ends_before(sheet.year + 1)
+    invariant (old @unplaced).is_prefix_of(@unplaced)
+    invariant if fitted.held is not none { history.withholds_all(@unplaced, sheet.rows[..at]) }
     invariant every i in at..fitted.places.size {
       if fitted.places[i] is :at(spot) and 0 <= spot < @timelines.size {
         ends_before(@timelines[spot], sheet.year)
