@@ -1,3 +1,5 @@
+import ./farm { Habits }
+import ./planting { Plot }
 import ./samples
 
 fn source() -> List<Row> {
@@ -23,6 +25,16 @@ test "trees.csv has each tree's origin and fate" {
     A-r1-p3,A,1,3,C,map,2000,2020,standing,,,2
     A-r1-p4,A,1,4,D,map,2000,2019,missing,2020,,1
     """
+}
+
+test "trees.csv says when a tree died, and which tree took its place" {
+  years = [samples.sheet(2019, "."), samples.sheet(2020, "B4")]
+  plots =
+    records.convert(Map.of_pairs([("a", samples.plot("A"))]), years.flat_map(sheet => sheet.rows))
+  expect Map.of_pairs(files(plots))["trees.csv"].lines()[1..] == [
+    "A-r1-p1,A,1,1,A,map,2000,2000,dead,2019,,0",
+    "A-r1-p1-2020,A,1,1,B,filled_gap,2020,2020,standing,,A-r1-p1,1",
+  ]
 }
 
 test "harvests.csv has each tree's rows, and where they came from" {
@@ -72,4 +84,78 @@ test "the summary accounts for every row and pod" {
     "rows: 8 placed + 6 withheld = 14",
     "pods: 7 placed + 6 withheld = 13",
   ]
+}
+
+// Reads a file as a database would, with each line's cells by the name of their column.
+fn read_back(text: Str) -> List<Map<Text, Text>> {
+  lines = csv.rows(text, ',')
+  lines[1..].map(cells => {
+    expect cells.size == lines[0].size
+    Map.of_pairs(List.filled_by(cells.size, at => (lines[0][at], cells[at])))
+  })
+}
+
+fn number_in(line: Map<Text, Text>, column: Str) -> Int? { try line.get(column)?.to_int() }
+
+table OddName | text: Str {
+  comma       | "North, low"
+  quote       | "the \"old\" plot"
+  broken      | "two\nlines"
+  like_id     | "A-r1-p1"
+}
+
+test "read back, the files have each row once, with its pods, and each tree once" (
+  seed: u32,
+  odd: OddName,
+) {
+  grown = farm.grow_farm(seed, Habits { slips: 0.1, blunders: 0.3, years: 3 })
+  name = Name(odd.text)
+
+  // Some trees die with their last pods on them, and some pods aren't counted.
+  rows = grown.rows.map(row => {
+    status: sheets.Status = if row.line % 17 == 0 { :dead } else { row.status }
+    Row {
+      ..row,
+      plot: name,
+      file: odd.text,
+      status,
+      pods: if row.line % 11 == 0 { none } else { row.pods },
+    }
+  })
+
+  plots = records.convert(Map.of_pairs([(name.key, Plot { name, spots: grown.plot.spots })]), rows)
+  saved = Map.of_pairs(files(plots))
+  harvests = read_back(saved["harvests.csv"])
+  withheld = read_back(saved["withheld.csv"])
+  listed = read_back(saved["gaps.csv"]).filter(line => line["how"] == "listed")
+
+  written = (copy harvests + withheld + listed).sorted_by(line => number_in(line, "line") else -1)
+  expect written.size == rows.size
+  for at, row in rows {
+    line = written[at]
+    expect line["file"] == odd.text and number_in(line, "line") == row.line
+    expect number_in(line, "year") == row.year and number_in(line, "number") == Int(row.number)
+    if not line.has("pods") {
+      expect row.pods is none | some(0)
+      continue
+    }
+
+    expect number_in(line, "pods") == row.pods.map(pods => Int(pods))
+    expect line["girth_cm"].replace(".", "").to_int() == row.girth.map(girth => Int(girth))
+    expect line["variety"] == (row.variety?.text else "")
+  }
+
+  var standing = Map<(Text, Text), Text>(), ids = Set<Text>()
+  for tree in read_back(saved["trees.csv"]) {
+    expect ids.add(tree["tree"]) and tree["plot"] == odd.text
+    edit previous = standing.get_or_insert((tree["row"], tree["position"]), "")
+    expect tree["replaces"] == previous
+    previous = tree["tree"]
+
+    own = harvests.filter(line => line["tree"] == tree["tree"])
+    expect number_in(tree, "pods") == own.sum(line => number_in(line, "pods") else 0)
+    expect Set.of(own.map(line => line["year"])).size == own.size
+  }
+
+  expect harvests.all(line => ids.has(line["tree"]))
 }
