@@ -5,6 +5,7 @@ import io
 import printf
 import system
 import ./cells { BadInput }
+import ./output { Output }
 import ./planting
 import ./records
 import ./report
@@ -27,7 +28,10 @@ Options is cli.Cli {
 
 type NotSaved { reason: Text }
 
-fn save(out: cli.File, files: [(Text, Text)]) {
+// `source` is every row that was read. No caller can save files that don't account for them.
+fn save(out: cli.File, files: [(Text, Output)], source: ProofOnly<List<Row>>) {
+  proved require report.accounts_for(files, source)
+
   options = system.TreeOptions {
     max_total_bytes: Size.largest(),
     mode: 0o666,
@@ -35,7 +39,7 @@ fn save(out: cli.File, files: [(Text, Text)]) {
   }
 
   file_trees.save_tree_with(out.path(), options, (edit folder) => {
-    for (name, text) in files { folder.add_file(name, fill: add => add(text)) }
+    for (name, file) in files { folder.add_file(name, fill: add => add(file.text)) }
   }) catch e {
     fail NotSaved { reason: "can't save the records in {out.text()}: {e}" }
   }
@@ -55,7 +59,7 @@ fn run(options: Options) {
   }
 
   converted = records.convert(plots, rows, known)
-  save(options.out, report.files(converted))
+  save(options.out, report.files(converted), proof_only(rows))
   for line in report.summary(converted, rows) { Console.print(printf.replace_control_chars(line)) }
 }
 

@@ -82,21 +82,22 @@ pub spec fn PlotRecord.is_sound(self) -> Bool {
     and every record in @spots { record.history.is_sound() }
 }
 
+pub spec fn account_for(plots: [PlotRecord], rows: [Row]) -> Bool {
+  // No two trees share an id.
+  tree_ids(plots).all_distinct(id => id)
+    // Each row comes out exactly once, and just as it was written.
+    and is_permutation(all_rows(plots), rows)
+    // Pod counts in placed and withheld rows add up to the source total.
+    and sheets.pods_in(harvests(plots)) + sheets.pods_in(withheld(plots)) == sheets.pods_in(rows)
+    and every row in listed_gaps(plots) { row.status is :dead and sheets.pods_of(row) == 0 }
+}
+
 // The records go by the plots' names, so the order of the files makes no difference.
 pub fn convert(plots: Map<Text, Plot>, rows: [Row], known: KnownWalks = Map()) -> List<PlotRecord> {
   proved require planting.is_map(plots)
   claim terminates
   claim every plot in result { plot.is_sound() }
-
-  // No two trees share an id.
-  claim tree_ids(result).all_distinct(id => id)
-
-  // Each row comes out exactly once, and just as it was written.
-  claim is_permutation(all_rows(result), rows)
-
-  // Pod counts in placed and withheld rows add up to the source total.
-  claim sheets.pods_in(harvests(result)) + sheets.pods_in(withheld(result)) == sheets.pods_in(rows)
-  claim every row in listed_gaps(result) { row.status is :dead and sheets.pods_of(row) == 0 }
+  claim account_for(result, rows)
 
   var records = List<PlotRecord>()
   by_plot = rows.group_by(row => row.plot.key)

@@ -1,29 +1,78 @@
 // Writes the records as CSV files, and as a summary for the terminal.
-import csv
+part proofs/report
+
 import ./cells { Name }
+import ./history
+import ./output { Output }
 import ./records { Census, PlotRecord }
 import ./sheets { Row }
 import ./trees { Tree }
 
+// What a line of a file says of a row: where it was written, and its pods. A blank counts as 0.
+spec data Entry { file: List<u8>, line: Int, pods: Int }
+
+spec fn entry_of(row: Row) -> Entry {
+  Entry { file: row.file.bytes, line: row.line, pods: sheets.pods_of(row) }
+}
+
+spec fn entries_of(rows: [Row]) -> List<Entry> { rows.map(row => entry_of(row)) }
+
+// A line with no line number, such as a skipped gap's, isn't about a row.
+spec fn entries_on(header: [Text], cells: [Text]) -> List<Entry> {
+  line = parsed_int(output.cell(header, cells, "line")) else return []
+  pods = parsed_int(output.cell(header, cells, "pods")) else 0
+  [Entry { file: output.cell(header, cells, "file"), line, pods }]
+}
+
+spec fn entries_in(out: Output) -> List<Entry> {
+  out.lines.flat_map(cells => entries_on(out.header, cells))
+}
+
+spec fn pods_in(out: Output) -> Int { entries_in(out).sum(entry => entry.pods) }
+
+// No two lines of trees.csv have the same id. Each row is on exactly one line of the next three
+// files, with its own pods, and those in harvests.csv and withheld.csv add up to the source total.
+pub spec fn accounts_for(files: [(Text, Output)], rows: [Row]) -> Bool {
+  files is [
+    ("trees.csv", trees),
+    ("harvests.csv", harvests),
+    ("gaps.csv", gaps),
+    ("withheld.csv", withheld),
+    ..,
+  ]
+    and trees.column("tree").all_distinct(id => id)
+    and is_permutation(
+      entries_in(harvests) + entries_in(gaps) + entries_in(withheld),
+      entries_of(rows),
+    )
+    and pods_in(harvests) + pods_in(withheld) == sheets.pods_in(rows)
+}
+
 // Returns each file's name and contents.
-pub fn files(plots: [PlotRecord]) -> List<(Text, Text)> {
-  [
+pub fn files(plots: [PlotRecord]) -> List<(Text, Output)> {
+  claim every rows: List<Row> {
+    if records.account_for(plots, rows) { accounts_for(result, rows) }
+  }
+
+  found: List<(Text, Output)> = [
     ("trees.csv", trees_file(plots)),
     ("harvests.csv", harvests_file(plots)),
     ("gaps.csv", gaps_file(plots)),
     ("withheld.csv", withheld_file(plots)),
     ("sheets.csv", sheets_file(plots)),
   ]
-}
+  prove every rows: List<Row> {
+    if records.account_for(plots, rows) { accounts_for(found, rows) }
+  } by {
+    entries_add_up(plots, rows, entries_in(found[2].1), entries_in(found[3].1))
+  }
 
-fn start_file(header: Str) -> csv.Writer {
-  var out = csv.Writer.for_programs(',', line_ending: :lf)
-  for column in header.split(',') { out.write_cell(column) }
-  out.end_row()
-  out
+  found
 }
 
 fn number_cell(number: Int?) -> Text {
+  claim parsed_int(result) == number
+
   if number is some(known) { "{known}" } else { "" }
 }
 
@@ -33,15 +82,28 @@ fn girth_cell(row: Row) -> Text {
   if row.girth is some(girth) { "{girth / 10}.{girth % 10}" } else { "" }
 }
 
-fn trees_file(plots: [PlotRecord]) -> Text {
-  var out =
-    start_file("tree,plot,row,position,variety,origin,since,last_seen,fate,gone_by,replaces,pods")
-  for plot in plots {
-    for record in plot.spots {
+fn trees_file(plots: [PlotRecord]) -> Output {
+  claim result.column("tree") == records.tree_ids(plots)
+
+  var out = Output([
+    "tree", "plot", "row", "position", "variety", "origin", "since", "last_seen", "fate", "gone_by",
+    "replaces", "pods",
+  ])
+  for p, plot in plots {
+    invariant out.column("tree") == records.tree_ids(plots[..p])
+
+    spec before_plot = out.column("tree")
+    for s, record in plot.spots {
+      invariant out.column("tree")
+        == before_plot + plot.spots[..s].flat_map(done => done.tree_ids(plot.name))
+
+      spec before_spot = out.column("tree")
       var previous = ""
-      for tree in record.history.trees {
+      for t, tree in record.history.trees {
+        invariant out.column("tree") == before_spot + record.tree_ids(plot.name)[..t]
+
         id = records.tree_id(plot.name, record.spot, tree)
-        out.write_row(
+        out.add(
           [id, plot.name.text, "{record.spot.row}", "{record.spot.position}"]
             + [name_cell(tree.variety), tree.origin.name, number_cell(tree.since)]
             + [number_cell(tree.last_seen())]
@@ -53,7 +115,7 @@ fn trees_file(plots: [PlotRecord]) -> Text {
     }
   }
 
-  out.take_text()
+  out
 }
 
 fn fate_cells(tree: Tree) -> List<Text> {
@@ -65,14 +127,29 @@ fn fate_cells(tree: Tree) -> List<Text> {
   }
 }
 
-fn harvests_file(plots: [PlotRecord]) -> Text {
-  var out = start_file("tree,year,pods,girth_cm,variety,number,file,line")
-  for plot in plots {
-    for record in plot.spots {
-      for tree in record.history.trees {
+fn harvests_file(plots: [PlotRecord]) -> Output {
+  claim entries_in(result) == entries_of(records.harvests(plots))
+
+  var out = Output(["tree", "year", "pods", "girth_cm", "variety", "number", "file", "line"])
+  for p, plot in plots {
+    invariant entries_in(out) == entries_of(records.harvests(plots[..p]))
+
+    spec before_plot = entries_in(out)
+    for s, record in plot.spots {
+      invariant entries_in(out)
+        == before_plot + entries_of(plot.spots[..s].flat_map(done => done.history.harvests()))
+
+      spec before_spot = entries_in(out)
+      for t, tree in record.history.trees {
+        invariant entries_in(out)
+          == before_spot + entries_of(record.history.trees[..t].flat_map(done => done.harvests))
+
+        spec before_tree = entries_in(out)
         id = records.tree_id(plot.name, record.spot, tree)
-        for row in tree.harvests {
-          out.write_row(
+        for r, row in tree.harvests {
+          invariant entries_in(out) == before_tree + entries_of(tree.harvests[..r])
+
+          out.add(
             [id, "{row.year}", number_cell(row.pods), girth_cell(row), name_cell(row.variety)]
               + source_cells(row)
           )
@@ -81,34 +158,73 @@ fn harvests_file(plots: [PlotRecord]) -> Text {
     }
   }
 
-  out.take_text()
+  out
 }
 
 fn source_cells(row: Row) -> List<Text> { ["{row.number}", row.file, "{row.line}"] }
 
-fn gaps_file(plots: [PlotRecord]) -> Text {
-  var out = start_file("plot,row,position,year,how,number,file,line")
-  for plot in plots {
-    for record in plot.spots {
+fn gaps_file(plots: [PlotRecord]) -> Output {
+  claim is_permutation(entries_in(result), without_pods(records.listed_gaps(plots)))
+
+  var out = Output(["plot", "row", "position", "year", "how", "number", "file", "line"])
+  for p, plot in plots {
+    invariant is_permutation(entries_in(out), without_pods(records.listed_gaps(plots[..p])))
+
+    spec before_plot = entries_in(out)
+    for s, record in plot.spots {
+      invariant is_permutation(
+        entries_in(out),
+        before_plot + without_pods(plot.spots[..s].flat_map(done => done.history.listed_gaps)),
+      )
+
+      spec before_spot = entries_in(out)
       place: List<Text> = [plot.name.text, "{record.spot.row}", "{record.spot.position}"]
       var gaps = List<(Int, List<Text>)>()
-      for row in record.history.listed_gaps {
+      for r, row in record.history.listed_gaps {
+        invariant gap_entries(gaps) == without_pods(record.history.listed_gaps[..r])
+
         gaps.push((row.year, ["listed"] + source_cells(row)))
       }
 
-      for year in record.history.skipped { gaps.push((year, ["skipped", "", "", ""])) }
-      for (year, how) in gaps.sorted() { out.write_row(copy place + ["{year}"] + how) }
+      for year in record.history.skipped {
+        invariant gap_entries(gaps) == without_pods(record.history.listed_gaps)
+
+        gaps.push((year, ["skipped", "", "", ""]))
+      }
+
+      spec unsorted = gaps
+      sorted = gaps.sorted()
+      proof sorting_keeps_entries(sorted, unsorted)
+      for r, (year, how) in sorted {
+        invariant entries_in(out) == before_spot + gap_entries(sorted[..r])
+
+        out.add(copy place + ["{year}"] + how)
+      }
     }
   }
 
-  out.take_text()
+  out
 }
 
-fn withheld_file(plots: [PlotRecord]) -> Text {
-  var out = start_file("reason,plot,year,pods,girth_cm,variety,status,number,file,line")
-  for plot in plots {
-    for (row, reason) in plot.withheld.sorted_by(((row, _)) => (row.year, row.number)) {
-      out.write_row(
+fn withheld_file(plots: [PlotRecord]) -> Output {
+  claim is_permutation(entries_in(result), entries_of(records.withheld(plots)))
+
+  var out = Output([
+    "reason", "plot", "year", "pods", "girth_cm", "variety", "status", "number", "file", "line",
+  ])
+  for p, plot in plots {
+    invariant is_permutation(entries_in(out), entries_of(records.withheld(plots[..p])))
+
+    spec before_plot = entries_in(out)
+    sorted = plot.withheld.sorted_by(((row, _)) => (row.year, row.number))
+    prove is_permutation(
+      entries_of(history.withheld_rows(sorted)),
+      entries_of(history.withheld_rows(plot.withheld)),
+    )
+    for r, (row, reason) in sorted {
+      invariant entries_in(out) == before_plot + entries_of(history.withheld_rows(sorted[..r]))
+
+      out.add(
         [reason.name, plot.name.text, "{row.year}", number_cell(row.pods), girth_cell(row)]
           + [name_cell(row.variety), row.status.name]
           + source_cells(row)
@@ -116,14 +232,15 @@ fn withheld_file(plots: [PlotRecord]) -> Text {
     }
   }
 
-  out.take_text()
+  out
 }
 
-fn sheets_file(plots: [PlotRecord]) -> Text {
-  var out = start_file("plot,year,result,walk,rival,lead,rows,withheld,skipped")
+fn sheets_file(plots: [PlotRecord]) -> Output {
+  var out =
+    Output(["plot", "year", "result", "walk", "rival", "lead", "rows", "withheld", "skipped"])
   for plot in plots {
     for Census { sheet, fit } in plot.censuses {
-      out.write_row([
+      out.add([
         plot.name.text,
         "{sheet.year}",
         fit.held?.name else "placed",
@@ -137,7 +254,7 @@ fn sheets_file(plots: [PlotRecord]) -> Text {
     }
   }
 
-  out.take_text()
+  out
 }
 
 // `source` is every row that was read. Its totals are worked out apart from the records'.

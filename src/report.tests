@@ -1,3 +1,4 @@
+import csv
 import ./farm { Habits }
 import ./planting { Plot }
 import ./samples
@@ -14,7 +15,7 @@ fn converted() -> List<PlotRecord> {
   records.convert(Map.of_pairs([("a", samples.plot("ABCD."))]), source())
 }
 
-fn file(name: Str) -> Text { Map.of_pairs(files(converted()))[name].trim_end() }
+fn file(name: Str) -> Text { Map.of_pairs(files(converted()))[name].text.trim_end() }
 
 test "trees.csv has each tree's origin and fate" {
   expect file("trees.csv") == """
@@ -31,7 +32,7 @@ test "trees.csv says when a tree died, and which tree took its place" {
   years = [samples.sheet(2019, "."), samples.sheet(2020, "B4")]
   plots =
     records.convert(Map.of_pairs([("a", samples.plot("A"))]), years.flat_map(sheet => sheet.rows))
-  expect Map.of_pairs(files(plots))["trees.csv"].lines()[1..] == [
+  expect Map.of_pairs(files(plots))["trees.csv"].text.lines()[1..] == [
     "A-r1-p1,A,1,1,A,map,2000,2000,dead,2019,,0",
     "A-r1-p1-2020,A,1,1,B,filled_gap,2020,2020,standing,,A-r1-p1,1",
   ]
@@ -125,9 +126,9 @@ test "read back, the files have each row once, with its pods, and each tree once
 
   plots = records.convert(Map.of_pairs([(name.key, Plot { name, spots: grown.plot.spots })]), rows)
   saved = Map.of_pairs(files(plots))
-  harvests = read_back(saved["harvests.csv"])
-  withheld = read_back(saved["withheld.csv"])
-  listed = read_back(saved["gaps.csv"]).filter(line => line["how"] == "listed")
+  harvests = read_back(saved["harvests.csv"].text)
+  withheld = read_back(saved["withheld.csv"].text)
+  listed = read_back(saved["gaps.csv"].text).filter(line => line["how"] == "listed")
 
   written = (copy harvests + withheld + listed).sorted_by(line => number_in(line, "line") else -1)
   expect written.size == rows.size
@@ -146,7 +147,7 @@ test "read back, the files have each row once, with its pods, and each tree once
   }
 
   var standing = Map<(Text, Text), Text>(), ids = Set<Text>()
-  for tree in read_back(saved["trees.csv"]) {
+  for tree in read_back(saved["trees.csv"].text) {
     expect ids.add(tree["tree"]) and tree["plot"] == odd.text
     edit previous = standing.get_or_insert((tree["row"], tree["position"]), "")
     expect tree["replaces"] == previous
