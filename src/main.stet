@@ -26,6 +26,17 @@ Options is cli.Cli {
   map as "--map FILE", out as "--out FOLDER", walks as "--walks FILE", sheets as "SHEET"
 }
 
+// A run changes the disk only by one save of a whole folder, which never replaces another.
+claim never uses files except [
+  io.read_text,
+  file_trees.save_tree_with,
+  file_trees.TreeWriter.add_file,
+]
+
+claim before file_trees.save_tree_with(_, options, _) {
+  not options.replace_target and not file_trees.save_tree_with called
+}
+
 type NotSaved { reason: Text }
 
 // `source` is every row that was read. No caller can save files that don't account for them.
@@ -46,6 +57,8 @@ fn save(out: cli.File, files: [(Text, Output)], source: ProofOnly<List<Row>>) {
 }
 
 fn run(options: Options) {
+  claim if succeeds { file_trees.save_tree_with returned _ }
+
   plots = planting.read_map(options.map.text(), io.read_text(options.map.path()))
   var rows = List<Row>()
   for file in options.sheets {

@@ -105,6 +105,27 @@ test "nothing is overwritten" with scenarios {
   })
 }
 
+test "a folder that has other files in it is left alone" with scenarios {
+  with_tool(() => {
+    write_file("records/notes.txt", "mine")
+    expect run_command(convert)
+      == failure(3, "can't save the records in records: it already exists")
+    expect read_file("records/notes.txt") == "mine"
+    expect read_file("records/trees.csv") is none
+  })
+}
+
+test "a sheet is the same however its rows are spread over the files" with scenarios {
+  with_tool(() => {
+    whole = run_command("--map map.csv --out whole 2019.csv")
+    write_file("late.csv", header + "a,2019,4,D,70,40,\n,,,,,,\nA,2019,2,B,50,20,\n")
+    write_file("early.csv", header + "A,2019,3,C,60,30,\n\nA,2019,1,A,40,10,")
+    expect run_command("--map map.csv --out parts late.csv early.csv") == whole
+    expect whole.stdout.ends_with("pods: 100 placed + 0 withheld = 100\n")
+    expect read_file("parts/trees.csv") == read_file("whole/trees.csv")
+  })
+}
+
 test "whatever fails, all of the records are saved or none" with scenarios {
   set_time_limit(120s)
   with_tool(() => check_all_or_nothing(convert))
