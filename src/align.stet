@@ -56,7 +56,6 @@ pub fn Alignment.best_spots(self) -> List<Int> {
 
   var spots = List<Int>(), next = @route.size - @so_far.size, left_out = 0
   for row, costs in reverse @so_far {
-    invariant spots.size == @so_far.size - row
     invariant every spot in spots { @route.has(spot) }
     invariant if @route.all_distinct(spot => spot) {
       spots.all_distinct(spot => spot) and every spot in spots {

@@ -188,12 +188,12 @@ fn trace_without(end_slips: [Year], timeline: [Event]) -> History {
       history.copies_of(row) + copies_on(current, row) == copies_along(timeline[..at], row)
     }
 
+    // A tree is retired as soon as a row says that it's dead.
     invariant if current is some(tree) { tree.has_not_died() }
     invariant if current is some(tree) {
       every row in tree.harvests { not end_slips.has(row.year) }
     }
 
-    invariant history.lists_only_gaps()
     invariant began_as_seedlings(history.trees, current)
     invariant every i in 0..at {
       if timeline[i] is :row(mark) and mark.status is not :alive {

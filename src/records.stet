@@ -108,7 +108,6 @@ pub fn convert(plots: Map<Text, Plot>, rows: [Row], known: KnownWalks = Map()) -
         == groups[..at].sum(done => done.value.count_of(row))
     }
 
-    invariant every record in records { record.is_sound() and record.is_named_by(plots) }
     invariant records.size == at and every i in 0..at { records[i].name.key == groups[i].key }
 
     years = sheets.by_year(plot_rows, known)

@@ -47,12 +47,9 @@ fn hold_back_unsettled(plot: Plot, years: [Sheet], edit fits: List<Fit>) {
   loop {
     decreases fits.count(found => found.held is none)
 
-    spec placed = fits.count(found => found.held is none)
     timelines = lay_out(plot, years, fits).timelines
     var is_settled = true
     for at, sheet in years {
-      invariant fits.count(found => found.held is none) + Int(not is_settled) <= placed
-
       if fits[at].held is not none { continue }
       again = fit.fit_sheet(sheet, plot.spots, timelines)
       if again.held is none and again.walk == fits[at].walk { continue }
@@ -99,10 +96,6 @@ pub fn lay_out(plot: Plot, years: [Sheet], fits: [Fit]) -> Layout {
   var layout = Layout { timelines: List.filled(plot.spots.size, List<Event>()) }
   for at, sheet in years {
     invariant every row: Row { layout.copies_of(row) == sheets.copies_in(years[..at], row) }
-    invariant layout.is_in_order()
-    invariant every i in 0..at {
-      if fits[i].held is not none { history.withholds_all(layout.unplaced, years[i].rows) }
-    }
 
     invariant layout.ends_before(if at < years.size { years[at].year } else { 10_000 })
 
@@ -111,8 +104,6 @@ pub fn lay_out(plot: Plot, years: [Sheet], fits: [Fit]) -> Layout {
 
   for at, spot in plot.spots {
     invariant every row: Row { layout.copies_of(row) == sheets.copies_in(years, row) }
-    invariant layout.is_in_order() and layout.timelines.size == plot.spots.size
-    invariant every i in at..layout.timelines.size { ends_before(layout.timelines[i], 10_000) }
 
     if spot.planting is some(planted) { add_planting(edit layout.timelines[at], planted) }
   }

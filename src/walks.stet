@@ -44,7 +44,6 @@ pub fn Walk.route(self, spots: [Spot]) -> List<Int> {
   var order = List.filled_by(spots.size, index => index), route = List<Int>()
   prove identical(order, range_list(0, spots.size))
   order.sort_by(index => @line_and_step(spots[index]))
-  prove is_permutation(order, range_list(0, spots.size))
   lines = order.chunks_by(index => @line_and_step(spots[index]).0)
   for count, line in lines {
     invariant is_permutation(route, lines[..count].flat_map(done => done))

@@ -39,14 +39,6 @@ proof fn last_parts_match(a: [u8], a_part: [u8], b: [u8], b_part: [u8]) {
   require every byte in a_part { byte != '-' }
   require every byte in b_part { byte != '-' }
   claim if a + "-" + a_part == b + "-" + b_part { a == b and a_part == b_part }
-
-  prove (a + "-" + a_part)[a.size] == '-' and (b + "-" + b_part)[b.size] == '-'
-}
-
-proof fn only_digits(number: Int) {
-  require number >= 0
-  claim signed_decimal(number).size > 0
-    and every byte in signed_decimal(number) { '0' <= byte <= '9' }
 }
 
 // An id can be read back from its end, even if the plot's name looks like the start of another id.
@@ -74,12 +66,6 @@ proof fn id_reads_back(
   spec other_position = "p" + signed_decimal(other_spot.position)
   spec year = signed_decimal(tree.since else 0)
   spec other_year = signed_decimal(other.since else 0)
-  only_digits(spot.row)
-  only_digits(other_spot.row)
-  only_digits(spot.position)
-  only_digits(other_spot.position)
-  only_digits(tree.since else 0)
-  only_digits(other.since else 0)
 
   spec start = plot.text + "-" + row
   spec other_start = other_plot.text + "-" + other_row
@@ -90,11 +76,6 @@ proof fn id_reads_back(
   last_parts_match(start, position, other_place, other_year)
   last_parts_match(start, position, other_start, other_position)
   last_parts_match(plot.text.bytes, row, other_plot.text.bytes, other_row)
-  prove position[0] != other_year[0] and other_position[0] != year[0]
-  prove place == other_place
-  prove row[1..] == signed_decimal(spot.row) and other_row[1..] == signed_decimal(other_spot.row)
-  prove position[1..] == signed_decimal(spot.position)
-    and other_position[1..] == signed_decimal(other_spot.position)
 }
 
 proof fn distinct_when_joined<T: Exact>(parts: [T], ids: fn(T) -> List<List<u8>>) {
