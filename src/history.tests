@@ -78,6 +78,10 @@ test "a misplaced decimal point doesn't split a tree" {
     == "map [2019, 2021], odd_girth 2020"
 }
 
+test "a slip between two measures doesn't cost the rows before it" {
+  expect story_of([500, none, each(51, 250), 530]) == "map [2019, 2020, 2022], odd_girth 2021"
+}
+
 test "a thinner trunk is a sure replacement only if a seedling could have grown to it" {
   expect story([planted(), seen(2019, 500), seen(2020, 110)]) == "map [2019], thinner_trunk [2020]"
   expect story([planted(), seen(2019, 500), seen(2020, 111)]) == "map [2019], unconfirmed [2020]"
