@@ -262,10 +262,9 @@ test "no one miswritten girth splits a grown tree, unless it looks like a seedli
     history = trace(timeline)
     expect history.trees.map(tree => tree.origin) == [:map]
 
-    // Every true measure is kept. A slip at either end costs no row but its own.
+    // A slip costs no row but its own.
     held = history.withheld.map(((held_row, _)) => held_row.girth)
-    expect held.all(held_girth => held_girth is none or held_girth == miswritten)
-    if slip_at == 0 or slip_at == steps.size { expect held.is_empty() or held == [miswritten] }
+    expect held.is_empty() or held == [miswritten]
   }
 }
 
