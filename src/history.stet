@@ -324,8 +324,9 @@ fn judge(current: Tree?, has_lost_sight: Bool, row: Row, ahead: [Row]) -> Verdic
   tree = current else return :new_tree(:filled_gap)
 
   next_trunks = ahead.filter_map(next => trunks.measure(next))
-  next_trunk = next_trunks.first()
   own_trunk = trunks.measure(row)
+  trusted = slips.without_middle_slips(own_trunk else tree.last_measure(), next_trunks)
+  next_trunk = trusted.first()
   if own_trunk is some(trunk) {
     if slips.is_middle_slip(tree.last_measure(), trunk, next_trunk) { return :withhold(:odd_girth) }
     if tree.is_impossible_drop(trunk) {

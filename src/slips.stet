@@ -10,6 +10,16 @@ pub fn is_middle_slip(previous: Measure?, trunk: Measure, next: Measure?) -> Boo
     and not trunks.is_steady(trunk, after)
 }
 
+// Leaves out each measure that's a slip between two that agree. `start` is the one before them all.
+pub fn without_middle_slips(start: Measure?, measures: [Measure]) -> List<Measure> {
+  var kept = List<Measure>()
+  for at, trunk in measures {
+    if not is_middle_slip(kept.last() else start, trunk, measures.get(at + 1)) { kept.push(trunk) }
+  }
+
+  kept
+}
+
 // Explains an impossible drop to `thin` by a slip in the tree's first or last measure, and returns
 // that measure's year. `before` has the tree's measures so far, and `after` those that follow.
 pub fn find_end_slip(before: [Measure], thin: Measure, after: [Measure]) -> Year? {
