@@ -73,6 +73,27 @@ test "a row with no girth, between the old tree and a seedling, goes to neither"
     == "map [2019], thinner_trunk [2021], unclear_tree 2020"
 }
 
+test "years with no girth don't hide a seedling that's a little thinner than the old tree" {
+  expect story([planted(2015), seen(2019, 140), seen(2020, none), seen(2021, 120), seen(2022, 150)])
+    == "map [2019], unconfirmed [2021, 2022], unclear_tree 2020"
+}
+
+test "years with no variety don't hide a seedling of another variety" {
+  expect story([planted(2015), seen(2019, 140), seen(2020, none, ""), seen(2021, 150, "Y")])
+    == "map [2019], unconfirmed [2020, 2021]"
+  expect story([planted(2010), seen(2019, 120, ""), seen(2020, 150, "Y"), seen(2021, 180, "Y")])
+    == "map [], unconfirmed [2019, 2020, 2021]"
+  expect story([planted(2018), seen(2019, 40), seen(2020, 50, ""), seen(2021, 80, "Y")])
+    == "map [2019], unconfirmed [2021], unclear_tree 2020"
+}
+
+test "a seedling's variety says nothing of the trunk before it" {
+  expect story([planted(), seen(2019, 400, ""), seen(2020, 410, ""), seen(2021, 40, "Y")])
+    == "map [2019, 2020], thinner_trunk [2021]"
+  expect story([planted(2018), seen(2019, 60), seen(2020, 70, "Y"), seen(2021, 30)])
+    == "map [2019], unconfirmed [2020], thinner_trunk [2021]"
+}
+
 test "a misplaced decimal point doesn't split a tree" {
   expect story([planted(), seen(2019, 400), seen(2020, each(41, 4100)), seen(2021, 430)])
     == "map [2019, 2021], odd_girth 2020"
