@@ -327,3 +327,50 @@ test "the other rows are judged as if a slip at either end had never been writte
   expect found.withheld.map(((held, reason)) => (held.girth, reason))
     == [(girths[slip_at], :odd_girth)]
 }
+
+// A tree's true growth, and which cells were filled in on each of its rows.
+data Life { planted_at: SeedlingGirth, growth: SeedlingGrowth, rows: WrittenRows }
+data Written { has_girth: Bool, has_variety: Bool }
+type SeedlingGirth = Int where 20 <= it <= 50
+type SeedlingGrowth = Int where 15 <= it <= 50
+type WrittenRows = List<Written> where it.size <= 5
+type YoungAge = Int where 1 <= it <= 6
+
+fn Life.written(self, variety: Str, from: Int, age: Int) -> List<Row> {
+  List.filled_by(@rows.size, at => {
+    girth = Girth(@planted_at + @growth * (age + at))
+    row(
+      Year(from + at),
+      if @rows[at].has_girth { girth } else { none },
+      if @rows[at].has_variety { variety } else { "" },
+    )
+  })
+}
+
+test "an unmarked seedling that leaves any sign is kept apart, whichever cells are blank" (
+  old_life: Life,
+  age: YoungAge,
+  new_life: Life,
+) {
+  replanted = 2019 + old_life.rows.size
+  old_rows = old_life.written("X", 2019, age)
+  new_rows = new_life.written(each("X", "Y"), replanted, 0)
+  is_thinner = old_rows.filter_map(written => written.girth).last() is some(before)
+    and new_rows.filter_map(written => written.girth).first() is some(after)
+    and after < before
+  if not is_thinner and not new_rows.any(written => written.variety == Name("Y")) { return }
+
+  events = (old_rows + new_rows).map(written => Event.row(written))
+  for tree in trace([planted(Year(2019 - age))] + events).trees {
+    expect tree.harvests.all(harvest => (harvest.year < replanted) == (tree.origin is :map))
+  }
+}
+
+test "a tree that's never replaced keeps every row, whichever cells are blank" (
+  life: Life,
+  age: YoungAge,
+) {
+  rows = life.written("X", 2019, age)
+  found = trace([planted(Year(2019 - age))] + rows.map(written => Event.row(written)))
+  expect found.trees.map(tree => tree.harvests) == [rows]
+}
