@@ -43,6 +43,10 @@
   otherwise, so read it with `last_seen`, which is the planting year for a tree with no rows.
 - A new tree is `unconfirmed` if it follows a skipped or withheld year, a lasting change of variety
   or a thinner girth, and its trunk is unmeasured or thin enough for a seedling.
+- A blank girth or variety is judged by the next that's written. If that's a sign of a replacement
+  which could have come before or after the row, the row is withheld as `unclear_tree`.
+- A change of variety is a slip if the old one is back at its next mention, with no drop in girth
+  between them that looks like another tree.
 - A tree's first girth is the slip behind an impossible drop only if no other is that thick. If
   either end could be the slip, it's the last where the first two measures agree, and else the first.
 - The measures before a girth are those that its tree was given. The measures after it are those

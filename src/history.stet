@@ -1,13 +1,14 @@
 // Splits what happened at one spot into the trees that have stood there.
 part proofs/history
 
-import ./cells { Name, Year }
+import ./cells { Year }
 import ./planting { Planting }
 import ./reasons { Reason }
 import ./sheets { Row }
+import ./signs
 import ./slips
 import ./trees { Origin, Tree }
-import ./trunks { Measure }
+import ./trunks
 
 // What the map or one census says about a spot. A timeline is a list of these, oldest first.
 pub type Event =
@@ -343,11 +344,10 @@ fn judge(current: Tree?, has_lost_sight: Bool, row: Row, ahead: [Row]) -> Verdic
     return :withhold(:unclear_tree)
   }
 
-  is_suspect = has_lost_sight or changes_variety(tree, row, ahead) or has_thinned(tree, row)
-  if is_suspect and could_be_replacement(tree, own_trunk else next_trunk) {
-    :new_tree(:unconfirmed)
-  } else {
-    :same_tree
+  match signs.find_replacement(tree, has_lost_sight, row, ahead, trusted) {
+    :no_sign => :same_tree
+    :before_row => :new_tree(:unconfirmed)
+    :before_or_after => :withhold(:unclear_tree)
   }
 }
 
@@ -368,20 +368,4 @@ fn rows_ahead(row: Row, later: [Event], end_slips: [Year]) -> List<Row> {
   }
 
   rows
-}
-
-// A variety that's back to the old one at its next mention was only a slip of the pen.
-fn changes_variety(tree: Tree, row: Row, ahead: [Row]) -> Bool {
-  (some(known), some(written)) = (tree.variety, row.variety) else return false
-  next: Name? = ahead.filter_map(each_row => each_row.variety).first()
-  written.key != known.key and next?.key != known.key
-}
-
-fn has_thinned(tree: Tree, row: Row) -> Bool {
-  tree.last_measure() is some(last) and row.girth is some(girth) and girth < last.girth
-}
-
-fn could_be_replacement(tree: Tree, trunk: Measure?) -> Bool {
-  (some(last_seen), some(measure)) = (tree.last_seen(), trunk) else return true
-  measure.could_date_from(last_seen)
 }

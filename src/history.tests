@@ -1,3 +1,4 @@
+import ./cells { Name }
 import ./samples { row }
 import ./sheets { Girth, Status }
 
