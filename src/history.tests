@@ -176,6 +176,19 @@ test "a slip is withheld at either end of a tree's measures, or at both" {
   expect story_of([500, 5100, 520, 252]) == "map [2019, 2021], odd_girth 2020, odd_girth 2022"
 }
 
+test "a first girth that's too thin isn't a sure seedling if the next measure shows it up" {
+  expect story_of([50, 510, 520]) == "map [2020, 2021], odd_girth 2019"
+  expect story_of([none, 50, 510, 520]) == "map [2019, 2021, 2022], odd_girth 2020"
+  expect story_of([50, 510]) == "map [], unconfirmed [2019, 2020]"
+
+  // Here the thick girth is the slip.
+  expect story_of([50, 800, 110]) == "map [], thinner_trunk [2019, 2021], odd_girth 2020"
+
+  // A trunk may gain as much as a seedling could have in all.
+  expect story_of([50, 160, 190]) == "map [], thinner_trunk [2019, 2020, 2021]"
+  expect story_of([50, 161, 190]) == "map [2020, 2021], odd_girth 2019"
+}
+
 test "an impossible drop that no two measures settle starts an unconfirmed tree" {
   expect story_of([5000, 510, 700]) == "map [2019], unconfirmed [2020, 2021]"
   expect story_of([400, 510, 252]) == "map [2019, 2020], unconfirmed [2021]"
