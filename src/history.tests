@@ -303,6 +303,23 @@ test "no one miswritten girth splits a grown tree, unless it looks like a seedli
   }
 }
 
+test "whatever a girth is miswritten as, two true measures after it keep the tree whole" (
+  start: GrownGirth,
+  growth: Growth,
+  miswritten: Girth,
+) {
+  slip_at = each(0..3)
+  var timeline: List<Event> = [planted()]
+  for at in 0..slip_at + 3 {
+    girth = if at == slip_at { miswritten } else { Girth(start + growth * at) }
+    timeline.push(seen(Year(2019 + at), girth))
+  }
+
+  history = trace(timeline)
+  expect history.trees.map(tree => tree.origin) == [:map]
+  expect history.withheld.all(((held, _)) => held.year == 2019 + slip_at)
+}
+
 // What a census may say of a tree, short of measuring it.
 type Unmeasured = blank | other_variety | skipped | unknown
 type UnmeasuredYears = List<Unmeasured> where it.size <= 2
