@@ -338,7 +338,15 @@ fn judge(current: Tree?, has_lost_sight: Bool, row: Row, ahead: [Row]) -> Verdic
       return :new_tree(:unconfirmed)
     }
 
-    if tree.has_outgrown(trunk) { return :new_tree(:thinner_trunk) }
+    if tree.has_outgrown(trunk) {
+      // With no measure before it, only those after it can show that it's no seedling's.
+      is_shown_up = tree.last_measure() is none
+        and next_trunk is some(next)
+        and trunks.is_impossible_rise(trunk, next)
+      if not is_shown_up { return :new_tree(:thinner_trunk) }
+      if slips.first_two_agree(trusted) { fail EndSlip { year: row.year } }
+      return :new_tree(:unconfirmed)
+    }
   } else if next_trunk is some(trunk) and tree.has_outgrown(trunk) {
     // The tree was replaced before the next measure, but that may be before or after this row.
     return :withhold(:unclear_tree)

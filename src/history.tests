@@ -181,8 +181,9 @@ test "a first girth that's too thin isn't a sure seedling if the next measure sh
   expect story_of([none, 50, 510, 520]) == "map [2019, 2021, 2022], odd_girth 2020"
   expect story_of([50, 510]) == "map [], unconfirmed [2019, 2020]"
 
-  // Here the thick girth is the slip.
-  expect story_of([50, 800, 110]) == "map [], thinner_trunk [2019, 2021], odd_girth 2020"
+  // Here the thick girth is the slip. As after any withheld year, a young trunk is then in doubt.
+  expect story_of([50, 800, 110])
+    == "map [], thinner_trunk [2019], unconfirmed [2021], odd_girth 2020"
 
   // A trunk may gain as much as a seedling could have in all.
   expect story_of([50, 160, 190]) == "map [], thinner_trunk [2019, 2020, 2021]"

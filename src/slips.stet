@@ -36,7 +36,7 @@ pub fn find_end_slip(before: [Measure], thin: Measure, after: [Measure]) -> Year
   if is_last_odd { thin.year } else { none }
 }
 
-fn first_two_agree(measures: [Measure]) -> Bool {
+pub fn first_two_agree(measures: [Measure]) -> Bool {
   measures is [first, second, ..] and trunks.is_steady(first, second)
 }
 

@@ -9,6 +9,12 @@ pub fn measure(row: Row) -> Measure? { Measure { year: row.year, girth: try row.
 // Whether a seedling that was planted out in `since`, or later, could be this thick.
 pub fn Measure.could_date_from(self, since: Year) -> Bool { @girth <= 50 + 60 * (@year - since) }
 
+// Whether a trunk would have had to gain more than a seedling could have in all.
+pub fn is_impossible_rise(earlier: Measure, later: Measure) -> Bool {
+  gain = Girth.of(later.girth - earlier.girth) else return false
+  not Measure { year: later.year, girth: gain }.could_date_from(earlier.year)
+}
+
 // Whether this is thinner than even a poor tree that was planted in `planted` would be.
 pub fn Measure.is_too_thin_for(self, planted: Year) -> Bool {
   @girth < min(10 * (@year - planted), 150)
