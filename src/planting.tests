@@ -21,6 +21,23 @@ test "a spreadsheet's export is read" {
   expect read_map("map.csv", text)["a"].spots.size == 1
 }
 
+test "the columns that aren't read may share a name, but those that are may not" {
+  text = "plot,row,notes,position,variety,planted,notes\nA,1,wet,1,X,,low\n"
+  expect read_map("map.csv", text)["a"].spots.size == 1
+  expect problem("plot,row,position,variety,planted,Row\n")
+    == "map.csv:1: two columns have the same name"
+}
+
+test "a line of spaces is blank, but any other needs all of its cells" {
+  expect read_map("map.csv", header + "A,1,1,X,\n \n")["a"].spots.size == 1
+  expect problem(header + each("A,1,1,X\n", "A,1,1,X,,\n"))
+    == "map.csv:2: a row has a different number of cells than the header"
+}
+
+test "a header that follows blank lines is reported with its own line" {
+  expect problem("\n\nplot\n") == "map.csv:3: the header has no column called row"
+}
+
 test "a mistake is reported with its line" {
   expect problem("") == "map.csv:1: the header has no column called plot"
   expect problem("plot,row,position,planted\n")
