@@ -19,23 +19,37 @@ pub type Year = Int where 1000 <= it <= 9999
 pub type Line { pub readonly file: Text, pub readonly number: Int, cells: Map<Text, Text> }
 
 // Passes on each line that isn't blank. The header has to name all of `columns`, so that a
-// misspelled one isn't taken for a column of blanks.
+// misspelled one isn't taken for a column of blanks. Its other names may repeat.
 pub fn each_line(file: Str, text: Str, columns: [Text], handle: fn(Line) fails BadInput) {
   {
-    var reader = csv.named_reader(text, ',')
-    reader.rename_columns(name => name.trim().lower_ascii())
+    var reader = csv.reader(text, ',')
+    names: List<Text> = if reader.next() {
+      reader.row.map(name => name.trim().lower_ascii())
+    } else {
+      []
+    }
+
+    var indexes = Map<Text, Int>()
     for column in columns {
-      if not reader.names.has(column) {
-        fail BadInput { file, line: 1, problem: "the header has no column called {column}" }
+      indexes[column] = names.find(column) else fail BadInput {
+        file,
+        line: reader.line,
+        problem: "the header has no column called {column}",
+      }
+
+      if names.count(name => name == column) > 1 {
+        fail csv.ParseError { line: reader.line, kind: :duplicate_column }
       }
     }
 
     while reader.next() {
       if reader.row.all(cell => cell.is_blank()) { continue }
-      var cells = Map<Text, Text>()
-      for column in columns {
-        cells[column] = unicode.trim(reader.get(column) else panic("the header was checked"))
+      if reader.row.size != names.size {
+        fail csv.ParseError { line: reader.line, kind: :wrong_cell_count }
       }
+
+      var cells = Map<Text, Text>()
+      for column, at in indexes { cells[column] = unicode.trim(reader.row[at]) }
 
       handle(Line { file, number: reader.line, cells })
     }
