@@ -1,5 +1,6 @@
 import ./farm { Habits }
 import ./samples
+import ./walks { Walk }
 
 // The map can't tell left from right here, except by a census that lists both of its gaps.
 const picture = "..AAAAAA"
@@ -25,6 +26,19 @@ test "sheets that agree only with each other are all held back" {
     samples.sheet(2019, "A30 A40 A50 A60 A70 A80"),
   ]
   expect fit_all(samples.plot(picture), years).all(found => found.held == :two_patterns)
+}
+
+const from_the_left = Walk { start: :top_left, lines: :rows, turns: :straight }
+
+test "a known walk isn't overruled by a guess at an earlier year" {
+  // Both gaps have been planted, and the two trees at the far end have died.
+  years = [
+    samples.sheet(2018, "A20 A30 A40 A50 A60 A70 . ."),
+    Sheet { ..samples.sheet(2019, "A21 A31 A41 A51 A61 A71 . ."), known_walk: from_the_left },
+  ]
+  for found in fit_all(samples.plot(picture), years) {
+    expect found.places[2..6] == [:at(2), :at(3), :at(4), :at(5)]
+  }
 }
 
 // Expects each sheet that's placed to have the same walk when it's fitted to the finished records.
