@@ -41,6 +41,56 @@ test "a known walk isn't overruled by a guess at an earlier year" {
   }
 }
 
+// A line of 24 trees of one variety. Every third spot of its left half may be a gap on the map that
+// has since been planted, and every third of its right half may have died.
+data Line { filled: [Bool; 4], died: [Bool; 4], is_from_right: [Bool; 3] }
+
+fn Line.plot(self) -> Plot {
+  letters =
+    List.filled_by(24, at => if at % 3 == 0 and @filled.get(at / 3) == true { "." } else { "A" })
+  samples.plot(letters.join(""))
+}
+
+fn Line.true_spot(self, census: Int, row: Int) -> Int {
+  if @is_from_right[census] { 23 - row } else { row }
+}
+
+fn Line.sheets(self) -> List<Sheet> {
+  List.filled_by(3, census => {
+    words = List.filled_by(24, row => {
+      from_end = 23 - @true_spot(census, row)
+      has_died = from_end % 3 == 0 and @died.get(from_end / 3) == true
+      if has_died { "." } else { "A{30 + 5 * from_end + census}" }
+    })
+
+    samples.sheet(Year(2018 + census), words.join(" "))
+  })
+}
+
+fn Line.is_never_misplaced(self, fits: [Fit]) -> Bool {
+  for census, found in fits {
+    for row, place in found.places {
+      if place is :at(spot) and spot != @true_spot(census, row) { return false }
+    }
+  }
+
+  true
+}
+
+test "any year's known walk settles the others, however misleading the map's gaps are" (
+  line: Line,
+) {
+  known = each(0..3)
+  var years = line.sheets()
+  years[known].known_walk = Walk {
+    ..from_the_left,
+    start: if line.is_from_right[known] { :top_right } else { :top_left },
+  }
+
+  fits = fit_all(line.plot(), years)
+  expect fits.all(found => found.held is none) and line.is_never_misplaced(fits)
+}
+
 // Expects each sheet that's placed to have the same walk when it's fitted to the finished records.
 fn expect_placed_sheets_to_stand(grown: farm.Farm) {
   years = sheets.by_year(grown.rows, Map())
