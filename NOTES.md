@@ -35,7 +35,8 @@
   positions in the same order.
 - If a plot's sheets keep changing each other's fit, any whose walk doesn't stand against the
   finished records is held back. If it would now take another walk, it's `two_patterns` with no rival.
-- A known walk doesn't force rows in. Those that don't fit it are still withheld.
+- Sheets with a known walk are fitted first, and the others to them. A known walk doesn't force rows
+  in. Those that don't fit it are still withheld.
 - A line in the walks file that matches no sheet is ignored.
 - A `dead` or `gap` row ends the tree, even if a thick trunk is found there later. If the row has
   pods, it's that tree's last harvest.

@@ -21,8 +21,7 @@ pub fn fit_all(plot: Plot, years: [Sheet]) -> List<Fit> {
   var fits = years.map(sheet => Fit.held_back(sheet, :two_patterns))
   var is_stale = List.filled(years.size, true)
   for sweep in 0..max_sweeps {
-    for step in 0..years.size {
-      at = if sweep % 2 == 0 { step } else { years.size - 1 - step }
+    for at in sweep_order(years, sweep) {
       if not is_stale[at] { continue }
       found = fit.fit_sheet(years[at], plot.spots, lay_out(plot, years, fits).timelines)
       if found.places != fits[at].places or found.skipped != fits[at].skipped {
@@ -36,6 +35,13 @@ pub fn fit_all(plot: Plot, years: [Sheet]) -> List<Fit> {
 
   if is_stale.has(true) { hold_back_unsettled(plot, years, edit fits) }
   fits
+}
+
+// Sheets with a known walk come first, so that the others are fitted to them.
+fn sweep_order(years: [Sheet], sweep: Int) -> List<Int> {
+  var order = List.filled_by(years.size, at => at)
+  if sweep % 2 == 1 { order.reverse() }
+  order.sorted_by(at => years[at].known_walk is none)
 }
 
 // When the sweeps run out, a sheet may be placed on evidence that has since changed. This holds
