@@ -41,6 +41,23 @@ test "a known walk isn't overruled by a guess at an earlier year" {
   }
 }
 
+test "gaps alone don't settle a walk that has a tree in another of the map's gaps" {
+  // All three gaps have been planted, and two trees have died where the mirror has a gap.
+  years = [
+    samples.sheet(2018, "A20 A30 A40 A50 A60 A70 A80 A90 . A25 A35 ."),
+    samples.sheet(2019, "A21 A31 A41 A51 A61 A71 A81 A91 . A26 A36 ."),
+    samples.sheet(2091, "A50"),  // A row with a miswritten year can't settle it either.
+  ]
+  for found in fit_all(samples.plot(".AA.AA.AAAAA"), years[..each(2, 3)])[..2] {
+    expect found.held == :two_patterns and found.rival is not none
+  }
+}
+
+test "varieties still settle a plot whose gap has been planted" {
+  [found] = fit_all(samples.plot("AB.CDE"), [samples.sheet(2018, "E D C F B A")]) else panic("one")
+  expect found.places == [:at(5), :at(4), :at(3), :at(2), :at(1), :at(0)]
+}
+
 // A line of 24 trees of one variety. Every third spot of its left half may be a gap on the map that
 // has since been planted, and every third of its right half may have died.
 data Line { filled: [Bool; 4], died: [Bool; 4], is_from_right: [Bool; 3] }
