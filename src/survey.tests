@@ -108,6 +108,14 @@ test "any year's known walk settles the others, however misleading the map's gap
   expect fits.all(found => found.held is none) and line.is_never_misplaced(fits)
 }
 
+test "no row is misplaced if the sheets show a filled gap whichever way they're read" (line: Line) {
+  // If the dead trees mirror every gap, the sheets are just those of a plot that filled none.
+  shows_a_filled_gap = List.filled_by(4, at => line.filled[at] and not line.died[at]).has(true)
+  if shows_a_filled_gap {
+    expect line.is_never_misplaced(fit_all(line.plot(), line.sheets()))
+  }
+}
+
 // Expects each sheet that's placed to have the same walk when it's fitted to the finished records.
 fn expect_placed_sheets_to_stand(grown: farm.Farm) {
   years = sheets.by_year(grown.rows, Map())
