@@ -35,6 +35,8 @@
   positions in the same order.
 - If a plot's sheets keep changing each other's fit, any whose walk doesn't stand against the
   finished records is held back. If it would now take another walk, it's `two_patterns` with no rival.
+- If a gap on the map has a tree when it's first seen, gaps alone can't settle that plot. Its sheets
+  are held back, unless one has a known walk or would be placed if every gap had been planted.
 - Sheets with a known walk are fitted first, and the others to them. A known walk doesn't force rows
   in. Those that don't fit it are still withheld.
 - A line in the walks file that matches no sheet is ignored.

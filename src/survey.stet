@@ -34,6 +34,42 @@ pub fn fit_all(plot: Plot, years: [Sheet]) -> List<Fit> {
   }
 
   if is_stale.has(true) { hold_back_unsettled(plot, years, edit fits) }
+  if not fills_a_gap(lay_out(plot, years, fits)) { return fits }
+
+  // A farm that has planted one of the map's gaps may have planted them all. The gaps that seem to
+  // match would then be dead trees that happen to mirror them, so they can't settle the walks.
+  held_without_gaps(plot, years) else fits
+}
+
+// Whether a gap on the map already has a tree when it's first seen.
+fn fills_a_gap(layout: Layout) -> Bool {
+  layout.timelines.any(timeline => {
+    not timeline.any(event => event is :planted(_))
+      and timeline.first_where(event => event is not :unknown(_)) is some(:row(first))
+      and not first.is_gap()
+  })
+}
+
+// Fits each sheet to the map alone, as if its gaps had been planted with the rest. Returns the fits
+// if none of them shows a walk, as a sheet of one row never does.
+fn held_without_gaps(plot: Plot, years: [Sheet]) -> List<Fit>? {
+  claim if result is some(fits) {
+    every found in fits { found.is_sound() }
+  }
+
+  filler = Planting {
+    variety: none,
+    year: plot.spots.filter_map(spot => spot.planting?.year).min(),
+  }
+
+  timelines = plot.spots.map(spot => List.filled(1, Event.planted(spot.planting else filler)))
+  var fits = List<Fit>()
+  for sheet in years {
+    found = fit.fit_sheet(sheet, plot.spots, timelines)
+    if found.held is none and sheet.rows.size > 1 { return none }
+    fits.push(found)
+  }
+
   fits
 }
 
