@@ -106,6 +106,26 @@ test "a slip isn't enough to move a tree into the gap next door" {
     == "0 1 ? 4 5"
 }
 
+// What's known of each spot, from the map and a census of 2019 that has a row for every one.
+fn after_census(picture: Str, words: Str) -> List<List<Event>> {
+  spots = samples.plot(picture).spots
+  rows = samples.sheet(2019, words).rows
+  List.filled_by(spots.size, at => {
+    var events: List<Event> = [:row(rows[at])]
+    if spots[at].planting is some(planted) { events.insert(0, :planted(planted)) }
+    events
+  })
+}
+
+test "a dead tree's last harvest doesn't go to the gap next door" {
+  sheet = samples.sheet(2020, "A31 {each("Z", "B")}41 C51 D61 E71")
+  var rows = copy sheet.rows
+  rows[1].status = :dead
+  timelines = after_census("AB.CDE", "A30 B40 . C50 D60 E70")
+  found = fit_sheet(Sheet { ..sheet, rows }, samples.plot("AB.CDE").spots, timelines)
+  expect found.summary() == if rows[1].variety?.text == "B" { "0 1 3 4 5" } else { "0 ? 3 4 5" }
+}
+
 // Every way to put `count` rows on a route of this many stops, in order.
 fn layouts(stops: Int, count: Int) -> List<List<Int>> {
   if count == 0 { return [[]] }
