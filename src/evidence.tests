@@ -42,3 +42,22 @@ test "a seedling may as well fill an old gap as replace a tree, since one tree d
   died = measured(2018, 400) + [Event.skipped(2019)]
   expect preference(row(2020, 30), died, measured(2019, 400)).abs() < 5
 }
+
+type GrownGirth = Int where 200 <= it <= 1000
+
+test "a harvest is matched to its tree, whether or not that then died" (girth: GrownGirth) {
+  harvest = row(2020, girth + 15, each("X", ""), each(Status.alive, Status.dead))
+  own = measured(2019, girth)
+  other: List<Event> =
+    each([], measured(2018, girth) + [Event.skipped(2019)], measured(2019, girth + 150))
+  expect preference(harvest, own, other) >= 20
+
+  evidence = Evidence(sheets.Sheet { year: 2020, rows: [harvest] }, [own, other])
+  expect evidence.clashes(0, 0) == 0 and evidence.clashes(0, 1) == 1
+}
+
+test "a harvest shows that its tree stood there the year before" (girth: GrownGirth) {
+  harvest = row(2021, girth + 15, "X", each(Status.alive, Status.dead))
+  own: List<Event> = [planted("X"), :row(harvest)]
+  expect preference(row(2020, girth, "X"), own, [planted("X"), :skipped(2021)]) >= 20
+}
