@@ -16,7 +16,7 @@ const replanting = 5        // A tree that died is replaced.
 const filling_a_gap = 12    // A spot that the map leaves empty is planted.
 
 // What's known of a tree in some year. Varieties are numbered, so they're quick to compare.
-data Sight { year: Year?, status: Status, variety: Int?, trunk: Measure? }
+data Sight { year: Year?, status: Status, variety: Int?, trunk: Measure?, is_gap: Bool = false }
 
 // What a spot held at the nearest time that anything is known of it.
 type State = tree(Sight) | empty(since: Year) | never_planted
@@ -45,9 +45,9 @@ pub fn Evidence.new(sheet: sheets.Sheet, timelines: [List<Event>]) -> Evidence {
 pub fn Evidence.cost(self, row: Int, spot: Int) -> Int {
   sight = @rows[row]
   around = @spots[spot]
-  if sight.status is not :dead { return around.cost_if_alive(sight) - @skip_costs[spot] }
+  if not sight.is_gap { return around.cost_if_alive(sight) - @skip_costs[spot] }
 
-  // A dead tree is as good as a skipped one, but it may still have a variety.
+  // A dead tree with no pods is as good as a skipped one, but it may still have a variety.
   if around.before is :tree(earlier) and differ(earlier.variety, sight.variety) {
     return wrong_variety
   }
@@ -60,10 +60,10 @@ pub fn Evidence.cost(self, row: Int, spot: Int) -> Int {
 pub fn Evidence.clashes(self, row: Int, spot: Int) -> Int {
   sight = @rows[row]
   around = @spots[spot]
-  if sight.status is :dead { return 0 }
+  if sight.is_gap { return 0 }
 
   past = compare(around.before, sight)
-  future = if around.after is some(:tree(later)) {
+  future = if sight.status is not :dead and around.after is some(:tree(later)) {
     compare(:tree(sight), later)
   } else {
     Agreement {}
@@ -111,7 +111,13 @@ fn number_of(variety: Name?, edit varieties: Map<Text, Int>) -> Int? {
 
 fn sight_of(row: Row, edit varieties: Map<Text, Int>) -> Sight {
   variety = number_of(row.variety, edit varieties)
-  Sight { year: row.year, status: row.status, variety, trunk: trunks.measure(row) }
+  Sight {
+    year: row.year,
+    status: row.status,
+    variety,
+    trunk: trunks.measure(row),
+    is_gap: row.is_gap(),
+  }
 }
 
 // Fills this sight's blanks from another of what's taken to be the same tree.
@@ -157,10 +163,12 @@ fn state_after(year: Year, timeline: [Event], edit varieties: Map<Text, Int>) ->
     if event.year() is not some(when) or when <= year { break }
     match event {
       :planted(_) => state = none
-      :row(row) if row.status is not :dead => {
+      :row(row) if not row.is_gap() => {
         sight = sight_of(row, edit varieties)
         state = :tree(
-          if state is some(:tree(later)) and later.status is :alive {
+          if state is some(:tree(later))
+              and row.status is not :dead
+              and later.status is not :replanted {
             sight.filled_from(later)
           } else {
             sight
@@ -177,6 +185,12 @@ fn state_after(year: Year, timeline: [Event], edit varieties: Map<Text, Int>) ->
 
 fn Surroundings.cost_if_alive(self, sight: Sight) -> Int {
   cost = change_cost(@before, :tree(sight))
+  if sight.status is :dead {
+    // The tree bore its pods, and then died.
+    year = sight.year else panic("every row has a year")
+    return cost + Surroundings { before: :tree(sight), after: @after }.cost_if_empty(year)
+  }
+
   after = @after else return cost
   is_old_tree = sight.status is :alive
   known = if is_old_tree and @before is :tree(earlier) { sight.filled_from(earlier) } else { sight }
