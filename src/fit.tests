@@ -126,6 +126,17 @@ test "a dead tree's last harvest doesn't go to the gap next door" {
   expect found.summary() == if rows[1].variety?.text == "B" { "0 1 3 4 5" } else { "0 ? 3 4 5" }
 }
 
+test "a row isn't sure of its spot if many unlikely layouts together dispute it" {
+  // The gap may have been filled, and any one of the 99 trees may have died.
+  picture = "." + "A".repeat(99)
+  walk = Walk { start: :top_left, lines: :rows, turns: :straight }
+  sheet = Sheet { ..samples.sheet(2020, "A ".repeat(99)), known_walk: walk }
+  timelines = after_census(picture, ". " + "A ".repeat(99))
+  found = fit_sheet(sheet, samples.plot(picture).spots, timelines)
+  expect found.places[0] == :withheld(:unsure_position) and found.skipped.is_empty()
+  expect found.places[98] == :at(99)
+}
+
 // Every way to put `count` rows on a route of this many stops, in order.
 fn layouts(stops: Int, count: Int) -> List<List<Int>> {
   if count == 0 { return [[]] }
