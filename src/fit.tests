@@ -197,3 +197,44 @@ test "no row is placed and no gap is skipped that a close layout of any walk dis
 
   expect placed > 500 and withheld > 10
 }
+
+test "a placed row's spot is 20 times likelier than any other, over all of its walk's layouts" {
+  var rng = random.new(1), placed = 0
+  picture = "A".repeat(10)
+  spots = samples.plot(picture).spots
+  walk = Walk { start: :top_left, lines: :rows, turns: :straight }
+  for _ in 0..200 {
+    before = spots.map(_ => rng.choice([".", "A", "A", "A", "A9"]) else panic("there are five"))
+    var words: List<Text> = ["A"]
+    for _ in 0..rng.between(5, 8) {
+      words.push(
+        rng.choice(["-", "A", "A", "A", "A", "A", "A4", "B"]) else panic("there are eight")
+      )
+    }
+
+    timelines = after_census(picture, before.join(" "))
+    sheet = Sheet { ..samples.sheet(2020, words.join(" ")), known_walk: walk }
+    evidence = Evidence(sheet, timelines)
+    unwritten = sheet.unwritten_numbers()
+    var odds = List.filled(sheet.rows.size, List.filled(spots.size, 0.0))
+    for layout in layouts(spots.size, sheet.rows.size) {
+      var cost = 0
+      for row, spot in layout {
+        cost += evidence.cost(row, spot)
+        if spot - (layout.get(row - 1) else -1) - 1 < unwritten[row] { cost += 25 }
+      }
+
+      for row, spot in layout { odds[row][spot] += 10.0.pow(F64(-cost) / 10.0) }
+    }
+
+    for row, place in fit_sheet(sheet, spots, timelines).places {
+      :at(spot) = place else continue
+      placed += 1
+
+      // The margin of 13 points is odds of 19.95 to 1.
+      for other, chance in odds[row] { expect other == spot or odds[row][spot] >= 19.95 * chance }
+    }
+  }
+
+  expect placed > 100
+}
