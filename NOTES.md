@@ -29,8 +29,8 @@
 - A blank pod count stays blank, and adds nothing to a total.
 - Recorders walk only the positions that the map lists, and a snake turns at every listed line.
 - Numbers that a sheet leaves out are taken as skipped positions, unless the trees say otherwise.
-- A row is placed if its position is 20 times likelier than any other. It needs 1,000 times if its
-  variety or girth contradicts that position.
+- A row is placed if its position is 20 times likelier than any other, both layout by layout and
+  over all of its walk's layouts. It needs 1,000 times if its variety or girth contradicts that position.
 - Each walk is judged by its best layout of the rows. It's no rival if the best walk passes those
   positions in the same order.
 - If a plot's sheets keep changing each other's fit, any whose walk doesn't stand against the

@@ -5,7 +5,7 @@
 
 // A recorder who leaves numbers out has usually counted that many gaps. This is the cost of
 // supposing that fewer spots were skipped there.
-const miscount = 25
+pub const miscount = 25
 
 pub type Alignment {
   pub readonly route: List<Int>,

@@ -1,5 +1,6 @@
 // Works out how one sheet was walked, and which spot each of its rows is on.
 import ./align { Alignment }
+import ./chances
 import ./evidence { Evidence }
 import ./history { Event }
 import ./planting { Spot }
@@ -200,6 +201,7 @@ fn place_rows(sheet: Sheet, readings: [Reading], evidence: Evidence, clashes: [I
   }
 
   best = readings[0]
+  margins = clashes.map(count => if count > 0 { wide_margin } else { narrow_margin })
   var places = best.spots.map(spot => Place.at(spot))
   var may_have_row = List.filled(best.route.size, false)
   for reading in readings {
@@ -208,13 +210,25 @@ fn place_rows(sheet: Sheet, readings: [Reading], evidence: Evidence, clashes: [I
     alignment.each_option(
       (row, spot) => evidence.cost(row, spot),
       (row, spot, cost) => {
-        margin = if clashes[row] > 0 { wide_margin } else { narrow_margin }
-        if cost - best.cost >= margin { return }
+        if cost - best.cost >= margins[row] { return }
         may_have_row[spot] = true
         if spot != best.spots[row] { places[row] = :withheld(:unsure_position) }
       },
     )
   }
+
+  // Layouts that are each far behind may still be close when they're added up.
+  chances.each_option(
+    best.route,
+    sheet.unwritten_numbers(),
+    best.spots,
+    (row, spot) => evidence.cost(row, spot),
+    (row, spot, behind) => {
+      if behind >= F64(margins[row]) { return }
+      may_have_row[spot] = true
+      if spot != best.spots[row] { places[row] = :withheld(:unsure_position) }
+    },
+  )
 
   Fit { places, skipped: best.route.filter(spot => not may_have_row[spot]) }
 }
