@@ -104,6 +104,12 @@ test "a slip between two measures doesn't cost the rows before it" {
   expect story_of([500, none, each(51, 250), 530]) == "map [2019, 2020, 2022], odd_girth 2021"
 }
 
+test "two slips that agree don't make a slip of the true measure between them" {
+  (first, second) = each((5100, 5120), (51, 53))
+  expect story_of([500, Girth(first), 520, Girth(second), 540])
+    == "map [2019, 2021, 2023], odd_girth 2020, odd_girth 2022"
+}
+
 test "a thinner trunk is a sure replacement only if a seedling could have grown to it" {
   expect story([planted(), seen(2019, 500), seen(2020, 110)]) == "map [2019], thinner_trunk [2020]"
   expect story([planted(), seen(2019, 500), seen(2020, 111)]) == "map [2019], unconfirmed [2020]"
