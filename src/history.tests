@@ -327,6 +327,22 @@ test "whatever a girth is miswritten as, two true measures after it keep the tre
   expect history.withheld.all(((held, _)) => held.year == 2019 + slip_at)
 }
 
+test "the same slip, made every other year, costs only its own rows" (
+  start: GrownGirth,
+  growth: Growth,
+  miswritten: Girth,
+) {
+  var timeline: List<Event> = [planted()]
+  for at in 0..7 {
+    girth = if at % 2 == 1 { miswritten } else { Girth(start + growth * at) }
+    timeline.push(seen(Year(2020 + at), girth))
+  }
+
+  history = trace(timeline)
+  expect history.trees.map(tree => tree.origin) == [:map]
+  expect history.withheld.all(((held, _)) => held.year % 2 == 1)
+}
+
 // What a census may say of a tree, short of measuring it.
 type Unmeasured = blank | other_variety | skipped | unknown
 type UnmeasuredYears = List<Unmeasured> where it.size <= 2
