@@ -53,7 +53,8 @@
 - A tree's first girth is the slip behind an impossible drop only if no other is that thick. If
   either end could be the slip, it's the last where the first two measures agree, and else the first.
 - The measures before a girth are those that its tree was given. The measures after it are those
-  that were written, even if one turns out to be a slip between two that agree.
+  that were written, even if one turns out to be a slip between two that agree. But such a slip is
+  passed over in judging a blank cell or an impossible rise.
 - A tree with no girth is judged by its age, even if that's because its first was withheld. So 50,
   12 and 15 cm for a tree of twenty years is an `odd_girth` and then a `thinner_trunk`.
 - A row that's withheld as `odd_girth` still counts in working out the walks and the positions.

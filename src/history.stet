@@ -329,7 +329,10 @@ fn judge(current: Tree?, has_lost_sight: Bool, row: Row, ahead: [Row]) -> Verdic
   trusted = slips.without_middle_slips(own_trunk else tree.last_measure(), next_trunks)
   next_trunk = trusted.first()
   if own_trunk is some(trunk) {
-    if slips.is_middle_slip(tree.last_measure(), trunk, next_trunk) { return :withhold(:odd_girth) }
+    if slips.is_middle_slip(tree.last_measure(), trunk, next_trunks.first()) {
+      return :withhold(:odd_girth)
+    }
+
     if tree.is_impossible_drop(trunk) {
       if slips.find_end_slip(tree.measures(), trunk, next_trunks) is some(year) {
         fail EndSlip { year }
