@@ -12,6 +12,23 @@
   and keep its mark, so it still ends the tree or starts a `marked` one. Its variety doesn't count.
 - Is a girth a tree's last if an unmarked seedling follows it? I say so: of 50, 51, 25.2 and 4 cm,
   the 25.2 is withheld, and the 4 is a `thinner_trunk`.
+- Can a sheet cover only part of a plot? Each is taken for a whole walk. So a lost page, or one row
+  with the wrong year, makes the other trees `missing`, and can get good sheets held back. A sheet
+  that skips most of the standing trees could be held back in their place.
+- Does a snake turn at a line that has no trees left? It's taken to. If the recorder passed it by,
+  later lines of one variety can come out mirrored, with no warning. Both ways could be tried.
+- Should two gaps be enough to settle a walk? They are, if none of the map's gaps has a tree. But if
+  both were planted, and two dead trees mirror them, the whole plot is mirrored. Asking for more
+  would hold back more plots.
+- Do recorders write a girth of 0 for "not measured"? It's taken as a measure, so in a tree's last
+  year it starts a `thinner_trunk`, even on a `dead` row. It could be read as a blank.
+- Is the map updated after a replanting? It's taken not to be. A tree that the map dates to 2020,
+  and that year's sheet marks as `replanted`, is two trees, the first with no harvests.
+- Should a withheld census before a tree's first harvest put it in doubt? It doesn't, so a young
+  seedling that only a held sheet marks as `replanted` can take the map's identity. Otherwise every
+  young or unmeasured tree of that plot would be `unconfirmed`, as after any later held sheet.
+- Should later measures overrule a drop to a seedling's size? They don't, unless it's one slip between
+  two that agree. So 50, 5.1, 5.2, 53 and 54 cm is a `thinner_trunk`. It could be `unconfirmed`.
 
 ## Rules that must always hold
 1. No tree receives two rows from the same census.
@@ -30,7 +47,8 @@
 - Recorders walk only the positions that the map lists, and a snake turns at every listed line.
 - Numbers that a sheet leaves out are taken as skipped positions, unless the trees say otherwise.
 - A row is placed if its position is 20 times likelier than any other, both layout by layout and
-  over all of its walk's layouts. It needs 1,000 times if its variety or girth contradicts that position.
+  over all of its walk's layouts. It needs 1,000 times if its variety or girth contradicts that
+  position.
 - Each walk is judged by its best layout of the rows. It's no rival if the best walk passes those
   positions in the same order.
 - If a plot's sheets keep changing each other's fit, any whose walk doesn't stand against the
@@ -41,7 +59,7 @@
   in. Those that don't fit it are still withheld.
 - A line in the walks file that matches no sheet is ignored.
 - A `dead` or `gap` row ends the tree, even if a thick trunk is found there later. If the row has
-  pods, it's that tree's last harvest.
+  pods, it's judged like any other harvest, and is its tree's last.
 - A skipped tree is `missing`, and not `dead`. `standing` only means that no placed sheet says
   otherwise, so read it with `last_seen`, which is the planting year for a tree with no rows.
 - A new tree is `unconfirmed` if it follows a skipped or withheld year, a lasting change of variety
@@ -58,7 +76,6 @@
 - A tree with no girth is judged by its age, even if that's because its first was withheld. So 50,
   12 and 15 cm for a tree of twenty years is an `odd_girth` and then a `thinner_trunk`.
 - A row that's withheld as `odd_girth` still counts in working out the walks and the positions.
-- A withheld census before a tree's first harvest doesn't cost it the map's identity.
 - The map's tree is taken to be planted before that year's census. Earlier rows are another tree's.
 - A tree's variety is the map's, or else the first that was written. harvests.csv has each row's own.
 - Each run works from all of its input. More sheets can move a row, or change the year in a
