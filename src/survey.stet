@@ -137,6 +137,7 @@ pub fn lay_out(plot: Plot, years: [Sheet], fits: [Fit]) -> Layout {
 
   var layout = Layout { timelines: List.filled(plot.spots.size, List<Event>()) }
   for at, sheet in years {
+    // The layout has just the rows of the sheets so far.
     invariant every row: Row { layout.copies_of(row) == sheets.copies_in(years[..at], row) }
 
     invariant layout.ends_before(if at < years.size { years[at].year } else { 10_000 })

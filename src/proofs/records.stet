@@ -73,9 +73,9 @@ proof fn id_reads_back(
   spec other_place = other_start + "-" + other_position
   last_parts_match(place, year, other_place, other_year)
   last_parts_match(place, year, other_start, other_position)
-  last_parts_match(start, position, other_place, other_year)
+  last_parts_match(start, position, other_place, other_year)  // A position is never a year.
   last_parts_match(start, position, other_start, other_position)
-  last_parts_match(plot.text.bytes, row, other_plot.text.bytes, other_row)
+  last_parts_match(plot.text.bytes, row, other_plot.text.bytes, other_row)  // That leaves the plot.
 }
 
 proof fn distinct_when_joined<T: Exact>(parts: [T], ids: fn(T) -> List<List<u8>>) {
