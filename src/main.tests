@@ -292,3 +292,33 @@ test "a tree that's marked as replanted is new, however thick it is" with scenar
       == ["East-r1-p2-2021,East,1,2,ICS 1,marked,2021,2021,standing,,East-r1-p2,32"]
   })
 }
+
+test "a girth of 0 doesn't replace a tree, and is written out as a blank" with scenarios {
+  with_tool(() => {
+    sheets = east_sheets(["50", "51", "0"])
+      .replace("45,14", "0,14")
+      .replace("46,24", "0,24")
+      .replace("56,25", "0,25")
+      .replace("47,34", "0.0,34")
+      .replace("37,36,", "0,36,dead")
+    expect convert_east(sheets) == """
+      trees: 6 on the map + 0 new = 6
+      rows: 18 placed + 0 withheld = 18
+      pods: 423 placed + 0 withheld = 423
+
+      """
+    expect saved_lines("harvests.csv", "p2,2021") == ["East-r1-p2,2021,32,,ICS 1,2,sheets.csv,15"]
+  })
+}
+
+test "a girth of 0 before a seedling could be either tree's" with scenarios {
+  with_tool(() => {
+    expect convert_east(east_sheets(["50", "0", "4"]).replace(",4,32", ",4,0")) == """
+      trees: 6 on the map + 1 new = 7
+      rows: 17 placed + 1 withheld = 18
+      pods: 369 placed + 22 withheld = 391
+
+      """
+    expect saved_lines("withheld.csv") == ["unclear_tree,East,2020,22,,ICS 1,alive,2,sheets.csv,9"]
+  })
+}
