@@ -59,3 +59,19 @@ test "a damaged file is read or refused, and never crashes the reader" (position
 
   expect rows.size <= 2
 }
+
+type Micrometers = Int where 0 <= it <= 2000
+
+test "a girth is a measure just if it comes to a millimeter, and is otherwise like a blank" (
+  length: Micrometers,
+  status: Status,
+) {
+  written = each("0.{length.zero_pad(4)}", "{length}e-4")
+  found = read_rows("s.csv", header + "A,2019,1,X,{written},3,{status.name}")
+  blank = read_rows("s.csv", header + "A,2019,1,X,,3,{status.name}")
+  if length < 500 {
+    expect found == blank
+  } else {
+    expect found == [Row { ..blank[0], girth: Girth((length + 500) / 1000) }]
+  }
+}
