@@ -20,8 +20,6 @@
 - Should two gaps be enough to settle a walk? They are, if none of the map's gaps has a tree. But if
   both were planted, and two dead trees mirror them, the whole plot is mirrored. Asking for more
   would hold back more plots.
-- Do recorders write a girth of 0 for "not measured"? It's taken as a measure, so in a tree's last
-  year it starts a `thinner_trunk`, even on a `dead` row. It could be read as a blank.
 - Is the map updated after a replanting? It's taken not to be. A tree that the map dates to 2020,
   and that year's sheet marks as `replanted`, is two trees, the first with no harvests.
 - Should a withheld census before a tree's first harvest put it in doubt? It doesn't, so a young
@@ -42,7 +40,8 @@
 ## Other rules
 - The first mistake in any file stops the run, and nothing is saved.
 - Names of plots and varieties match whatever their case. Ids use the map's first spelling.
-- Girths are kept to the millimeter. A girth of 0 is a measure, and not a blank.
+- Girths are kept to the millimeter. One that comes to 0 is a blank in every way, and is written
+  out as a blank.
 - A blank pod count stays blank, and adds nothing to a total.
 - Recorders walk only the positions that the map lists, and a snake turns at every listed line.
 - Numbers that a sheet leaves out are taken as skipped positions, unless the trees say otherwise.

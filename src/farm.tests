@@ -162,7 +162,7 @@ fn Living.describe(self, edit row: Row, habits: Habits, edit rng: Rng) {
       1.0 + 0.02 * rng.normal()
     }
 
-    row.girth = (@girth * error).to_int_clamped(0, 100_000)
+    row.girth = (@girth * error).to_int_clamped(1, 100_000)
   }
 }
 

@@ -126,7 +126,7 @@ test "a tree with no girth is surely replaced only by a trunk that's too thin fo
   expect story([planted(), seen(2019, 150)]) == "map [2019]"
   expect story([planted(2015), seen(2019, 39)]) == "map [], thinner_trunk [2019]"
   expect story([planted(2015), seen(2019, 40)]) == "map [2019]"
-  expect story([planted(none), seen(2019, 0)]) == "map [2019]"
+  expect story([planted(none), seen(2019, 1)]) == "map [2019]"
 
   // No seedling is 14 cm around in a year, so the row before it can't go to the old tree.
   expect story([planted(), seen(2019, none), seen(2020, 140)])

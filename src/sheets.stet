@@ -5,7 +5,7 @@ import ./cells { Name, Year }
 import ./walks { KnownWalks, Walk }
 
 // A trunk's girth in millimeters. No tree is 100 meters around.
-pub type Girth = Int where 0 <= it <= 100_000
+pub type Girth = Int where 1 <= it <= 100_000
 
 pub type Status = alive | dead | replanted
 
@@ -122,14 +122,18 @@ pub fn read_rows(file: Str, text: Str) -> List<Row> {
   rows
 }
 
-fn read_girth(line: cells.Line) -> Girth {
-  parse_girth(line.cell("girth_cm")) else fail line.expected("girth_cm", "a number from 0 to 10000")
+// Recorders write 0 for a trunk that they didn't measure.
+fn read_girth(line: cells.Line) -> Girth? {
+  millimeters = parse_millimeters(line.cell("girth_cm"))
+  if millimeters == 0 { return none }
+  if millimeters is some(length) and Girth.of(length) is some(girth) { return girth }
+  fail line.expected("girth_cm", "a number from 0 to 10000")
 }
 
-fn parse_girth(text: Str) -> Girth? {
+fn parse_millimeters(text: Str) -> Int? {
   centimeters = try text.to_float()
   if centimeters < 0.0 { return none }
-  Girth.of(try (centimeters * 10.0).round().to_int())
+  (centimeters * 10.0).round().to_int()
 }
 
 fn read_status(line: cells.Line) -> Status {
