@@ -170,19 +170,37 @@ fn east_sheets(girths: [Str]) -> Text {
   text
 }
 
+// The map's lines for plots that are each laid out like East.
+fn east_map(plots: [Str], planted: [Int] = [2000; 6]) -> Text {
+  var map = ""
+  for plot in plots {
+    for at, variety in east_varieties { map.add("{plot},1,{at + 1},{variety},{planted[at]}\n") }
+  }
+
+  map
+}
+
+// Expects the run to succeed, and returns what it prints. Only `sheets` has a header.
+fn printed(map: Str, sheets: Str, walk: Str = "") -> Text {
+  write_file("map.csv", "plot,row,position,variety,planted\n{map}")
+  write_file("sheets.csv", sheets)
+  write_file("walks.csv", "plot,year,walk\n{walk}\n")
+  option = if walk.is_empty() { "" } else { "--walks walks.csv " }
+  run = run_command("--map map.csv --out records {option}sheets.csv")
+  expect run.exit_code == 0
+  run.stdout
+}
+
 // Expects every sheet to be placed, and returns the totals that are printed after them.
 fn convert_east(sheets: Str) -> Text {
-  var map = "plot,row,position,variety,planted\n", placed = ""
-  for at, variety in east_varieties { map.add("East,1,{at + 1},{variety},2000\n") }
+  var placed = ""
   for age in 0..sheets.count("East") / east_varieties.size {
     placed.add("East {2019 + age}: top-left-rows-straight, 0 gaps skipped\n")
   }
 
-  write_file("map.csv", map)
-  write_file("sheets.csv", sheets)
-  run = run_command("--map map.csv --out records sheets.csv")
-  expect run.exit_code == 0 and run.stdout.starts_with(placed)
-  run.stdout[placed.size..]
+  text = printed(east_map(["East"]), sheets)
+  expect text.starts_with(placed)
+  text[placed.size..]
 }
 
 // The lines of a saved file, after its header, that contain `word`.
@@ -320,5 +338,67 @@ test "a girth of 0 before a seedling could be either tree's" with scenarios {
 
       """
     expect saved_lines("withheld.csv") == ["unclear_tree,East,2020,22,,ICS 1,alive,2,sheets.csv,9"]
+  })
+}
+
+test "one row with the wrong year isn't taken for a census" with scenarios {
+  with_tool(() => {
+    sheets = east_sheets(["50", "51", "52"]).replace("2021,6", "2012,6")
+    expect printed(east_map(["East"]), sheets) == """
+      East 2012: held back, as it has too few rows to be a whole census
+      East 2019: top-left-rows-straight, 0 gaps skipped
+      East 2020: top-left-rows-straight, 0 gaps skipped
+      East 2021: top-left-rows-straight, 1 gap skipped
+      trees: 6 on the map + 0 new = 6
+      rows: 17 placed + 1 withheld = 18
+      pods: 387 placed + 36 withheld = 423
+
+      """
+    expect saved_lines("withheld.csv")
+      == ["too_few_rows,East,2012,36,37.0,UF 613,alive,6,sheets.csv,19"]
+  })
+}
+
+// The first rows of East's sheets, with no header, as those of another plot.
+fn first_rows(plot: Str, count: Int) -> Text {
+  east_sheets(["50", "51", "52"]).replace("East", plot).lines()[1..count + 1].join("\n") + "\n"
+}
+
+test "half of the usual count is a whole census, and dead rows count toward it" with scenarios {
+  with_tool(() => {
+    var sheets = header + first_rows("East", 15) + first_rows("South", 14) + first_rows("West", 8)
+    for at in 2..6 {
+      sheets.add("South,2021,{at + 1},{east_varieties[at]},,,dead\n")
+    }
+
+    expect printed(east_map(["East", "South", "West"]), sheets) == """
+      East 2019: top-left-rows-straight, 0 gaps skipped
+      East 2020: top-left-rows-straight, 0 gaps skipped
+      East 2021: top-left-rows-straight, 3 gaps skipped
+      South 2019: top-left-rows-straight, 0 gaps skipped
+      South 2020: top-left-rows-straight, 0 gaps skipped
+      South 2021: top-left-rows-straight, 0 gaps skipped
+      West 2019: top-left-rows-straight, 0 gaps skipped
+      West 2020: held back, as it has too few rows to be a whole census
+      trees: 18 on the map + 0 new = 18
+      rows: 39 placed + 2 withheld = 41
+      pods: 684 placed + 43 withheld = 727
+
+      """
+    expect saved_lines("trees.csv", "West").all(line => line.contains(",standing,"))
+  })
+}
+
+test "a short sheet with a known walk is taken to be whole" with scenarios {
+  with_tool(() => {
+    sheets = header + first_rows("West", 8)
+    expect printed(east_map(["West"]), sheets, "West,2020,top-left-rows-straight") == """
+      West 2019: top-left-rows-straight, 0 gaps skipped
+      West 2020: top-left-rows-straight, 4 gaps skipped
+      trees: 6 on the map + 0 new = 6
+      rows: 8 placed + 0 withheld = 8
+      pods: 124 placed + 0 withheld = 124
+
+      """
   })
 }
