@@ -243,6 +243,25 @@ test "when recorders leave the pattern, the rows are withheld and seldom misplac
   expect found.misplaced * 200 < found.rows
 }
 
+test "a small part of a census, under any year, loses no tree and sways no other sheet" (
+  seed: u32,
+  layout: Layout,
+) {
+  whole = grow_farm(seed, Habits { layout, years: 3 })
+  var rng = random.new(seed)
+  page = whole.rows.filter(row => row.year == first_census)
+  size = each(1, rng.between(2, page.size / 3))
+  start = rng.below(page.size - size)
+  year = Year(if rng.chance(0.5) { rng.between(1990, 2014) } else { rng.between(2018, 2091) })
+  stray = page[start..start + size].map(row => Row { ..row, year })
+
+  found = Farm { ..whole, rows: whole.rows + stray }.converted()
+  expect found.censuses.all(census => census.sheet.year != year or census.fit.held is not none)
+  expect found.spots.all(record => record.history.trees.all(tree => tree.fate != :missing(year)))
+  expect found.censuses.filter(census => census.sheet.year != year).map(census => census.fit)
+    == whole.converted().censuses.map(census => census.fit)
+}
+
 type Percent = Int where 0 <= it <= 100
 
 test "however bad the sheets are, the three rules hold" (

@@ -12,11 +12,28 @@ import ./sheets { Row, Sheet }
 // the margin goes in and out forever.
 const max_sweeps = 8
 
+// Whether the sheet has fewer rows than half the plot's usual count. That's a median, so this is
+// when at least half of the sheets that count have more than twice as many living trees.
+spec fn is_part_of_a_census(sheet: Sheet, plot: Plot, years: [Sheet]) -> Bool {
+  counted =
+    years.filter(other => not other.repeats_a_number() and other.rows.size <= plot.spots.size)
+  longer =
+    counted.count(other => other.rows.count(row => row.status is not :dead) > 2 * sheet.rows.size)
+  sheet.known_walk is none and longer > 0 and 2 * longer >= counted.size
+}
+
 // Returns a fit for each sheet. The sweeps go forward and backward through the years in turn, since
 // the girths on one placed sheet can settle the sheets before it as well as those after it.
 pub fn fit_all(plot: Plot, years: [Sheet]) -> List<Fit> {
   proved require sheets.are_in_order(years)
   claim every found in result { found.is_sound() }
+
+  // A sheet that's too short to be a census is held back, and skips no tree.
+  claim result.size == years.size and every at, sheet in years {
+    if is_part_of_a_census(sheet, plot, years) {
+      result[at].held is not none and result[at].skipped.is_empty()
+    }
+  }
 
   var fits = years.map(sheet => Fit.held_back(sheet, :two_patterns))
   var is_stale = List.filled(years.size, true)
