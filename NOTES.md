@@ -12,9 +12,6 @@
   and keep its mark, so it still ends the tree or starts a `marked` one. Its variety doesn't count.
 - Is a girth a tree's last if an unmarked seedling follows it? I say so: of 50, 51, 25.2 and 4 cm,
   the 25.2 is withheld, and the 4 is a `thinner_trunk`.
-- Can a sheet cover only part of a plot? Each is taken for a whole walk. So a lost page, or one row
-  with the wrong year, makes the other trees `missing`, and can get good sheets held back. A sheet
-  that skips most of the standing trees could be held back in their place.
 - Does a snake turn at a line that has no trees left? It's taken to. If the recorder passed it by,
   later lines of one variety can come out mirrored, with no warning. Both ways could be tried.
 - Should two gaps be enough to settle a walk? They are, if none of the map's gaps has a tree. But if
@@ -36,6 +33,7 @@
 4. A sheet that fits two walking patterns about equally well is held back, and never guessed at.
 5. A run writes all of its records or none, and never overwrites a file.
 6. A trunk too thick to be a seedling is never reported as a sure replacement on its girth alone.
+7. A sheet that's too short to be a census never makes a tree `missing`.
 
 ## Other rules
 - The first mistake in any file stops the run, and nothing is saved.

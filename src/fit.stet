@@ -37,7 +37,7 @@ pub spec fn Fit.is_sound(self) -> Bool {
   @has_one_row_per_spot()
     and (if @rival is some(second) and second.lead < 30 { @held == :two_patterns })
     and if @held is not none {
-      every place in @places { place is :withheld(_) }
+      @skipped.is_empty() and every place in @places { place is :withheld(_) }
     }
 }
 
@@ -53,8 +53,9 @@ spec fn Reading.agrees_with(self, other: Reading) -> Bool {
   other.spots.map(spot => @route.find(spot) else 0).is_sorted()
 }
 
-// `timelines` has what's known so far about each spot.
-pub fn fit_sheet(sheet: Sheet, spots: [Spot], timelines: [List<Event>]) -> Fit {
+// `timelines` has what's known so far about each spot. `usual` is the plot's usual count of trees,
+// which a sheet that's fitted by itself doesn't have.
+pub fn fit_sheet(sheet: Sheet, spots: [Spot], timelines: [List<Event>], usual: Int = 0) -> Fit {
   require sheet.rows.size > 0, timelines.size == spots.size
 
   // No two rows share a spot, and no row of a sheet that's held back is placed.
@@ -99,8 +100,10 @@ pub fn fit_sheet(sheet: Sheet, spots: [Spot], timelines: [List<Event>]) -> Fit {
   // A sheet is held back for fitting two patterns just when its rival is close.
   claim (result.held == :two_patterns) == (result.rival is some(rival) and rival.lead < 30)
 
-  if sheet.repeats_a_number() { return Fit.held_back(sheet, :repeated_number) }
-  if sheet.rows.size > spots.size { return Fit.held_back(sheet, :too_many_rows) }
+  claim if sheet.is_too_short(usual) { result.held is not none }
+
+  if sheet.fault(spots.size) is some(reason) { return Fit.held_back(sheet, reason) }
+  if sheet.is_too_short(usual) { return Fit.held_back(sheet, :too_few_rows) }
 
   evidence = Evidence(sheet, timelines)
   candidates: List<Walk> = if sheet.known_walk is some(walk) { [walk] } else { walks.all() }

@@ -5,6 +5,7 @@ pub table Reason  | explanation: Str {
   unknown_plot    | "the plot isn't on the map"
   repeated_number | "two rows have the same number"
   too_many_rows   | "it has more rows than the plot has positions"
+  too_few_rows    | "it has too few rows to be a whole census"
   two_patterns    | "two walking patterns fit it about equally well"
   no_pattern      | "no walking pattern fits it"
 

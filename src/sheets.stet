@@ -2,6 +2,7 @@
 part proofs/sheets
 
 import ./cells { Name, Year }
+import ./reasons { Reason }
 import ./walks { KnownWalks, Walk }
 
 // A trunk's girth in millimeters. No tree is 100 meters around.
@@ -45,6 +46,43 @@ pub spec fn Sheet.allows(self, walk: Walk) -> Bool { @known_walk is none or @kno
 
 pub fn Sheet.repeats_a_number(self) -> Bool {
   Set.of(@rows.map(row => row.number)).size < @rows.size
+}
+
+// Why this can't be a walk of a plot with so many spots, whatever the other sheets say.
+pub fn Sheet.fault(self, spot_count: Int) -> Reason? {
+  if @repeats_a_number() { return :repeated_number }
+  if @rows.size > spot_count { :too_many_rows } else { none }
+}
+
+// Whether at least half of the sheets that count have more living trees than this.
+pub spec fn is_under_usual(count: Int, years: [Sheet], spot_count: Int) -> Bool {
+  counted = years.filter(sheet => not sheet.repeats_a_number() and sheet.rows.size <= spot_count)
+  living = counted.map(sheet => sheet.rows.count(row => row.status is not :dead))
+  living.size > 0 and 2 * living.count(other => other > count) >= living.size
+}
+
+// The median number of living trees on a plot's sheets, or 0 if every sheet has a fault. Of two
+// middle counts, it's the higher.
+pub fn usual_count(years: [Sheet], spot_count: Int) -> Int {
+  claim every count: Size { (count < result) == is_under_usual(count, years, spot_count) }
+
+  counted = years.filter(sheet => sheet.fault(spot_count) is none)
+  var counts = counted.map(sheet => sheet.rows.count(row => row.status is not :dead))
+  spec unsorted = counts
+  counts.sort()
+  prove every count: Size {
+    (counts.size > 0 and count < counts[counts.size / 2])
+      == (unsorted.size > 0 and 2 * unsorted.count(other => other > count) >= unsorted.size)
+  } by {
+    larger_counts_come_last(counts, count)
+    prove counts.count(other => other > count) == unsorted.count(other => other > count)
+  }
+
+  if counts.is_empty() { 0 } else { counts[counts.size / 2] }
+}
+
+pub fn Sheet.is_too_short(self, usual: Int) -> Bool {
+  @known_walk is none and 2 * @rows.size < usual
 }
 
 // How many numbers the recorder left out just before each row.

@@ -12,16 +12,6 @@ import ./sheets { Row, Sheet }
 // the margin goes in and out forever.
 const max_sweeps = 8
 
-// Whether the sheet has fewer rows than half the plot's usual count. That's a median, so this is
-// when at least half of the sheets that count have more than twice as many living trees.
-spec fn is_part_of_a_census(sheet: Sheet, plot: Plot, years: [Sheet]) -> Bool {
-  counted =
-    years.filter(other => not other.repeats_a_number() and other.rows.size <= plot.spots.size)
-  longer =
-    counted.count(other => other.rows.count(row => row.status is not :dead) > 2 * sheet.rows.size)
-  sheet.known_walk is none and longer > 0 and 2 * longer >= counted.size
-}
-
 // Returns a fit for each sheet. The sweeps go forward and backward through the years in turn, since
 // the girths on one placed sheet can settle the sheets before it as well as those after it.
 pub fn fit_all(plot: Plot, years: [Sheet]) -> List<Fit> {
@@ -30,17 +20,23 @@ pub fn fit_all(plot: Plot, years: [Sheet]) -> List<Fit> {
 
   // A sheet that's too short to be a census is held back, and skips no tree.
   claim result.size == years.size and every at, sheet in years {
-    if is_part_of_a_census(sheet, plot, years) {
+    if sheet.known_walk is none
+        and sheets.is_under_usual(2 * sheet.rows.size, years, plot.spots.size) {
       result[at].held is not none and result[at].skipped.is_empty()
     }
   }
 
+  usual = sheets.usual_count(years, plot.spots.size)
   var fits = years.map(sheet => Fit.held_back(sheet, :two_patterns))
   var is_stale = List.filled(years.size, true)
   for sweep in 0..max_sweeps {
+    invariant holds_short_sheets(fits, years, usual)
+
     for at in sweep_order(years, sweep) {
+      invariant holds_short_sheets(fits, years, usual)
+
       if not is_stale[at] { continue }
-      found = fit.fit_sheet(years[at], plot.spots, lay_out(plot, years, fits).timelines)
+      found = fit.fit_sheet(years[at], plot.spots, lay_out(plot, years, fits).timelines, usual)
       if found.places != fits[at].places or found.skipped != fits[at].skipped {
         is_stale = List.filled(years.size, true)
       }
@@ -55,7 +51,7 @@ pub fn fit_all(plot: Plot, years: [Sheet]) -> List<Fit> {
 
   // A farm that has planted one of the map's gaps may have planted them all. The gaps that seem to
   // match would then be dead trees that happen to mirror them, so they can't settle the walks.
-  held_without_gaps(plot, years) else fits
+  held_without_gaps(plot, years, usual) else fits
 }
 
 // Whether a gap on the map already has a tree when it's first seen.
@@ -69,9 +65,9 @@ fn fills_a_gap(layout: Layout) -> Bool {
 
 // Fits each sheet to the map alone, as if its gaps had been planted with the rest. Returns the fits
 // if none of them shows a walk, as a sheet of one row never does.
-fn held_without_gaps(plot: Plot, years: [Sheet]) -> List<Fit>? {
+fn held_without_gaps(plot: Plot, years: [Sheet], usual: Int) -> List<Fit>? {
   claim if result is some(fits) {
-    every found in fits { found.is_sound() }
+    holds_short_sheets(fits, years, usual) and every found in fits { found.is_sound() }
   }
 
   filler = Planting {
@@ -82,7 +78,7 @@ fn held_without_gaps(plot: Plot, years: [Sheet]) -> List<Fit>? {
   timelines = plot.spots.map(spot => List.filled(1, Event.planted(spot.planting else filler)))
   var fits = List<Fit>()
   for sheet in years {
-    found = fit.fit_sheet(sheet, plot.spots, timelines)
+    found = fit.fit_sheet(sheet, plot.spots, timelines, usual)
     if found.held is none and sheet.rows.size > 1 { return none }
     fits.push(found)
   }
@@ -102,6 +98,9 @@ fn sweep_order(years: [Sheet], sweep: Int) -> List<Int> {
 fn hold_back_unsettled(plot: Plot, years: [Sheet], edit fits: List<Fit>) {
   proved require sheets.are_in_order(years), every found in fits { found.is_sound() }
   claim every found in fits { found.is_sound() }
+  claim fits.size == old fits.size and every at, found in old fits {
+    if found.held is not none { fits[at].held is not none }
+  }
 
   loop {
     decreases fits.count(found => found.held is none)

@@ -58,6 +58,48 @@ test "varieties still settle a plot whose gap has been planted" {
   expect found.places == [:at(5), :at(4), :at(3), :at(2), :at(1), :at(0)]
 }
 
+test "a short sheet is held back as such, and doesn't settle a plot whose gaps can't" {
+  years = [
+    samples.sheet(2018, "A20 A30 A40 A50 A60 A70 A80 A90 . A25 A35 ."),
+    samples.sheet(2019, "A21 A31 A41 A51 A61 A71 A81 A91 . A26 A36 ."),
+    samples.sheet(2020, "A22 A32"),
+  ]
+  expect fit_all(samples.plot(".AA.AA.AAAAA"), years).map(found => found.held)
+    == [:two_patterns, :two_patterns, :too_few_rows]
+}
+
+// How many rows of each kind a sheet has, on a plot of 12 spots.
+data Tally { living: RowCount, dead: RowCount, repeats_a_number: Bool, has_known_walk: Bool }
+type RowCount = Int where 0 <= it <= 13
+type Tallies = List<Tally> where it.size <= 6
+
+test "a sheet is too short just when it has under half of the usual count" (tallies: Tallies) {
+  var years = List<Sheet>(), counts = List<Int>()
+  for at, tally in tallies {
+    // The first row is dead, and has pods.
+    written =
+      samples.sheet(Year(2000 + at), "A " + "A ".repeat(tally.living) + ". ".repeat(tally.dead / 4))
+    var rows = copy written.rows
+    rows[0].status = :dead
+    if tally.repeats_a_number { rows.push(copy rows[0]) }
+    if not tally.repeats_a_number and rows.size <= 12 { counts.push(tally.living) }
+    years.push(Sheet {
+      ..written,
+      rows,
+      known_walk: if tally.has_known_walk { from_the_left } else { none },
+    })
+  }
+
+  // Take the lowest and the highest away, until one or two are left.
+  counts.sort()
+  while counts.size > 2 { counts = copy counts[1..counts.size - 1] }
+  for at, found in fit_all(samples.plot("A".repeat(12)), years) {
+    is_short = counts.last() is some(usual) and F64(years[at].rows.size) < F64(usual) / 2.0
+    expect (found.held == :too_few_rows)
+      == (is_short and not tallies[at].has_known_walk and not tallies[at].repeats_a_number)
+  }
+}
+
 // A line of 24 trees of one variety. Every third spot of its left half may be a gap on the map that
 // has since been planted, and every third of its right half may have died.
 data Line { filled: [Bool; 4], died: [Bool; 4], is_from_right: [Bool; 3] }

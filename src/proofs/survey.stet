@@ -1,4 +1,4 @@
-// The lemma that puts a planting in its place among the censuses.
+// What stays true while sheets are fitted, and the lemma that puts a planting among the censuses.
 part of survey
 
 spec fn is_before(event: Event, planted: Year?) -> Bool {
@@ -14,5 +14,11 @@ proof fn earlier_events_come_first(timeline: [Event], planted: Year?) {
 
   if timeline.size > 0 {
     earlier_events_come_first(timeline[..timeline.size - 1], planted)
+  }
+}
+
+spec fn holds_short_sheets(fits: [Fit], years: [Sheet], usual: Int) -> Bool {
+  fits.size == years.size and every at, sheet in years {
+    if sheet.is_too_short(usual) { fits[at].held is not none }
   }
 }
