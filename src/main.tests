@@ -402,3 +402,39 @@ test "a short sheet with a known walk is taken to be whole" with scenarios {
       """
   })
 }
+
+test "a seedling that only a held sheet marks doesn't get the map's identity" with scenarios {
+  with_tool(() => {
+    east = """
+      East,2019,1,Amelonado,40,11,
+      East,2019,2,ICS 1,3,0,replanted
+      East,2019,3,IMC 67,60,13,
+      East,2019,4,SCA 6,14,14,
+      East,2019,5,PA 150,55,15,
+      East,2019,5,UF 613,14,16,
+      East,2020,1,Amelonado,41,21,
+      East,2020,2,ICS 1,6,0,
+      East,2020,3,IMC 67,61,23,
+      East,2020,4,SCA 6,17.0,24,
+      East,2020,5,PA 150,56,25,
+      East,2020,6,UF 613,17.1,26,
+
+      """
+    west = east.replace("East", "West").replace("replanted", "")
+    map = east_map(["East", "West"], [2000, 2018, 2000, 2015, 2000, 2015])
+    expect printed(map, header + east + west) == """
+      East 2019: held back, as two rows have the same number
+      East 2020: top-left-rows-straight, 0 gaps skipped
+      West 2019: held back, as two rows have the same number
+      West 2020: top-left-rows-straight, 0 gaps skipped
+      trees: 12 on the map + 2 new = 14
+      rows: 12 placed + 12 withheld = 24
+      pods: 238 placed + 138 withheld = 376
+
+      """
+    expect saved_lines("trees.csv", "unconfirmed") == [
+      "East-r1-p2-2020,East,1,2,ICS 1,unconfirmed,2020,2020,standing,,East-r1-p2,0",
+      "East-r1-p4-2020,East,1,4,SCA 6,unconfirmed,2020,2020,standing,,East-r1-p4,24",
+    ]
+  })
+}
