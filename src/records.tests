@@ -79,3 +79,54 @@ test "any rows on any map come out once each" (
   expect found.sorted_by(row => row.line) == rows
   expect Set.of(plot.ids()).size == plot.ids().size
 }
+
+// How the row that marks a seedling comes to have no position.
+type Mishap = repeated_number | too_many_rows | too_few_rows | unsure_position
+
+type Age = Int where 0 <= it <= 20
+type Growth = Int where 1 <= it <= 6
+type Measured = List<Bool> where 1 <= it.size <= 3
+
+test "a marked seedling never gets an older tree's identity, however its mark is withheld" (
+  age: Age,
+  growth: Growth,
+  has_earlier_census: Bool,
+  measured: Measured,
+) {
+  var plot = samples.plot("ABCXXDEF"), years = List<Sheet>()
+  plot.spots[3].planting = planting.Planting { variety: Name("X"), year: Year(2019 - age) }
+  if has_earlier_census {
+    years.push(samples.sheet(2018, "A30 B40 C50 X X D60 E70 F80"))
+  }
+
+  mishap = each(Mishap.all)
+  var marked = samples.sheet(2019, match mishap {
+    :repeated_number => "A31 B41 C51 X X D61 E71 F81"
+    :too_many_rows => "A31 B41 C51 X X D61 E71 F81 G91"
+    :too_few_rows => "X"
+    :unsure_position => "A31 B41 C51 X D61 E71 F81"
+  })
+
+  marked.rows[if mishap is :too_few_rows { 0 } else { 3 }].status = :replanted
+  if mishap is :repeated_number { marked.rows[1].number = 1 }
+  years.push(marked)
+
+  // It was planted out just after the census of 2018, and may grow as fast as any seedling can.
+  for at, has_girth in measured {
+    girth = if has_girth { "{5 + growth * (2 + at)}" } else { "" }
+    years.push(samples.sheet(Year(2020 + at), "A32 B42 C52 X{girth} X D62 E72 F82"))
+  }
+
+  [found] = convert(Map.of_pairs([("a", plot)]), years.flat_map(sheet => sheet.rows))
+    else panic("there's one plot")
+  expect found.withheld.any(
+    ((row, reason)) => row.status is :replanted and reason.name == mishap.name
+  )
+  trees = found.spots[3].history.trees
+  expect trees.any(tree => tree.harvests.any(row => row.year > 2019))
+  for tree in trees {
+    if tree.harvests.any(row => row.year > 2019) {
+      expect tree.origin is not :map and tree.since is some(since) and since > 2019
+    }
+  }
+}
