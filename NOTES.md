@@ -19,17 +19,17 @@
   would hold back more plots.
 - Is the map updated after a replanting? It's taken not to be. A tree that the map dates to 2020,
   and that year's sheet marks as `replanted`, is two trees, the first with no harvests.
-- Should a withheld census before a tree's first harvest put it in doubt? It doesn't, so a young
-  seedling that only a held sheet marks as `replanted` can take the map's identity. Otherwise every
-  young or unmeasured tree of that plot would be `unconfirmed`, as after any later held sheet.
+- Does a withheld mark outrank a surer sign? I say not. A tree that it puts in doubt is still
+  followed by a `marked` or `thinner_trunk` tree where its next row shows that. A blank row before a
+  trunk too thin for its age is still `unclear_tree`, or the seedling could inherit it (rule 3).
 - Should later measures overrule a drop to a seedling's size? They don't, unless it's one slip between
   two that agree. So 50, 5.1, 5.2, 53 and 54 cm is a `thinner_trunk`. It could be `unconfirmed`.
 
 ## Rules that must always hold
 1. No tree receives two rows from the same census.
 2. Pod counts in placed and withheld rows add up to the source total.
-3. A replacement seedling always gets a new identity, and never inherits the harvests of the tree
-   before it.
+3. A replacement seedling always gets a new identity, even if its mark was withheld, and never
+   inherits the harvests of the tree before it.
 4. A sheet that fits two walking patterns about equally well is held back, and never guessed at.
 5. A run writes all of its records or none, and never overwrites a file.
 6. A trunk too thick to be a seedling is never reported as a sure replacement on its girth alone.
@@ -61,6 +61,8 @@
   otherwise, so read it with `last_seen`, which is the planting year for a tree with no rows.
 - A new tree is `unconfirmed` if it follows a skipped or withheld year, a lasting change of variety
   or a thinner girth, and its trunk is unmeasured or thin enough for a seedling.
+- If several censuses have withheld marks before a tree's first harvest, the first one counts. They
+  also put a `marked` tree in doubt, if its own row was withheld and it has no harvest.
 - A blank girth or variety is judged by the next that's written. If that's a sign of a replacement
   which could have come before or after the row, the row is withheld as `unclear_tree`.
 - A change of variety is a slip if the old one is back at its next mention, with no drop in girth

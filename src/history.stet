@@ -14,14 +14,15 @@ import ./trunks
 pub type Event =
   | planted(Planting)
   | row(Row)
-  | skipped(Year)  // The recorder walked past without writing a row.
-  | unknown(Year)  // The spot's row, if it had one, was withheld.
+  | skipped(Year)       // The recorder walked past without writing a row.
+  | unknown(Year)       // The spot's row, if it had one, was withheld.
+  | maybe_marked(Year)  // It's unknown, and one of the rows that found no spot says replanted.
 
 pub fn Event.year(self) -> Year? {
   match self {
     :planted(planting) => planting.year
     :row(row) => row.year
-    :skipped(year) | :unknown(year) => year
+    :skipped(year) | :unknown(year) | :maybe_marked(year) => year
   }
 }
 
@@ -29,7 +30,7 @@ pub spec fn Event.time(self) -> Int {
   match self {
     :planted(planting) => trees.planting_time(planting.year)
     :row(row) => trees.census_time(row.year)
-    :skipped(year) | :unknown(year) => trees.census_time(year)
+    :skipped(year) | :unknown(year) | :maybe_marked(year) => trees.census_time(year)
   }
 }
 
@@ -184,6 +185,7 @@ fn trace_without(end_slips: [Year], timeline: [Event]) -> History {
 
   var history = History {}, current: Tree? = none
   var has_lost_sight = false  // Whether a census has missed the current tree since its last row.
+  var withheld_mark: Year? = none  // The first census that may have marked that tree's replacement.
   for at, event in timeline {
     invariant every row: Row {
       history.copies_of(row) + copies_on(current, row) == copies_along(timeline[..at], row)
@@ -217,27 +219,32 @@ fn trace_without(end_slips: [Year], timeline: [Event]) -> History {
 
         current = Tree.planted(planting)
         has_lost_sight = false
+        withheld_mark = none
       }
       :skipped(year) => {
         history.skipped.push(year)
         if edit current is some(tree) and tree.fate is :standing { tree.fate = :missing(year) }
         has_lost_sight = true
       }
-      // Until a tree has a harvest, a withheld census is no different from one never taken.
-      :unknown(_) => if current is some(tree) and tree.harvests.size > 0 { has_lost_sight = true }
+      // Until a tree has a harvest, a withheld census with no mark is like one never taken.
+      :unknown(year) | :maybe_marked(year) => {
+        if current is some(tree) and tree.harvests.size > 0 { has_lost_sight = true }
+        if event is :maybe_marked(_) and withheld_mark is none { withheld_mark = year }
+      }
       :row(row) if end_slips.has(row.year) => {
         // Its mark still counts.
         if row.status is :replanted {
           history.retire(current.take(), :replaced(row.year))
           current = Tree.marked(row.year)
           has_lost_sight = false
+          withheld_mark = none
         }
 
         history.file(edit current, row, :withhold(:odd_girth))
       }
       :row(row) => {
         ahead = rows_ahead(row, timeline[at + 1..], end_slips)
-        verdict = judge(current, has_lost_sight, row, ahead)
+        verdict = judge(current, has_lost_sight, withheld_mark, row, ahead)
         history.file(edit current, row, verdict)
         has_lost_sight = verdict is :withhold(_)
       }
@@ -308,7 +315,13 @@ fn History.retire(edit self, take current: Tree?, fate: trees.Fate) {
 
 // Decides whose row this is. Where it could be the old tree's or a replacement's, it's never given
 // to the old tree, since two identities can be joined later but mixed harvests can't be parted.
-fn judge(current: Tree?, has_lost_sight: Bool, row: Row, ahead: [Row]) -> Verdict fails EndSlip {
+fn judge(
+  current: Tree?,
+  has_lost_sight: Bool,
+  withheld_mark: Year?,
+  row: Row,
+  ahead: [Row],
+) -> Verdict fails EndSlip {
   claim if succeeds and result is :gap { row.status is :dead and sheets.pods_of(row) == 0 }
   claim if succeeds and result is :same_tree { current is some(same) and same.could_have(row) }
   claim if succeeds and result is :new_tree(:thinner_trunk) {
@@ -356,6 +369,8 @@ fn judge(current: Tree?, has_lost_sight: Bool, row: Row, ahead: [Row]) -> Verdic
   }
 
   match signs.find_replacement(tree, has_lost_sight, row, ahead, trusted) {
+    :no_sign if signs.could_be_marked(tree, withheld_mark, own_trunk else next_trunk) =>
+      :new_tree(:unconfirmed)
     :no_sign => :same_tree
     :before_row => :new_tree(:unconfirmed)
     :before_or_after => :withhold(:unclear_tree)
@@ -369,7 +384,7 @@ fn rows_ahead(row: Row, later: [Event], end_slips: [Year]) -> List<Row> {
   for event in later {
     match event {
       :planted(_) => break
-      :skipped(_) | :unknown(_) => {}
+      :skipped(_) | :unknown(_) | :maybe_marked(_) => {}
       :row(next) => {
         if next.is_gap() or next.status is :replanted { break }
         if not end_slips.has(next.year) { rows.push(next) }

@@ -44,7 +44,7 @@ test "the map's tree doesn't get the harvests from before it was planted" {
 }
 
 test "after a census that missed it, only a thick trunk shows that it's the same tree" {
-  missed = each(Event.skipped(2020), Event.unknown(2020))
+  missed = each(Event.skipped(2020), Event.unknown(2020), Event.maybe_marked(2020))
   expect story([planted(), seen(2019, 400), missed, seen(2021, 430)]) == "map [2019, 2021]"
   expect story([planted(), seen(2019, 400), missed, seen(2021, none), seen(2022, 440)])
     == "map [2019, 2021, 2022]"
@@ -56,6 +56,38 @@ test "after a census that missed it, only a thick trunk shows that it's the same
 
 test "a withheld first census doesn't cost the map's tree its identity" {
   expect story([planted(), :unknown(2019), seen(2020, 400)]) == "map [2020]"
+}
+
+test "after a withheld mark, only a trunk that's too thick for that seedling is the map's tree" {
+  start: List<Event> = [planted(2015), :maybe_marked(2019)]
+  expect story(copy start + [seen(2020, 170)]) == "map [], unconfirmed [2020]"
+  expect story(copy start + [seen(2020, 171), seen(2021, 190)]) == "map [2020, 2021]"
+  expect story(copy start + [seen(2020, none)]) == "map [], unconfirmed [2020]"
+  expect story(copy start + [seen(2020, none), seen(2021, 230)])
+    == "map [], unconfirmed [2020, 2021]"
+  expect story(copy start + [seen(2020, none), seen(2021, 231)]) == "map [2020, 2021]"
+
+  // Later censuses that are withheld don't lift the doubt, and nor does a slip.
+  later = each(Event.unknown(2020), Event.maybe_marked(2020))
+  expect story(copy start + [later, seen(2021, 230)]) == "map [], unconfirmed [2021]"
+  expect story(copy start + [seen(2020, 900), seen(2021, 200), seen(2022, 215)])
+    == "map [], unconfirmed [2021, 2022], odd_girth 2020"
+}
+
+test "a withheld mark says nothing of a tree that's planted later, or has a harvest since" {
+  expect story([:maybe_marked(2019), planted(2020), seen(2020, 30)]) == "map [2020]"
+  expect story([planted(2015), :maybe_marked(2019), seen(2020, 171), seen(2021, none)])
+    == "map [2020, 2021]"
+  expect story([planted(1000), :maybe_marked(1000), seen(1001, 170)])
+    == "map [], unconfirmed [1001]"
+}
+
+test "other signs come before a withheld mark, which may have been another spot's" {
+  start: List<Event> = [planted(), :maybe_marked(2019)]
+  expect story(copy start + [seen(2020, 60, status: :replanted)]) == "map [], marked [2020]"
+  expect story(copy start + [seen(2020, 60)]) == "map [], thinner_trunk [2020]"
+  expect story(copy start + [seen(2020, none), seen(2021, 40)])
+    == "map [], thinner_trunk [2021], unclear_tree 2020"
 }
 
 test "another variety is a new tree, unless it's a slip" {

@@ -36,7 +36,14 @@ pub fn find_replacement(
   if has_thinned { :before_or_after } else if has_lost_sight { :before_row } else { :no_sign }
 }
 
-fn could_be_planted_since(year: Year?, trunk: Measure?) -> Bool {
+// Whether the next trunk after a withheld mark could be that seedling's, and not this tree's. For a
+// tree with a harvest, that census is already one that missed it.
+pub fn could_be_marked(tree: Tree, withheld_mark: Year?, trunk: Measure?) -> Bool {
+  year = withheld_mark else return false
+  tree.harvests.is_empty() and could_be_planted_since(year - 1, trunk)
+}
+
+fn could_be_planted_since(year: Int?, trunk: Measure?) -> Bool {
   (some(since), some(measure)) = (year, trunk) else return true
   measure.could_date_from(since)
 }

@@ -58,7 +58,8 @@ pub fn fit_all(plot: Plot, years: [Sheet]) -> List<Fit> {
 fn fills_a_gap(layout: Layout) -> Bool {
   layout.timelines.any(timeline => {
     not timeline.any(event => event is :planted(_))
-      and timeline.first_where(event => event is not :unknown(_)) is some(:row(first))
+      and timeline.first_where(event => event is not (:unknown(_) | :maybe_marked(_)))
+        is some(:row(first))
       and not first.is_gap()
   })
 }
@@ -181,6 +182,7 @@ fn Layout.add_sheet(edit self, sheet: Sheet, fitted: Fit) {
     @copies_of(row) == (old self).copies_of(row) + sheet.rows.count_of(row)
   }
 
+  var has_withheld_mark = false
   for at, row in sheet.rows {
     invariant every other: Row {
       @copies_of(other) == (old self).copies_of(other) + sheet.rows[..at].count_of(other)
@@ -197,11 +199,15 @@ fn Layout.add_sheet(edit self, sheet: Sheet, fitted: Fit) {
 
     match fitted.places[at] {
       :at(spot) => @timelines[spot].push(:row(row))
-      :withheld(reason) => @unplaced.push((row, reason))
+      :withheld(reason) => {
+        @unplaced.push((row, reason))
+        if row.status is :replanted { has_withheld_mark = true }
+      }
     }
   }
 
   skipped = Set.of(fitted.skipped)
+  unknown: Event = if has_withheld_mark { :maybe_marked(sheet.year) } else { :unknown(sheet.year) }
   for spot in 0..@timelines.size {
     invariant every row: Row {
       @copies_of(row) == (old self).copies_of(row) + sheet.rows.count_of(row)
@@ -210,9 +216,7 @@ fn Layout.add_sheet(edit self, sheet: Sheet, fitted: Fit) {
     invariant @is_in_order() and @ends_before(sheet.year + 1)
 
     if @timelines[spot].last()?.year() == sheet.year { continue }
-    @timelines[spot].push(
-      if skipped.has(spot) { :skipped(sheet.year) } else { :unknown(sheet.year) }
-    )
+    @timelines[spot].push(if skipped.has(spot) { :skipped(sheet.year) } else { unknown })
   }
 }
 

@@ -7,7 +7,7 @@ pub data Measure { year: Year, girth: Girth }
 pub fn measure(row: Row) -> Measure? { Measure { year: row.year, girth: try row.girth } }
 
 // Whether a seedling that was planted out in `since`, or later, could be this thick.
-pub fn Measure.could_date_from(self, since: Year) -> Bool { @girth <= 50 + 60 * (@year - since) }
+pub fn Measure.could_date_from(self, since: Int) -> Bool { @girth <= 50 + 60 * (@year - since) }
 
 // Whether a trunk would have had to gain more than a seedling could have in all.
 pub fn is_impossible_rise(earlier: Measure, later: Measure) -> Bool {
