@@ -438,3 +438,70 @@ test "a seedling that only a held sheet marks doesn't get the map's identity" wi
     ]
   })
 }
+
+test "a snake may turn at an empty row in one year, and pass it by in another" with scenarios {
+  with_tool(() => {
+    var map = ""
+    for row in 1..=4 {
+      for position in 1..=5 {
+        map.add("North,{row},{position},{if row == 2 { "," } else { "T{row}{position},2000" }}\n")
+      }
+    }
+
+    passing = """
+      T11,41 T12,48 T13,55 T14,31 T15,38
+      T35,46 T34,39 T33,32 T32,56 T31,49
+      T41,53 T42,60 T43,36 T44,43 T45,50
+      """
+    turning = """
+      T11,42 T12,49 T13,56 T14,32 T15,39
+      T31,50 T32,57 T33,33 T34,40 T35,47
+      T45,51 T44,44 T43,37 T42,61 T41,54
+      """
+    var sheets: Text = header
+    for age, trees in [passing, turning] {
+      for at, tree in trees.words().list() {
+        sheets.add("North,{2019 + age},{at + 1},{tree},{at + 1},\n")
+      }
+    }
+
+    expect printed(map, sheets) == """
+      North 2019: top-left-rows-snake, 5 gaps skipped
+      North 2020: top-left-rows-snake, 5 gaps skipped
+      trees: 15 on the map + 0 new = 15
+      rows: 30 placed + 0 withheld = 30
+      pods: 240 placed + 0 withheld = 240
+
+      """
+    expect saved_lines("harvests.csv", "r3-p5") == [
+      "North-r3-p5,2019,6,46.0,T35,6,sheets.csv,7",
+      "North-r3-p5,2020,10,47.0,T35,10,sheets.csv,26",
+    ]
+  })
+}
+
+test "a row of one variety, after an empty one, isn't guessed at" with scenarios {
+  with_tool(() => {
+    var map = "", sheets: Text = header
+    for plot in ["North", "South"] {
+      for at in 0..4 {
+        map.add("{plot},1,{at + 1},{east_varieties[at]},2018\n{plot},2,{at + 1},,\n")
+        map.add("{plot},3,{at + 1},PA 150,2018\n")
+      }
+
+      for at in 0..8 {
+        sheets.add("{plot},2019,{at + 1},{east_varieties[min(at, 4)]},,{at + 11},\n")
+      }
+    }
+
+    expect printed(map, sheets, "North,2019,top-left-rows-snake") == """
+      North 2019: top-left-rows-snake, 4 gaps skipped
+      South 2019: held back, as it fits both top-left-rows-straight and top-left-rows-snake
+      trees: 16 on the map + 0 new = 16
+      rows: 4 placed + 12 withheld = 16
+      pods: 50 placed + 182 withheld = 232
+
+      """
+    expect saved_lines("withheld.csv", "North").all(line => line.starts_with("unsure_position,"))
+  })
+}
