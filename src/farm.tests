@@ -6,6 +6,7 @@ import ./planting { Planting, Plot, Spot }
 import ./records { PlotRecord, SpotRecord }
 import ./sheets { Row }
 import ./trees
+import ./walks { KnownWalks, Walk }
 
 pub type Layout = mixed | by_row | one_variety
 
@@ -13,11 +14,13 @@ pub data Habits {
   layout: Layout = :mixed,
   planted: Year = 2000,
   years: Int = 6,
-  slips: F64 = 0.02,    // How often a variety or a girth is wrong.
-  blanks: F64 = 0.05,   // How often one is left out.
-  marks: F64 = 0.5,     // How often a seedling is marked as replanted.
-  listers: F64 = 0.3,   // How many recorders list the gaps.
-  blunders: F64 = 0.0,  // How often a recorder walks one line backward, or writes a tree twice.
+  slips: F64 = 0.02,        // How often a variety or a girth is wrong.
+  blanks: F64 = 0.05,       // How often one is left out.
+  marks: F64 = 0.5,         // How often a seedling is marked as replanted.
+  listers: F64 = 0.3,       // How many recorders list the gaps.
+  blunders: F64 = 0.0,      // How often a recorder walks one line backward, or writes a tree twice.
+  clearings: Int = 0,       // How many lines have no trees. Half of the snakes pass these by.
+  remembers: Bool = false,  // Whether every walk is known.
 }
 
 data Living { id: Int, variety: Int, girth: F64, vigor: F64, is_new: Bool }
@@ -26,7 +29,12 @@ data Living { id: Int, variety: Int, girth: F64, vigor: F64, is_new: Bool }
 pub data Truth { spot: Int, tree: Int? }
 
 // A row's `line` is its index in `rows` and `truths`.
-pub data Farm { plot: Plot, rows: List<Row> = [], truths: List<Truth> = [] }
+pub data Farm {
+  plot: Plot,
+  rows: List<Row> = [],
+  truths: List<Truth> = [],
+  known: KnownWalks = Map(),
+}
 
 const varieties = 5
 const first_census = 2015
@@ -64,6 +72,23 @@ pub fn grow_farm(seed: Int, habits: Habits) -> Farm {
     standing.push(if is_gap { none } else { seedling(at, variety, edit rng) })
   }
 
+  // A clearing is a row or a column, which was never planted or has died.
+  var cleared = Set<Int>()
+  for _ in 0..habits.clearings {
+    line = if rng.chance(0.7) {
+      rows_of(height, width)[rng.below(height)]
+    } else {
+      columns_of(height, width)[rng.below(width)]
+    }
+
+    is_on_map = rng.chance(0.5)
+    for at in line {
+      _ = cleared.add(at)
+      standing[at] = none
+      if is_on_map { spots[at].planting = none }
+    }
+  }
+
   var farm = Farm { plot: Plot { name: Name("A"), spots } }
   for year in habits.planted + 1..first_census + habits.years {
     for at, edit tree in standing {
@@ -73,35 +98,47 @@ pub fn grow_farm(seed: Int, habits: Habits) -> Farm {
       }
 
       if rng.chance(if year < first_census { 0.01 } else { 0.03 }) { tree = none }
+      if cleared.has(at) { continue }
       if tree is none and farm.plot.spots[at].planting is not none and rng.chance(0.3) {
         tree = seedling(year * 1000 + at, rng.below(varieties), edit rng)
       }
     }
 
     if year >= first_census {
-      farm.take_census(
-        Year(year),
-        walk(height, width, habits, edit rng),
-        standing,
-        habits,
-        edit rng,
-      )
+      (pattern, route) = walk(height, width, standing, habits, edit rng)
+      if habits.remembers { farm.known[("a", Year(year))] = pattern }
+      farm.take_census(Year(year), route, standing, habits, edit rng)
     }
   }
 
   farm
 }
 
-fn walk(height: Int, width: Int, habits: Habits, edit rng: Rng) -> List<Int> {
-  var lines = if rng.chance(0.7) {
-    List.filled_by(height, row => List.filled_by(width, position => row * width + position))
-  } else {
-    List.filled_by(width, position => List.filled_by(height, row => row * width + position))
-  }
+fn rows_of(height: Int, width: Int) -> List<List<Int>> {
+  List.filled_by(height, row => List.filled_by(width, position => row * width + position))
+}
 
-  if rng.chance(0.5) { lines.reverse() }
+fn columns_of(height: Int, width: Int) -> List<List<Int>> {
+  List.filled_by(width, position => List.filled_by(height, row => row * width + position))
+}
+
+fn walk(
+  height: Int,
+  width: Int,
+  standing: [Living?],
+  habits: Habits,
+  edit rng: Rng,
+) -> (Walk, List<Int>) {
+  by_rows = rng.chance(0.7)
+  var lines = if by_rows { rows_of(height, width) } else { columns_of(height, width) }
+  from_last_line = rng.chance(0.5)
+  if from_last_line { lines.reverse() }
   from_far_side = rng.chance(0.5)
   snakes = rng.chance(0.5)
+  if habits.clearings > 0 and rng.chance(0.5) {
+    lines.retain(line => line.any(spot => standing[spot] is not none))
+  }
+
   for count, edit line in lines {
     if from_far_side != (snakes and count % 2 == 1) { line.reverse() }
   }
@@ -111,7 +148,15 @@ fn walk(height: Int, width: Int, habits: Habits, edit rng: Rng) -> List<Int> {
     if rng.chance(0.5) { lines[at].reverse() } else { lines[at].insert(1, copy lines[at][0]) }
   }
 
-  lines.flat_map(line => line)
+  sides = if by_rows { (from_last_line, from_far_side) } else { (from_far_side, from_last_line) }
+  pattern = Walk {
+    start: walks.Corner.all.first_where(corner => (corner.is_bottom, corner.is_right) == sides)
+      else panic("every pair of sides has a corner"),
+    lines: if by_rows { :rows } else { :columns },
+    turns: if snakes { :snake } else { :straight },
+  }
+
+  (pattern, lines.flat_map(line => line))
 }
 
 fn Farm.take_census(
@@ -167,7 +212,7 @@ fn Living.describe(self, edit row: Row, habits: Habits, edit rng: Rng) {
 }
 
 pub fn Farm.converted(self) -> PlotRecord {
-  records.convert(Map.of_pairs([("a", @plot)]), @rows)[0]
+  records.convert(Map.of_pairs([("a", @plot)]), @rows, @known)[0]
 }
 
 pub data Score {
@@ -235,6 +280,17 @@ test "in plots that look alike from several corners, sheets are held back and no
   found = score(30, Habits { layout: each(Layout.by_row, Layout.one_variety) })
   expect 0 < found.held_sheets < found.sheets
   expect found.misplaced * 1000 < found.rows
+}
+
+test "where whole lines are empty, rows are placed rightly whether or not a snake turns there" {
+  found = score(30, Habits {
+    layout: each(Layout.mixed, Layout.by_row),
+    clearings: each(1, 2),
+    remembers: true,
+  })
+
+  expect found.misplaced * 1000 < found.rows
+  expect found.withheld * 10 < found.rows
 }
 
 test "when recorders leave the pattern, the rows are withheld and seldom misplaced" {
