@@ -1,6 +1,7 @@
 // Works out how one sheet was walked, and which spot each of its rows is on.
 import ./align { Alignment }
 import ./chances
+import ./courses { Course }
 import ./evidence { Evidence }
 import ./history { Event }
 import ./planting { Spot }
@@ -145,7 +146,11 @@ fn Fit.withhold_astray(edit self, best: Reading, is_astray: [Bool]) {
 }
 
 fn lay_along(route: [Int], sheet: Sheet, evidence: Evidence) -> Alignment {
-  Alignment(route, sheet.unwritten_numbers(), (row, spot) => evidence.cost(row, spot))
+  Alignment(
+    Course([copy route]),
+    sheet.unwritten_numbers(),
+    (row, spot) => evidence.cost(row, spot),
+  )
 }
 
 fn read_as(walk: Walk, sheet: Sheet, spots: [Spot], evidence: Evidence) -> Reading {
@@ -156,7 +161,12 @@ fn read_as(walk: Walk, sheet: Sheet, spots: [Spot], evidence: Evidence) -> Readi
 
   route = walk.route(spots)
   alignment = lay_along(route, sheet, evidence)
-  Reading { walk, route, cost: alignment.least_cost(), spots: alignment.best_spots() }
+  Reading {
+    walk,
+    route,
+    cost: alignment.least_cost(),
+    spots: alignment.best_stops().map(stop => route[stop]),
+  }
 }
 
 // A walk is no rival if the best one passes its spots in the same order, as a snake and a straight
@@ -222,7 +232,7 @@ fn place_rows(sheet: Sheet, readings: [Reading], evidence: Evidence, clashes: [I
 
   // Layouts that are each far behind may still be close when they're added up.
   chances.each_option(
-    best.route,
+    Course([best.route]),
     sheet.unwritten_numbers(),
     best.spots,
     (row, spot) => evidence.cost(row, spot),
