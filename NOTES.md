@@ -12,8 +12,9 @@
   and keep its mark, so it still ends the tree or starts a `marked` one. Its variety doesn't count.
 - Is a girth a tree's last if an unmarked seedling follows it? I say so: of 50, 51, 25.2 and 4 cm,
   the 25.2 is withheld, and the 4 is a `thinner_trunk`.
-- Does a snake turn at a line that has no trees left? It's taken to. If the recorder passed it by,
-  later lines of one variety can come out mirrored, with no warning. Both ways could be tried.
+- Is it still a snake's "other way" if it takes the rows in the same order? I say not. Where the
+  recorder plainly turned at an empty line, the other way can only follow by supposing a row on that
+  line. That's the same walk with one row moved, so the row needs the usual 20 to 1, and not 1,000.
 - Should two gaps be enough to settle a walk? They are, if none of the map's gaps has a tree. But if
   both were planted, and two dead trees mirror them, the whole plot is mirrored. Asking for more
   would hold back more plots.
@@ -34,6 +35,7 @@
 5. A run writes all of its records or none, and never overwrites a file.
 6. A trunk too thick to be a seedling is never reported as a sure replacement on its girth alone.
 7. A sheet that's too short to be a census never makes a tree `missing`.
+8. No row is placed where a snake's other way would fit about as well and put it elsewhere.
 
 ## Other rules
 - The first mistake in any file stops the run, and nothing is saved.
@@ -41,15 +43,17 @@
 - Girths are kept to the millimeter. One that comes to 0 is a blank in every way, and is written
   out as a blank.
 - A blank pod count stays blank, and adds nothing to a total.
-- Recorders walk only the positions that the map lists, and a snake turns at every listed line.
+- Recorders walk only the positions that the map lists. A `dead` or `gap` row is a row, so a snake
+  always turns at its line.
 - Numbers that a sheet leaves out are taken as skipped positions, unless the trees say otherwise.
 - A row is placed if its position is 20 times likelier than any other, both layout by layout and
-  over all of its walk's layouts. It needs 1,000 times if its variety or girth contradicts that
-  position.
-- Each walk is judged by its best layout of the rows. It's no rival if the best walk passes those
-  positions in the same order.
+  over all of the chosen way's layouts. It needs 1,000 times if its variety or girth contradicts that
+  position, or if a snake's less likely way reaches the other position more easily than its likelier.
+- Each way of a walk is judged by its best layout of the rows. It's no rival if the best one passes
+  those positions in the same order.
 - If a plot's sheets keep changing each other's fit, any whose walk doesn't stand against the
-  finished records is held back. If it would now take another walk, it's `two_patterns` with no rival.
+  finished records is held back. If it would now take another walk or way, or a snake's other way
+  now disputes a placed row, it's `two_patterns` with no rival.
 - If a gap on the map has a tree when it's first seen, gaps alone can't settle that plot. Its sheets
   are held back, unless one has a known walk or would be placed if every gap had been planted.
 - Sheets with a known walk are fitted first, and the others to them. A known walk doesn't force rows

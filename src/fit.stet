@@ -8,7 +8,7 @@ import ./planting { Spot }
 import ./reasons { Reason }
 import ./sheets { Sheet }
 import ./stretches
-import ./walks { Walk }
+import ./walks { Walk, Way }
 
 // The lead, in the points of the evidence module, that the best walk needs over its rival: odds of
 // 1,000 to 1. One row's spot needs only 20 to 1, so that a variety can tell it from its neighbor.
@@ -18,14 +18,15 @@ const narrow_margin = 13
 pub type Place = at(spot: Int) | withheld(Reason)
 
 // The best walk that would put the rows elsewhere, and how many points it's behind.
-pub data Rival { walk: Walk, lead: Int }
+pub data Rival { way: Way, lead: Int }
 
 pub data Fit {
   places: List<Place>,  // There's one for each of the sheet's rows.
   held: Reason? = none,
-  walk: Walk? = none,
+  way: Way? = none,
   rival: Rival? = none,
-  skipped: List<Int> = [],  // The spots that surely have no row.
+  skipped: List<Int> = [],   // The spots that surely have no row.
+  disputed: List<Int> = [],  // The rows that the snake's other way, which is close, puts elsewhere.
 }
 
 pub spec fn Fit.has_one_row_per_spot(self) -> Bool {
@@ -46,8 +47,8 @@ pub fn Fit.held_back(sheet: Sheet, reason: Reason) -> Fit {
   Fit { places: List.filled(sheet.rows.size, Place.withheld(reason)), held: reason }
 }
 
-// One walk's best account of the sheet, with a spot for each row.
-data Reading { walk: Walk, route: List<Int>, cost: Int, spots: List<Int> }
+// One way's best account of the sheet, with a spot for each row.
+data Reading { way: Way, course: Course, route: List<Int>, cost: Int, spots: List<Int> }
 
 // Whether this reading's route passes the other's rows in the order in which they were written.
 spec fn Reading.agrees_with(self, other: Reading) -> Bool {
@@ -62,37 +63,55 @@ pub fn fit_sheet(sheet: Sheet, spots: [Spot], timelines: [List<Event>], usual: I
   // No two rows share a spot, and no row of a sheet that's held back is placed.
   claim result.is_sound()
 
-  // A sheet that's placed fits no walk better, and none about as well, unless that agrees with it.
+  // A sheet that's placed fits no way better, and no other walk's about as well, unless that agrees
+  // with it.
   claim if result.held is none {
-    result.walk is some(chosen) and sheet.allows(chosen) and every walk: Walk {
-      if sheet.allows(walk) {
+    result.way is some(chosen) and sheet.allows(chosen.walk) and every way: Way {
+      if sheet.allows(way.walk) {
         best = read_as(chosen, sheet, spots, Evidence(sheet, timelines))
-        other = read_as(walk, sheet, spots, Evidence(sheet, timelines))
-        other.cost >= best.cost and (other.cost >= best.cost + 30 or best.agrees_with(other))
+        other = read_as(way, sheet, spots, Evidence(sheet, timelines))
+        other.cost >= best.cost
+          and (other.cost >= best.cost + 30 or best.agrees_with(other) or way.walk == chosen.walk)
       }
     }
   }
 
-  // Its rows are where that walk puts them.
-  claim if result.held is none and result.walk is some(chosen) {
+  // No row is placed that any way, which fits about as well in another order, puts elsewhere.
+  claim if result.held is none and result.way is some(chosen) {
+    every way: Way {
+      best = read_as(chosen, sheet, spots, Evidence(sheet, timelines))
+      other = read_as(way, sheet, spots, Evidence(sheet, timelines))
+      if sheet.allows(way.walk) and other.cost < best.cost + 30 and not best.agrees_with(other) {
+        every row, place in result.places {
+          place is :withheld(_) or place == :at(other.spots[row])
+        }
+      }
+    }
+  }
+
+  // Its rows are where the chosen way puts them.
+  claim if result.held is none and result.way is some(chosen) {
     best = read_as(chosen, sheet, spots, Evidence(sheet, timelines))
     every row, place in result.places { place is :withheld(_) or place == :at(best.spots[row]) }
   }
 
   // The rival that's reported is a real one, and no other is closer.
   claim if result.rival is some(rival) {
-    result.walk is some(chosen) and sheet.allows(rival.walk) and {
-      best = read_as(chosen, sheet, spots, Evidence(sheet, timelines))
-      second = read_as(rival.walk, sheet, spots, Evidence(sheet, timelines))
-      not best.agrees_with(second) and rival.lead == second.cost - best.cost
-    }
+    result.way is some(chosen)
+      and sheet.allows(rival.way.walk)
+      and rival.way.walk != chosen.walk
+      and {
+        best = read_as(chosen, sheet, spots, Evidence(sheet, timelines))
+        second = read_as(rival.way, sheet, spots, Evidence(sheet, timelines))
+        not best.agrees_with(second) and rival.lead == second.cost - best.cost
+      }
   }
 
-  claim if result.walk is some(chosen) {
-    every walk: Walk {
+  claim if result.way is some(chosen) {
+    every way: Way {
       best = read_as(chosen, sheet, spots, Evidence(sheet, timelines))
-      other = read_as(walk, sheet, spots, Evidence(sheet, timelines))
-      if sheet.allows(walk) and not best.agrees_with(other) {
+      other = read_as(way, sheet, spots, Evidence(sheet, timelines))
+      if sheet.allows(way.walk) and way.walk != chosen.walk and not best.agrees_with(other) {
         result.rival is some(rival) and rival.lead <= other.cost - best.cost
       }
     }
@@ -108,7 +127,7 @@ pub fn fit_sheet(sheet: Sheet, spots: [Spot], timelines: [List<Event>], usual: I
 
   evidence = Evidence(sheet, timelines)
   candidates: List<Walk> = if sheet.known_walk is some(walk) { [walk] } else { walks.all() }
-  var readings = candidates.map(walk => read_as(walk, sheet, spots, evidence))
+  var readings = walks.ways_of(candidates).map(way => read_as(way, sheet, spots, evidence))
   readings.sort_by(reading => reading.cost)
   best = readings[0]
   clashes = List.filled_by(sheet.rows.size, row => evidence.clashes(row, best.spots[row]))
@@ -117,14 +136,39 @@ pub fn fit_sheet(sheet: Sheet, spots: [Spot], timelines: [List<Event>], usual: I
     return Fit.held_back(sheet, :no_pattern)
   }
 
-  rival = find_rival(readings)
+  others = in_other_orders(readings)
+  rival = others
+    .first_where(other => other.way.walk != best.way.walk)
+    .map(second => Rival { way: second.way, lead: second.cost - best.cost })
   if rival is some(second) and second.lead < wide_margin {
-    return Fit { ..Fit.held_back(sheet, :two_patterns), walk: best.walk, rival }
+    return Fit { ..Fit.held_back(sheet, :two_patterns), way: best.way, rival }
   }
 
-  var found = Fit { ..place_rows(sheet, readings, evidence, clashes), walk: best.walk, rival }
+  var found = Fit { ..place_rows(sheet, readings, evidence, clashes), way: best.way, rival }
+  if others.first_where(other => other.way.walk == best.way.walk) is some(other)
+      and other.cost - best.cost < wide_margin {
+    found.withhold_disputed(best, other)
+  }
+
   found.withhold_astray(best, is_astray)
   found
+}
+
+// Withholds the rows that a snake's two ways place differently.
+fn Fit.withhold_disputed(edit self, best: Reading, other: Reading) {
+  claim @places.size == old @places.size
+  claim every row, place in @places {
+    place is :withheld(_) or (place == (old @places)[row] and best.spots[row] == other.spots[row])
+  }
+
+  for row, edit place in @places {
+    if other.spots[row] == best.spots[row] { continue }
+    place = :withheld(:unsure_position)
+    @disputed.push(row)
+  }
+
+  taken = Set.of(other.spots)
+  @skipped.retain(spot => not taken.has(spot))
 }
 
 // Withholds the rows that are astray. The gaps among and beside them are no longer sure either.
@@ -145,50 +189,34 @@ fn Fit.withhold_astray(edit self, best: Reading, is_astray: [Bool]) {
   @skipped.retain(spot => not doubtful.has(spot))
 }
 
-fn lay_along(route: [Int], sheet: Sheet, evidence: Evidence) -> Alignment {
-  Alignment(
-    Course([copy route]),
-    sheet.unwritten_numbers(),
-    (row, spot) => evidence.cost(row, spot),
-  )
+fn lay_along(course: Course, sheet: Sheet, evidence: Evidence) -> Alignment {
+  Alignment(course, sheet.unwritten_numbers(), (row, spot) => evidence.cost(row, spot))
 }
 
-fn read_as(walk: Walk, sheet: Sheet, spots: [Spot], evidence: Evidence) -> Reading {
-  claim result.walk == walk and result.route == walk.route(spots)
+fn read_as(way: Way, sheet: Sheet, spots: [Spot], evidence: Evidence) -> Reading {
+  claim result.way == way and is_permutation(result.route, range_list(0, spots.size))
   claim result.spots.size == sheet.rows.size
     and every spot in result.spots { result.route.has(spot) }
   claim result.route.all_distinct(spot => spot) and result.spots.all_distinct(spot => spot)
 
-  route = walk.route(spots)
-  alignment = lay_along(route, sheet, evidence)
+  course = way.course(spots)
+  alignment = lay_along(course, sheet, evidence)
+  stops = alignment.best_stops()
+  route = course.route(stops)
   Reading {
-    walk,
+    way,
+    course,
     route,
     cost: alignment.least_cost(),
-    spots: alignment.best_stops().map(stop => route[stop]),
+    spots: stops.map(stop => route[stop]),
   }
 }
 
-// A walk is no rival if the best one passes its spots in the same order, as a snake and a straight
-// walk do in a plot of one row. `readings` has the cheapest first.
-fn find_rival(readings: [Reading]) -> Rival? {
+// Leaves out each reading whose spots the best one passes in the same order, as a snake and a
+// straight walk do in a plot of one row. `readings` has the cheapest first.
+fn in_other_orders(readings: [Reading]) -> List<Reading> {
   proved require readings.size > 0 and readings[0].route.all_distinct(spot => spot)
-  proved require every j in 0..readings.size {
-    every i in 0..j { readings[i].cost <= readings[j].cost }
-  }
-
-  claim if result is some(rival) {
-    any other in readings {
-      not readings[0].agrees_with(other)
-        and rival.walk == other.walk
-        and rival.lead == other.cost - readings[0].cost
-    }
-  }
-
-  claim every other in readings {
-    readings[0].agrees_with(other)
-      or (result is some(rival) and rival.lead <= other.cost - readings[0].cost)
-  }
+  claim identical(result, readings.filter(other => not readings[0].agrees_with(other)))
 
   best = readings[0]
   var turn_of = List.filled(best.route.size, 0)
@@ -200,13 +228,13 @@ fn find_rival(readings: [Reading]) -> Rival? {
     turn_of[spot] = turn
   }
 
-  second = try readings.first_where(other => not other.spots.map(spot => turn_of[spot]).is_sorted())
-  Rival { walk: second.walk, lead: second.cost - best.cost }
+  readings.filter(other => not other.spots.map(spot => turn_of[spot]).is_sorted())
 }
 
 // A row is placed only if every layout that's close to the best has it on the same spot. One that
 // clashes with its spot needs the wider margin, or a single slip could move it into the gap next
-// door, and the other years' rows would follow it there.
+// door, and the other years' rows would follow it there. So does one that a snake's other way puts
+// elsewhere more easily than its better way can.
 fn place_rows(sheet: Sheet, readings: [Reading], evidence: Evidence, clashes: [Int]) -> Fit {
   claim result.held is none and result.places.size == readings[0].spots.size
   claim every row, place in result.places {
@@ -217,13 +245,30 @@ fn place_rows(sheet: Sheet, readings: [Reading], evidence: Evidence, clashes: [I
   margins = clashes.map(count => if count > 0 { wide_margin } else { narrow_margin })
   var places = best.spots.map(spot => Place.at(spot))
   var may_have_row = List.filled(best.route.size, false)
-  for reading in readings {
+
+  // The options that each walk's better way has between the two margins, and how far they're
+  // behind.
+  var tolerated = Map<(Walk, Int, Int), Int>()
+  for at, reading in readings {
     if reading.cost - best.cost >= wide_margin { break }
-    alignment = lay_along(reading.route, sheet, evidence)
+    walk = reading.way.walk
+    is_other_way = readings[..at].any(better => better.way.walk == walk)
+    alignment = lay_along(reading.course, sheet, evidence)
     alignment.each_option(
       (row, spot) => evidence.cost(row, spot),
       (row, spot, cost) => {
-        if cost - best.cost >= margins[row] { return }
+        behind = cost - best.cost
+        if behind >= wide_margin { return }
+        if behind >= margins[row] {
+          if not is_other_way {
+            edit least = tolerated.get_or_insert((walk, row, spot), behind)
+            least = min(least, behind)
+            return
+          }
+
+          if tolerated.get((walk, row, spot)) is some(least) and least <= behind { return }
+        }
+
         may_have_row[spot] = true
         if spot != best.spots[row] { places[row] = :withheld(:unsure_position) }
       },
@@ -232,7 +277,7 @@ fn place_rows(sheet: Sheet, readings: [Reading], evidence: Evidence, clashes: [I
 
   // Layouts that are each far behind may still be close when they're added up.
   chances.each_option(
-    Course([best.route]),
+    best.course,
     sheet.unwritten_numbers(),
     best.spots,
     (row, spot) => evidence.cost(row, spot),

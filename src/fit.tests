@@ -2,15 +2,17 @@ import random
 import ./samples
 
 // Fits a sheet against the map alone.
-fn fitted(picture: Str, words: Str) -> Fit {
+fn fitted(picture: Str, words: Str, known_walk: Walk? = none) -> Fit {
   spots = samples.plot(picture).spots
-  timelines: List<List<Event>> = spots.map(spot => {
+  fit_sheet(Sheet { ..samples.sheet(2020, words), known_walk }, spots, map_alone(spots))
+}
+
+fn map_alone(spots: [Spot]) -> List<List<Event>> {
+  spots.map(spot => {
     var events = List<Event>()
     if spot.planting is some(planted) { events.push(:planted(planted)) }
     events
   })
-
-  fit_sheet(samples.sheet(2020, words), spots, timelines)
 }
 
 // Each row's spot, or a question mark if it's withheld.
@@ -20,7 +22,7 @@ fn Fit.summary(self) -> Text {
 
 test "the varieties show where the recorder started, and that they snaked" {
   found = fitted("ABCD EFGH IJKL", "L K J I E F G H D C B A")
-  expect found.walk?.name() == "bottom-right-rows-snake"
+  expect found.way?.name() == "bottom-right-rows-snake"
   expect found.summary() == "11 10 9 8 4 5 6 7 3 2 1 0"
 }
 
@@ -37,7 +39,7 @@ test "one slip of the pen doesn't throw it off" {
 
 test "listed gaps show the walk in a plot of one variety" {
   found = fitted("A.AAAA ..AAAA AA.AAA", "A A A A . A  A A A A . .  A A A . A A")
-  expect found.walk?.name() == "top-right-rows-straight"
+  expect found.way?.name() == "top-right-rows-straight"
   expect found.held is none
 }
 
@@ -106,6 +108,49 @@ test "a slip isn't enough to move a tree into the gap next door" {
     == "0 1 ? 4 5"
 }
 
+const snake = Walk { start: :top_left, lines: :rows, turns: :snake }
+
+test "a snake passes by a row or a column that's empty, on the map or not" {
+  words = "A B C D H G F E I J K L"
+  by_rows = fitted(each("ABCD .... EFGH IJKL", "ABCD WXYZ EFGH IJKL"), words)
+  expect by_rows.way == Way { walk: snake, passes_empty_lines: true }
+  expect by_rows.summary() == "0 1 2 3 11 10 9 8 12 13 14 15"
+  expect by_rows.skipped.sorted() == [4, 5, 6, 7]
+
+  by_columns = fitted("A.EI B.FJ C.GK D.HL", words)
+  expect by_columns.way?.name() == "top-left-columns-snake"
+  expect by_columns.summary() == "0 4 8 12 14 10 6 2 3 7 11 15"
+}
+
+test "a snake turns at an empty line whose gaps are listed" {
+  expect fitted("ABCD .... EEEE", "A B C D . . . . E E E E", snake).summary()
+    == "0 1 2 3 7 6 5 4 8 9 10 11"
+}
+
+test "a snake that plainly turned at an empty line keeps all of its rows" {
+  // Its other way could only do the same by supposing a row on that line, and so turning there too.
+  expect fitted("ABCD .... EFGH", "A B C D E F G H", snake).summary() == "0 1 2 3 8 9 10 11"
+}
+
+test "of two walks that put the rows in the same places, one that turns at every line is named" {
+  expect fitted(".... ABCD EFGH", "A B C D H G F E").way
+    == Way { walk: Walk { ..snake, start: :top_right } }
+  expect fitted(".... ABCD EFGH", "A B C D H G F E", snake).summary() == "4 5 6 7 11 10 9 8"
+}
+
+test "rows are withheld unless one of a snake's ways is 1,000 times likelier than the other" {
+  // Each variety that would be wrong is 14 points.
+  picture = "ABCD .... EFFG HHHH"
+  close = fitted(picture, each("A B C D E F F G H H H H", "A B C D G F F E H H H H"), snake)
+  expect close.summary() == "0 1 2 3 ? ? ? ? ? ? ? ?" and close.rival is none
+  expect close.places[4..].all(place => place == :withheld(:unsure_position))
+  expect fitted("ABCD .... EFGH IIII", "A B C D H G F E I I I I", snake).summary()
+    == "0 1 2 3 11 10 9 8 12 13 14 15"
+
+  // The middle of a line is the same either way.
+  expect fitted("ABC ... DDD", "A B C D D D", snake).summary() == "0 1 2 ? 7 ?"
+}
+
 // What's known of each spot, from the map and a census of 2019 that has a row for every one.
 fn after_census(picture: Str, words: Str) -> List<List<Event>> {
   spots = samples.plot(picture).spots
@@ -144,18 +189,49 @@ fn layouts(stops: Int, count: Int) -> List<List<Int>> {
   layouts(stops - 1, count) + layouts(stops - 1, count - 1).map(layout => layout + [stops - 1])
 }
 
-data Account { walk: Walk, spots: List<Int>, cost: Int }
+data Account { way: Way, spots: List<Int>, cost: Int }
 
-// Tries every layout along every walk, for a sheet that leaves no number out.
+// The spots at these stops, for a snake that turns only at the lines that have one of them.
+fn passing_by(walk: Walk, spots: [Spot], stops: [Int]) -> List<Int> {
+  straight = Walk { ..walk, turns: :straight }.route(spots)
+  var found = List<Int>(), passed = 0, turns = 0
+  for line in straight.chunks_by(at => if walk.lines is :rows {
+    spots[at].row
+  } else {
+    spots[at].position
+  }) {
+    steps = stops.map(stop => stop - passed).filter(step => 0 <= step < line.size)
+    for step in steps {
+      found.push(line[if turns % 2 == 0 { step } else { line.size - 1 - step }])
+    }
+
+    if not steps.is_empty() { turns += 1 }
+    passed += line.size
+  }
+
+  found
+}
+
+// Tries every layout along every way, for a sheet that leaves no number out.
 fn every_account(sheet: Sheet, spots: [Spot], evidence: Evidence) -> List<Account> {
-  walks.all().flat_map(walk => {
+  var found = List<Account>()
+  for walk in walks.all() {
+    if sheet.known_walk is some(known) and known != walk { continue }
     route = walk.route(spots)
-    layouts(spots.size, sheet.rows.size).map(layout => {
-      placed = layout.map(stop => route[stop])
-      costs = List.filled_by(placed.size, row => evidence.cost(row, placed[row]))
-      Account { walk, spots: placed, cost: costs.sum() }
-    })
-  })
+    for layout in layouts(spots.size, sheet.rows.size) {
+      var tried: List<(Way, List<Int>)> = [(Way { walk }, layout.map(stop => route[stop]))]
+      if walk.turns is :snake {
+        tried.push((Way { walk, passes_empty_lines: true }, passing_by(walk, spots, layout)))
+      }
+
+      for (way, placed) in tried {
+        costs = List.filled_by(placed.size, row => evidence.cost(row, placed[row]))
+        found.push(Account { way, spots: placed, cost: costs.sum() })
+      }
+    }
+  }
+
+  found
 }
 
 test "no row is placed and no gap is skipped that a close layout of any walk disputes" {
@@ -180,7 +256,7 @@ test "no row is placed and no gap is skipped that a close layout of any walk dis
     if found.held is not none { continue }
     evidence = Evidence(sheet, timelines)
     accounts = every_account(sheet, spots, evidence).sorted_by(account => account.cost)
-    expect accounts.any(other => other.walk == found.walk and other.cost == accounts[0].cost)
+    expect accounts.any(other => other.way == found.way and other.cost == accounts[0].cost)
     for row, place in found.places {
       :at(spot) = place else {
         withheld += 1
@@ -196,6 +272,60 @@ test "no row is placed and no gap is skipped that a close layout of any walk dis
   }
 
   expect placed > 500 and withheld > 10
+}
+
+test "no row is placed that a snake's other way could more easily put elsewhere, at under 1,000 to 1" {
+  var rng = random.new(1), placed = 0, disputed = 0
+  for _ in 0..400 {
+    var letters =
+      List.filled_by(9, _ => rng.choice(["A", "A", "B", "C", "D", "."]) else panic("six"))
+    walk = Walk { ..walks.all()[rng.below(16)], turns: :snake }
+    line = rng.below(3)
+    is_on_map = rng.chance(0.7)
+    var stops = List<Int>()
+    for stop, spot in walk.route(samples.plot("AAA AAA AAA").spots) {
+      if stop / 3 != line { stops.push(stop) } else if is_on_map { letters[spot] = "." }
+    }
+
+    picture = letters.chunks(3).map(row => row.join("")).join(" ")
+    spots = samples.plot(picture).spots
+    route = walk.route(spots)
+    passed = if rng.chance(0.5) {
+      passing_by(walk, spots, stops)
+    } else {
+      stops.map(stop => route[stop])
+    }
+
+    words = passed.map(spot => letters[spot]).filter(letter => letter != ".").join(" ")
+    if words.is_empty() { continue }
+
+    known_walk: Walk? = if rng.chance(0.7) { walk } else { none }
+    sheet = Sheet { ..samples.sheet(2020, words), known_walk }
+    found = fitted(picture, words, known_walk)
+    (none, some(chosen)) = (found.held, found.way) else continue
+    accounts = every_account(sheet, spots, Evidence(sheet, map_alone(spots)))
+      .sorted_by(account => account.cost)
+    best = accounts.filter(account => account.cost == accounts[0].cost)
+    expect best.any(account => account.way == chosen)
+    expect chosen.passes_empty_lines == best.all(account => account.way.passes_empty_lines)
+
+    close = accounts.filter(
+      account => account.way.walk == chosen.walk and account.cost < best[0].cost + 30
+    )
+    disputed += found.disputed.size
+    for row, place in found.places {
+      :at(spot) = place else continue
+      placed += 1
+      for other in close {
+        expect other.spots[row] == spot
+          or (other.cost >= best[0].cost + 13 and close.any(own => {
+            own.way == chosen and own.spots[row] == other.spots[row] and own.cost <= other.cost
+          }))
+      }
+    }
+  }
+
+  expect placed > 200 and disputed > 50
 }
 
 test "a placed row's spot is 20 times likelier than any other, over all of its walk's layouts" {

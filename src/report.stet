@@ -244,8 +244,8 @@ fn sheets_file(plots: [PlotRecord]) -> Output {
         plot.name.text,
         "{sheet.year}",
         fit.held?.name else "placed",
-        fit.walk?.name() else "",
-        fit.rival?.walk.name() else "",
+        fit.way?.name() else "",
+        fit.rival?.way.name() else "",
         number_cell(fit.rival?.lead),
         "{sheet.rows.size}",
         "{plot.withheld.count(((row, _)) => row.year == sheet.year)}",
@@ -283,11 +283,11 @@ pub fn summary(plots: [PlotRecord], source: [Row]) -> List<Text> {
 }
 
 fn outcome(census: Census) -> Text {
-  walk = census.fit.walk?.name() else ""
+  walk = census.fit.way?.name() else ""
   reason =
     census.fit.held else return "{walk}, {census.fit.skipped.size.with_noun("gap", "gaps")} skipped"
   if reason is :two_patterns and census.fit.rival is some(rival) {
-    return "held back, as it fits both {walk} and {rival.walk.name()}"
+    return "held back, as it fits both {walk} and {rival.way.name()}"
   }
 
   "held back, as {reason.explanation}"

@@ -111,7 +111,8 @@ fn hold_back_unsettled(plot: Plot, years: [Sheet], edit fits: List<Fit>) {
     for at, sheet in years {
       if fits[at].held is not none { continue }
       again = fit.fit_sheet(sheet, plot.spots, timelines)
-      if again.held is none and again.walk == fits[at].walk { continue }
+      is_disputed = again.disputed.any(row => fits[at].places[row] is :at(_))
+      if again.held is none and again.way == fits[at].way and not is_disputed { continue }
       fits[at] = if again.held is none { Fit.held_back(sheet, :two_patterns) } else { again }
       is_settled = false
     }

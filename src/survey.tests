@@ -166,7 +166,8 @@ fn expect_placed_sheets_to_stand(grown: farm.Farm) {
   for at, sheet in years {
     if fits[at].held is not none { continue }
     again = fit.fit_sheet(sheet, grown.plot.spots, timelines)
-    expect again.held is none and again.walk == fits[at].walk
+    expect again.held is none and again.way == fits[at].way
+    expect again.disputed.all(row => fits[at].places[row] is :withheld(_))
   }
 }
 
@@ -181,7 +182,7 @@ test "a sheet isn't left placed on evidence that has since changed" {
 }
 
 test "on any farm, the placed sheets fit the finished records" (seed: u32, layout: farm.Layout) {
-  habits = Habits { layout, slips: 0.2, blunders: 0.2, years: 4 }
+  habits = Habits { layout, slips: 0.2, blunders: 0.2, years: 4, clearings: each(0, 1) }
   expect_placed_sheets_to_stand(farm.grow_farm(seed, habits))
 }
 

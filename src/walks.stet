@@ -1,5 +1,6 @@
 // The patterns in which a recorder can walk a plot.
 import ./cells { Year }
+import ./courses { Course }
 import ./planting { Spot }
 
 // The top of a plot is its lowest row, and the left is its lowest position.
@@ -34,17 +35,39 @@ pub fn all() -> List<Walk> {
   found
 }
 
-// Returns the indexes of the spots in the order in which this walk passes them.
+// A snake either turns at every line, or passes by those where the sheet has no row. Both of its
+// ways have the same name.
+pub data Way { walk: Walk, passes_empty_lines: Bool = false }
+  where not passes_empty_lines or walk.turns is :snake
+
+pub fn Way.name(self) -> Text { @walk.name() }
+
+// Returns the ways of these walks. Those that turn at every line come first, and so win a tie.
+pub fn ways_of(patterns: [Walk]) -> List<Way> {
+  claim every way: Way { result.has(way) == patterns.has(way.walk) }
+
+  patterns.map(walk => Way { walk })
+    + patterns
+      .filter(walk => walk.turns is :snake)
+      .map(walk => Way { walk, passes_empty_lines: true })
+}
+
+pub fn Way.course(self, spots: [Spot]) -> Course {
+  claim is_permutation(result.lines.flat_map(line => line), range_list(0, spots.size))
+
+  Course(if @passes_empty_lines { @walk.lines_of(spots) } else { [@walk.route(spots)] })
+}
+
+// Returns the indexes of the spots in the order in which this walk passes them, if it turns at
+// every line.
 pub fn Walk.route(self, spots: [Spot]) -> List<Int> {
   // Every spot is passed once.
   claim is_permutation(result, range_list(0, spots.size))
   claim result.size == spots.size and result.all_distinct(spot => spot)
   claim every spot in result { 0 <= spot < spots.size }
 
-  var order = List.filled_by(spots.size, index => index), route = List<Int>()
-  prove identical(order, range_list(0, spots.size))
-  order.sort_by(index => @line_and_step(spots[index]))
-  lines = order.chunks_by(index => @line_and_step(spots[index]).0)
+  var route = List<Int>()
+  lines = @lines_of(spots)
   for count, line in lines {
     invariant is_permutation(route, lines[..count].flat_map(done => done))
 
@@ -56,6 +79,16 @@ pub fn Walk.route(self, spots: [Spot]) -> List<Int> {
   }
 
   route
+}
+
+// Returns the indexes of each line's spots, all from the starting side.
+fn Walk.lines_of(self, spots: [Spot]) -> List<List<Int>> {
+  claim is_permutation(result.flat_map(line => line), range_list(0, spots.size))
+
+  var order = List.filled_by(spots.size, index => index)
+  prove identical(order, range_list(0, spots.size))
+  order.sort_by(index => @line_and_step(spots[index]))
+  order.chunks_by(index => @line_and_step(spots[index]).0).map(line => copy line)
 }
 
 // Returns which line a spot is on and how far along it, both rising away from the starting corner.
