@@ -2,10 +2,10 @@
 import ./align { Alignment }
 import ./chances
 import ./courses { Course }
-import ./evidence { Evidence }
 import ./history { Event }
 import ./planting { Spot }
 import ./reasons { Reason }
+import ./scores { Scores, WalkScores }
 import ./sheets { Sheet }
 import ./stretches
 import ./walks { Walk, Way }
@@ -68,8 +68,8 @@ pub fn fit_sheet(sheet: Sheet, spots: [Spot], timelines: [List<Event>], usual: I
   claim if result.held is none {
     result.way is some(chosen) and sheet.allows(chosen.walk) and every way: Way {
       if sheet.allows(way.walk) {
-        best = read_as(chosen, sheet, spots, Evidence(sheet, timelines))
-        other = read_as(way, sheet, spots, Evidence(sheet, timelines))
+        best = read_as(chosen, sheet, spots, Scores(sheet, spots, timelines))
+        other = read_as(way, sheet, spots, Scores(sheet, spots, timelines))
         other.cost >= best.cost
           and (other.cost >= best.cost + 30 or best.agrees_with(other) or way.walk == chosen.walk)
       }
@@ -79,8 +79,8 @@ pub fn fit_sheet(sheet: Sheet, spots: [Spot], timelines: [List<Event>], usual: I
   // No row is placed that any way, which fits about as well in another order, puts elsewhere.
   claim if result.held is none and result.way is some(chosen) {
     every way: Way {
-      best = read_as(chosen, sheet, spots, Evidence(sheet, timelines))
-      other = read_as(way, sheet, spots, Evidence(sheet, timelines))
+      best = read_as(chosen, sheet, spots, Scores(sheet, spots, timelines))
+      other = read_as(way, sheet, spots, Scores(sheet, spots, timelines))
       if sheet.allows(way.walk) and other.cost < best.cost + 30 and not best.agrees_with(other) {
         every row, place in result.places {
           place is :withheld(_) or place == :at(other.spots[row])
@@ -91,7 +91,7 @@ pub fn fit_sheet(sheet: Sheet, spots: [Spot], timelines: [List<Event>], usual: I
 
   // Its rows are where the chosen way puts them.
   claim if result.held is none and result.way is some(chosen) {
-    best = read_as(chosen, sheet, spots, Evidence(sheet, timelines))
+    best = read_as(chosen, sheet, spots, Scores(sheet, spots, timelines))
     every row, place in result.places { place is :withheld(_) or place == :at(best.spots[row]) }
   }
 
@@ -101,16 +101,16 @@ pub fn fit_sheet(sheet: Sheet, spots: [Spot], timelines: [List<Event>], usual: I
       and sheet.allows(rival.way.walk)
       and rival.way.walk != chosen.walk
       and {
-        best = read_as(chosen, sheet, spots, Evidence(sheet, timelines))
-        second = read_as(rival.way, sheet, spots, Evidence(sheet, timelines))
+        best = read_as(chosen, sheet, spots, Scores(sheet, spots, timelines))
+        second = read_as(rival.way, sheet, spots, Scores(sheet, spots, timelines))
         not best.agrees_with(second) and rival.lead == second.cost - best.cost
       }
   }
 
   claim if result.way is some(chosen) {
     every way: Way {
-      best = read_as(chosen, sheet, spots, Evidence(sheet, timelines))
-      other = read_as(way, sheet, spots, Evidence(sheet, timelines))
+      best = read_as(chosen, sheet, spots, Scores(sheet, spots, timelines))
+      other = read_as(way, sheet, spots, Scores(sheet, spots, timelines))
       if sheet.allows(way.walk) and way.walk != chosen.walk and not best.agrees_with(other) {
         result.rival is some(rival) and rival.lead <= other.cost - best.cost
       }
@@ -125,12 +125,12 @@ pub fn fit_sheet(sheet: Sheet, spots: [Spot], timelines: [List<Event>], usual: I
   if sheet.fault(spots.size) is some(reason) { return Fit.held_back(sheet, reason) }
   if sheet.is_too_short(usual) { return Fit.held_back(sheet, :too_few_rows) }
 
-  evidence = Evidence(sheet, timelines)
-  candidates: List<Walk> = if sheet.known_walk is some(walk) { [walk] } else { walks.all() }
-  var readings = walks.ways_of(candidates).map(way => read_as(way, sheet, spots, evidence))
+  scores = Scores(sheet, spots, timelines)
+  var readings =
+    walks.ways_of(sheet.possible_walks()).map(way => read_as(way, sheet, spots, scores))
   readings.sort_by(reading => reading.cost)
   best = readings[0]
-  clashes = List.filled_by(sheet.rows.size, row => evidence.clashes(row, best.spots[row]))
+  clashes = List.filled_by(sheet.rows.size, row => scores.evidence.clashes(row, best.spots[row]))
   is_astray = stretches.find_astray(clashes)
   if is_astray.count(astray => astray) * 2 > sheet.rows.size {
     return Fit.held_back(sheet, :no_pattern)
@@ -144,7 +144,7 @@ pub fn fit_sheet(sheet: Sheet, spots: [Spot], timelines: [List<Event>], usual: I
     return Fit { ..Fit.held_back(sheet, :two_patterns), way: best.way, rival }
   }
 
-  var found = Fit { ..place_rows(sheet, readings, evidence, clashes), way: best.way, rival }
+  var found = Fit { ..place_rows(sheet, readings, scores, clashes), way: best.way, rival }
   if others.first_where(other => other.way.walk == best.way.walk) is some(other)
       and other.cost - best.cost < wide_margin {
     found.withhold_disputed(best, other)
@@ -189,18 +189,18 @@ fn Fit.withhold_astray(edit self, best: Reading, is_astray: [Bool]) {
   @skipped.retain(spot => not doubtful.has(spot))
 }
 
-fn lay_along(course: Course, sheet: Sheet, evidence: Evidence) -> Alignment {
-  Alignment(course, sheet.unwritten_numbers(), (row, spot) => evidence.cost(row, spot))
+fn lay_along(course: Course, sheet: Sheet, costs: WalkScores) -> Alignment {
+  Alignment(course, sheet.unwritten_numbers(), (row, spot) => costs.cost(row, spot))
 }
 
-fn read_as(way: Way, sheet: Sheet, spots: [Spot], evidence: Evidence) -> Reading {
+fn read_as(way: Way, sheet: Sheet, spots: [Spot], scores: Scores) -> Reading {
   claim result.way == way and is_permutation(result.route, range_list(0, spots.size))
   claim result.spots.size == sheet.rows.size
     and every spot in result.spots { result.route.has(spot) }
   claim result.route.all_distinct(spot => spot) and result.spots.all_distinct(spot => spot)
 
   course = way.course(spots)
-  alignment = lay_along(course, sheet, evidence)
+  alignment = lay_along(course, sheet, scores.along(way.walk))
   stops = alignment.best_stops()
   route = course.route(stops)
   Reading {
@@ -235,7 +235,7 @@ fn in_other_orders(readings: [Reading]) -> List<Reading> {
 // clashes with its spot needs the wider margin, or a single slip could move it into the gap next
 // door, and the other years' rows would follow it there. So does one that a snake's other way puts
 // elsewhere more easily than its better way can.
-fn place_rows(sheet: Sheet, readings: [Reading], evidence: Evidence, clashes: [Int]) -> Fit {
+fn place_rows(sheet: Sheet, readings: [Reading], scores: Scores, clashes: [Int]) -> Fit {
   claim result.held is none and result.places.size == readings[0].spots.size
   claim every row, place in result.places {
     place is :withheld(_) or place == :at(readings[0].spots[row])
@@ -253,9 +253,10 @@ fn place_rows(sheet: Sheet, readings: [Reading], evidence: Evidence, clashes: [I
     if reading.cost - best.cost >= wide_margin { break }
     walk = reading.way.walk
     is_other_way = readings[..at].any(better => better.way.walk == walk)
-    alignment = lay_along(reading.course, sheet, evidence)
+    costs = scores.along(walk)
+    alignment = lay_along(reading.course, sheet, costs)
     alignment.each_option(
-      (row, spot) => evidence.cost(row, spot),
+      (row, spot) => costs.cost(row, spot),
       (row, spot, cost) => {
         behind = cost - best.cost
         if behind >= wide_margin { return }
@@ -276,11 +277,12 @@ fn place_rows(sheet: Sheet, readings: [Reading], evidence: Evidence, clashes: [I
   }
 
   // Layouts that are each far behind may still be close when they're added up.
+  best_costs = scores.along(best.way.walk)
   chances.each_option(
     best.course,
     sheet.unwritten_numbers(),
     best.spots,
-    (row, spot) => evidence.cost(row, spot),
+    (row, spot) => best_costs.cost(row, spot),
     (row, spot, behind) => {
       if behind >= F64(margins[row]) { return }
       may_have_row[spot] = true

@@ -1,4 +1,5 @@
 import random
+import ./evidence { Evidence }
 import ./samples
 
 // Fits a sheet against the map alone.

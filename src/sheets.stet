@@ -44,6 +44,10 @@ pub data Sheet { year: Year, rows: List<Row>, known_walk: Walk? = none }
 
 pub spec fn Sheet.allows(self, walk: Walk) -> Bool { @known_walk is none or @known_walk == walk }
 
+pub fn Sheet.possible_walks(self) -> List<Walk> {
+  if @known_walk is some(walk) { [walk] } else { walks.all() }
+}
+
 pub fn Sheet.repeats_a_number(self) -> Bool {
   Set.of(@rows.map(row => row.number)).size < @rows.size
 }

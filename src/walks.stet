@@ -35,6 +35,25 @@ pub fn all() -> List<Walk> {
   found
 }
 
+// The straight walks that go as this one does on its way out, and on its way back if it's a snake.
+pub fn Walk.straight_walks(self) -> [Walk; 2] {
+  out = Walk { ..self, turns: :straight }
+  if @turns is :straight { return [out, out] }
+  [out, Walk { ..out, start: @start.across(@lines) }]
+}
+
+// The corner at the other end of the first line.
+table Corner.across(self, lines: Lines) -> Corner {
+  :top_left     | :rows    => :top_right
+  :top_right    | :rows    => :top_left
+  :bottom_left  | :rows    => :bottom_right
+  :bottom_right | :rows    => :bottom_left
+  :top_left     | :columns => :bottom_left
+  :top_right    | :columns => :bottom_right
+  :bottom_left  | :columns => :top_left
+  :bottom_right | :columns => :top_right
+}
+
 // A snake either turns at every line, or passes by those where the sheet has no row. Both of its
 // ways have the same name.
 pub data Way { walk: Walk, passes_empty_lines: Bool = false }
