@@ -72,14 +72,15 @@ pub fn Course.reach<T: Copy + Owned>(
   // The row before is either on this line, or on an earlier one that was walked the other way.
   own = costs[lane]
   other = costs[@other_lane(lane)]
-  var found = List.filled(own.size, barred), along = barred, turned = barred, next_to_turn = 0
+  var found = List.filled(own.size, barred), along = barred, turned = barred, any_other = barred
   for offset in skips..own.size {
-    line_start = @line_starts[row + offset]
-    last = offset - skips
-    along = if row - 1 + last >= line_start { either(along, own[last]) } else { barred }
-    while next_to_turn <= last and row - 1 + next_to_turn < line_start {
-      turned = either(turned, other[next_to_turn])
-      next_to_turn += 1
+    latest = offset - skips
+    any_other = either(any_other, other[latest])
+    if row - 1 + latest < @line_starts[row + offset] {
+      along = barred
+      turned = any_other
+    } else {
+      along = either(along, own[latest])
     }
 
     found[offset] = either(along, turned)
