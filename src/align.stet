@@ -27,6 +27,7 @@ pub fn Alignment.new(
   cost: fn(Int, Int) -> Int,
 ) -> Alignment {
   require 1 <= unwritten.size <= course.size()
+  claim result.unwritten.size == unwritten.size
 
   var so_far = List<Costs<Int>>()
   start = course.start(course.size() - unwritten.size + 1, 0, barred)

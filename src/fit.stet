@@ -55,6 +55,14 @@ spec fn Reading.agrees_with(self, other: Reading) -> Bool {
   other.spots.map(spot => @route.find(spot) else 0).is_sorted()
 }
 
+// Whether every row that's placed has the same spot in both readings, if the other is close and in
+// another order.
+spec fn Fit.heeds(self, best: Reading, other: Reading) -> Bool {
+  other.cost >= best.cost + 30 or best.agrees_with(other) or every row, place in @places {
+    place is :withheld(_) or best.spots.get(row) == other.spots.get(row)
+  }
+}
+
 // `timelines` has what's known so far about each spot. `usual` is the plot's usual count of trees,
 // which a sheet that's fitted by itself doesn't have.
 pub fn fit_sheet(sheet: Sheet, spots: [Spot], timelines: [List<Event>], usual: Int = 0) -> Fit {
@@ -79,12 +87,10 @@ pub fn fit_sheet(sheet: Sheet, spots: [Spot], timelines: [List<Event>], usual: I
   // No row is placed that any way, which fits about as well in another order, puts elsewhere.
   claim if result.held is none and result.way is some(chosen) {
     every way: Way {
-      best = read_as(chosen, sheet, spots, Scores(sheet, spots, timelines))
-      other = read_as(way, sheet, spots, Scores(sheet, spots, timelines))
-      if sheet.allows(way.walk) and other.cost < best.cost + 30 and not best.agrees_with(other) {
-        every row, place in result.places {
-          place is :withheld(_) or place == :at(other.spots[row])
-        }
+      if sheet.allows(way.walk) {
+        best = read_as(chosen, sheet, spots, Scores(sheet, spots, timelines))
+        other = read_as(way, sheet, spots, Scores(sheet, spots, timelines))
+        result.heeds(best, other)
       }
     }
   }
@@ -109,10 +115,11 @@ pub fn fit_sheet(sheet: Sheet, spots: [Spot], timelines: [List<Event>], usual: I
 
   claim if result.way is some(chosen) {
     every way: Way {
-      best = read_as(chosen, sheet, spots, Scores(sheet, spots, timelines))
-      other = read_as(way, sheet, spots, Scores(sheet, spots, timelines))
-      if sheet.allows(way.walk) and way.walk != chosen.walk and not best.agrees_with(other) {
-        result.rival is some(rival) and rival.lead <= other.cost - best.cost
+      if sheet.allows(way.walk) and way.walk != chosen.walk {
+        best = read_as(chosen, sheet, spots, Scores(sheet, spots, timelines))
+        other = read_as(way, sheet, spots, Scores(sheet, spots, timelines))
+        best.agrees_with(other)
+          or (result.rival is some(rival) and rival.lead <= other.cost - best.cost)
       }
     }
   }
@@ -126,55 +133,85 @@ pub fn fit_sheet(sheet: Sheet, spots: [Spot], timelines: [List<Event>], usual: I
   if sheet.is_too_short(usual) { return Fit.held_back(sheet, :too_few_rows) }
 
   scores = Scores(sheet, spots, timelines)
-  var readings =
-    walks.ways_of(sheet.possible_walks()).map(way => read_as(way, sheet, spots, scores))
-  readings.sort_by(reading => reading.cost)
+  readings = read_every_way(sheet, spots, scores)
   best = readings[0]
+  prove every j in 0..best.spots.size {
+    every i in 0..j { best.spots[i] != best.spots[j] }
+  }
+
   clashes = List.filled_by(sheet.rows.size, row => scores.evidence.clashes(row, best.spots[row]))
   is_astray = stretches.find_astray(clashes)
   if is_astray.count(astray => astray) * 2 > sheet.rows.size {
     return Fit.held_back(sheet, :no_pattern)
   }
 
-  others = in_other_orders(readings)
-  rival = others
-    .first_where(other => other.way.walk != best.way.walk)
-    .map(second => Rival { way: second.way, lead: second.cost - best.cost })
+  rival = find_rival(readings)
   if rival is some(second) and second.lead < wide_margin {
     return Fit { ..Fit.held_back(sheet, :two_patterns), way: best.way, rival }
   }
 
-  var found = Fit { ..place_rows(sheet, readings, scores, clashes), way: best.way, rival }
-  if others.first_where(other => other.way.walk == best.way.walk) is some(other)
-      and other.cost - best.cost < wide_margin {
-    found.withhold_disputed(best, other)
-  }
-
+  var found = place_rows(sheet, readings, scores, clashes)
+  found.withhold_disputed(readings)
   found.withhold_astray(best, is_astray)
-  found
+  prove every row, place in found.places { place is :withheld(_) or place == :at(best.spots[row]) }
+  prove found.has_one_row_per_spot()
+  Fit { ..found, way: best.way, rival }
 }
 
-// Withholds the rows that a snake's two ways place differently.
-fn Fit.withhold_disputed(edit self, best: Reading, other: Reading) {
+// Returns a reading for each way that the sheet allows, with the cheapest first.
+fn read_every_way(sheet: Sheet, spots: [Spot], scores: Scores) -> List<Reading> {
+  claim every reading in result {
+    sheet.allows(reading.way.walk)
+      and identical(reading, read_as(reading.way, sheet, spots, scores))
+  }
+
+  claim every way: Way {
+    if sheet.allows(way.walk) {
+      any reading in result { reading.way == way }
+    }
+  }
+
+  claim every j in 0..result.size {
+    every i in 0..j { result[i].cost <= result[j].cost }
+  }
+
+  var readings =
+    walks.ways_of(sheet.possible_walks()).map(way => read_as(way, sheet, spots, scores))
+  readings.sort_by(reading => reading.cost)
+  readings
+}
+
+// Withholds the rows that a close reading, in another order, places differently. Unless the sheet
+// has a close rival, that can only be the chosen snake's other way.
+fn Fit.withhold_disputed(edit self, readings: [Reading]) {
+  proved require readings.size > 0 and readings[0].route.all_distinct(spot => spot)
   claim @places.size == old @places.size
-  claim every row, place in @places {
-    place is :withheld(_) or (place == (old @places)[row] and best.spots[row] == other.spots[row])
-  }
+  claim every row, place in @places { place is :withheld(_) or place == (old @places)[row] }
+  claim every other in readings { @heeds(readings[0], other) }
 
-  for row, edit place in @places {
-    if other.spots[row] == best.spots[row] { continue }
-    place = :withheld(:unsure_position)
-    @disputed.push(row)
-  }
+  best = readings[0]
+  for at, other in readings {
+    invariant every done in readings[..at] { @heeds(best, done) }
 
-  taken = Set.of(other.spots)
-  @skipped.retain(spot => not taken.has(spot))
+    if other.cost - best.cost >= wide_margin or best.passes_in_order(other) { continue }
+    for row, edit place in @places {
+      if other.spots[row] == best.spots[row] { continue }
+      place = :withheld(:unsure_position)
+      @disputed.push(row)
+    }
+
+    taken = Set.of(other.spots)
+    @skipped.retain(spot => not taken.has(spot))
+  }
 }
 
 // Withholds the rows that are astray. The gaps among and beside them are no longer sure either.
 fn Fit.withhold_astray(edit self, best: Reading, is_astray: [Bool]) {
   claim @places.size == old @places.size
   claim every row, place in @places { place is :withheld(_) or place == (old @places)[row] }
+  claim every first: Reading, other: Reading {
+    if (old self).heeds(first, other) { @heeds(first, other) }
+  }
 
   var doubtful = Set<Int>(), next = 0  // The first row that the route hasn't reached.
   for spot in best.route {
@@ -190,6 +227,8 @@ fn Fit.withhold_astray(edit self, best: Reading, is_astray: [Bool]) {
 }
 
 fn lay_along(course: Course, sheet: Sheet, costs: WalkScores) -> Alignment {
+  claim result.unwritten.size == sheet.rows.size
+
   Alignment(course, sheet.unwritten_numbers(), (row, spot) => costs.cost(row, spot))
 }
 
@@ -212,23 +251,49 @@ fn read_as(way: Way, sheet: Sheet, spots: [Spot], scores: Scores) -> Reading {
   }
 }
 
-// Leaves out each reading whose spots the best one passes in the same order, as a snake and a
-// straight walk do in a plot of one row. `readings` has the cheapest first.
-fn in_other_orders(readings: [Reading]) -> List<Reading> {
-  proved require readings.size > 0 and readings[0].route.all_distinct(spot => spot)
-  claim identical(result, readings.filter(other => not readings[0].agrees_with(other)))
+fn Reading.passes_in_order(self, other: Reading) -> Bool {
+  proved require @route.all_distinct(spot => spot)
+  claim result == @agrees_with(other)
 
-  best = readings[0]
-  var turn_of = List.filled(best.route.size, 0)
-  for turn, spot in best.route {
+  var turn_of = List.filled(@route.size, 0)
+  for turn, spot in @route {
     invariant every passed in 0..turn_of.size {
-      turn_of[passed] == (best.route[..turn].find(passed) else 0)
+      turn_of[passed] == (@route[..turn].find(passed) else 0)
     }
 
     turn_of[spot] = turn
   }
 
-  readings.filter(other => not other.spots.map(spot => turn_of[spot]).is_sorted())
+  other.spots.map(spot => turn_of[spot]).is_sorted()
+}
+
+// A walk is no rival if the best one passes its spots in the same order, as a snake and a straight
+// walk do in a plot of one row. Nor is it its own rival. `readings` has the cheapest first.
+fn find_rival(readings: [Reading]) -> Rival? {
+  proved require readings.size > 0 and readings[0].route.all_distinct(spot => spot)
+  proved require every j in 0..readings.size {
+    every i in 0..j { readings[i].cost <= readings[j].cost }
+  }
+
+  claim if result is some(rival) {
+    rival.way.walk != readings[0].way.walk and any other in readings {
+      not readings[0].agrees_with(other)
+        and rival.way == other.way
+        and rival.lead == other.cost - readings[0].cost
+    }
+  }
+
+  claim every other in readings {
+    other.way.walk == readings[0].way.walk
+      or readings[0].agrees_with(other)
+      or (result is some(rival) and rival.lead <= other.cost - readings[0].cost)
+  }
+
+  best = readings[0]
+  second = try readings.first_where(
+    other => other.way.walk != best.way.walk and not best.passes_in_order(other)
+  )
+  Rival { way: second.way, lead: second.cost - best.cost }
 }
 
 // A row is placed only if every layout that's close to the best has it on the same spot. One that

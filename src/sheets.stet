@@ -45,6 +45,8 @@ pub data Sheet { year: Year, rows: List<Row>, known_walk: Walk? = none }
 pub spec fn Sheet.allows(self, walk: Walk) -> Bool { @known_walk is none or @known_walk == walk }
 
 pub fn Sheet.possible_walks(self) -> List<Walk> {
+  claim every walk: Walk { result.has(walk) == @allows(walk) }
+
   if @known_walk is some(walk) { [walk] } else { walks.all() }
 }
 

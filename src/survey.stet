@@ -107,8 +107,11 @@ fn hold_back_unsettled(plot: Plot, years: [Sheet], edit fits: List<Fit>) {
     decreases fits.count(found => found.held is none)
 
     timelines = lay_out(plot, years, fits).timelines
+    spec placed = fits.count(found => found.held is none)
     var is_settled = true
     for at, sheet in years {
+      invariant fits.count(found => found.held is none) <= placed - Int(not is_settled)
+
       if fits[at].held is not none { continue }
       again = fit.fit_sheet(sheet, plot.spots, timelines)
       is_disputed = again.disputed.any(row => fits[at].places[row] is :at(_))
