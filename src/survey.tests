@@ -160,7 +160,7 @@ test "no row is misplaced if the sheets show a filled gap whichever way they're 
 
 // Expects each sheet that's placed to have the same walk when it's fitted to the finished records.
 fn expect_placed_sheets_to_stand(grown: farm.Farm) {
-  years = sheets.by_year(grown.rows, Map())
+  years = sheets.by_year(grown.rows, grown.known)
   fits = fit_all(grown.plot, years)
   timelines = lay_out(grown.plot, years, fits).timelines
   for at, sheet in years {
@@ -179,6 +179,20 @@ test "a sheet isn't left placed on evidence that has since changed" {
     (38, Habits { blanks: 0.3, blunders: 0.2 }),
   )
   expect_placed_sheets_to_stand(farm.grow_farm(seed, habits))
+}
+
+test "a snake isn't left placed one way when the other has since come close, or ahead" {
+  // These never settle either. In the first, the other way comes to dispute a placed row.
+  habits = Habits {
+    layout: :by_row,
+    slips: 0.25,
+    blanks: 0.5,
+    clearings: 1,
+    remembers: true,
+    years: 4,
+  }
+
+  expect_placed_sheets_to_stand(farm.grow_farm(each(1865, 1981), habits))
 }
 
 test "on any farm, the placed sheets fit the finished records" (seed: u32, layout: farm.Layout) {
