@@ -1,30 +1,16 @@
 # Notes
 
 ## Open questions about the spec
-- The spec gives no file formats. I chose CSV in and out, with the columns that README.md lists.
-- It doesn't say what "about equally well" is. I chose odds of less than 1,000 to 1.
-- It gives no growth or error rates. Those in src/trunks.stet and src/evidence.stet are estimates
-  for cocoa, and have never met the farm's real sheets.
-- A seedling "always" gets a new identity, but some replacements leave no sign on the sheets. Where
-  there's a doubtful sign, the tree gets a new identity. Where there's none, it keeps the old one.
-- Do recorders write `replanted` only in a seedling's first year? Each such row starts a new tree.
-- What if the slip behind an impossible drop is on a `dead` or `replanted` row? I withhold the row
-  and keep its mark, so it still ends the tree or starts a `marked` one. Its variety doesn't count.
-- Is a girth a tree's last if an unmarked seedling follows it? I say so: of 50, 51, 25.2 and 4 cm,
-  the 25.2 is withheld, and the 4 is a `thinner_trunk`.
 - Is it still a snake's "other way" if it takes the rows in the same order? I say not. Where the
   recorder plainly turned at an empty line, the other way can only follow by supposing a row on that
   line. That's the same walk with one row moved, so the row needs the usual 20 to 1, and not 1,000.
-- Should two gaps be enough to settle a walk? They are, if none of the map's gaps has a tree. But if
-  both were planted, and two dead trees mirror them, the whole plot is mirrored. Asking for more
-  would hold back more plots.
-- Is the map updated after a replanting? It's taken not to be. A tree that the map dates to 2020,
-  and that year's sheet marks as `replanted`, is two trees, the first with no harvests.
 - Does a withheld mark outrank a surer sign? I say not. A tree that it puts in doubt is still
   followed by a `marked` or `thinner_trunk` tree where its next row shows that. A blank row before a
   trunk too thin for its age is still `unclear_tree`, or the seedling could inherit it (rule 3).
-- Should later measures overrule a drop to a seedling's size? They don't, unless it's one slip between
-  two that agree. So 50, 5.1, 5.2, 53 and 54 cm is a `thinner_trunk`. It could be `unconfirmed`.
+- Do whole lines die at once? Each tree is taken to die by itself. So where a line died before the
+  first census, its neighbors of the same variety can be shifted into it by a position, however the
+  plot was walked. On imaginary farms with such a line and one variety to a row, that's nearly 1 row
+  in 100.
 
 ## Rules that must always hold
 1. No tree receives two rows from the same census.
@@ -41,7 +27,8 @@
 - The first mistake in any file stops the run, and nothing is saved.
 - Names of plots and varieties match whatever their case. Ids use the map's first spelling.
 - Girths are kept to the millimeter. One that comes to 0 is a blank in every way, and is written
-  out as a blank.
+  out as one.
+- The growth and error rates are the estimates for cocoa in src/trunks.stet and src/evidence.stet.
 - A blank pod count stays blank, and adds nothing to a total.
 - Recorders walk only the positions that the map lists. A `dead` or `gap` row is a row, so a snake
   always turns at its line.
@@ -54,6 +41,8 @@
 - If a plot's sheets keep changing each other's fit, any whose walk doesn't stand against the
   finished records is held back. If it would now take another walk or way, or a snake's other way
   now disputes a placed row, it's `two_patterns` with no rival.
+- Two gaps are enough to settle a walk, if none of the map's gaps has a tree. So if both were planted,
+  and two dead trees mirror them, the whole plot is mirrored.
 - If a gap on the map has a tree when it's first seen, gaps alone can't settle that plot. Its sheets
   are held back, unless one has a known walk or would be placed if every gap had been planted.
 - Sheets with a known walk are fitted first, and the others to them. A known walk doesn't force rows
@@ -63,6 +52,7 @@
   pods, it's judged like any other harvest, and is its tree's last.
 - A skipped tree is `missing`, and not `dead`. `standing` only means that no placed sheet says
   otherwise, so read it with `last_seen`, which is the planting year for a tree with no rows.
+- Every `replanted` row starts a new tree, even in two years running.
 - A new tree is `unconfirmed` if it follows a skipped or withheld year, a lasting change of variety
   or a thinner girth, and its trunk is unmeasured or thin enough for a seedling.
 - If several censuses have withheld marks before a tree's first harvest, the first one counts. They
@@ -73,6 +63,12 @@
   between them that looks like another tree.
 - A tree's first girth is the slip behind an impossible drop only if no other is that thick. If
   either end could be the slip, it's the last where the first two measures agree, and else the first.
+- A girth is a tree's last even if an unmarked seedling follows it. Of 50, 51, 25.2 and 4 cm, the 25.2
+  is withheld, and the 4 is a `thinner_trunk`.
+- If the slip behind an impossible drop is on a `dead` or `replanted` row, the row is withheld, but
+  its mark still ends the tree or starts a `marked` one. Its variety doesn't count.
+- Later measures don't overrule a drop to a seedling's size, unless it's one slip between two that
+  agree. So 50, 5.1, 5.2, 53 and 54 cm is a `thinner_trunk`.
 - The measures before a girth are those that its tree was given. The measures after it are those
   that were written, even if one turns out to be a slip between two that agree. But such a slip is
   passed over in judging a blank cell or an impossible rise.
