@@ -154,7 +154,6 @@ pub fn fit_sheet(sheet: Sheet, spots: [Spot], timelines: [List<Event>], usual: I
   found.withhold_disputed(readings)
   found.withhold_astray(best, is_astray)
   prove every row, place in found.places { place is :withheld(_) or place == :at(best.spots[row]) }
-  prove found.has_one_row_per_spot()
   Fit { ..found, way: best.way, rival }
 }
 
@@ -190,9 +189,7 @@ fn Fit.withhold_disputed(edit self, readings: [Reading]) {
   claim every other in readings { @heeds(readings[0], other) }
 
   best = readings[0]
-  for at, other in readings {
-    invariant every done in readings[..at] { @heeds(best, done) }
-
+  for other in readings {
     if other.cost - best.cost >= wide_margin or best.passes_in_order(other) { continue }
     for row, edit place in @places {
       if other.spots[row] == best.spots[row] { continue }

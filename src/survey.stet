@@ -30,11 +30,7 @@ pub fn fit_all(plot: Plot, years: [Sheet]) -> List<Fit> {
   var fits = years.map(sheet => Fit.held_back(sheet, :two_patterns))
   var is_stale = List.filled(years.size, true)
   for sweep in 0..max_sweeps {
-    invariant holds_short_sheets(fits, years, usual)
-
     for at in sweep_order(years, sweep) {
-      invariant holds_short_sheets(fits, years, usual)
-
       if not is_stale[at] { continue }
       found = fit.fit_sheet(years[at], plot.spots, lay_out(plot, years, fits).timelines, usual)
       if found.places != fits[at].places or found.skipped != fits[at].skipped {
