@@ -308,8 +308,8 @@ fn place_rows(sheet: Sheet, readings: [Reading], scores: Scores, clashes: [Int])
   var places = best.spots.map(spot => Place.at(spot))
   var may_have_row = List.filled(best.route.size, false)
 
-  // The options that each walk's better way has between the two margins, and how far they're
-  // behind.
+  // A snake's two ways share many layouts. This has how far behind the better way's options are,
+  // between the two margins, so that the other way is only heard where it does better than that.
   var tolerated = Map<(Walk, Int, Int), Int>()
   for at, reading in readings {
     if reading.cost - best.cost >= wide_margin { break }
