@@ -119,14 +119,17 @@ test "a marked seedling never gets an older tree's identity, however its mark is
 
   [found] = convert(Map.of_pairs([("a", plot)]), years.flat_map(sheet => sheet.rows))
     else panic("there's one plot")
-  expect found.withheld.any(
+  trees = found.spots[3].history.trees
+
+  // A later girth can show which spot an unsure mark was on.
+  is_settled = mishap is :unsure_position and measured.has(true) and trees.any(tree => tree.origin is :marked)
+  expect is_settled or found.withheld.any(
     ((row, reason)) => row.status is :replanted and reason.name == mishap.name
   )
-  trees = found.spots[3].history.trees
   expect trees.any(tree => tree.harvests.any(row => row.year > 2019))
   for tree in trees {
     if tree.harvests.any(row => row.year > 2019) {
-      expect tree.origin is not :map and tree.since is some(since) and since > 2019
+      expect tree.origin is not :map and tree.since is some(since) and if is_settled { since >= 2019 } else { since > 2019 }
     }
   }
 }
