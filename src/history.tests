@@ -372,7 +372,15 @@ test "the same slip, made every other year, costs only its own rows" (
 
   history = trace(timeline)
   expect history.trees.map(tree => tree.origin) == [:map]
-  expect history.withheld.all(((held, _)) => held.year % 2 == 1)
+
+  // A true measure is only lost after a slip that was close enough to pass for the tree's own.
+  believed = history.trees[0].harvests.map(harvest => harvest.year)
+  expect history.withheld.all(((held, _)) => held.year % 2 == 1 or believed.has(held.year - 1))
+}
+
+test "a girth between two that agree is withheld, even if those are slips too small to tell" {
+  expect story_of([600, 554, 632, 554, 664, 554, 696])
+    == "map [2019, 2020, 2022, 2024, 2025], odd_girth 2021, odd_girth 2023"
 }
 
 // What a census may say of a tree, short of measuring it.

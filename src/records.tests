@@ -122,14 +122,18 @@ test "a marked seedling never gets an older tree's identity, however its mark is
   trees = found.spots[3].history.trees
 
   // A later girth can show which spot an unsure mark was on.
-  is_settled = mishap is :unsure_position and measured.has(true) and trees.any(tree => tree.origin is :marked)
-  expect is_settled or found.withheld.any(
-    ((row, reason)) => row.status is :replanted and reason.name == mishap.name
-  )
+  is_settled =
+    mishap is :unsure_position and measured.has(true) and trees.any(tree => tree.origin is :marked)
+  expect is_settled
+    or found.withheld.any(
+      ((row, reason)) => row.status is :replanted and reason.name == mishap.name
+    )
   expect trees.any(tree => tree.harvests.any(row => row.year > 2019))
   for tree in trees {
     if tree.harvests.any(row => row.year > 2019) {
-      expect tree.origin is not :map and tree.since is some(since) and if is_settled { since >= 2019 } else { since > 2019 }
+      expect tree.origin is not :map
+        and tree.since is some(since)
+        and if is_settled { since >= 2019 } else { since > 2019 }
     }
   }
 }
