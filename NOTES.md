@@ -1,27 +1,35 @@
 # Notes
 
 ## Open questions about the spec
-- Is it still a snake's "other way" if it takes the rows in the same order? I say not. Where the
-  recorder plainly turned at an empty line, the other way can only follow by supposing a row on that
-  line. That's the same walk with one row moved, so the row needs the usual 20 to 1, and not 1,000.
-- Does a withheld mark outrank a surer sign? I say not. A tree that it puts in doubt is still
-  followed by a `marked` or `thinner_trunk` tree where its next row shows that. A blank row before a
-  trunk too thin for its age is still `unclear_tree`, or the seedling could inherit it (rule 3).
-- Do whole lines die at once? Each tree is taken to die by itself. So where a line died before the
-  first census, its neighbors of the same variety can be shifted into it by a position, however the
-  plot was walked. On imaginary farms with such a line and one variety to a row, that's nearly 1 row
-  in 100.
+- Is a trunk a sure replacement if no seedling could have grown to it since a `same` row? I say not,
+  by rule 6, though the ticket has later rows judged as before. Of 50 cm, a blank that's `same`, and
+  17 cm, the last starts an `unconfirmed` tree and not a `thinner_trunk`. 11 cm would be sure.
+- Does `same` overrule a mark on a held sheet, even one that's pinned to that very position? I say
+  so, as only a placed mark refuses it. Settle that sheet first, or a seedling's row that's `same`
+  as the held one goes to the old tree, unless the tape refuses it.
+- Does `same` settle the rows before it? I say not. They're judged as if it weren't there, so a blank
+  row that was `unclear_tree` needs a finding of its own.
+- Does a known walk still vouch for a short sheet whose rows are all pinned? I say so, since
+  `too_few_rows` is decided before the walk is ignored. The sheet is placed, and skips the rest.
+- Does a pinned row that contradicts its position still count against the others? I say so. It's
+  placed, but its neighbors can be `out_of_step`, and the sheet `no_pattern` unless all are pinned.
 
 ## Rules that must always hold
 1. No tree receives two rows from the same census.
 2. Pod counts in placed and withheld rows add up to the source total.
 3. A replacement seedling always gets a new identity, even if its mark was withheld, and never
-   inherits the harvests of the tree before it.
+   inherits the harvests of the tree before it. A row that a person calls `same` is no seedling,
+   unless a placed mark or the tape says so.
 4. A sheet that fits two walking patterns about equally well is held back, and never guessed at.
+   Here and in rule 8, only the layouts that keep its pins count, and pinning every row needs none.
 5. A run writes all of its records or none, and never overwrites a file.
 6. A trunk too thick to be a seedling is never reported as a sure replacement on its girth alone.
 7. A sheet that's too short to be a census never makes a tree `missing`.
 8. No row is placed where a snake's other way would fit about as well and put it elsewhere.
+9. A pinned row is never placed anywhere but at its pin.
+10. No finding gives a tree harvests from both sides of a placed `dead`, `replanted` or `new` row,
+    or a girth under three quarters of an earlier one.
+11. Every finding is reported exactly once, with what really became of it.
 
 ## Other rules
 - The first mistake in any file stops the run, and nothing is saved.
@@ -38,6 +46,9 @@
   position, or if a snake's less likely way reaches the other position more easily than its likelier.
 - Each way of a walk is judged by its best layout of the rows. It's no rival if the best one passes
   those positions in the same order.
+- A snake's other way disputes nothing if it takes the rows in the same order, by supposing a row on
+  an empty line. That row needs the usual 20 to 1.
+- Each tree is taken to die by itself, and never as part of a whole line.
 - If a plot's sheets keep changing each other's fit, any whose walk doesn't stand against the
   finished records is held back. If it would now take another walk or way, or a snake's other way
   now disputes a placed row, it's `two_patterns` with no rival.
@@ -45,8 +56,14 @@
   and two dead trees mirror them, the whole plot is mirrored.
 - If a gap on the map has a tree when it's first seen, gaps alone can't settle that plot. Its sheets
   are held back, unless one has a known walk or would be placed if every gap had been planted.
-- Sheets with a known walk are fitted first, and the others to them. A known walk doesn't force rows
-  in. Those that don't fit it are still withheld.
+- Sheets with a known walk or a pin are fitted first, and the others to them. A known walk doesn't
+  force rows in. Those that don't fit it are still withheld.
+- A gap is in doubt beside a row that's withheld as `out_of_step`, but not beside a pinned one.
+- `same` says whose a row is, and changes nothing in how rows are weighed for their positions.
+- A tree may have the variety of each of its `same` rows, and trees.csv still gives its first.
+- `new` on a row that's already `replanted` makes the origin `checked`.
+- A finding that's blank or `new` is `used` even if its row is then withheld at its pin.
+- findings.csv has the cells as they were typed, without the spaces around them.
 - A line in the walks file that matches no sheet is ignored.
 - A `dead` or `gap` row ends the tree, even if a thick trunk is found there later. If the row has
   pods, it's judged like any other harvest, and is its tree's last.
@@ -56,7 +73,9 @@
 - A new tree is `unconfirmed` if it follows a skipped or withheld year, a lasting change of variety
   or a thinner girth, and its trunk is unmeasured or thin enough for a seedling.
 - If several censuses have withheld marks before a tree's first harvest, the first one counts. They
-  also put a `marked` tree in doubt, if its own row was withheld and it has no harvest.
+  also put a `marked` or `checked` tree in doubt, if its own row was withheld and it has no harvest.
+- After a withheld mark, `marked`, `thinner_trunk` and `unclear_tree` still come before
+  `unconfirmed`.
 - A blank girth or variety is judged by the next that's written. If that's a sign of a replacement
   which could have come before or after the row, the row is withheld as `unclear_tree`.
 - A change of variety is a slip if the old one is back at its next mention, with no drop in girth
