@@ -218,7 +218,7 @@ test "a miswritten first girth is withheld" with scenarios {
 
       """
     expect saved_lines("withheld.csv")
-      == ["odd_girth,East,2019,12,500.0,ICS 1,alive,2,sheets.csv,3"]
+      == ["odd_girth,East,2019,12,500.0,ICS 1,alive,2,sheets.csv,3,1,2"]
   })
 }
 
@@ -231,7 +231,7 @@ test "a miswritten last girth is withheld" with scenarios {
 
       """
     expect saved_lines("withheld.csv")
-      == ["odd_girth,East,2021,32,25.2,ICS 1,alive,2,sheets.csv,15"]
+      == ["odd_girth,East,2021,32,25.2,ICS 1,alive,2,sheets.csv,15,1,2"]
   })
 }
 
@@ -337,7 +337,8 @@ test "a girth of 0 before a seedling could be either tree's" with scenarios {
       pods: 369 placed + 22 withheld = 391
 
       """
-    expect saved_lines("withheld.csv") == ["unclear_tree,East,2020,22,,ICS 1,alive,2,sheets.csv,9"]
+    expect saved_lines("withheld.csv")
+      == ["unclear_tree,East,2020,22,,ICS 1,alive,2,sheets.csv,9,1,2"]
   })
 }
 
@@ -355,7 +356,7 @@ test "one row with the wrong year isn't taken for a census" with scenarios {
 
       """
     expect saved_lines("withheld.csv")
-      == ["too_few_rows,East,2012,36,37.0,UF 613,alive,6,sheets.csv,19"]
+      == ["too_few_rows,East,2012,36,37.0,UF 613,alive,6,sheets.csv,19,,"]
   })
 }
 

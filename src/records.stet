@@ -21,6 +21,16 @@ pub data PlotRecord {
   withheld: List<(Row, Reason)>,  // These found no spot, or a spot but no tree.
 }
 
+// The spot of each row that found one but no tree, by the row's year and number.
+pub fn PlotRecord.spots_of_withheld(self) -> Map<(Year, u32), Spot> {
+  var found = Map<(Year, u32), Spot>()
+  for record in @spots {
+    for (row, _) in record.history.withheld { found[(row.year, row.number)] = record.spot }
+  }
+
+  found
+}
+
 pub spec fn PlotRecord.harvests(self) -> List<Row> {
   @spots.flat_map(record => record.history.harvests())
 }

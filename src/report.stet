@@ -211,11 +211,13 @@ fn withheld_file(plots: [PlotRecord]) -> Output {
 
   var out = Output([
     "reason", "plot", "year", "pods", "girth_cm", "variety", "status", "number", "file", "line",
+    "row", "position",
   ])
   for p, plot in plots {
     invariant is_permutation(entries_in(out), entries_of(records.withheld(plots[..p])))
 
     spec before_plot = entries_in(out)
+    spots = plot.spots_of_withheld()
     sorted = plot.withheld.sorted_by(((row, _)) => (row.year, row.number))
     prove is_permutation(
       entries_of(history.withheld_rows(sorted)),
@@ -224,10 +226,12 @@ fn withheld_file(plots: [PlotRecord]) -> Output {
     for r, (row, reason) in sorted {
       invariant entries_in(out) == before_plot + entries_of(history.withheld_rows(sorted[..r]))
 
+      spot = spots.get((row.year, row.number))
       out.add(
         [reason.name, plot.name.text, "{row.year}", number_cell(row.pods), girth_cell(row)]
           + [name_cell(row.variety), row.status.name]
           + source_cells(row)
+          + [number_cell(spot?.row), number_cell(spot?.position)]
       )
     }
   }

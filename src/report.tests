@@ -62,9 +62,21 @@ test "gaps.csv has the gaps that were listed and those that were skipped" {
 
 test "withheld.csv has the whole of each row" {
   lines = file("withheld.csv").lines()
-  expect lines[0] == "reason,plot,year,pods,girth_cm,variety,status,number,file,line"
-  expect lines[1] == "too_many_rows,A,2021,1,,A,alive,1,sheet.csv,2"
+  expect lines[0] == "reason,plot,year,pods,girth_cm,variety,status,number,file,line,row,position"
+  expect lines[1] == "too_many_rows,A,2021,1,,A,alive,1,sheet.csv,2,,"
   expect lines.size == 7
+}
+
+test "withheld.csv says where a row was, if it found a position but no tree" {
+  rows = [
+    samples.sheet(2019, "A40 B50 C60 D70 E30 F80 G45 G45"),
+    samples.sheet(2020, "G46 F E31 D71 C6.1 B51 A41"),
+    samples.sheet(2021, "A42 B52 C62 D72 E32 F4 G47 G47"),
+  ].flat_map(sheet => sheet.rows)
+  plots = records.convert(Map.of_pairs([("a", samples.plot("ABCD EFGG"))]), rows)
+  withheld = read_back(Map.of_pairs(files(plots))["withheld.csv"].text)
+  expect withheld.map(line => "{line["reason"]},{line["row"]},{line["position"]}")
+    == ["unsure_position,,", "unclear_tree,2,2", "odd_girth,1,3"]
 }
 
 test "sheets.csv has each sheet's walk and its rival" {
