@@ -55,6 +55,11 @@ spec fn Reading.agrees_with(self, other: Reading) -> Bool {
   other.spots.map(spot => @route.find(spot) else 0).is_sorted()
 }
 
+// If any of a way's layouts keeps the pins, its best one does.
+fn Reading.keeps_pins(self, sheet: Sheet) -> Bool {
+  every at, row in sheet.rows { row.pin is none or row.pin == @spots.get(at) }
+}
+
 // Whether every row that's placed has the same spot in both readings, if the other is close and in
 // another order.
 spec fn Fit.heeds(self, best: Reading, other: Reading) -> Bool {
@@ -78,8 +83,10 @@ pub fn fit_sheet(sheet: Sheet, spots: [Spot], timelines: [List<Event>], usual: I
       if sheet.allows(way.walk) {
         best = read_as(chosen, sheet, spots, Scores(sheet, spots, timelines))
         other = read_as(way, sheet, spots, Scores(sheet, spots, timelines))
-        other.cost >= best.cost
-          and (other.cost >= best.cost + 30 or best.agrees_with(other) or way.walk == chosen.walk)
+        if other.keeps_pins(sheet) {
+          other.cost >= best.cost
+            and (other.cost >= best.cost + 30 or best.agrees_with(other) or way.walk == chosen.walk)
+        }
       }
     }
   }
@@ -90,7 +97,7 @@ pub fn fit_sheet(sheet: Sheet, spots: [Spot], timelines: [List<Event>], usual: I
       if sheet.allows(way.walk) {
         best = read_as(chosen, sheet, spots, Scores(sheet, spots, timelines))
         other = read_as(way, sheet, spots, Scores(sheet, spots, timelines))
-        result.heeds(best, other)
+        if other.keeps_pins(sheet) { result.heeds(best, other) }
       }
     }
   }
@@ -109,7 +116,9 @@ pub fn fit_sheet(sheet: Sheet, spots: [Spot], timelines: [List<Event>], usual: I
       and {
         best = read_as(chosen, sheet, spots, Scores(sheet, spots, timelines))
         second = read_as(rival.way, sheet, spots, Scores(sheet, spots, timelines))
-        not best.agrees_with(second) and rival.lead == second.cost - best.cost
+        second.keeps_pins(sheet)
+          and not best.agrees_with(second)
+          and rival.lead == second.cost - best.cost
       }
   }
 
@@ -118,7 +127,8 @@ pub fn fit_sheet(sheet: Sheet, spots: [Spot], timelines: [List<Event>], usual: I
       if sheet.allows(way.walk) and way.walk != chosen.walk {
         best = read_as(chosen, sheet, spots, Scores(sheet, spots, timelines))
         other = read_as(way, sheet, spots, Scores(sheet, spots, timelines))
-        best.agrees_with(other)
+        not other.keeps_pins(sheet)
+          or best.agrees_with(other)
           or (result.rival is some(rival) and rival.lead <= other.cost - best.cost)
       }
     }
@@ -134,6 +144,8 @@ pub fn fit_sheet(sheet: Sheet, spots: [Spot], timelines: [List<Event>], usual: I
 
   scores = Scores(sheet, spots, timelines)
   readings = read_every_way(sheet, spots, scores)
+  if readings.is_empty() { return Fit.held_back(sheet, :against_pins) }
+
   best = readings[0]
   prove every j in 0..best.spots.size {
     every i in 0..j { best.spots[i] != best.spots[j] }
@@ -152,20 +164,25 @@ pub fn fit_sheet(sheet: Sheet, spots: [Spot], timelines: [List<Event>], usual: I
 
   var found = place_rows(sheet, readings, scores, clashes)
   found.withhold_disputed(readings)
-  found.withhold_astray(best, is_astray)
+  found.withhold_astray(
+    best,
+    List.filled_by(is_astray.size, row => is_astray[row] and sheet.rows[row].pin is none),
+  )
   prove every row, place in found.places { place is :withheld(_) or place == :at(best.spots[row]) }
   Fit { ..found, way: best.way, rival }
 }
 
-// Returns a reading for each way that the sheet allows, with the cheapest first.
+// Returns a reading for each way that the sheet allows and that can keep its pins, with the
+// cheapest first.
 fn read_every_way(sheet: Sheet, spots: [Spot], scores: Scores) -> List<Reading> {
   claim every reading in result {
     sheet.allows(reading.way.walk)
+      and reading.keeps_pins(sheet)
       and identical(reading, read_as(reading.way, sheet, spots, scores))
   }
 
   claim every way: Way {
-    if sheet.allows(way.walk) {
+    if sheet.allows(way.walk) and read_as(way, sheet, spots, scores).keeps_pins(sheet) {
       any reading in result { reading.way == way }
     }
   }
@@ -176,6 +193,7 @@ fn read_every_way(sheet: Sheet, spots: [Spot], scores: Scores) -> List<Reading> 
 
   var readings =
     walks.ways_of(sheet.possible_walks()).map(way => read_as(way, sheet, spots, scores))
+  readings.retain(reading => reading.keeps_pins(sheet))
   readings.sort_by(reading => reading.cost)
   readings
 }

@@ -369,3 +369,100 @@ test "a placed row's spot is 20 times likelier than any other, over all of its w
 
   expect placed > 100
 }
+
+test "pins settle a walk, and one that can't keep them is no rival" {
+  settled = fitted("AAA AAA", "A@0 A A A@5 A A")
+  expect settled.way?.name() == "top-left-rows-snake" and settled.rival is none
+  expect settled.summary() == "0 1 2 5 4 3"
+
+  // Two walks have their fourth row there, and a held sheet withholds its pinned row too.
+  open = fitted("AAA AAA", "A A A A@5 A A")
+  expect open.held == :two_patterns and open.summary() == "? ? ? ? ? ?"
+}
+
+const from_the_left = Walk { ..snake, turns: :straight }
+
+test "a pin settles the rows that have no room to move" {
+  expect fitted("AAAAAA", "A A A@2 A A", from_the_left).summary() == "0 1 2 ? ?"
+  found = fitted("AAAAAA", "A A@1 A@3 A A", from_the_left)
+  expect found.summary() == "0 1 3 4 5" and found.skipped == [2]
+}
+
+test "a pin settles which way a snake went" {
+  expect fitted("ABC ... DDD", "A B C D@8 D D", snake).summary() == "0 1 2 8 7 6"
+  expect fitted("ABC ... DDD", "A B C D@6 D D", snake).summary() == "0 1 2 6 7 8"
+}
+
+test "a pin outweighs a variety, a gap on the map and a number that was left out" {
+  expect fitted("ABCDE.FGH", "A B C D - E@5 F G H").summary() == "0 1 2 3 5 6 7 8"
+  expect fitted("ABCDEFGH", "A B C - E@3 F G H").summary() == "0 1 2 3 5 6 7"
+}
+
+test "a sheet is held back if no walk that it allows can keep its pins" {
+  expect fitted("ABC", "A@1 B C").held == :against_pins
+  expect fitted("ABCD", "A@3 B C D", from_the_left).held == :against_pins
+  expect fitted("ABCD", "A@1 B C D A").held == :too_many_rows
+}
+
+test "a pinned row is placed in a stretch that doesn't fit, and the gap between two is sure" {
+  expect fitted("ABCDEFGH", "A B C X Y F G H").summary() == "0 1 2 ? ? 5 6 7"
+  expect fitted("ABCDEFGH", "A B C X@3 Y F G H").summary() == "0 1 2 3 ? 5 6 7"
+  found = fitted("ABCDEFGHI", "A B C X@3 Y@5 G H I")
+  expect found.summary() == "0 1 2 3 5 6 7 8" and found.skipped == [4]
+  expect fitted("ABCD", "W@0 X Y Z").held == :no_pattern
+}
+
+test "with pins, a sheet is fitted as if there were only the layouts that keep them" {
+  var rng = random.new(1), placed = 0, against = 0, tied = 0
+  for _ in 0..600 {
+    letters = List.filled_by(6, _ => rng.choice(["A", "A", "B", "C", "."]) else panic("five"))
+    picture = letters.chunks(rng.between(2, 3)).map(row => row.join("")).join(" ")
+    spots = samples.plot(picture).spots
+    walk = walks.all()[rng.below(16)]
+    var route = walk.route(spots)
+    for _ in 0..rng.below(4) { _ = route.remove(rng.below(route.size)) }
+
+    // Some pins are wrong, and one row never has any.
+    var pins = copy route
+    if rng.chance(0.3) { rng.shuffle(edit pins) }
+    free = rng.below(route.size)
+    words = List.filled_by(route.size, row => {
+      letters[route[row]] + if row != free and rng.chance(0.5) { "@{pins[row]}" } else { "" }
+    })
+
+    known_walk: Walk? = if rng.chance(0.3) { walk } else { none }
+    sheet = Sheet { ..samples.sheet(2020, words.join(" ")), known_walk }
+    found = fit_sheet(sheet, spots, map_alone(spots))
+    evidence = Evidence(sheet, map_alone(spots))
+    accounts = every_account(sheet, spots, evidence)
+      .filter(account => every at, row in sheet.rows {
+        row.pin is none or row.pin == account.spots[at]
+      })
+      .sorted_by(account => account.cost)
+    expect (found.held == :against_pins) == accounts.is_empty()
+    if accounts.is_empty() { against += 1 }
+    chosen = found.way else continue
+    expect accounts.any(other => other.way == chosen and other.cost == accounts[0].cost)
+    if found.rival is some(rival) {
+      expect accounts.first_where(other => other.way == rival.way)?.cost
+        == accounts[0].cost + rival.lead
+    }
+
+    if found.held is not none {
+      tied += 1
+      continue
+    }
+
+    close = accounts.filter(other => other.cost < accounts[0].cost + 13)
+    for row, place in found.places {
+      if sheet.rows[row].pin is some(pin) { expect place == :at(pin) }
+      :at(spot) = place else continue
+      placed += 1
+      expect close.all(other => other.spots[row] == spot and not found.skipped.has(spot))
+    }
+
+    expect not close.any(other => other.spots.any(spot => found.skipped.has(spot)))
+  }
+
+  expect placed > 500 and against > 30 and tied > 30
+}

@@ -6,6 +6,7 @@ pub table Reason  | explanation: Str {
   repeated_number | "two rows have the same number"
   too_many_rows   | "it has more rows than the plot has positions"
   too_few_rows    | "it has too few rows to be a whole census"
+  against_pins    | "no walk fits its pins"
   two_patterns    | "two walking patterns fit it about equally well"
   no_pattern      | "no walking pattern fits it"
 

@@ -42,14 +42,21 @@ pub fn plot(picture: Str) -> planting.Plot {
 }
 
 // Writes a sheet of plot A with a word for each row. That's a variety's letter and maybe a girth in
-// centimeters, or a dot for a dead tree. A dash uses up a number without writing a row.
+// centimeters, or a dot for a dead tree. A dash uses up a number without writing a row. A word that
+// ends in @3 is pinned to spot 3.
 pub fn sheet(year: Year, words: Str) -> sheets.Sheet {
   var text = "plot,year,number,variety,girth_cm,pods,status\n"
-  for at, word in words.words().list() {
-    if word == "-" { continue }
+  var pins = List<Int?>()
+  for at, whole in words.words().list() {
+    if whole == "-" { continue }
+    (word, pin) = whole.cut('@')
+    pins.push(pin?.to_int())
     rest = if word == "." { ",,,dead" } else { "{word[..1]},{word[1..]},1," }
     text.add("A,{year},{at + 1},{rest}\n")
   }
 
-  sheets.Sheet { year, rows: sheets.read_rows("sheet.csv", text) catch e { panic("{e}") } }
+  var rows = sheets.read_rows("sheet.csv", text) catch e { panic("{e}") }
+  for at, edit written in rows { written.pin = pins[at] }
+
+  sheets.Sheet { year, rows }
 }

@@ -28,7 +28,12 @@ fn Strip.cost(self, row: Int, spot: Int) -> Int? {
   if 0 <= offset < @offsets { Int(@costs[row * @offsets + offset]) } else { none }
 }
 
-pub type Scores { pub readonly evidence: Evidence, strips: Map<Walk, Strip> }
+// The cost of a pinned row on any other spot. It's more than all of a sheet's evidence can add up
+// to, so a layout that breaks a pin is never the best, or close to it, if any layout keeps them
+// all.
+const off_pin = 1 << 32
+
+pub type Scores { pub readonly evidence: Evidence, strips: Map<Walk, Strip>, pins: List<Int?> }
 
 pub fn Scores.new(sheet: Sheet, spots: [Spot], timelines: [List<Event>]) -> Scores {
   evidence = Evidence(sheet, timelines)
@@ -40,18 +45,19 @@ pub fn Scores.new(sheet: Sheet, spots: [Spot], timelines: [List<Event>]) -> Scor
     }
   }
 
-  Scores { evidence, strips }
+  Scores { evidence, strips, pins: sheet.rows.map(row => row.pin) }
 }
 
-pub type WalkScores { forward: read Strip, backward: read Strip }
+pub type WalkScores { forward: read Strip, backward: read Strip, pins: [Int?] }
 
 pub fn Scores.along(self, walk: Walk) -> WalkScores {
   [forward, backward] = walk.straight_walks()
-  WalkScores { forward: @strips[forward], backward: @strips[backward] }
+  WalkScores { forward: @strips[forward], backward: @strips[backward], pins: @pins }
 }
 
-// The same as `Evidence.cost`.
+// The same as `Evidence.cost`, unless the row is pinned elsewhere.
 pub fn WalkScores.cost(self, row: Int, spot: Int) -> Int {
+  if @pins[row] is some(pin) and pin != spot { return off_pin }
   @forward.cost(row, spot)
     else @backward.cost(row, spot)
     else panic("the walk can't put the row there")

@@ -20,6 +20,7 @@ pub data Row {
   girth: Girth?,
   pods: u32?,  // This is none if they weren't counted.
   status: Status,
+  pin: Int? = none,  // The spot that a person has found the row to be on.
 }
 
 pub fn Row.pod_count(self) -> u32 { @pods else 0 }
@@ -49,6 +50,8 @@ pub fn Sheet.possible_walks(self) -> List<Walk> {
 
   if @known_walk is some(walk) { [walk] } else { walks.all() }
 }
+
+pub fn Sheet.has_pins(self) -> Bool { @rows.any(row => row.pin is not none) }
 
 pub fn Sheet.repeats_a_number(self) -> Bool {
   Set.of(@rows.map(row => row.number)).size < @rows.size

@@ -83,11 +83,11 @@ fn held_without_gaps(plot: Plot, years: [Sheet], usual: Int) -> List<Fit>? {
   fits
 }
 
-// Sheets with a known walk come first, so that the others are fitted to them.
+// Sheets with a known walk or a pin come first, so that the others are fitted to them.
 fn sweep_order(years: [Sheet], sweep: Int) -> List<Int> {
   var order = List.filled_by(years.size, at => at)
   if sweep % 2 == 1 { order.reverse() }
-  order.sorted_by(at => years[at].known_walk is none)
+  order.sorted_by(at => years[at].known_walk is none and not years[at].has_pins())
 }
 
 // When the sweeps run out, a sheet may be placed on evidence that has since changed. This holds

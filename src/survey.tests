@@ -41,6 +41,16 @@ test "a known walk isn't overruled by a guess at an earlier year" {
   }
 }
 
+test "a pin isn't overruled by a guess at an earlier year" {
+  years = [
+    samples.sheet(2018, "A20 A30 A40 A50 A60 A70 . ."),
+    samples.sheet(2019, "A21 A31 A41@2 A51 A61 A71 . ."),
+  ]
+  for found in fit_all(samples.plot(picture), years) {
+    expect found.places[2..6] == [:at(2), :at(3), :at(4), :at(5)]
+  }
+}
+
 test "gaps alone don't settle a walk that has a tree in another of the map's gaps" {
   // All three gaps have been planted, and two trees have died where the mirror has a gap.
   years = [
