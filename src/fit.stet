@@ -23,7 +23,7 @@ pub data Rival { way: Way, lead: Int }
 pub data Fit {
   places: List<Place>,  // There's one for each of the sheet's rows.
   held: Reason? = none,
-  way: Way? = none,
+  way: Way? = none,  // A sheet that's placed has one, unless all of its rows are pinned.
   rival: Rival? = none,
   skipped: List<Int> = [],   // The spots that surely have no row.
   disputed: List<Int> = [],  // The rows that the snake's other way, which is close, puts elsewhere.
@@ -45,6 +45,24 @@ pub spec fn Fit.is_sound(self) -> Bool {
 
 pub fn Fit.held_back(sheet: Sheet, reason: Reason) -> Fit {
   Fit { places: List.filled(sheet.rows.size, Place.withheld(reason)), held: reason }
+}
+
+// A sheet with every row pinned needs no walk.
+fn Fit.as_pinned(sheet: Sheet, spot_count: Int) -> Fit {
+  var places = List<Place>(), taken = Set<Int>()
+  for row in sheet.rows {
+    spot = row.pin else panic("every row is pinned")
+    if not taken.add(spot) {
+      panic("a second finding for one spot in one year is refused")
+    }
+
+    places.push(:at(spot))
+  }
+
+  Fit {
+    places,
+    skipped: List.filled_by(spot_count, spot => spot).filter(spot => not taken.has(spot)),
+  }
 }
 
 // One way's best account of the sheet, with a spot for each row.
@@ -78,7 +96,7 @@ pub fn fit_sheet(sheet: Sheet, spots: [Spot], timelines: [List<Event>], usual: I
 
   // A sheet that's placed fits no way better, and no other walk's about as well, unless that agrees
   // with it.
-  claim if result.held is none {
+  claim if result.held is none and not sheet.is_all_pinned() {
     result.way is some(chosen) and sheet.allows(chosen.walk) and every way: Way {
       if sheet.allows(way.walk) {
         best = read_as(chosen, sheet, spots, Scores(sheet, spots, timelines))
@@ -141,6 +159,7 @@ pub fn fit_sheet(sheet: Sheet, spots: [Spot], timelines: [List<Event>], usual: I
 
   if sheet.fault(spots.size) is some(reason) { return Fit.held_back(sheet, reason) }
   if sheet.is_too_short(usual) { return Fit.held_back(sheet, :too_few_rows) }
+  if sheet.is_all_pinned() { return Fit.as_pinned(sheet, spots.size) }
 
   scores = Scores(sheet, spots, timelines)
   readings = read_every_way(sheet, spots, scores)

@@ -412,6 +412,25 @@ test "a pinned row is placed in a stretch that doesn't fit, and the gap between 
   expect fitted("ABCD", "W@0 X Y Z").held == :no_pattern
 }
 
+test "a sheet with every row pinned is placed in any order, whatever its walk and its varieties" {
+  known_walk: Walk? = each(none, snake)
+  expect fitted("ABC DEF", "W@1 X@5 Y@0 .@3 Z@2", known_walk)
+    == Fit { places: [:at(1), :at(5), :at(0), :at(3), :at(2)], skipped: [4] }
+}
+
+test "a repeated number, and too few rows, come before the pins" {
+  spots = samples.plot("ABCDE").spots
+  var sheet = samples.sheet(2020, each("A@2 B@0", "A@4 B"))
+  sheet.known_walk = from_the_left
+  expect fit_sheet(sheet, spots, map_alone(spots), 5).held
+    == if sheet.is_all_pinned() { none } else { :against_pins }
+
+  sheet.known_walk = none
+  expect fit_sheet(sheet, spots, map_alone(spots), 5).held == :too_few_rows
+  sheet.rows[1].number = 1
+  expect fit_sheet(sheet, spots, map_alone(spots), 5).held == :repeated_number
+}
+
 test "with pins, a sheet is fitted as if there were only the layouts that keep them" {
   var rng = random.new(1), placed = 0, against = 0, tied = 0
   for _ in 0..600 {

@@ -2,6 +2,7 @@
 part proofs/report
 
 import ./cells { Name }
+import ./fit { Fit }
 import ./history
 import ./output { Output }
 import ./records { Census, PlotRecord }
@@ -239,6 +240,10 @@ fn withheld_file(plots: [PlotRecord]) -> Output {
   out
 }
 
+fn walk_name(fit: Fit) -> Text {
+  if fit.way is some(way) { way.name() } else if fit.held is none { "pinned" } else { "" }
+}
+
 fn sheets_file(plots: [PlotRecord]) -> Output {
   var out =
     Output(["plot", "year", "result", "walk", "rival", "lead", "rows", "withheld", "skipped"])
@@ -248,7 +253,7 @@ fn sheets_file(plots: [PlotRecord]) -> Output {
         plot.name.text,
         "{sheet.year}",
         fit.held?.name else "placed",
-        fit.way?.name() else "",
+        walk_name(fit),
         fit.rival?.way.name() else "",
         number_cell(fit.rival?.lead),
         "{sheet.rows.size}",
@@ -287,7 +292,7 @@ pub fn summary(plots: [PlotRecord], source: [Row]) -> List<Text> {
 }
 
 fn outcome(census: Census) -> Text {
-  walk = census.fit.way?.name() else ""
+  walk = walk_name(census.fit)
   reason =
     census.fit.held else return "{walk}, {census.fit.skipped.size.with_noun("gap", "gaps")} skipped"
   if reason is :two_patterns and census.fit.rival is some(rival) {

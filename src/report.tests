@@ -88,6 +88,15 @@ test "sheets.csv has each sheet's walk and its rival" {
   expect rows[3].join(",") == "A,2021,too_many_rows,,,,6,6,0"
 }
 
+test "a sheet that's all pinned has no walk and no rival, and nor has one that's against its pins" {
+  rows = samples.sheet(2019, "C@2 A@0 B@1").rows + samples.sheet(2020, "A@1 B C D").rows
+  plots = records.convert(Map.of_pairs([("a", samples.plot("ABCD"))]), rows)
+  expect Map.of_pairs(files(plots))["sheets.csv"].text.lines()[1..]
+    == ["A,2019,placed,pinned,,,3,0,1", "A,2020,against_pins,,,,4,4,0"]
+  expect summary(plots, rows)[..2]
+    == ["A 2019: pinned, 1 gap skipped", "A 2020: held back, as no walk fits its pins"]
+}
+
 test "the summary accounts for every row and pod" {
   expect summary(converted(), source()) == [
     "A 2019: top-left-rows-straight, 0 gaps skipped",

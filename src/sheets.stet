@@ -53,6 +53,8 @@ pub fn Sheet.possible_walks(self) -> List<Walk> {
 
 pub fn Sheet.has_pins(self) -> Bool { @rows.any(row => row.pin is not none) }
 
+pub fn Sheet.is_all_pinned(self) -> Bool { @rows.all(row => row.pin is not none) }
+
 pub fn Sheet.repeats_a_number(self) -> Bool {
   Set.of(@rows.map(row => row.number)).size < @rows.size
 }
