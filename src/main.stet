@@ -5,6 +5,7 @@ import io
 import printf
 import system
 import ./cells { BadInput }
+import ./findings { Finding }
 import ./output { Output }
 import ./planting
 import ./records
@@ -14,16 +15,21 @@ import ./walks { KnownWalks }
 
 // Turns yearly orchard sheets, numbered in walking order, into permanent tree records.
 data Options {
-  map: cli.File,       // the planting map, with the columns plot, row, position, variety, planted
-  out: cli.File,       // a new folder for the records
-  walks: cli.File?,    // any walks that are known, with the columns plot, year, walk
-  sheets: SheetFiles,  // with the columns plot, year, number, variety, girth_cm, pods, status
+  map: cli.File,        // the planting map, with the columns plot, row, position, variety, planted
+  out: cli.File,        // a new folder for the records
+  walks: cli.File?,     // any walks that are known, with the columns plot, year, walk
+  findings: cli.File?,  // any rows that were checked: plot, year, number, row, position, tree
+  sheets: SheetFiles,   // with the columns plot, year, number, variety, girth_cm, pods, status
 }
 
 type SheetFiles = List<cli.File> where it.size > 0
 
 Options is cli.Cli {
-  map as "--map FILE", out as "--out FOLDER", walks as "--walks FILE", sheets as "SHEET"
+  map as "--map FILE",
+  out as "--out FOLDER",
+  walks as "--walks FILE",
+  findings as "--findings FILE",
+  sheets as "SHEET"
 }
 
 // A run changes the disk only by one save of a whole folder, which never replaces another.
@@ -71,9 +77,17 @@ fn run(options: Options) {
     Map()
   }
 
+  found: List<Finding>? = if options.findings is some(file) {
+    findings.read(file.text(), io.read_text(file.path()), plots, edit rows)
+  } else {
+    none
+  }
+
   converted = records.convert(plots, rows, known)
-  save(options.out, report.files(converted), proof_only(rows))
-  for line in report.summary(converted, rows) { Console.print(printf.replace_control_chars(line)) }
+  save(options.out, report.files(converted, found), proof_only(rows))
+  for line in report.summary(converted, rows, found) {
+    Console.print(printf.replace_control_chars(line))
+  }
 }
 
 fn report_error(exit_code: u8, message: Str) -> u8 {

@@ -506,3 +506,130 @@ test "a row of one variety, after an empty one, isn't guessed at" with scenarios
     expect saved_lines("withheld.csv", "North").all(line => line.starts_with("unsure_position,"))
   })
 }
+
+const with_findings =
+  "--map map.csv --walks walks.csv --findings found.csv --out records sheets.csv"
+
+// Runs the command with findings. No file's text has its header.
+fn run_with_findings(map: Str, sheets: Str, found: Str, known: Str = "") -> CommandResult {
+  write_file("map.csv", "plot,row,position,variety,planted\n{map}")
+  write_file("sheets.csv", header + sheets)
+  write_file("found.csv", "plot,year,number,row,position,tree\n{found}")
+  write_file("walks.csv", "plot,year,walk\n{known}")
+  run_command(with_findings)
+}
+
+// The map's lines for a plot of one variety.
+fn plain_map(plot: Str, height: Int, width: Int) -> Text {
+  List
+    .filled_by(height * width, at => "{plot},{at / width + 1},{at % width + 1},Amelonado,2000\n")
+    .join("")
+}
+
+// A sheet of that variety, with a word for each row's girth and pods.
+fn plain_sheet(sheet: Str, words: Str) -> Text {
+  var text = ""
+  for at, word in words.words().list() { text.add("{sheet},{at + 1},Amelonado,{word},\n") }
+  text
+}
+
+// Lines of the walks file, for sheets that were all walked the plainest way.
+fn from_the_left(sheets: [Str]) -> Text {
+  sheets.map(sheet => "{sheet},top-left-rows-straight\n").join("")
+}
+
+test "two pins settle a walk, and the next year's through its girths" with scenarios {
+  with_tool(() => {
+    sheets = plain_sheet("East,2019", "30,10 62,11 41,12 75,13 52,14 22,15")
+      + plain_sheet("East,2020", "76.2,20 53.2,21 23.2,22 42.2,23 63.2,24 31.2,25")
+    found = "East,2019,1,1,1,\neast,2019,4,2,3,\n"
+    expect run_with_findings(plain_map("East", 2, 3), sheets, found).stdout == """
+      East 2019: top-left-rows-snake, 0 gaps skipped
+      East 2020: bottom-right-rows-straight, 0 gaps skipped
+      trees: 6 on the map + 0 new = 6
+      rows: 12 placed + 0 withheld = 12
+      pods: 210 placed + 0 withheld = 210
+      findings: 2 used + 0 refused + 0 on held sheets = 2
+
+      """
+    expect read_file("records/findings.csv") == """
+      plot,year,number,row,position,tree,result
+      East,2019,1,1,1,,used
+      east,2019,4,2,3,,used
+
+      """
+  })
+}
+
+test "pins settle the rows around them" with scenarios {
+  with_tool(() => {
+    expect run_with_findings(
+      plain_map("East", 1, 6) + plain_map("West", 1, 6),
+      plain_sheet("East,2019", ",1 ,2 ,4 ,8 ,16")
+        + plain_sheet("West,2019", ",10 ,20 ,40 ,80 ,160"),
+      "East,2019,2,1,2,\nEast,2019,3,1,4,\nWest,2019,3,1,3,\n",
+      from_the_left(["East,2019", "West,2019"]),
+    ).stdout == """
+      East 2019: top-left-rows-straight, 1 gap skipped
+      West 2019: top-left-rows-straight, 0 gaps skipped
+      trees: 12 on the map + 0 new = 12
+      rows: 8 placed + 2 withheld = 10
+      pods: 101 placed + 240 withheld = 341
+      findings: 3 used + 0 refused + 0 on held sheets = 3
+
+      """
+  })
+}
+
+test "a sheet that's all pinned needs no walk, but has to be a whole census" with scenarios {
+  with_tool(() => {
+    expect run_with_findings(
+      plain_map("East", 2, 3),
+      plain_sheet("East,2019", "40,10 43,11 46,12 49,13 52,14") + plain_sheet("East,2020", "41,9"),
+      """
+        East,2019,1,1,2,
+        East,2019,2,2,3,
+        East,2019,3,1,1,
+        East,2019,4,2,1,
+        East,2019,5,1,3,
+        East,2020,1,1,2,
+        """,
+      from_the_left(["East,2019"]),
+    ).stdout == """
+      East 2019: pinned, 1 gap skipped
+      East 2020: held back, as it has too few rows to be a whole census
+      trees: 6 on the map + 0 new = 6
+      rows: 5 placed + 1 withheld = 6
+      pods: 60 placed + 9 withheld = 69
+      findings: 5 used + 0 refused + 1 on held sheets = 6
+
+      """
+    expect saved_lines("findings.csv", "2020") == ["East,2020,1,1,2,,sheet_held"]
+  })
+}
+
+test "a mistake in the findings is reported, and nothing is saved" with scenarios {
+  with_tool(() => {
+    sheets = plain_sheet("East,2019", ",10 ,11 ,12 ,13 ,14 ,15")
+    expect run_with_findings(
+      plain_map("East", 2, 3),
+      sheets,
+      "East,2019,1,1,1,\nEast,2019,2,1,1,\n",
+    ) == failure(1, "found.csv:3: another row of East 2019 is already pinned to that position")
+    expect read_file("records/trees.csv") is none
+  })
+}
+
+test "findings are reported just when the option is given, even if there are none" with scenarios {
+  with_tool(() => {
+    plain = run_command(convert).stdout
+    expect read_file("records/findings.csv") is none
+    again = "--map map.csv --findings found.csv --out again 2019.csv 2020.csv"
+    expect run_command(again) == failure(2, "found.csv: no such file or folder")
+
+    write_file("found.csv", "plot,year,number,row,position,tree\n")
+    expect run_command(again).stdout
+      == plain + "findings: 0 used + 0 refused + 0 on held sheets = 0\n"
+    expect read_file("again/findings.csv") == "plot,year,number,row,position,tree,result\n"
+  })
+}

@@ -11,6 +11,12 @@ pub data Spot { row: u32, position: u32, planting: Planting? }
 // The rest of the program refers to a spot by its index in `spots`, which go row by row.
 pub data Plot { name: Name, spots: List<Spot> }
 
+pub fn Plot.find_spot(self, row: u32, position: u32) -> Int? {
+  at = @spots.partition_point(spot => (spot.row, spot.position) < (row, position))
+  spot = try @spots.get(at)
+  if spot.row == row and spot.position == position { at } else { none }
+}
+
 pub spec fn Plot.lists_each_spot_once(self) -> Bool {
   @spots.all_distinct(spot => (spot.row, spot.position))
 }

@@ -2,6 +2,7 @@
 part proofs/report
 
 import ./cells { Name }
+import ./findings { Finding }
 import ./fit { Fit }
 import ./history
 import ./output { Output }
@@ -49,19 +50,20 @@ pub spec fn accounts_for(files: [(Text, Output)], rows: [Row]) -> Bool {
     and pods_in(harvests) + pods_in(withheld) == sheets.pods_in(rows)
 }
 
-// Returns each file's name and contents.
-pub fn files(plots: [PlotRecord]) -> List<(Text, Output)> {
+// Returns each file's name and contents. `checked` is none if there was no file of findings.
+pub fn files(plots: [PlotRecord], checked: List<Finding>? = none) -> List<(Text, Output)> {
   claim every rows: List<Row> {
     if records.account_for(plots, rows) { accounts_for(result, rows) }
   }
 
-  found: List<(Text, Output)> = [
+  var found: List<(Text, Output)> = [
     ("trees.csv", trees_file(plots)),
     ("harvests.csv", harvests_file(plots)),
     ("gaps.csv", gaps_file(plots)),
     ("withheld.csv", withheld_file(plots)),
     ("sheets.csv", sheets_file(plots)),
   ]
+  if checked is some(given) { found.push(("findings.csv", findings_file(given, plots))) }
   prove every rows: List<Row> {
     if records.account_for(plots, rows) { accounts_for(found, rows) }
   } by {
@@ -266,8 +268,15 @@ fn sheets_file(plots: [PlotRecord]) -> Output {
   out
 }
 
+fn findings_file(given: [Finding], plots: [PlotRecord]) -> Output {
+  var out = Output(findings.columns + ["result"])
+  for at, result in findings.outcomes(given, plots) { out.add(given[at].cells + [result.name]) }
+
+  out
+}
+
 // `source` is every row that was read. Its totals are worked out apart from the records'.
-pub fn summary(plots: [PlotRecord], source: [Row]) -> List<Text> {
+pub fn summary(plots: [PlotRecord], source: [Row], checked: List<Finding>? = none) -> List<Text> {
   var lines = List<Text>(), placed = List<Row>(), withheld = List<Row>()
   var tree_count = 0, new_count = 0
   for plot in plots {
@@ -284,11 +293,21 @@ pub fn summary(plots: [PlotRecord], source: [Row]) -> List<Text> {
     }
   }
 
-  lines + [
+  lines += [
     "trees: {tree_count - new_count} on the map + {new_count} new = {tree_count}",
     "rows: {placed.size} placed + {withheld.size} withheld = {source.size}",
     "pods: {sheets.total_pods(placed)} placed + {sheets.total_pods(withheld)} withheld = {sheets.total_pods(source)}",
   ]
+  if checked is some(given) { lines.push(findings_total(given, plots)) }
+  lines
+}
+
+fn findings_total(given: [Finding], plots: [PlotRecord]) -> Text {
+  outcomes = findings.outcomes(given, plots)
+  used = outcomes.count(found => found is :used)
+  refused = outcomes.count(found => found is :refused)
+  held = outcomes.count(found => found is :sheet_held)
+  "findings: {used} used + {refused} refused + {held} on held sheets = {given.size}"
 }
 
 fn outcome(census: Census) -> Text {

@@ -1,0 +1,64 @@
+// What a person has found out about some rows, by checking the paper or the tree.
+import ./cells { Line, Name, Year }
+import ./planting { Plot }
+import ./records { PlotRecord }
+import ./sheets { Row }
+
+// One line of the file: its cells as they were typed, and the row that it pins to a spot.
+pub data Finding { cells: List<Text>, plot: Name, year: Year, spot: Int }
+
+pub const columns: List<Text> = ["plot", "year", "number", "row", "position", "tree"]
+
+// Returns the findings in the order given, and notes each one on its row.
+pub fn read(file: Str, text: Str, plots: Map<Text, Plot>, edit rows: List<Row>) -> List<Finding> {
+  var numbered = Map<(Text, Year, u32), List<Int>>()
+  for at, row in rows {
+    numbered.get_or_insert((row.plot.key, row.year, row.number), []).push(at)
+  }
+
+  var found = List<Finding>(), taken = Set<(Text, Year, Int)>()
+  cells.each_line(file, text, columns, line => {
+    plot = line.name("plot")
+    year = line.year("year")
+    number = line.whole_number("number")
+    sheet = "{plot.text} {year}"
+    named = numbered.get((plot.key, year, number))
+      else fail line.mistake("{sheet} has no row with the number {number}")
+    [at] = named else fail line.mistake("{sheet} has {named.size} rows with the number {number}")
+    spot = read_spot(line, plot, plots)
+    if rows[at].pin is not none {
+      fail line.mistake("number {number} of {sheet} is listed twice")
+    }
+
+    if not taken.add((plot.key, year, spot)) {
+      fail line.mistake("another row of {sheet} is already pinned to that position")
+    }
+
+    if line.has("tree") { fail line.expected("tree", "blank") }
+    rows[at].pin = spot
+    found.push(Finding { cells: columns.map(column => "{line.cell(column)}"), plot, year, spot })
+  })
+
+  found
+}
+
+fn read_spot(line: Line, plot: Name, plots: Map<Text, Plot>) -> Int {
+  row = line.whole_number("row")
+  position = line.whole_number("position")
+  plots.get(plot.key)?.find_spot(row, position)
+    else fail line.mistake("row {row}, position {position} of {plot.text} isn't on the map")
+}
+
+pub type Outcome = used | refused | sheet_held
+
+// Returns what became of each finding, going by the finished records.
+pub fn outcomes(findings: [Finding], plots: [PlotRecord]) -> List<Outcome> {
+  index_of = Map.of_pairs(List.filled_by(plots.size, at => (plots[at].name.key, at)))
+  findings.map(finding => finding.outcome(plots[index_of[finding.plot.key]]))
+}
+
+fn Finding.outcome(self, plot: PlotRecord) -> Outcome {
+  census = plot.censuses.first_where(census => census.sheet.year == @year)
+    else panic("a finding names a row of some sheet")
+  if census.fit.held is none { :used } else { :sheet_held }
+}
