@@ -34,7 +34,7 @@ pub fn read(file: Str, text: Str, plots: Map<Text, Plot>, edit rows: List<Row>) 
       fail line.mistake("another row of {sheet} is already pinned to that position")
     }
 
-    if line.has("tree") { fail line.expected("tree", "blank") }
+    read_check(line, edit rows[at])
     rows[at].pin = spot
     found.push(Finding { cells: columns.map(column => "{line.cell(column)}"), plot, year, spot })
   })
@@ -47,6 +47,16 @@ fn read_spot(line: Line, plot: Name, plots: Map<Text, Plot>) -> Int {
   position = line.whole_number("position")
   plots.get(plot.key)?.find_spot(row, position)
     else fail line.mistake("row {row}, position {position} of {plot.text} isn't on the map")
+}
+
+fn read_check(line: Line, edit row: Row) {
+  word = line.cell("tree").lower_ascii()
+  match (word[..], row.status) {
+    ("", _) => {}
+    ("new", :alive | :replanted) => row.check_as_new()
+    ("new", :dead) => fail line.expected("tree", "blank for a dead or gap row")
+    else => fail line.expected("tree", "new or blank")
+  }
 }
 
 pub type Outcome = used | refused | sheet_held

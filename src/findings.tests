@@ -50,3 +50,18 @@ test "a row has one line, and so does a position in one year" {
   expect mistake("A,2019,1,1,1,\na,2019,2,1,1,")
     == "f.csv:3: another row of a 2019 is already pinned to that position"
 }
+
+test "new counts as a mark, in any case, and the written status is kept" {
+  var rows = source()
+  rows[1].status = :replanted
+  _ = read("f.csv", header + "A,2019,1,1,1,New\nA,2019,2,1,2,NEW", plots(), edit rows)
+  expect rows[..3].map(row => (row.status, row.written_status()))
+    == [(:replanted, :alive), (:replanted, :replanted), (:alive, :alive)]
+}
+
+test "a word under tree has to be known, and to suit its row" {
+  expect mistake("A,2019,1,1,1,old") == `f.csv:2: tree should be new or blank, but is "old"`
+  expect mistake("A,2020,3,2,1,new")
+    == `f.csv:2: tree should be blank for a dead or gap row, but is "new"`
+  expect mistake("A,2020,3,2,1,") == "no mistake"
+}

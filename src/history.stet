@@ -235,7 +235,7 @@ fn trace_without(end_slips: [Year], timeline: [Event]) -> History {
         // Its mark still counts.
         if row.status is :replanted {
           history.retire(current.take(), :replaced(row.year))
-          current = Tree.marked(row.year)
+          current = Tree.marked(row)
           has_lost_sight = false
           withheld_mark = none
         }
@@ -266,7 +266,7 @@ fn History.file(edit self, edit current: Tree?, row: Row, verdict: Verdict) {
   }
 
   proved require if verdict is :new_tree(origin) {
-    origin is not :map and (origin is :marked or row.status is not :replanted)
+    origin is not :map and (origin == trees.marked_origin(row) or row.status is not :replanted)
   }
 
   proved require if verdict is :new_tree(:thinner_trunk) {
@@ -334,7 +334,7 @@ fn judge(
   }
 
   if row.is_gap() { return :gap }
-  if row.status is :replanted { return :new_tree(:marked) }
+  if row.status is :replanted { return :new_tree(trees.marked_origin(row)) }
   tree = current else return :new_tree(:filled_gap)
 
   next_trunks = ahead.filter_map(next => trunks.measure(next))

@@ -468,3 +468,29 @@ test "a tree that's never replaced keeps every row, whichever cells are blank" (
   found = trace([planted(Year(2019 - age))] + rows.map(written => Event.row(written)))
   expect found.trees.map(tree => tree.harvests) == [rows]
 }
+
+fn found_new(year: Year, girth: Girth?, status: Status = :alive) -> Event {
+  var checked = row(year, girth, "X", status)
+  checked.check_as_new()
+  :row(checked)
+}
+
+test "a row that's found to be new starts a checked tree, however thick it is" {
+  found = found_new(2020, each(none, 40, 410), each(Status.alive, Status.replanted))
+  expect story([planted(), seen(2019, 400), found]) == "map [2019], checked [2020]"
+}
+
+test "it does so even if its girth is withheld" {
+  expect story([planted(), seen(2019, 400), found_new(2020, 900), seen(2021, 120), seen(2022, 150)])
+    == "map [2019], checked [2021, 2022], odd_girth 2020"
+}
+
+test "a row that's found to be new parts the trees just as a mark does" (choices: [u8; 5]) {
+  at = each(0..5)
+  others = List.filled_by(5, age => possible_events(Year(2019 + age))[Int(choices[age]) % 8])
+  girth: Girth? = each(none, 40, 500, 5000)
+  var checked = copy others, marked = copy others
+  checked[at] = found_new(Year(2019 + at), girth)
+  marked[at] = seen(Year(2019 + at), girth, status: :replanted)
+  expect story([planted()] + checked).replace("checked", "marked") == story([planted()] + marked)
+}

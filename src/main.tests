@@ -633,3 +633,35 @@ test "findings are reported just when the option is given, even if there are non
     expect read_file("again/findings.csv") == "plot,year,number,row,position,tree,result\n"
   })
 }
+
+test "a held sheet withholds its pinned rows, and a new one is a withheld mark" with scenarios {
+  with_tool(() => {
+    west = """
+      West,2019,1,ICS1,,0,
+      West,2019,2,SCA6,,2,
+      West,2019,3,NA33,,3,
+      West,2020,1,ICS1,6,0,
+      West,2020,2,SCA6,18,5,
+      West,2020,3,NA33,19,7,
+      """
+    expect run_with_findings(
+      plain_map("East", 2, 3) + "West,1,1,ICS1,2018\nWest,1,2,SCA6,2018\nWest,1,3,NA33,2018\n",
+      plain_sheet("East,2019", ",10 ,11 ,12 ,13 ,14 ,15") + west,
+      "East,2019,4,2,3,\nWest,2019,1,1,2,new\n",
+      from_the_left(["West,2020"]),
+    ).stdout == """
+      East 2019: held back, as it fits both top-right-rows-straight and top-left-rows-snake
+      West 2019: held back, as no walk fits its pins
+      West 2020: top-left-rows-straight, 0 gaps skipped
+      trees: 9 on the map + 1 new = 10
+      rows: 3 placed + 9 withheld = 12
+      pods: 12 placed + 80 withheld = 92
+      findings: 0 used + 0 refused + 2 on held sheets = 2
+
+      """
+    expect saved_lines("withheld.csv", "ICS1")
+      == ["against_pins,West,2019,0,,ICS1,alive,1,sheets.csv,8,,"]
+    expect saved_lines("trees.csv", "unconfirmed")
+      == ["West-r1-p1-2020,West,1,1,ICS1,unconfirmed,2020,2020,standing,,West-r1-p1,0"]
+  })
+}

@@ -10,6 +10,10 @@ pub type Girth = Int where 1 <= it <= 100_000
 
 pub type Status = alive | dead | replanted
 
+// What a person has found out about a row's tree. A new one's row has the status `replanted`, so
+// that it counts as that mark in every way, and the recorder's own status is kept here.
+pub type Check = new(written: Status)
+
 pub data Row {
   file: Text,
   line: Int,
@@ -21,6 +25,16 @@ pub data Row {
   pods: u32?,  // This is none if they weren't counted.
   status: Status,
   pin: Int? = none,  // The spot that a person has found the row to be on.
+  check: Check? = none,
+}
+
+pub fn Row.written_status(self) -> Status {
+  if @check is some(:new(written)) { written } else { @status }
+}
+
+pub fn Row.check_as_new(edit self) {
+  @check = :new(@status)
+  @status = :replanted
 }
 
 pub fn Row.pod_count(self) -> u32 { @pods else 0 }

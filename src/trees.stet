@@ -8,6 +8,7 @@ import ./trunks { Measure }
 pub type Origin =
   | map            // It's on the planting map.
   | marked         // A recorder marked it as replanted.
+  | checked        // A person found it to be new.
   | filled_gap     // It was found where no tree was standing.
   | thinner_trunk  // It's too thin to be the tree that was here, and could be a seedling.
   | unconfirmed    // It may be the tree that was here, but the sheets can't show that.
@@ -36,7 +37,7 @@ pub type Tree {
   claim @origin is :map or @since is not none
   // A row that's marked as replanted is never the map's tree's, or any older tree's.
   claim every row in @harvests {
-    if row.status is :replanted { @origin is :marked and @since == row.year }
+    if row.status is :replanted { @origin == marked_origin(row) and @since == row.year }
   }
   // No tree has a harvest from a trunk that it's less than three quarters as thick as.
   claim every j in 0..@harvests.size {
@@ -52,13 +53,21 @@ pub fn Tree.planted(planting: Planting) -> Tree {
 }
 
 pub fn Tree.found(origin: Origin, row: Row) -> Tree {
-  proved require origin is not :map and (origin is :marked or row.status is not :replanted)
+  proved require origin is not :map
+    and (origin == marked_origin(row) or row.status is not :replanted)
 
   Tree { origin, since: row.year, variety: row.variety, harvests: [row] }
 }
 
 // A replacement that's known only from the mark on a row that's withheld.
-pub fn Tree.marked(year: Year) -> Tree { Tree { origin: :marked, since: year, variety: none } }
+pub fn Tree.marked(row: Row) -> Tree {
+  Tree { origin: marked_origin(row), since: row.year, variety: none }
+}
+
+// The origin of the tree that a replanted row starts.
+pub fn marked_origin(row: Row) -> Origin {
+  if row.check is some(:new(_)) { :checked } else { :marked }
+}
 
 // These put plantings and censuses in one order. A tree on the map is taken to be planted before
 // that year's census, or before all of them if it has no year.
