@@ -4,8 +4,8 @@ import ./planting { Plot }
 import ./records { PlotRecord }
 import ./sheets { Row }
 
-// One line of the file: its cells as they were typed, and the row that it pins to a spot.
-pub data Finding { cells: List<Text>, plot: Name, year: Year, spot: Int }
+// One line of the file, with its cells as they were typed.
+pub data Finding { cells: List<Text>, plot: Name, year: Year, spot: Int, says_same: Bool }
 
 pub const columns: List<Text> = ["plot", "year", "number", "row", "position", "tree"]
 
@@ -36,7 +36,8 @@ pub fn read(file: Str, text: Str, plots: Map<Text, Plot>, edit rows: List<Row>) 
 
     read_check(line, edit rows[at])
     rows[at].pin = spot
-    found.push(Finding { cells: columns.map(column => "{line.cell(column)}"), plot, year, spot })
+    typed = columns.map(column => "{line.cell(column)}")
+    found.push(Finding { cells: typed, plot, year, spot, says_same: rows[at].check == :same })
   })
 
   found
@@ -53,9 +54,11 @@ fn read_check(line: Line, edit row: Row) {
   word = line.cell("tree").lower_ascii()
   match (word[..], row.status) {
     ("", _) => {}
+    ("same", :alive) => row.check = :same
+    ("same", :replanted) => fail line.expected("tree", "new or blank for a replanted row")
     ("new", :alive | :replanted) => row.check_as_new()
-    ("new", :dead) => fail line.expected("tree", "blank for a dead or gap row")
-    else => fail line.expected("tree", "new or blank")
+    ("same" | "new", :dead) => fail line.expected("tree", "blank for a dead or gap row")
+    else => fail line.expected("tree", "same, new or blank")
   }
 }
 
@@ -70,5 +73,13 @@ pub fn outcomes(findings: [Finding], plots: [PlotRecord]) -> List<Outcome> {
 fn Finding.outcome(self, plot: PlotRecord) -> Outcome {
   census = plot.censuses.first_where(census => census.sheet.year == @year)
     else panic("a finding names a row of some sheet")
-  if census.fit.held is none { :used } else { :sheet_held }
+  if census.fit.held is not none { return :sheet_held }
+  if not @says_same { return :used }
+
+  // A row that's refused is withheld, or starts a tree of its own.
+  is_joined = plot.spots[@spot].history.trees.any(tree => {
+    tree.harvests.any(row => row.year == @year) and (tree.origin is :map or tree.since != @year)
+  })
+
+  if is_joined { :used } else { :refused }
 }

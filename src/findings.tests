@@ -4,14 +4,13 @@ const header = "plot,year,number,row,position,tree\n"
 
 fn plots() -> Map<Text, Plot> { Map.of_pairs([("a", samples.plot("AB CD"))]) }
 
-// The last sheet repeats its first number, and the last row is of a plot that isn't on the map.
+// The fourth row is replanted, the last sheet repeats its first number, and B isn't on the map.
 fn source() -> List<Row> {
-  [
-    samples.sheet(2019, "A B C D"),
-    samples.sheet(2020, "A B . D"),
-    samples.sheet(2021, "A B"),
-  ].flat_map(sheet => sheet.rows)
-    + [samples.row(2021, none), Row { ..samples.row(2021, none), plot: Name("B") }]
+  var rows = samples.sheet(2019, "A B C D").rows
+    + samples.sheet(2020, "A B . D").rows
+    + samples.sheet(2021, "A B").rows
+  rows[3].status = :replanted
+  rows + [samples.row(2021, none), Row { ..samples.row(2021, none), plot: Name("B") }]
 }
 
 fn mistake(lines: Str) -> Text {
@@ -53,15 +52,17 @@ test "a row has one line, and so does a position in one year" {
 
 test "new counts as a mark, in any case, and the written status is kept" {
   var rows = source()
-  rows[1].status = :replanted
-  _ = read("f.csv", header + "A,2019,1,1,1,New\nA,2019,2,1,2,NEW", plots(), edit rows)
-  expect rows[..3].map(row => (row.status, row.written_status()))
+  _ = read("f.csv", header + "A,2019,3,2,1,New\nA,2019,4,2,2,NEW", plots(), edit rows)
+  expect rows[2..5].map(row => (row.status, row.written_status()))
     == [(:replanted, :alive), (:replanted, :replanted), (:alive, :alive)]
 }
 
 test "a word under tree has to be known, and to suit its row" {
-  expect mistake("A,2019,1,1,1,old") == `f.csv:2: tree should be new or blank, but is "old"`
-  expect mistake("A,2020,3,2,1,new")
-    == `f.csv:2: tree should be blank for a dead or gap row, but is "new"`
+  expect mistake("A,2019,1,1,1,old") == `f.csv:2: tree should be same, new or blank, but is "old"`
+  word = each("same", "new")
+  expect mistake("A,2020,3,2,1,{word}")
+    == "f.csv:2: tree should be blank for a dead or gap row, but is \"{word}\""
+  expect mistake("A,2019,4,2,2,Same")
+    == `f.csv:2: tree should be new or blank for a replanted row, but is "Same"`
   expect mistake("A,2020,3,2,1,") == "no mistake"
 }

@@ -313,8 +313,9 @@ fn History.retire(edit self, take current: Tree?, fate: trees.Fate) {
   @trees.push(tree)
 }
 
-// Decides whose row this is. Where it could be the old tree's or a replacement's, it's never given
-// to the old tree, since two identities can be joined later but mixed harvests can't be parted.
+// Decides whose row this is. Where it could be the old tree's or a replacement's, only a finding
+// gives it to the old tree, since two identities can be joined later but mixed harvests can't be
+// parted.
 fn judge(
   current: Tree?,
   has_lost_sight: Bool,
@@ -363,7 +364,12 @@ fn judge(
       if slips.first_two_agree(trusted) { fail EndSlip { year: row.year } }
       return :new_tree(:unconfirmed)
     }
-  } else if next_trunk is some(trunk) and tree.has_outgrown(trunk) {
+  }
+
+  // Neither a mark nor the tape is against it, and a person's word outranks the doubts below.
+  if row.check is some(:same) { return :same_tree }
+
+  if own_trunk is none and next_trunk is some(trunk) and tree.has_outgrown(trunk) {
     // The tree was replaced before the next measure, but that may be before or after this row.
     return :withhold(:unclear_tree)
   }

@@ -494,3 +494,69 @@ test "a row that's found to be new parts the trees just as a mark does" (choices
   marked[at] = seen(Year(2019 + at), girth, status: :replanted)
   expect story([planted()] + checked).replace("checked", "marked") == story([planted()] + marked)
 }
+
+fn same(year: Year, girth: Girth?, variety: Str = "X") -> Event {
+  :row(Row { ..row(year, girth, variety), check: :same })
+}
+
+test "same gives the tree a row that would have been unconfirmed" {
+  missed = each(Event.skipped(2020), Event.unknown(2020), Event.maybe_marked(2020))
+  found = trace([planted(), seen(2019, none), missed, same(2021, none), seen(2022, none)])
+  expect found.trees.map(tree => (tree.harvests.size, tree.fate)) == [(3, :standing)]
+  expect story([planted(2015), :maybe_marked(2019), same(2020, 170), seen(2021, none)])
+    == "map [2020, 2021]"
+  expect story([planted(2018), seen(2019, 60), same(2020, 45)]) == "map [2019, 2020]"
+}
+
+test "same gives the tree a row that would have been unclear" {
+  expect story([planted(), seen(2019, 500), same(2020, none), seen(2021, 40)])
+    == "map [2019, 2020], thinner_trunk [2021]"
+  expect story([planted(2018), seen(2019, 40), same(2020, 50, ""), seen(2021, 80, "Y")])
+    == "map [2019, 2020], unconfirmed [2021]"
+}
+
+test "after same, its variety and the tree's are both at home, and a third is a sign" {
+  start: List<Event> = [planted(), same(2019, none, "Y")]
+  later = [seen(2020, none, each("X", "y", "")), seen(2021, none, each("x", "Y"))]
+  expect story(copy start + later) == "map [2019, 2020, 2021]"
+  expect story(copy start + [seen(2020, none, "Z"), seen(2021, none, each("X", "Y"))])
+    == "map [2019, 2020, 2021]"
+  expect story(copy start + [seen(2020, none, "Z"), seen(2021, none, "Z")])
+    == "map [2019], unconfirmed [2020, 2021]"
+  expect story(copy start + [same(2020, none, "Z"), seen(2021, none, "Y"), seen(2022, none, "Y")])
+    == "map [2019, 2020, 2021, 2022]"
+  expect trace(start).trees[0].variety == Name("X")
+}
+
+test "a tree doesn't go by the variety of a slip, or of the tree before it" {
+  expect story([planted(), seen(2018, none, "Y"), seen(2019, none), seen(2020, none, "Y")])
+    == "map [2018, 2019], unconfirmed [2020]"
+  expect story([planted(), same(2018, none, "Y"), found_new(2019, none), seen(2020, none, "Y")])
+    == "map [2018], checked [2019], unconfirmed [2020]"
+}
+
+test "same says nothing of the rows before it" {
+  expect story([planted(), seen(2019, none), seen(2020, none, ""), same(2021, none, "Y")])
+    == "map [2019, 2021], unclear_tree 2020"
+}
+
+test "same never overrules a mark" {
+  expect story([same(2018, none), planted(2019)]) == "filled_gap [2018], map []"
+  ended = each(gap(2019), seen(2019, none, status: :dead))
+  expect story([planted(), ended, same(2020, 400)]).ends_with("filled_gap [2020]")
+  expect story([planted(), found_new(2019, none), :skipped(2020), same(2021, none)])
+    == "map [], checked [2019, 2021]"
+}
+
+test "same never overrules the tape" {
+  expect story([planted(), seen(2019, 400), same(2020, 300)]) == "map [2019, 2020]"
+  expect story([planted(), seen(2019, 400), same(2020, 299)]) == "map [2019], unconfirmed [2020]"
+  expect story([planted(), same(2019, 150)]) == "map [2019]"
+  expect story([planted(), same(2019, 149)]) == "map [], thinner_trunk [2019]"
+  expect story([planted(), seen(2019, 400), same(2020, 4100), seen(2021, 430)])
+    == "map [2019, 2021], odd_girth 2020"
+
+  // A first girth is only shown up later, and is then no measure of the tree.
+  expect story([planted(), same(2019, 5000), same(2020, 510), seen(2021, 520)])
+    == "map [2020, 2021], odd_girth 2019"
+}

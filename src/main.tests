@@ -665,3 +665,113 @@ test "a held sheet withholds its pinned rows, and a new one is a withheld mark" 
       == ["West-r1-p1-2020,West,1,1,ICS1,unconfirmed,2020,2020,standing,,West-r1-p1,0"]
   })
 }
+
+const five_varieties: List<Text> = ["ICS1", "SCA6", "NA33", "PA7", "IMC67"]
+
+// The map's lines for one row of the first of those varieties.
+fn mixed_map(plot: Str, width: Int, planted: Int) -> Text {
+  List.filled_by(width, at => "{plot},1,{at + 1},{five_varieties[at]},{planted}\n").join("")
+}
+
+// A plot's sheets from 2019 on, with a word for each row's variety, girth and pods, and maybe
+// status.
+fn sheets_from_2019(plot: Str, years: [Str]) -> Text {
+  var text = ""
+  for age, words in years {
+    for at, word in words.words().list() {
+      text.add("{plot},{2019 + age},{at + 1},{word}{",".repeat(3 - word.count(","))}\n")
+    }
+  }
+
+  text
+}
+
+fn three_years(plot: Str) -> Text { from_the_left(["{plot},2019", "{plot},2020", "{plot},2021"]) }
+
+test "same joins a tree across a skipped year, or a change of variety" with scenarios {
+  with_tool(() => {
+    east = sheets_from_2019("East", [
+      "ICS1,,9 SCA6,,10 NA33,,11 PA7,,12",
+      "ICS1,,10 NA33,,11 PA7,,12",
+      "ICS1,,11 SCA6,,12 NA33,,13 PA7,,14",
+    ])
+    west = sheets_from_2019("West", [
+      "ICS1,,9 SCA6,,10 NA33,,11 PA7,,12",
+      "ICS1,,10 SCA6,,11 CCN51,,12 PA7,,13",
+      "ICS1,,11 SCA6,,12 CCN51,,13 PA7,,14",
+    ])
+    expect run_with_findings(
+      mixed_map("East", 4, 2015) + mixed_map("West", 4, 2015),
+      east + west,
+      "East,2021,2,1,2,same\nWest,2020,3,1,3,Same\n",
+      three_years("East") + three_years("West"),
+    ).stdout == """
+      East 2019: top-left-rows-straight, 0 gaps skipped
+      East 2020: top-left-rows-straight, 1 gap skipped
+      East 2021: top-left-rows-straight, 0 gaps skipped
+      West 2019: top-left-rows-straight, 0 gaps skipped
+      West 2020: top-left-rows-straight, 0 gaps skipped
+      West 2021: top-left-rows-straight, 0 gaps skipped
+      trees: 8 on the map + 0 new = 8
+      rows: 23 placed + 0 withheld = 23
+      pods: 263 placed + 0 withheld = 263
+      findings: 2 used + 0 refused + 0 on held sheets = 2
+
+      """
+  })
+}
+
+// Expects East's three sheets of five trees to be placed, and returns the totals after them.
+fn check_east(years: [Str], found: Str) -> Text {
+  sheets = sheets_from_2019("East", years)
+  text = run_with_findings(mixed_map("East", 5, 2000), sheets, found, three_years("East")).stdout
+  placed = [2019, 2020, 2021].map(year => "East {year}: top-left-rows-straight, 0 gaps skipped\n")
+  text.strip_prefix(placed.join("")) else panic("it printed {text}")
+}
+
+test "same and new say which side of a replacement a blank row is on" with scenarios {
+  with_tool(() => {
+    years = [
+      "ICS1,50,1 SCA6,40,2 NA33,60,3 PA7,45,4 IMC67,,5",
+      "ICS1,,11 SCA6,41,12 NA33,,13 PA7,46,14 IMC67,,15",
+      "ICS1,4,0 SCA6,42,22 NA33,4.5,0 PA7,47,24 IMC67,,25",
+    ]
+    expect check_east(years, "East,2020,1,1,1,same\nEast,2020,3,1,3,new\nEast,2021,5,1,5,new\n")
+      == """
+        trees: 5 on the map + 3 new = 8
+        rows: 15 placed + 0 withheld = 15
+        pods: 151 placed + 0 withheld = 151
+        findings: 3 used + 0 refused + 0 on held sheets = 3
+
+        """
+    expect saved_lines("trees.csv", ",East-") == [
+      "East-r1-p1-2021,East,1,1,ICS1,thinner_trunk,2021,2021,standing,,East-r1-p1,0",
+      "East-r1-p3-2020,East,1,3,NA33,checked,2020,2021,standing,,East-r1-p3,13",
+      "East-r1-p5-2021,East,1,5,IMC67,checked,2021,2021,standing,,East-r1-p5,25",
+    ]
+  })
+}
+
+test "same is refused for a seedling's girth, a dead tree and a slip" with scenarios {
+  with_tool(() => {
+    years = [
+      "ICS1,50,1 SCA6,40,2 NA33,60,3 PA7,45,4 IMC67,55,5",
+      "ICS1,51,11 SCA6,41,12 NA33,,0,dead PA7,46,14 IMC67,5.6,15",
+      "ICS1,4,0 SCA6,42,22 NA33,4.5,0 PA7,47,24 IMC67,57,25",
+    ]
+    found = "East,2021,1,1,1,same\nEast,2021,2,1,2,same\nEast,2021,3,1,3,same\nEast,2020,5,1,5,same"
+    expect check_east(years, found) == """
+      trees: 5 on the map + 2 new = 7
+      rows: 14 placed + 1 withheld = 15
+      pods: 123 placed + 15 withheld = 138
+      findings: 1 used + 3 refused + 0 on held sheets = 4
+
+      """
+    expect saved_lines("findings.csv") == [
+      "East,2021,1,1,1,same,refused",
+      "East,2021,2,1,2,same,used",
+      "East,2021,3,1,3,same,refused",
+      "East,2020,5,1,5,same,refused",
+    ]
+  })
+}

@@ -12,7 +12,7 @@ pub type Status = alive | dead | replanted
 
 // What a person has found out about a row's tree. A new one's row has the status `replanted`, so
 // that it counts as that mark in every way, and the recorder's own status is kept here.
-pub type Check = new(written: Status)
+pub type Check = same | new(written: Status)
 
 pub data Row {
   file: Text,

@@ -64,9 +64,8 @@ fn until_girth_drops(take rows: List<Row>, measures: [Measure]) -> List<Row> {
 // Finds the first row with a variety, if that isn't the tree's. One that's back to the old variety
 // at its next mention was only a slip of the pen.
 fn find_variety_change(tree: Tree, rows: [Row]) -> Int? {
-  known = (try tree.variety).key
+  if tree.variety is none { return none }
   at = try rows.find_where(row => row.variety is not none)
-  if rows[at].variety?.key == known { return none }
-  next = rows[at + 1..].first_where(row => row.variety is not none)
-  if next?.variety?.key == known { none } else { at }
+  mentions = rows[at..].filter_map(row => row.variety)
+  if mentions.first_items(2).any(variety => tree.goes_by(variety)) { none } else { at }
 }

@@ -117,6 +117,12 @@ pub fn Tree.add(edit self, row: Row) {
   if @variety is none { @variety = row.variety }
 }
 
+// Whether this is the tree's variety, or that of a row that a person has found to be the tree's.
+pub fn Tree.goes_by(self, variety: Name) -> Bool {
+  @variety?.key == variety.key
+    or @harvests.any(row => row.check is some(:same) and row.variety?.key == variety.key)
+}
+
 pub fn Tree.was_much_thicker_than(self, girth: sheets.Girth) -> Bool {
   @harvests.any(row => row.girth is some(earlier) and trunks.has_collapsed(earlier, girth))
 }
