@@ -83,9 +83,15 @@ spec fn none_spans(found: [Tree], mark: Row) -> Bool {
 }
 
 // Whether the row's trunk is too thin to be `previous`, and thin enough to have been planted since
-// that was last measured. If it never was, its age decides.
+// that was last measured. If it never was, its age decides. Either way, it also has to be thin
+// enough to have been planted since a person last found `previous` there.
 spec fn is_seedling(row: Row, previous: Tree) -> Bool {
   girth = row.girth else return false
+  is_too_thick = any earlier in previous.harvests {
+    earlier.check is some(:same) and girth > 50 + 60 * (row.year - earlier.year)
+  }
+
+  if is_too_thick { return false }
   if every earlier in previous.harvests { earlier.girth is none } {
     return previous.since is some(since) and girth < 150 and girth < 10 * (row.year - since)
   }
@@ -360,9 +366,9 @@ fn judge(
       is_shown_up = tree.last_measure() is none
         and next_trunk is some(next)
         and trunks.is_impossible_rise(trunk, next)
-      if not is_shown_up { return :new_tree(:thinner_trunk) }
-      if slips.first_two_agree(trusted) { fail EndSlip { year: row.year } }
-      return :new_tree(:unconfirmed)
+      if is_shown_up and slips.first_two_agree(trusted) { fail EndSlip { year: row.year } }
+      is_sure = not is_shown_up and not tree.was_checked_too_late_for(trunk)
+      return :new_tree(if is_sure { :thinner_trunk } else { :unconfirmed })
     }
   }
 

@@ -172,6 +172,7 @@ fn possible_events(year: Year) -> List<Event> {
     gap(year),
     seen(year, none),
     seen(year, none, "Y"),
+    same(year, none),
     seen(year, none, status: :replanted),
     seen(year, 40),
     seen(year, 140),
@@ -487,7 +488,7 @@ test "it does so even if its girth is withheld" {
 
 test "a row that's found to be new parts the trees just as a mark does" (choices: [u8; 5]) {
   at = each(0..5)
-  others = List.filled_by(5, age => possible_events(Year(2019 + age))[Int(choices[age]) % 8])
+  others = List.filled_by(5, age => possible_events(Year(2019 + age))[Int(choices[age]) % 9])
   girth: Girth? = each(none, 40, 500, 5000)
   var checked = copy others, marked = copy others
   checked[at] = found_new(Year(2019 + at), girth)
@@ -559,4 +560,10 @@ test "same never overrules the tape" {
   // A first girth is only shown up later, and is then no measure of the tree.
   expect story([planted(), same(2019, 5000), same(2020, 510), seen(2021, 520)])
     == "map [2020, 2021], odd_girth 2019"
+}
+
+test "a trunk that no seedling could have grown since a same row is no sure replacement" {
+  start: List<Event> = [planted(), seen(2019, each(none, 500)), same(2020, none)]
+  expect story(copy start + [seen(2021, 110)]).contains("2020], thinner_trunk [2021]")
+  expect story(copy start + [seen(2021, 111)]).contains("2020], unconfirmed [2021]")
 }

@@ -140,6 +140,11 @@ pub fn Tree.is_impossible_drop(self, trunk: Measure) -> Bool {
   @was_much_thicker_than(trunk.girth) and not trunk.could_date_from(last.year)
 }
 
+// Whether a person found the tree here too recently for a seedling to have grown this trunk since.
+pub fn Tree.was_checked_too_late_for(self, trunk: Measure) -> Bool {
+  @harvests.any(row => row.check is some(:same) and not trunk.could_date_from(row.year))
+}
+
 pub fn Tree.measures(self) -> List<Measure> { @harvests.filter_map(row => trunks.measure(row)) }
 
 pub fn Tree.last_measure(self) -> Measure? {
