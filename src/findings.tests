@@ -1,3 +1,6 @@
+import random
+import ./farm { Farm, Habits }
+import ./history { History }
 import ./samples
 
 const header = "plot,year,number,row,position,tree\n"
@@ -65,4 +68,115 @@ test "a word under tree has to be known, and to suit its row" {
   expect mistake("A,2019,4,2,2,Same")
     == `f.csv:2: tree should be new or blank for a replanted row, but is "Same"`
   expect mistake("A,2020,3,2,1,") == "no mistake"
+}
+
+// A careless person's findings. Each sheet has none, a few or all of its rows pinned, some pins are
+// next door to the truth, and the words are guesses.
+fn careless_findings(grown: Farm, seed: Int) -> Text {
+  var rng = random.new(seed), lines = List<Text>(), taken = Set<(Year, Int)>()
+  for sheet in grown.rows.chunks_by(row => row.year) {
+    share = [0.0, 0.05, 0.5, 1.0][rng.below(4)]
+    mistakes = [0.0, 0.0, 0.05][rng.below(3)]
+    for row in sheet {
+      at = (grown.truths[row.line].spot + Int(rng.chance(mistakes))) % grown.plot.spots.size
+      if not rng.chance(share) or not taken.add((row.year, at)) { continue }
+      word = match (row.status, rng.below(10)) {
+        (:alive | :replanted, 0) => "new"
+        (:alive, 1..=6) => "same"
+        else => ""
+      }
+
+      spot = grown.plot.spots[at]
+      lines.push("A,{row.year},{row.number},{spot.row},{spot.position},{word}\n")
+    }
+  }
+
+  rng.shuffle(edit lines)
+  header + lines.join("")
+}
+
+fn rows_in(history: History) -> List<Row> {
+  history.trees.flat_map(tree => tree.harvests)
+    + history.listed_gaps
+    + history.withheld.map(((row, _)) => row)
+}
+
+// The tree that `same` gives this row to, unless one of the ticket's reasons refuses it. The map's
+// trees are all older than the sheets.
+fn tree_for(row: Row, history: History) -> Int? {
+  if history.withheld.has((row, :odd_girth)) { return none }
+  at = try history.trees.find_last_where(tree => tree.since is some(year) and year < row.year)
+  since = history.trees[at].since else panic("it has a year")
+  if rows_in(history).any(other => other.status is :dead and since <= other.year < row.year) {
+    return none
+  }
+
+  girth = row.girth else return at
+  earlier = history.trees[at].harvests.filter(other => other.year < row.year)
+  is_too_thin = if earlier.filter_map(other => other.girth).max() is some(thickest) {
+    F64(girth) < 0.75 * F64(thickest)
+  } else {
+    girth < 150 and girth < 10 * (row.year - since)
+  }
+
+  if is_too_thin { none } else { at }
+}
+
+// Expects the findings to keep the rules, and returns what became of them.
+fn expect_rules_to_hold(seed: Int, habits: Habits) -> List<Outcome> {
+  grown = farm.grow_farm(seed, habits)
+  map: Map<Text, Plot> = Map.of_pairs([("a", grown.plot)])
+  var rows = copy grown.rows
+  given = read("f.csv", careless_findings(grown, seed), map, edit rows) catch e { panic("{e}") }
+  converted = records.convert(map, rows, grown.known)
+  plot = converted[0]
+  reported = outcomes(given, converted)
+  expect reported.size == given.size
+  for at, finding in given {
+    [_, year, number, row_cell, position, word] = finding.cells else panic("there are six")
+    row = rows.first_where(other => "{other.year}" == year and "{other.number}" == number)
+      else panic("it names a row")
+    homes = plot.spots.filter(record => rows_in(record.history).has(row))
+    if reported[at] is :sheet_held {
+      expect homes.is_empty() and plot.censuses.any(census => {
+        census.fit.held is some(reason) and plot.withheld.has((row, reason))
+      })
+
+      continue
+    }
+
+    expect homes.map(home => "{home.spot.row},{home.spot.position}") == ["{row_cell},{position}"]
+    history = homes[0].history
+    expect (reported[at] is :refused) == (word == "same" and tree_for(row, history) is none)
+    if word == "same" and tree_for(row, history) is some(tree) {
+      expect history.trees[tree].harvests.has(row)
+    }
+
+    if word == "new" {
+      expect history.trees.any(tree => tree.origin is :checked and tree.since == row.year)
+      expect history.trees.all(tree => {
+        Set.of(tree.harvests.map(harvest => harvest.year < row.year)).size <= 1
+      })
+    }
+  }
+
+  reported
+}
+
+test "whatever the findings say, each row is at its pin or held, and is reported truly" (
+  seed: u32,
+  layout: farm.Layout,
+  remembers: Bool,
+) {
+  habits = Habits { layout, remembers, slips: 0.2, blanks: 0.3, blunders: 0.2, years: 4 }
+  _ = expect_rules_to_hold(seed, Habits { ..habits, clearings: each(0, 1) })
+}
+
+test "those farms have every outcome" {
+  var found = List<Outcome>()
+  for seed in 0..60 {
+    found.extend(expect_rules_to_hold(seed, Habits { planted: 2013, slips: 0.1, blanks: 0.3 }))
+  }
+
+  for outcome in Outcome.all { expect found.count(other => other == outcome) > 50 }
 }
