@@ -11,6 +11,11 @@ pub const columns: List<Text> = ["plot", "year", "number", "row", "position", "t
 
 // Returns the findings in the order given, and notes each one on its row.
 pub fn read(file: Str, text: Str, plots: Map<Text, Plot>, edit rows: List<Row>) -> List<Finding> {
+  // What a row says of its source and its pods is left as it was read.
+  claim rows.size == old rows.size and every at, row in old rows {
+    rows[at].file == row.file and rows[at].line == row.line and rows[at].pods == row.pods
+  }
+
   var numbered = Map<(Text, Year, u32), List<Int>>()
   for at, row in rows {
     numbered.get_or_insert((row.plot.key, row.year, row.number), []).push(at)
@@ -66,6 +71,8 @@ pub type Outcome = used | refused | sheet_held
 
 // Returns what became of each finding, going by the finished records.
 pub fn outcomes(findings: [Finding], plots: [PlotRecord]) -> List<Outcome> {
+  claim result.size == findings.size
+
   index_of = Map.of_pairs(List.filled_by(plots.size, at => (plots[at].name.key, at)))
   findings.map(finding => finding.outcome(plots[index_of[finding.plot.key]]))
 }

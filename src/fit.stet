@@ -43,6 +43,13 @@ pub spec fn Fit.is_sound(self) -> Bool {
     }
 }
 
+// Whether every pinned row is placed at its pin, unless the whole sheet is held back.
+pub spec fn Fit.keeps_pins(self, sheet: Sheet) -> Bool {
+  @held is not none or every at, row in sheet.rows {
+    if row.pin is some(pin) { at < @places.size and @places[at] == :at(pin) }
+  }
+}
+
 pub fn Fit.held_back(sheet: Sheet, reason: Reason) -> Fit {
   Fit { places: List.filled(sheet.rows.size, Place.withheld(reason)), held: reason }
 }
@@ -93,6 +100,24 @@ pub fn fit_sheet(sheet: Sheet, spots: [Spot], timelines: [List<Event>], usual: I
 
   // No two rows share a spot, and no row of a sheet that's held back is placed.
   claim result.is_sound()
+
+  // A pinned row is never placed anywhere else, and is only withheld with its whole sheet.
+  claim result.keeps_pins(sheet)
+
+  // A sheet is only against its pins if every way breaks one, and one that's all pinned needs none.
+  claim if result.held == :against_pins {
+    every way: Way {
+      if sheet.allows(way.walk) {
+        not read_as(way, sheet, spots, Scores(sheet, spots, timelines)).keeps_pins(sheet)
+      }
+    }
+  }
+
+  claim if sheet.is_all_pinned()
+      and sheet.fault(spots.size) is none
+      and not sheet.is_too_short(usual) {
+    result.held is none and result.way is none and result.rival is none
+  }
 
   // A sheet that's placed fits no way better, and no other walk's about as well, unless that agrees
   // with it.
@@ -181,12 +206,19 @@ pub fn fit_sheet(sheet: Sheet, spots: [Spot], timelines: [List<Event>], usual: I
     return Fit { ..Fit.held_back(sheet, :two_patterns), way: best.way, rival }
   }
 
+  prove every at, row in sheet.rows {
+    every other in readings { row.pin is none or row.pin == other.spots.get(at) }
+  }
+
   var found = place_rows(sheet, readings, scores, clashes)
+  prove found.keeps_pins(sheet)
   found.withhold_disputed(readings)
+  prove found.keeps_pins(sheet)
   found.withhold_astray(
     best,
     List.filled_by(is_astray.size, row => is_astray[row] and sheet.rows[row].pin is none),
   )
+  prove found.keeps_pins(sheet)
   prove every row, place in found.places { place is :withheld(_) or place == :at(best.spots[row]) }
   Fit { ..found, way: best.way, rival }
 }
@@ -224,6 +256,11 @@ fn Fit.withhold_disputed(edit self, readings: [Reading]) {
   claim @places.size == old @places.size
   claim every row, place in @places { place is :withheld(_) or place == (old @places)[row] }
   claim every other in readings { @heeds(readings[0], other) }
+  claim every row, place in @places {
+    if every other in readings { other.spots.get(row) == readings[0].spots.get(row) } {
+      place == (old @places)[row]
+    }
+  }
 
   best = readings[0]
   for other in readings {
@@ -243,6 +280,7 @@ fn Fit.withhold_disputed(edit self, readings: [Reading]) {
 fn Fit.withhold_astray(edit self, best: Reading, is_astray: [Bool]) {
   claim @places.size == old @places.size
   claim every row, place in @places { place is :withheld(_) or place == (old @places)[row] }
+  claim every row, place in @places { is_astray.get(row) == true or place == (old @places)[row] }
   claim every first: Reading, other: Reading {
     if (old self).heeds(first, other) { @heeds(first, other) }
   }
@@ -336,13 +374,17 @@ fn find_rival(readings: [Reading]) -> Rival? {
 // elsewhere more easily than its better way can.
 fn place_rows(sheet: Sheet, readings: [Reading], scores: Scores, clashes: [Int]) -> Fit {
   claim result.held is none and result.places.size == readings[0].spots.size
+  claim every at, row in sheet.rows {
+    if row.pin is not none and at < result.places.size { result.places[at] is :at(_) }
+  }
+
   claim every row, place in result.places {
     place is :withheld(_) or place == :at(readings[0].spots[row])
   }
 
   best = readings[0]
   margins = clashes.map(count => if count > 0 { wide_margin } else { narrow_margin })
-  var places = best.spots.map(spot => Place.at(spot))
+  var is_unsure = List.filled(best.spots.size, false)
   var may_have_row = List.filled(best.route.size, false)
 
   // A snake's two ways share many layouts. This has how far behind the better way's options are,
@@ -370,7 +412,7 @@ fn place_rows(sheet: Sheet, readings: [Reading], scores: Scores, clashes: [Int])
         }
 
         may_have_row[spot] = true
-        if spot != best.spots[row] { places[row] = :withheld(:unsure_position) }
+        if spot != best.spots[row] { is_unsure[row] = true }
       },
     )
   }
@@ -385,9 +427,15 @@ fn place_rows(sheet: Sheet, readings: [Reading], scores: Scores, clashes: [Int])
     (row, spot, behind) => {
       if behind >= F64(margins[row]) { return }
       may_have_row[spot] = true
-      if spot != best.spots[row] { places[row] = :withheld(:unsure_position) }
+      if spot != best.spots[row] { is_unsure[row] = true }
     },
   )
+
+  // A pinned row is sure by a person's word, and not just because its other spots cost more.
+  places: List<Place> = List.filled_by(best.spots.size, row => {
+    is_sure = sheet.rows[row].pin is not none or not is_unsure[row]
+    if is_sure { :at(best.spots[row]) } else { :withheld(:unsure_position) }
+  })
 
   Fit { places, skipped: best.route.filter(spot => not may_have_row[spot]) }
 }

@@ -82,26 +82,26 @@ spec fn none_spans(found: [Tree], mark: Row) -> Bool {
   every tree in found { is_wholly_before(tree, mark) or is_wholly_after(tree, mark) }
 }
 
+// Whether the row's girth is under three quarters of one of the tree's or, if that has none, too
+// thin for its age.
+spec fn is_too_thin(row: Row, tree: Tree) -> Bool {
+  girth = row.girth else return false
+  if every earlier in tree.harvests { earlier.girth is none } {
+    return tree.since is some(since) and girth < 150 and girth < 10 * (row.year - since)
+  }
+
+  any earlier in tree.harvests { earlier.girth is some(was) and 4 * girth < 3 * was }
+}
+
 // Whether the row's trunk is too thin to be `previous`, and thin enough to have been planted since
 // that was last measured. If it never was, its age decides. Either way, it also has to be thin
 // enough to have been planted since a person last found `previous` there.
 spec fn is_seedling(row: Row, previous: Tree) -> Bool {
   girth = row.girth else return false
-  is_too_thick = any earlier in previous.harvests {
-    earlier.check is some(:same) and girth > 50 + 60 * (row.year - earlier.year)
-  }
-
-  if is_too_thick { return false }
-  if every earlier in previous.harvests { earlier.girth is none } {
-    return previous.since is some(since) and girth < 150 and girth < 10 * (row.year - since)
-  }
-
-  is_too_thin = any earlier in previous.harvests {
-    earlier.girth is some(was) and 4 * girth < 3 * was
-  }
-
-  is_too_thin and every earlier in previous.harvests {
-    if earlier.girth is not none { girth <= 50 + 60 * (row.year - earlier.year) }
+  is_too_thin(row, previous) and every earlier in previous.harvests {
+    if earlier.girth is not none or earlier.check is some(:same) {
+      girth <= 50 + 60 * (row.year - earlier.year)
+    }
   }
 }
 
@@ -144,7 +144,9 @@ pub fn trace(timeline: [Event]) -> History {
 
   // No tree has harvests from both sides of a death or a replanting at its spot.
   claim every event in timeline {
-    if event is :row(mark) and mark.status is not :alive { none_spans(result.trees, mark) }
+    if event is :row(mark) and (mark.status is not :alive or mark.check is some(:new(_))) {
+      none_spans(result.trees, mark)
+    }
   }
 
   // A trunk too thick to be a seedling is never a sure replacement on its girth alone.
@@ -333,6 +335,12 @@ fn judge(
   claim if succeeds and result is :same_tree { current is some(same) and same.could_have(row) }
   claim if succeeds and result is :new_tree(:thinner_trunk) {
     current is some(previous) and is_seedling(row, previous)
+  }
+
+  // Unless its girth is a slip, `same` gives a row to the tree just when the tape allows it.
+  claim if succeeds and row.check is some(:same) and row.status is :alive {
+    result is :withhold(:odd_girth)
+      or (result is :same_tree) == (current is some(there) and not is_too_thin(row, there))
   }
 
   claim if fails EndSlip(slip) {

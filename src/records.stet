@@ -86,8 +86,16 @@ pub spec fn PlotRecord.withholds_held_sheets(self) -> Bool {
   }
 }
 
+// A pinned row is never placed anywhere but at its pin.
+pub spec fn PlotRecord.keeps_pins(self) -> Bool {
+  every at, record in @spots {
+    every row: Row { record.history.copies_of(row) == 0 or row.may_be_on(at) }
+  }
+}
+
 pub spec fn PlotRecord.is_sound(self) -> Bool {
   @withholds_held_sheets()
+    and @keeps_pins()
     and @spots.all_distinct(record => (record.spot.row, record.spot.position))
     and every record in @spots { record.history.is_sound() }
 }
@@ -163,7 +171,7 @@ pub fn convert(plots: Map<Text, Plot>, rows: [Row], known: KnownWalks = Map()) -
 fn record_plot(plot: Plot, years: [Sheet], fits: [Fit]) -> PlotRecord {
   proved require sheets.are_in_order(years), every found in fits { found.is_sound() }
   claim every row: Row { result.copies_of(row) == sheets.copies_in(years, row) }
-  proved require plot.lists_each_spot_once()
+  proved require plot.lists_each_spot_once(), survey.keep_pins(fits, years)
   claim identical(result.censuses.map(census => census.sheet), years)
   claim result.is_sound() and result.name == plot.name and result.spots.size == plot.spots.size
 
@@ -178,7 +186,7 @@ fn record_plot(plot: Plot, years: [Sheet], fits: [Fit]) -> PlotRecord {
           + timelines[..at].sum(done => history.copies_along(done, row))
     }
 
-    invariant record.withholds_held_sheets()
+    invariant record.withholds_held_sheets() and record.keeps_pins()
     invariant record.name == plot.name and record.spots.size == at
     invariant every i, done in record.spots {
       done.spot == plot.spots[i] and done.history.is_sound()

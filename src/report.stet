@@ -50,10 +50,23 @@ pub spec fn accounts_for(files: [(Text, Output)], rows: [Row]) -> Bool {
     and pods_in(harvests) + pods_in(withheld) == sheets.pods_in(rows)
 }
 
+spec fn reports_each(out: Output, given: [Finding]) -> Bool {
+  out.lines.size == given.size and every at, finding in given {
+    out.lines[at].size == finding.cells.size + 1 and finding.cells.is_prefix_of(out.lines[at])
+  }
+}
+
 // Returns each file's name and contents. `checked` is none if there was no file of findings.
 pub fn files(plots: [PlotRecord], checked: List<Finding>? = none) -> List<(Text, Output)> {
   claim every rows: List<Row> {
     if records.account_for(plots, rows) { accounts_for(result, rows) }
+  }
+
+  // Each finding has one line, in the order given, with its own cells and one more.
+  claim if checked is some(given) {
+    result is [.., ("findings.csv", out)] and reports_each(out, given)
+  } else {
+    result.size == 5
   }
 
   var found: List<(Text, Output)> = [
@@ -269,6 +282,8 @@ fn sheets_file(plots: [PlotRecord]) -> Output {
 }
 
 fn findings_file(given: [Finding], plots: [PlotRecord]) -> Output {
+  claim reports_each(result, given)
+
   var out = Output(findings.columns + ["result"])
   for at, result in findings.outcomes(given, plots) { out.add(given[at].cells + [result.name]) }
 

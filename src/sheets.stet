@@ -26,16 +26,15 @@ pub data Row {
   status: Status,
   pin: Int? = none,  // The spot that a person has found the row to be on.
   check: Check? = none,
-}
+} where check is not some(:new(_)) or status is :replanted
 
 pub fn Row.written_status(self) -> Status {
   if @check is some(:new(written)) { written } else { @status }
 }
 
-pub fn Row.check_as_new(edit self) {
-  @check = :new(@status)
-  @status = :replanted
-}
+pub fn Row.check_as_new(edit self) { @check = :new(replace(edit @status, :replanted)) }
+
+pub spec fn Row.may_be_on(self, spot: Int) -> Bool { @pin is none or @pin == spot }
 
 pub fn Row.pod_count(self) -> u32 { @pods else 0 }
 

@@ -12,11 +12,16 @@ import ./sheets { Row, Sheet }
 // the margin goes in and out forever.
 const max_sweeps = 8
 
+pub spec fn keep_pins(fits: [Fit], years: [Sheet]) -> Bool {
+  fits.size == years.size and every at, sheet in years { fits[at].keeps_pins(sheet) }
+}
+
 // Returns a fit for each sheet. The sweeps go forward and backward through the years in turn, since
 // the girths on one placed sheet can settle the sheets before it as well as those after it.
 pub fn fit_all(plot: Plot, years: [Sheet]) -> List<Fit> {
   proved require sheets.are_in_order(years)
   claim every found in result { found.is_sound() }
+  claim keep_pins(result, years)
 
   // A sheet that's too short to be a census is held back, and skips no tree.
   claim result.size == years.size and every at, sheet in years {
@@ -64,7 +69,9 @@ fn fills_a_gap(layout: Layout) -> Bool {
 // if none of them shows a walk, as a sheet of one row never does.
 fn held_without_gaps(plot: Plot, years: [Sheet], usual: Int) -> List<Fit>? {
   claim if result is some(fits) {
-    holds_short_sheets(fits, years, usual) and every found in fits { found.is_sound() }
+    holds_short_sheets(fits, years, usual)
+      and keep_pins(fits, years)
+      and every found in fits { found.is_sound() }
   }
 
   filler = Planting {
@@ -94,7 +101,9 @@ fn sweep_order(years: [Sheet], sweep: Int) -> List<Int> {
 // back each one whose walk no longer stands, which may in turn unsettle others.
 fn hold_back_unsettled(plot: Plot, years: [Sheet], edit fits: List<Fit>) {
   proved require sheets.are_in_order(years), every found in fits { found.is_sound() }
+  proved require keep_pins(fits, years)
   claim every found in fits { found.is_sound() }
+  claim keep_pins(fits, years)
   claim fits.size == old fits.size and every at, found in old fits {
     if found.held is not none { fits[at].held is not none }
   }
@@ -132,6 +141,17 @@ pub spec fn Layout.is_in_order(self) -> Bool {
   every timeline in @timelines { history.is_in_order(timeline) }
 }
 
+// Whether no spot has a row that's pinned to another.
+pub spec fn Layout.keeps_pins(self) -> Bool {
+  every spot, timeline in @timelines { has_only_rows_for(timeline, spot) }
+}
+
+spec fn has_only_rows_for(timeline: [Event], spot: Int) -> Bool {
+  every event in timeline {
+    if event is :row(row) { row.may_be_on(spot) }
+  }
+}
+
 // Whether the timeline has only censuses so far, and all from before this year.
 spec fn ends_before(timeline: [Event], year: Int) -> Bool {
   every event in timeline { event is not :planted(_) and event.time() <= 2 * year }
@@ -144,7 +164,9 @@ spec fn Layout.ends_before(self, year: Int) -> Bool {
 pub fn lay_out(plot: Plot, years: [Sheet], fits: [Fit]) -> Layout {
   require fits.size == years.size
   proved require sheets.are_in_order(years), every found in fits { found.is_sound() }
+  proved require keep_pins(fits, years)
   claim result.timelines.size == plot.spots.size
+  claim result.keeps_pins()
   claim result.is_in_order()
   claim every at, sheet in years {
     if fits[at].held is not none { history.withholds_all(result.unplaced, sheet.rows) }
@@ -174,6 +196,8 @@ pub fn lay_out(plot: Plot, years: [Sheet], fits: [Fit]) -> Layout {
 fn Layout.add_sheet(edit self, sheet: Sheet, fitted: Fit) {
   proved require fitted.is_sound(), every row in sheet.rows { row.year == sheet.year }
   proved require @is_in_order() and @ends_before(sheet.year)
+  proved require fitted.keeps_pins(sheet) and @keeps_pins()
+  claim @keeps_pins()
   claim @is_in_order() and @ends_before(sheet.year + 1)
   claim (old @unplaced).is_prefix_of(@unplaced)
   claim if fitted.held is not none { history.withholds_all(@unplaced, sheet.rows) }
@@ -224,6 +248,7 @@ fn Layout.add_sheet(edit self, sheet: Sheet, fitted: Fit) {
 fn add_planting(edit timeline: List<Event>, planted: Planting) {
   proved require history.is_in_order(timeline) and ends_before(timeline, 10_000)
   claim history.is_in_order(timeline)
+  claim every event in timeline { event is :planted(_) or (old timeline).has(event) }
   claim every row: Row {
     history.copies_along(timeline, row) == history.copies_along(old timeline, row)
   }
