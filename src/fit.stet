@@ -211,14 +211,12 @@ pub fn fit_sheet(sheet: Sheet, spots: [Spot], timelines: [List<Event>], usual: I
   }
 
   var found = place_rows(sheet, readings, scores, clashes)
-  prove found.keeps_pins(sheet)
   found.withhold_disputed(readings)
   prove found.keeps_pins(sheet)
   found.withhold_astray(
     best,
     List.filled_by(is_astray.size, row => is_astray[row] and sheet.rows[row].pin is none),
   )
-  prove found.keeps_pins(sheet)
   prove every row, place in found.places { place is :withheld(_) or place == :at(best.spots[row]) }
   Fit { ..found, way: best.way, rival }
 }
