@@ -48,7 +48,6 @@
   those positions in the same order.
 - A snake's other way disputes nothing if it takes the rows in the same order, by supposing a row on
   an empty line. That row needs the usual 20 to 1.
-- Each tree is taken to die by itself, and never as part of a whole line.
 - If a plot's sheets keep changing each other's fit, any whose walk doesn't stand against the
   finished records is held back. If it would now take another walk or way, or a snake's other way
   now disputes a placed row, it's `two_patterns` with no rival.

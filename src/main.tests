@@ -155,6 +155,30 @@ test "the example in the README" with scenarios {
   })
 }
 
+const checking = embed "../example/checking/"
+
+test "the round of checking in the README" with scenarios {
+  with_tool(() => {
+    for (name, contents) in checking { write_file(name, contents) }
+    expect run_command("--map map.csv --out records sheets.csv").exit_code == 0
+    expect saved_lines("withheld.csv")[..2] == [
+      "unclear_tree,East,2020,9,,ICS 1,alive,1,sheets.csv,7,1,1",
+      "two_patterns,West,2021,9,24.0,PA 150,alive,1,sheets.csv,16,,",
+    ]
+    expect saved_lines("trees.csv", "unconfirmed")
+      == ["East-r1-p3-2021,East,1,3,IMC 67,unconfirmed,2021,2021,standing,,East-r1-p3,28"]
+
+    second = run_command("--map map.csv --findings findings.csv --out again sheets.csv")
+    expect second.stdout.lines()[3..] == [
+      "West 2021: top-right-rows-straight, 0 gaps skipped",
+      "trees: 8 on the map + 1 new = 9",
+      "rows: 17 placed + 0 withheld = 17",
+      "pods: 298 placed + 0 withheld = 298",
+      "findings: 3 used + 0 refused + 0 on held sheets = 3",
+    ]
+  })
+}
+
 const east_varieties: List<Text> = ["Amelonado", "ICS 1", "IMC 67", "SCA 6", "PA 150", "UF 613"]
 
 // The sheets of six grown trees from 2019 on, with a year for each of the second tree's girths.
