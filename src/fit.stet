@@ -80,8 +80,7 @@ spec fn Reading.agrees_with(self, other: Reading) -> Bool {
   other.spots.map(spot => @route.find(spot) else 0).is_sorted()
 }
 
-// If any of a way's layouts keeps the pins, its best one does.
-fn Reading.keeps_pins(self, sheet: Sheet) -> Bool {
+spec fn Reading.keeps_pins(self, sheet: Sheet) -> Bool {
   every at, row in sheet.rows { row.pin is none or row.pin == @spots.get(at) }
 }
 
@@ -242,7 +241,7 @@ fn read_every_way(sheet: Sheet, spots: [Spot], scores: Scores) -> List<Reading> 
 
   var readings =
     walks.ways_of(sheet.possible_walks()).map(way => read_as(way, sheet, spots, scores))
-  readings.retain(reading => reading.keeps_pins(sheet))
+  readings.retain(reading => not reading.breaks_a_pin(sheet))
   readings.sort_by(reading => reading.cost)
   readings
 }
@@ -319,6 +318,17 @@ fn read_as(way: Way, sheet: Sheet, spots: [Spot], scores: Scores) -> Reading {
     cost: alignment.least_cost(),
     spots: stops.map(stop => route[stop]),
   }
+}
+
+// A way's best layout only breaks a pin if all of its layouts do.
+fn Reading.breaks_a_pin(self, sheet: Sheet) -> Bool {
+  claim result == not @keeps_pins(sheet)
+
+  for at, row in sheet.rows {
+    if row.pin is some(pin) and @spots[at] != pin { return true }
+  }
+
+  false
 }
 
 fn Reading.passes_in_order(self, other: Reading) -> Bool {

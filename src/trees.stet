@@ -37,7 +37,10 @@ pub type Tree {
   claim @origin is :map or @since is not none
   // A row that's marked as replanted is never the map's tree's, or any older tree's.
   claim every row in @harvests {
-    if row.status is :replanted { @origin == marked_origin(row) and @since == row.year }
+    if row.status is :replanted {
+      @since == row.year
+        and if row.check is some(:new(_)) { @origin is :checked } else { @origin is :marked }
+    }
   }
   // No tree has a harvest from a trunk that it's less than three quarters as thick as.
   claim every j in 0..@harvests.size {
