@@ -1,35 +1,34 @@
 # Notes
 
 ## Open questions about the spec
-- Is a trunk a sure replacement if no seedling could have grown to it since a `same` row? I say not,
-  by rule 6, though the ticket has later rows judged as before. Of 50 cm, a blank that's `same`, and
-  17 cm, the last starts an `unconfirmed` tree and not a `thinner_trunk`. 11 cm would be sure.
-- Does `same` overrule a mark on a held sheet, even one that's pinned to that very position? I say
-  so, as only a placed mark refuses it. Settle that sheet first, or a seedling's row that's `same`
-  as the held one goes to the old tree, unless the tape refuses it.
-- Does `same` settle the rows before it? I say not. They're judged as if it weren't there, so a blank
-  row that was `unclear_tree` needs a finding of its own.
-- Does a known walk still vouch for a short sheet whose rows are all pinned? I say so, since
-  `too_few_rows` is decided before the walk is ignored. The sheet is placed, and skips the rest.
-- Does a pinned row that contradicts its position still count against the others? I say so. It's
-  placed, but its neighbors can be `out_of_step`, and the sheet `no_pattern` unless all are pinned.
+- Does a line for a whole plot or year vouch for a short sheet, as the sheet's own line does? I say
+  not, by rule 7. Otherwise one row with the wrong year would be a census, and its plot's other trees
+  would go `missing`. The sheet stays `too_few_rows`, even if it's all pinned, until it has its own.
+- Does a `dead` or `gap` row that's pinned on a held sheet stop a later `same` too? I say not, as the
+  ticket names only `replanted` and `new`. Settle that sheet, and the row ends the tree.
 
 ## Rules that must always hold
 1. No tree receives two rows from the same census.
 2. Pod counts in placed and withheld rows add up to the source total.
 3. A replacement seedling always gets a new identity, even if its mark was withheld, and never
    inherits the harvests of the tree before it. A row that a person calls `same` is no seedling,
-   unless a placed mark or the tape says so.
+   unless a placed mark or the tape says so, or rule 14 makes the word a blank.
 4. A sheet that fits two walking patterns about equally well is held back, and never guessed at.
    Here and in rule 8, only the layouts that keep its pins count, and pinning every row needs none.
 5. A run writes all of its records or none, and never overwrites a file.
 6. A trunk too thick to be a seedling is never reported as a sure replacement on its girth alone.
-7. A sheet that's too short to be a census never makes a tree `missing`.
+7. A sheet that's too short to be a census never makes a tree `missing`. Only its own line in the
+   walks file can say that a short sheet is a whole census.
 8. No row is placed where a snake's other way would fit about as well and put it elsewhere.
 9. A pinned row is never placed anywhere but at its pin.
 10. No finding gives a tree harvests from both sides of a placed `dead`, `replanted` or `new` row,
     or a girth under three quarters of an earlier one.
 11. Every finding is reported exactly once, with what really became of it.
+12. No sheet is placed by a walk other than the one that its closest line gives: its own, else its
+    plot's, else its year's.
+13. The order of the lines in the walks file never changes the records.
+14. `same` never overrules a mark that's pinned to its position. After a `replanted` or `new` row
+    that's pinned there on a held sheet, it counts as blank for any tree from before that mark.
 
 ## Other rules
 - The first mistake in any file stops the run, and nothing is saved.
@@ -59,11 +58,19 @@
   force rows in. Those that don't fit it are still withheld.
 - A gap is in doubt beside a row that's withheld as `out_of_step`, but not beside a pinned one.
 - `same` says whose a row is, and changes nothing in how rows are weighed for their positions.
-- A tree may have the variety of each of its `same` rows, and trees.csv still gives its first.
+- `same` doesn't settle the rows before it. A blank row that was `unclear_tree` needs its own finding.
+- A tree may have the variety of each of its `same` rows, and trees.csv still gives its first. One
+  that counts as blank adds no variety, even if its row joins the tree anyway.
+- A tree that the map dates to the year of a pinned mark is from before that mark.
+- A sheet's own line in the walks file vouches for it if it's short, even if all of its rows are
+  pinned. It's placed, and skips the rest.
+- A pinned row that contradicts its position is placed, but still counts against the others. So its
+  neighbors can be `out_of_step`, and the sheet `no_pattern` unless all are pinned.
 - `new` on a row that's already `replanted` makes the origin `checked`.
 - A finding that's blank or `new` is `used` even if its row is then withheld at its pin.
 - findings.csv has the cells as they were typed, without the spaces around them.
-- A line in the walks file that matches no sheet is ignored.
+- A line in the walks file that covers no sheet is ignored, but is still checked for mistakes. One
+  with nothing in any cell is an empty line, and no mistake.
 - A `dead` or `gap` row ends the tree, even if a thick trunk is found there later. If the row has
   pods, it's judged like any other harvest, and is its tree's last.
 - A skipped tree is `missing`, and not `dead`. `standing` only means that no placed sheet says
