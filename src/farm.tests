@@ -329,6 +329,30 @@ test "a small part of a census, under any year, loses no tree and sways no other
     == whole.converted().censuses.map(census => census.fit)
 }
 
+test "a whole plot's or year's walk gives the records that a line for each sheet would" (
+  seed: u32,
+  layout: Layout,
+) {
+  listed = grow_farm(seed, Habits { layout, years: 3, remembers: true })
+  first = listed.known[("a", first_census)]
+  var by_year: KnownWalks = Map(), by_plot: KnownWalks = Map()
+  by_plot[("a", none)] = first
+  for (_, year), pattern in listed.known {
+    by_year[(none, year)] = pattern
+    if pattern != first { by_plot[("a", year)] = pattern }
+  }
+
+  // A stray page has no line of its own, and so is held back either way.
+  rows = listed.rows + listed.rows[..2].map(row => Row { ..row, year: 2091 })
+  by_year[(none, 2091)] = first
+  expected = Farm { ..listed, rows }.converted()
+  for known in [by_year, by_plot] {
+    found = Farm { ..listed, rows, known }.converted()
+    expect found.spots == expected.spots and found.withheld == expected.withheld
+    expect found.censuses.map(census => census.fit) == expected.censuses.map(census => census.fit)
+  }
+}
+
 type Percent = Int where 0 <= it <= 100
 
 test "however bad the sheets are, the three rules hold" (

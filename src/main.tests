@@ -799,3 +799,121 @@ test "same is refused for a seedling's girth, a dead tree and a slip" with scena
     ]
   })
 }
+
+const six_rows = ",10 ,11 ,12 ,13 ,14 ,15"
+
+// Sheets of a plot of six trees, which nothing but a known walk can settle.
+fn unmeasured(sheets: [Str]) -> Text { sheets.map(sheet => plain_sheet(sheet, six_rows)).join("") }
+
+fn east_and_west() -> Text { plain_map("East", 2, 3) + plain_map("West", 2, 3) }
+
+test "one line gives a plot's walk in every year, and may cover no sheet" with scenarios {
+  with_tool(() => {
+    known = """
+      EAST,,top-left-rows-snake
+      South,,bottom-right-rows-straight
+      ,1999,bottom-right-rows-straight
+      West,2020,top-right-columns-snake
+      """
+    sheets = unmeasured(["East,2019", "East,2020", "East,2021", "West,2020"])
+    expect printed(east_and_west(), header + sheets, known) == """
+      East 2019: top-left-rows-snake, 0 gaps skipped
+      East 2020: top-left-rows-snake, 0 gaps skipped
+      East 2021: top-left-rows-snake, 0 gaps skipped
+      West 2020: top-right-columns-snake, 0 gaps skipped
+      trees: 12 on the map + 0 new = 12
+      rows: 24 placed + 0 withheld = 24
+      pods: 300 placed + 0 withheld = 300
+
+      """
+  })
+}
+
+test "one line gives a year's walk in every plot, and settles other years" with scenarios {
+  with_tool(() => {
+    sheets = plain_sheet("East,2020", "24,10 61,11 33,12 70,13 42,14 52,15")
+      + plain_sheet("East,2021", "71,10 43,11 53,12 34,13 62,14 25,15")
+      + unmeasured(["West,2020"])
+    expect printed(east_and_west(), header + sheets, ",2020,top-left-rows-snake") == """
+      East 2020: top-left-rows-snake, 0 gaps skipped
+      East 2021: bottom-right-rows-straight, 0 gaps skipped
+      West 2020: top-left-rows-snake, 0 gaps skipped
+      trees: 12 on the map + 0 new = 12
+      rows: 18 placed + 0 withheld = 18
+      pods: 225 placed + 0 withheld = 225
+
+      """
+  })
+}
+
+test "each sheet takes its closest line, wherever that is in the file" with scenarios {
+  with_tool(() => {
+    var lines = [
+      ",2021,bottom-left-columns-straight",
+      "East,2021,top-right-columns-snake",
+      "East,,top-left-rows-snake",
+      ",2020,bottom-right-rows-straight",
+    ]
+    if each(false, true) { lines.reverse() }
+    sheets = unmeasured(["East,2020", "East,2021", "West,2020", "West,2021"])
+    expect printed(east_and_west(), header + sheets, lines.join("\n")) == """
+      East 2020: top-left-rows-snake, 0 gaps skipped
+      East 2021: top-right-columns-snake, 0 gaps skipped
+      West 2020: bottom-right-rows-straight, 0 gaps skipped
+      West 2021: bottom-left-columns-straight, 0 gaps skipped
+      trees: 12 on the map + 0 new = 12
+      rows: 24 placed + 0 withheld = 24
+      pods: 300 placed + 0 withheld = 300
+
+      """
+  })
+}
+
+test "a plot's walk has to keep a sheet's pins, unless every row is pinned" with scenarios {
+  with_tool(() => {
+    found = """
+      East,2019,4,2,3,
+      East,2020,1,2,2,
+      East,2020,2,1,1,
+      East,2020,3,2,3,
+      East,2020,4,1,3,
+      East,2020,5,2,1,
+      East,2020,6,1,2,
+      East,2021,1,2,3,
+      """
+    sheets = unmeasured(["East,2019", "East,2020", "East,2021"])
+    run = run_with_findings(plain_map("East", 2, 3), sheets, found, "East,,top-left-rows-snake")
+    expect run.stdout == """
+      East 2019: top-left-rows-snake, 0 gaps skipped
+      East 2020: pinned, 0 gaps skipped
+      East 2021: held back, as no walk fits its pins
+      trees: 6 on the map + 0 new = 6
+      rows: 12 placed + 6 withheld = 18
+      pods: 150 placed + 75 withheld = 225
+      findings: 7 used + 0 refused + 1 on held sheets = 8
+
+      """
+  })
+}
+
+test "a mistake in the walks is reported, and nothing is saved" with scenarios {
+  with_tool(() => {
+    (map, sheets) = (plain_map("East", 2, 3), unmeasured(["East,2020"]))
+    expect run_with_findings(map, sheets, "", from_the_left(["East,", ","]))
+      == failure(1, "walks.csv:3: plot and year are both blank")
+    expect run_with_findings(map, sheets, "", from_the_left(["East,", ",2020", "east,"]))
+      == failure(1, "walks.csv:4: the whole plot east is listed twice")
+    expect read_file("records/trees.csv") is none
+  })
+}
+
+test "a whole plot's or year's walk doesn't make a census of a stray row" with scenarios {
+  with_tool(() => {
+    sheets = unmeasured(["East,2019", "East,2020"]) + plain_sheet("East,2091", ",9")
+    known = from_the_left(["East,2019", "East,2020", each("East,", ",2091")])
+    run = run_with_findings(plain_map("East", 2, 3), sheets, each("", "East,2091,1,1,1,"), known)
+    expect run.stdout.lines()[2]
+      == "East 2091: held back, as it has too few rows to be a whole census"
+    expect saved_lines("trees.csv", ",standing,").size == 6
+  })
+}

@@ -54,7 +54,12 @@ pub spec fn pods_of(row: Row) -> Int {
 pub spec fn pods_in(rows: [Row]) -> Int { rows.sum(row => pods_of(row)) }
 
 // One census, which is all the rows of one plot in one year, in walking order.
-pub data Sheet { year: Year, rows: List<Row>, known_walk: Walk? = none }
+pub data Sheet {
+  year: Year,
+  rows: List<Row>,
+  known_walk: Walk? = none,
+  shares_walk: Bool = false,  // Whether that was only given for its whole plot or year.
+}
 
 pub spec fn Sheet.allows(self, walk: Walk) -> Bool { @known_walk is none or @known_walk == walk }
 
@@ -105,8 +110,10 @@ pub fn usual_count(years: [Sheet], spot_count: Int) -> Int {
   if counts.is_empty() { 0 } else { counts[counts.size / 2] }
 }
 
+// Whoever names one sheet's walk vouches for that sheet. A whole plot's or year's walk also covers
+// sheets that nobody knows of, such as one row with the wrong year.
 pub fn Sheet.is_too_short(self, usual: Int) -> Bool {
-  @known_walk is none and 2 * @rows.size < usual
+  (@known_walk is none or @shares_walk) and 2 * @rows.size < usual
 }
 
 // How many numbers the recorder left out just before each row.
@@ -157,7 +164,10 @@ pub fn by_year(rows: [Row], known: KnownWalks) -> List<Sheet> {
     }
 
     year = run[0].year
-    found.push(Sheet { year, rows: copy run, known_walk: known.get((run[0].plot.key, year)) })
+    plot = run[0].plot.key
+    known_walk = walks.closest(known, plot, year)
+    shares_walk = known_walk is not none and not known.has((plot, year))
+    found.push(Sheet { year, rows: copy run, known_walk, shares_walk })
   }
 
   found

@@ -1,3 +1,5 @@
+import random
+
 const header = "plot,year,number,variety,girth_cm,pods,status\n"
 
 fn problem(line: Str) -> Text {
@@ -33,6 +35,24 @@ test "sheets go by year, and their rows by number" {
   expect found.map(sheet => sheet.year) == [2019, 2020]
   expect found[1].rows.map(row => row.line) == [4, 2]
   expect found.map(sheet => sheet.repeats_a_number()) == [true, false]
+}
+
+test "a sheet takes its own line's walk, else its plot's, else its year's, in any order" (
+  given: [Walk?; 3],
+  other: Walk,
+  seed: u32,
+) {
+  var lines = ["A,2020", "B,2019", "B,", ",2020"].map(cells => "{cells},{other.name()}\n")
+  for at, covered in ["a,2019", "A,", ",2019"] {
+    if given[at] is some(walk) { lines.push("{covered},{walk.name()}\n") }
+  }
+
+  var rng = random.new(seed)
+  rng.shuffle(edit lines)
+  known = walks.read_known("w.csv", "plot,year,walk\n" + lines.join(""))
+  [sheet] = by_year(read_rows("s.csv", header + "A,2019,1,,,,\n"), known) else panic("one sheet")
+  expect sheet.known_walk == given.filter_map(walk => walk).first()
+  expect sheet.is_too_short(3) == (given[0] is none)
 }
 
 test "a girth that isn't a length is refused" {

@@ -25,7 +25,7 @@ pub fn fit_all(plot: Plot, years: [Sheet]) -> List<Fit> {
 
   // A sheet that's too short to be a census is held back, and skips no tree.
   claim result.size == years.size and every at, sheet in years {
-    if sheet.known_walk is none
+    if (sheet.known_walk is none or sheet.shares_walk)
         and sheets.is_under_usual(2 * sheet.rows.size, years, plot.spots.size) {
       result[at].held is not none and result[at].skipped.is_empty()
     }

@@ -1,5 +1,5 @@
 // The patterns in which a recorder can walk a plot.
-import ./cells { Year }
+import ./cells { Name, Year }
 import ./courses { Course }
 import ./planting { Spot }
 
@@ -120,22 +120,34 @@ fn Walk.line_and_step(self, spot: Spot) -> (Int, Int) {
   }
 }
 
-// The walks that someone remembers, by the plot's key and the year.
-pub type KnownWalks = Map<(Text, Year), Walk>
+// The walks that someone remembers, by the plot's key and the year. None stands for any.
+pub type KnownWalks = Map<(Text?, Year?), Walk>
+
+// The walk on a sheet's own line, or else on its plot's, or else on its year's.
+pub fn closest(known: KnownWalks, plot: Text, year: Year) -> Walk? {
+  known.get((plot, year)) else known.get((plot, none)) else known.get((none, year))
+}
 
 const columns: List<Text> = ["plot", "year", "walk"]
 
 pub fn read_known(file: Str, text: Str) -> KnownWalks {
-  var known = Map<(Text, Year), Walk>()
+  var known = Map<(Text?, Year?), Walk>()
   cells.each_line(file, text, columns, line => {
-    plot = line.name("plot")
-    year = line.year("year")
+    plot: Name? = if line.has("plot") { line.name("plot") } else { none }
+    year: Year? = if line.has("year") { line.year("year") } else { none }
+    covered = match (plot, year) {
+      (some(named), some(dated)) => "{named.text} {dated}"
+      (some(named), none) => "the whole plot {named.text}"
+      (none, some(dated)) => "the whole year {dated}"
+      (none, none) => fail line.mistake("plot and year are both blank")
+    }
+
     name = line.cell("walk").lower_ascii()
     patterns = all()
     walk = patterns.first_where(pattern => pattern.name() == name)
       else fail line.expected("walk", "a name such as top-left-rows-snake")
-    if known.has((plot.key, year)) { fail line.mistake("{plot.text} {year} is listed twice") }
-    known[(plot.key, year)] = walk
+    if known.has((plot?.key, year)) { fail line.mistake("{covered} is listed twice") }
+    known[(plot?.key, year)] = walk
   })
 
   known

@@ -47,3 +47,27 @@ test "an unknown name or a second walk for one sheet is refused" {
     "plot,year,walk\n" + "A,2019,top-left-rows-snake\n".repeat(2),
   ) fails cells.BadInput { line: 3, .. }
 }
+
+fn mistake(lines: [Str]) -> Text {
+  text = "plot,year,walk\n" + lines.map(line => "{line},top-left-rows-snake\n").join("")
+  _ = read_known("w.csv", text) catch e { return "{e}" }
+  "no mistake"
+}
+
+test "a line may leave its plot or its year blank, but not both" {
+  expect mistake(["A,2019", "A,", ",2019", "B,", ",2020", "2019,"]) == "no mistake"
+  expect mistake(["A,", each(",", " , ")]) == "w.csv:3: plot and year are both blank"
+  expect mistake([",19"]) == `w.csv:2: year should be a year of four digits, but is "19"`
+  expect read_known("w.csv", "plot,year,walk\n{each("A,,", ",2019,")}\n") fails cells.BadInput {
+    line: 2,
+    ..,
+  }
+
+  expect read_known("w.csv", "plot,year,walk\n,,\n").is_empty()
+}
+
+test "a second line for a sheet, a whole plot or a whole year is refused" {
+  expect mistake(["A,2019", "A,", "a,2019"]) == "w.csv:4: a 2019 is listed twice"
+  expect mistake(["A,", ",2019", "a,"]) == "w.csv:4: the whole plot a is listed twice"
+  expect mistake([",2019", "A,", ",2019"]) == "w.csv:4: the whole year 2019 is listed twice"
+}
