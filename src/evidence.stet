@@ -150,7 +150,7 @@ fn state_before(year: Year, timeline: [Event], edit varieties: Map<Text, Int>) -
       :row(Row { year: when, .. }) | :skipped(when) => {
         if state is not :never_planted { state = :empty(when) }
       }
-      :unknown(_) | :maybe_marked(_) => {}
+      :unknown(_) | :maybe_marked(_) | :pinned_mark(_) => {}
     }
   }
 
@@ -176,7 +176,7 @@ fn state_after(year: Year, timeline: [Event], edit varieties: Map<Text, Int>) ->
         )
       }
       :row(Row { year: when, .. }) | :skipped(when) => state = :empty(when)
-      :unknown(_) | :maybe_marked(_) => {}
+      :unknown(_) | :maybe_marked(_) | :pinned_mark(_) => {}
     }
   }
 

@@ -122,6 +122,22 @@ fn tree_for(row: Row, history: History) -> Int? {
   if is_too_thin { none } else { at }
 }
 
+// Whether a held sheet has a mark that's pinned to this row's spot, since the tree there began.
+fn follows_a_pinned_mark(row: Row, history: History, plot: PlotRecord) -> Bool {
+  since = history.trees.filter_map(tree => tree.since).last_where(year => year < row.year)
+    else return false
+  plot.censuses.any(census => {
+    census.fit.held is not none
+      and since < census.sheet.year < row.year
+      and census.sheet.rows.any(mark => mark.status is :replanted and mark.pin == row.pin)
+  })
+}
+
+// Each tree's origin and the lines of its harvests, which don't show the words that were found.
+fn lines_by_tree(history: History) -> List<(Text, List<Int>)> {
+  history.trees.map(tree => ("{tree.origin.name}", tree.harvests.map(row => row.line)))
+}
+
 // Expects the findings to keep the rules, and returns what became of them.
 fn expect_rules_to_hold(seed: Int, habits: Habits) -> List<Outcome> {
   grown = farm.grow_farm(seed, habits)
@@ -147,6 +163,17 @@ fn expect_rules_to_hold(seed: Int, habits: Habits) -> List<Outcome> {
 
     expect homes.map(home => "{home.spot.row},{home.spot.position}") == ["{row_cell},{position}"]
     history = homes[0].history
+    if word == "same" and follows_a_pinned_mark(row, history, plot) {
+      var blanked = copy rows
+      blanked[row.line].check = none
+      if_blank = records.convert(map, blanked, grown.known)[0].spots[finding.spot].history
+      expect lines_by_tree(history) == lines_by_tree(if_blank)
+      joins =
+        if_blank.trees.any(tree => tree.since != row.year and tree.harvests.has(blanked[row.line]))
+      expect reported[at] == if joins { :used } else { :refused }
+      continue
+    }
+
     expect (reported[at] is :refused) == (word == "same" and tree_for(row, history) is none)
     if word == "same" and tree_for(row, history) is some(tree) {
       expect history.trees[tree].harvests.has(row)

@@ -17,12 +17,13 @@ pub type Event =
   | skipped(Year)       // The recorder walked past without writing a row.
   | unknown(Year)       // The spot's row, if it had one, was withheld.
   | maybe_marked(Year)  // It's unknown, and one of the rows that found no spot says replanted.
+  | pinned_mark(Year)   // Such a row is pinned to this spot, but its sheet is held back.
 
 pub fn Event.year(self) -> Year? {
   match self {
     :planted(planting) => planting.year
     :row(row) => row.year
-    :skipped(year) | :unknown(year) | :maybe_marked(year) => year
+    :skipped(year) | :unknown(year) | :maybe_marked(year) | :pinned_mark(year) => year
   }
 }
 
@@ -30,7 +31,8 @@ pub spec fn Event.time(self) -> Int {
   match self {
     :planted(planting) => trees.planting_time(planting.year)
     :row(row) => trees.census_time(row.year)
-    :skipped(year) | :unknown(year) | :maybe_marked(year) => trees.census_time(year)
+    :skipped(year) | :unknown(year) | :maybe_marked(year) | :pinned_mark(year) =>
+      trees.census_time(year)
   }
 }
 
@@ -235,9 +237,12 @@ fn trace_without(end_slips: [Year], timeline: [Event]) -> History {
         has_lost_sight = true
       }
       // Until a tree has a harvest, a withheld census with no mark is like one never taken.
-      :unknown(year) | :maybe_marked(year) => {
+      :unknown(year) | :maybe_marked(year) | :pinned_mark(year) => {
         if current is some(tree) and tree.harvests.size > 0 { has_lost_sight = true }
-        if event is :maybe_marked(_) and withheld_mark is none { withheld_mark = year }
+        if event is not :unknown(_) and withheld_mark is none { withheld_mark = year }
+        if event is :pinned_mark(_) and edit current is some(tree) and tree.pinned_mark is none {
+          tree.pinned_mark = year
+        }
       }
       :row(row) if end_slips.has(row.year) => {
         // Its mark still counts.
@@ -337,8 +342,12 @@ fn judge(
     current is some(previous) and is_seedling(row, previous)
   }
 
-  // Unless its girth is a slip, `same` gives a row to the tree just when the tape allows it.
-  claim if succeeds and row.check is some(:same) and row.status is :alive {
+  // Unless its girth is a slip, or a mark has been pinned here since the tree began, `same` gives a
+  // row to the tree just when the tape allows it.
+  claim if succeeds
+      and row.check is some(:same)
+      and row.status is :alive
+      and not (current is some(doubted) and doubted.pinned_mark is not none) {
     result is :withhold(:odd_girth)
       or (result is :same_tree) == (current is some(there) and not is_too_thin(row, there))
   }
@@ -381,7 +390,7 @@ fn judge(
   }
 
   // Neither a mark nor the tape is against it, and a person's word outranks the doubts below.
-  if row.check is some(:same) { return :same_tree }
+  if tree.is_vouched_for_by(row) { return :same_tree }
 
   if own_trunk is none and next_trunk is some(trunk) and tree.has_outgrown(trunk) {
     // The tree was replaced before the next measure, but that may be before or after this row.
@@ -404,7 +413,7 @@ fn rows_ahead(row: Row, later: [Event], end_slips: [Year]) -> List<Row> {
   for event in later {
     match event {
       :planted(_) => break
-      :skipped(_) | :unknown(_) | :maybe_marked(_) => {}
+      :skipped(_) | :unknown(_) | :maybe_marked(_) | :pinned_mark(_) => {}
       :row(next) => {
         if next.is_gap() or next.status is :replanted { break }
         if not end_slips.has(next.year) { rows.push(next) }

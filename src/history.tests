@@ -567,3 +567,73 @@ test "a trunk that no seedling could have grown since a same row is no sure repl
   expect story(copy start + [seen(2021, 110)]).contains("2020], thinner_trunk [2021]")
   expect story(copy start + [seen(2021, 111)]).contains("2020], unconfirmed [2021]")
 }
+
+test "after a pinned mark, same counts as blank for a tree from before it" {
+  start: List<Event> = [planted(), seen(2019, none), :pinned_mark(2020)]
+  expect story(copy start + [same(2021, none), same(2022, none, "Y")])
+    == "map [2019], unconfirmed [2021, 2022]"
+  expect story(copy start + [same(2021, none), same(2022, none), seen(2023, 40)])
+    == "map [], thinner_trunk [2023], unclear_tree 2019, unclear_tree 2021, unclear_tree 2022"
+  expect story([planted(each(none, 2015, 2020)), :pinned_mark(2020), same(2021, none)])
+    == "map [], unconfirmed [2021]"
+
+  // A trunk that's too thick for that seedling joins the tree anyway.
+  expect story(copy start + [same(2021, 170)]) == "map [2019], unconfirmed [2021]"
+  expect story(copy start + [same(2021, 171)]) == "map [2019, 2021]"
+
+  // The word still counts as blank after that, and brings no variety.
+  expect story(
+    copy start + [same(2021, 400, "Y"), each(same(2022, none, "Y"), seen(2022, none, "Y"))]
+  ) == "map [2019, 2021], unconfirmed [2022]"
+}
+
+test "same still counts before a pinned mark, and for a tree from after it" {
+  expect story([
+    planted(),
+    same(2019, none, "Y"),
+    :pinned_mark(2020),
+    seen(2021, 400),
+    seen(2022, none, "Y"),
+  ]) == "map [2019, 2021, 2022]"
+  expect story([:pinned_mark(2019), planted(2020), same(2020, none, "Y")]) == "map [2020]"
+  start: List<Event> = [planted(), :pinned_mark(2019), seen(2020, none)]
+  expect story(copy start + [:maybe_marked(2021), same(2022, none)])
+    == "map [], unconfirmed [2020, 2022]"
+  expect story(copy start + [:pinned_mark(2021), same(2022, none)])
+    == "map [], unconfirmed [2020], unconfirmed [2022]"
+}
+
+// Works out a story from the rule's own words. Each pinned mark becomes one with no position, and
+// each later `same` is rubbed out in turn if the tree that's there is from before that mark.
+fn story_with_blanks(timeline: [Event]) -> Text {
+  var plain =
+    timeline.map(event => if event is :pinned_mark(year) { :maybe_marked(year) } else { event })
+  var last_mark: Year? = none
+  for at, event in timeline {
+    if event is :pinned_mark(year) { last_mark = year }
+    (:row(written), some(mark)) = (event, last_mark) else continue
+    plain[at] = :row(Row { ..written, check: none })
+    there = trace(plain).trees.last_where(tree => (tree.since else 0) < written.year)
+    if there?.since is some(since) and since > mark { plain[at] = event }
+  }
+
+  story(plain)
+}
+
+test "whatever comes around a pinned mark, the story is the one with those words left blank" {
+  var timelines: List<List<Event>> = [[planted(each(2000, 2018))]]
+  mark_year = each(2019, 2020)
+  for year in 2019..2024 {
+    when = Year(year)
+    events: List<Event> = if year == mark_year {
+      [:pinned_mark(when)]
+    } else {
+      possible_events(when)
+        + [:pinned_mark(when), same(when, none, "Y"), same(when, 140), same(when, 500, "Y")]
+    }
+
+    timelines = timelines.flat_map(start => events.map(next => start + [next]))
+  }
+
+  for timeline in timelines { expect story(timeline) == story_with_blanks(timeline) }
+}

@@ -917,3 +917,69 @@ test "a whole plot's or year's walk doesn't make a census of a stray row" with s
     expect saved_lines("trees.csv", ",standing,").size == 6
   })
 }
+
+// East's map and sheets from 2019 on, with these words for its first tree's rows. The sheet of 2020
+// repeats a number, and so is held back.
+fn around_a_held_sheet(first: [Str]) -> (Text, Text) {
+  var sheets = ""
+  for age, words in first {
+    year = 2019 + age
+    sheets.add("East,{year},1,ICS1,{words}\n")
+    for at in 1..4 {
+      number = if year == 2020 { min(at + 1, 3) } else { at + 1 }
+      sheets.add("East,{year},{number},{five_varieties[at]},{30 + 10 * at + age},20,\n")
+    }
+  }
+
+  (mixed_map("East", 4, 2005), sheets)
+}
+
+test "same is refused after a mark that a held sheet has pinned there" with scenarios {
+  with_tool(() => {
+    (status, word) = each(("", "new"), ("replanted", ""))
+    (map, sheets) = around_a_held_sheet([",30,", ",0,{status}", ",1,", ",2,"])
+    found = "East,2020,1,1,1,{word}\nEast,2021,1,1,1,same\nEast,2022,1,1,1,same\n"
+    expect run_with_findings(map, sheets, found).stdout == """
+      East 2019: top-left-rows-straight, 0 gaps skipped
+      East 2020: held back, as two rows have the same number
+      East 2021: top-left-rows-straight, 0 gaps skipped
+      East 2022: top-left-rows-straight, 0 gaps skipped
+      trees: 4 on the map + 1 new = 5
+      rows: 12 placed + 4 withheld = 16
+      pods: 213 placed + 60 withheld = 273
+      findings: 1 used + 1 refused + 1 on held sheets = 3
+
+      """
+    expect saved_lines("findings.csv", "same")
+      == ["East,2021,1,1,1,same,refused", "East,2022,1,1,1,same,used"]
+    expect saved_lines("trees.csv", "unconfirmed")
+      == ["East-r1-p1-2021,East,1,1,ICS1,unconfirmed,2021,2022,standing,,East-r1-p1,3"]
+  })
+}
+
+test "it's used if the row joins the tree anyway, or is at another position" with scenarios {
+  with_tool(() => {
+    (map, sheets) = around_a_held_sheet(["30,30,", ",0,replanted", "32,28,"])
+    found = "East,2020,1,1,1,\nEast,2021,1,1,1,same\nEast,2021,2,1,2,same\n"
+    expect run_with_findings(map, sheets.replace("SCA6,42", "SCA6,"), found).stdout == """
+      East 2019: top-left-rows-straight, 0 gaps skipped
+      East 2020: held back, as two rows have the same number
+      East 2021: top-left-rows-straight, 0 gaps skipped
+      trees: 4 on the map + 0 new = 4
+      rows: 8 placed + 4 withheld = 12
+      pods: 178 placed + 60 withheld = 238
+      findings: 2 used + 0 refused + 1 on held sheets = 3
+
+      """
+  })
+}
+
+test "same is still believed after a held row that isn't a pinned replanting" with scenarios {
+  with_tool(() => {
+    pinned = "East,2020,1,1,1,\n"
+    (status, pin) = each(("replanted", ""), ("", pinned), ("dead", pinned))
+    (map, sheets) = around_a_held_sheet([",30,", ",0,{status}", ",1,"])
+    expect run_with_findings(map, sheets, "{pin}East,2021,1,1,1,same\n").exit_code == 0
+    expect saved_lines("findings.csv", "same") == ["East,2021,1,1,1,same,used"]
+  })
+}

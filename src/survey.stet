@@ -59,8 +59,9 @@ pub fn fit_all(plot: Plot, years: [Sheet]) -> List<Fit> {
 fn fills_a_gap(layout: Layout) -> Bool {
   layout.timelines.any(timeline => {
     not timeline.any(event => event is :planted(_))
-      and timeline.first_where(event => event is not (:unknown(_) | :maybe_marked(_)))
-        is some(:row(first))
+      and timeline.first_where(
+        event => event is not (:unknown(_) | :maybe_marked(_) | :pinned_mark(_))
+      ) is some(:row(first))
       and not first.is_gap()
   })
 }
@@ -206,7 +207,7 @@ fn Layout.add_sheet(edit self, sheet: Sheet, fitted: Fit) {
     @copies_of(row) == (old self).copies_of(row) + sheet.rows.count_of(row)
   }
 
-  var has_withheld_mark = false
+  var has_withheld_mark = false, pinned_marks = Set<Int>()
   for at, row in sheet.rows {
     invariant every other: Row {
       @copies_of(other) == (old self).copies_of(other) + sheet.rows[..at].count_of(other)
@@ -225,7 +226,10 @@ fn Layout.add_sheet(edit self, sheet: Sheet, fitted: Fit) {
       :at(spot) => @timelines[spot].push(:row(row))
       :withheld(reason) => {
         @unplaced.push((row, reason))
-        if row.status is :replanted { has_withheld_mark = true }
+        if row.status is :replanted {
+          has_withheld_mark = true
+          if row.pin is some(spot) { _ = pinned_marks.add(spot) }
+        }
       }
     }
   }
@@ -240,7 +244,15 @@ fn Layout.add_sheet(edit self, sheet: Sheet, fitted: Fit) {
     invariant @is_in_order() and @ends_before(sheet.year + 1)
 
     if @timelines[spot].last()?.year() == sheet.year { continue }
-    @timelines[spot].push(if skipped.has(spot) { :skipped(sheet.year) } else { unknown })
+    @timelines[spot].push(
+      if pinned_marks.has(spot) {
+        :pinned_mark(sheet.year)
+      } else if skipped.has(spot) {
+        :skipped(sheet.year)
+      } else {
+        unknown
+      }
+    )
   }
 }
 

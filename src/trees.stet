@@ -23,6 +23,8 @@ pub type Tree {
   pub readonly variety: Name?,
   pub readonly harvests: List<Row> = [],
   pub fate: Fate = :standing,
+  // The first year in which a held sheet had a mark pinned to the spot while this tree was there.
+  pub pinned_mark: Year? = none,
 }
   // No tree receives two rows from the same census.
   claim every j in 0..@harvests.size {
@@ -120,10 +122,16 @@ pub fn Tree.add(edit self, row: Row) {
   if @variety is none { @variety = row.variety }
 }
 
+// Whether a person has found this row to be the tree's. After a pinned mark, `same` may only mean
+// the same as that seedling, and so counts as blank.
+pub fn Tree.is_vouched_for_by(self, row: Row) -> Bool {
+  row.check is some(:same) and not (@pinned_mark is some(year) and year < row.year)
+}
+
 // Whether this is the tree's variety, or that of a row that a person has found to be the tree's.
 pub fn Tree.goes_by(self, variety: Name) -> Bool {
   @variety?.key == variety.key
-    or @harvests.any(row => row.check is some(:same) and row.variety?.key == variety.key)
+    or @harvests.any(row => @is_vouched_for_by(row) and row.variety?.key == variety.key)
 }
 
 pub fn Tree.was_much_thicker_than(self, girth: sheets.Girth) -> Bool {
@@ -144,6 +152,7 @@ pub fn Tree.is_impossible_drop(self, trunk: Measure) -> Bool {
 }
 
 // Whether a person found the tree here too recently for a seedling to have grown this trunk since.
+// A `same` that counts as blank changes nothing here, as such a trunk keeps its row off the tree.
 pub fn Tree.was_checked_too_late_for(self, trunk: Measure) -> Bool {
   @harvests.any(row => row.check is some(:same) and not trunk.could_date_from(row.year))
 }
