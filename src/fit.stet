@@ -50,6 +50,16 @@ pub spec fn Fit.keeps_pins(self, sheet: Sheet) -> Bool {
   }
 }
 
+// Whether a sheet that's placed has a walk that it allows, or needs none.
+pub spec fn Fit.keeps_walk(self, sheet: Sheet) -> Bool {
+  @held is not none
+    or if @way is some(way) {
+      sheet.allows(way.walk)
+    } else {
+      every row in sheet.rows { row.pin is not none }
+    }
+}
+
 pub fn Fit.held_back(sheet: Sheet, reason: Reason) -> Fit {
   Fit { places: List.filled(sheet.rows.size, Place.withheld(reason)), held: reason }
 }
@@ -102,6 +112,8 @@ pub fn fit_sheet(sheet: Sheet, spots: [Spot], timelines: [List<Event>], usual: I
 
   // A pinned row is never placed anywhere else, and is only withheld with its whole sheet.
   claim result.keeps_pins(sheet)
+
+  claim result.keeps_walk(sheet)
 
   // A sheet is only against its pins if every way breaks one, and one that's all pinned needs none.
   claim if result.held == :against_pins {

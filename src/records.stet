@@ -93,6 +93,13 @@ pub spec fn PlotRecord.keeps_pins(self) -> Bool {
   }
 }
 
+// No sheet is placed by a walk other than the one that its closest line gives.
+spec fn PlotRecord.keeps_walks(self, known: KnownWalks) -> Bool {
+  every census in @censuses {
+    census.sheet.follows(known, @name.key) and census.fit.keeps_walk(census.sheet)
+  }
+}
+
 pub spec fn PlotRecord.is_sound(self) -> Bool {
   @withholds_held_sheets()
     and @keeps_pins()
@@ -115,6 +122,7 @@ pub fn convert(plots: Map<Text, Plot>, rows: [Row], known: KnownWalks = Map()) -
   proved require planting.is_map(plots)
   claim terminates
   claim every plot in result { plot.is_sound() }
+  claim every plot in result { plot.keeps_walks(known) }
   claim account_for(result, rows)
 
   var records = List<PlotRecord>()
@@ -127,8 +135,10 @@ pub fn convert(plots: Map<Text, Plot>, rows: [Row], known: KnownWalks = Map()) -
     }
 
     invariant records.size == at and every i in 0..at { records[i].name.key == groups[i].key }
+    invariant every record in records { record.keeps_walks(known) }
 
     years = sheets.by_year(plot_rows, known)
+    prove every sheet in years { sheet.follows(known, key) }
     if plots.get(key) is some(plot) {
       records.push(record_plot(plot, years, survey.fit_all(plot, years)))
     } else {
@@ -149,6 +159,7 @@ pub fn convert(plots: Map<Text, Plot>, rows: [Row], known: KnownWalks = Map()) -
     }
 
     invariant every record in records { record.is_sound() and record.is_named_by(plots) }
+    invariant every record in records { record.keeps_walks(known) }
     invariant records.all_distinct(record => record.name.key)
     invariant every record in records {
       by_plot.has(record.name.key) or not _rest.has(record.name.key)
@@ -173,6 +184,10 @@ fn record_plot(plot: Plot, years: [Sheet], fits: [Fit]) -> PlotRecord {
   claim every row: Row { result.copies_of(row) == sheets.copies_in(years, row) }
   proved require plot.lists_each_spot_once(), survey.keep_pins(fits, years)
   claim identical(result.censuses.map(census => census.sheet), years)
+  claim every at, census in result.censuses {
+    identical(census.sheet, years[at]) and identical(census.fit, fits[at])
+  }
+
   claim result.is_sound() and result.name == plot.name and result.spots.size == plot.spots.size
 
   survey.Layout { timelines, unplaced } = survey.lay_out(plot, years, fits)

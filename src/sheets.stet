@@ -139,10 +139,19 @@ pub spec fn are_in_order(years: [Sheet]) -> Bool {
   }
 }
 
+// Whether the sheet allows just the walks that its closest line does, and knows if that's its own.
+pub spec fn Sheet.follows(self, known: KnownWalks, plot: Text) -> Bool {
+  (every walk: Walk { @allows(walk) == walks.permits(known, plot, @year, walk) })
+    and known.has((plot, @year)) == (@known_walk is not none and not @shares_walk)
+}
+
 // Sorts one plot's rows into its sheets, oldest first.
 pub fn by_year(rows: [Row], known: KnownWalks) -> List<Sheet> {
   claim are_in_order(result)
   claim every row: Row { copies_in(result, row) == rows.count_of(row) }
+  claim every sheet in result {
+    sheet.rows.size > 0 and rows.has(sheet.rows[0]) and sheet.follows(known, sheet.rows[0].plot.key)
+  }
 
   sorted = rows.sorted_by(row => (row.year, row.number))
   runs = sorted.chunks_by(row => row.year)

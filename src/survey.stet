@@ -16,12 +16,17 @@ pub spec fn keep_pins(fits: [Fit], years: [Sheet]) -> Bool {
   fits.size == years.size and every at, sheet in years { fits[at].keeps_pins(sheet) }
 }
 
+pub spec fn keep_walks(fits: [Fit], years: [Sheet]) -> Bool {
+  fits.size == years.size and every at, sheet in years { fits[at].keeps_walk(sheet) }
+}
+
 // Returns a fit for each sheet. The sweeps go forward and backward through the years in turn, since
 // the girths on one placed sheet can settle the sheets before it as well as those after it.
 pub fn fit_all(plot: Plot, years: [Sheet]) -> List<Fit> {
   proved require sheets.are_in_order(years)
   claim every found in result { found.is_sound() }
   claim keep_pins(result, years)
+  claim keep_walks(result, years)
 
   // A sheet that's too short to be a census is held back, and skips no tree.
   claim result.size == years.size and every at, sheet in years {
@@ -72,6 +77,7 @@ fn held_without_gaps(plot: Plot, years: [Sheet], usual: Int) -> List<Fit>? {
   claim if result is some(fits) {
     holds_short_sheets(fits, years, usual)
       and keep_pins(fits, years)
+      and keep_walks(fits, years)
       and every found in fits { found.is_sound() }
   }
 
@@ -105,6 +111,7 @@ fn hold_back_unsettled(plot: Plot, years: [Sheet], edit fits: List<Fit>) {
   proved require keep_pins(fits, years)
   claim every found in fits { found.is_sound() }
   claim keep_pins(fits, years)
+  claim if keep_walks(old fits, years) { keep_walks(fits, years) }
   claim fits.size == old fits.size and every at, found in old fits {
     if found.held is not none { fits[at].held is not none }
   }

@@ -128,6 +128,14 @@ pub fn closest(known: KnownWalks, plot: Text, year: Year) -> Walk? {
   known.get((plot, year)) else known.get((plot, none)) else known.get((none, year))
 }
 
+// Whether this is the walk that a sheet's closest line gives, or no line covers the sheet.
+pub spec fn permits(known: KnownWalks, plot: Text, year: Year, walk: Walk) -> Bool {
+  if known.get((plot, year)) is some(own) { return walk == own }
+  if known.get((plot, none)) is some(of_plot) { return walk == of_plot }
+  if known.get((none, year)) is some(of_year) { return walk == of_year }
+  true
+}
+
 const columns: List<Text> = ["plot", "year", "walk"]
 
 pub fn read_known(file: Str, text: Str) -> KnownWalks {
