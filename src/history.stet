@@ -117,6 +117,21 @@ spec fn thinner_trunks_are_seedlings(found: [Tree]) -> Bool {
   }
 }
 
+// Whether the row's trunk is too thick for a seedling that was marked in that year.
+spec fn outgrows(row: Row, mark: Year) -> Bool {
+  row.girth is some(girth) and girth > 50 + 60 * (row.year - (mark - 1))
+}
+
+spec fn tape_disputes(timeline: [Event], mark: Year) -> Bool {
+  any event in timeline {
+    event is :row(row) and row.year > mark and outgrows(row, mark)
+  }
+}
+
+spec fn stops_at(tree: Tree, mark: Year) -> Bool {
+  (tree.since else 0) > mark or every row in tree.harvests { row.year < mark }
+}
+
 // The rules that can be told from a history alone, which `trace` explains.
 pub spec fn History.is_sound(self) -> Bool {
   @lists_only_gaps() and trees.follow_each_other(@trees) and thinner_trunks_are_seedlings(@trees)
@@ -148,6 +163,14 @@ pub fn trace(timeline: [Event]) -> History {
   claim every event in timeline {
     if event is :row(mark) and (mark.status is not :alive or mark.check is some(:new(_))) {
       none_spans(result.trees, mark)
+    }
+  }
+
+  // Whatever the findings say, a tree from before a pinned mark gets no later harvest, unless some
+  // trunk there is too thick for that seedling.
+  claim every event in timeline {
+    if event is :pinned_mark(mark) and not tape_disputes(timeline, mark) {
+      every tree in result.trees { stops_at(tree, mark) }
     }
   }
 
@@ -186,6 +209,14 @@ fn trace_without(end_slips: [Year], timeline: [Event]) -> History {
     }
   }
 
+  claim if succeeds {
+    every event in timeline {
+      if event is :pinned_mark(mark) and not tape_disputes(timeline, mark) {
+        every tree in result.trees { stops_at(tree, mark) }
+      }
+    }
+  }
+
   claim if succeeds { result.lists_only_gaps() }
   claim if succeeds { trees.follow_each_other(result.trees) }
   claim if succeeds { thinner_trunks_are_seedlings(result.trees) }
@@ -211,6 +242,21 @@ fn trace_without(end_slips: [Year], timeline: [Event]) -> History {
     invariant every i in 0..at {
       if timeline[i] is :row(mark) and mark.status is not :alive {
         is_parted_at(history.trees, current, mark)
+      }
+    }
+
+    invariant if current is some(tree) and tree.pinned_mark is some(first) and at < timeline.size {
+      trees.census_time(first) < timeline[at].time()
+    }
+
+    invariant if withheld_mark is some(first) and at < timeline.size {
+      trees.census_time(first) < timeline[at].time()
+    }
+
+    invariant every i in 0..at {
+      if timeline[i] is :pinned_mark(mark) and not tape_disputes(timeline, mark) {
+        all_stop_at(history.trees, current, mark)
+          and is_wary(current, has_lost_sight, withheld_mark, mark)
       }
     }
 
@@ -293,6 +339,13 @@ fn History.file(edit self, edit current: Tree?, row: Row, verdict: Verdict) {
     }
   }
 
+  claim every mark: Year {
+    if mark < row.year and all_stop_at(old @trees, old current, mark) {
+      all_stop_at(@trees, current, mark)
+        or (verdict is :same_tree and dates_from(old current, mark))
+    }
+  }
+
   claim if follow_each_other(old @trees, old current)
       and all_predate(old @trees, old current, trees.census_time(row.year)) {
     follow_each_other(@trees, current)
@@ -352,6 +405,17 @@ fn judge(
       or (result is :same_tree) == (current is some(there) and not is_too_thin(row, there))
   }
 
+  // Only the tape takes a tree past a pinned mark.
+  claim every mark: Year {
+    if succeeds
+        and result is :same_tree
+        and mark < row.year
+        and dates_from(current, mark)
+        and is_wary(current, has_lost_sight, withheld_mark, mark) {
+      outgrows(row, mark) or any next in ahead { outgrows(next, mark) }
+    }
+  }
+
   claim if fails EndSlip(slip) {
     slip.year == row.year
       or (current is some(measured) and measured.harvests.any(earlier => earlier.year == slip.year))
@@ -408,6 +472,8 @@ fn judge(
 
 // Returns the rows after this one, for as long as nothing says that its tree has gone.
 fn rows_ahead(row: Row, later: [Event], end_slips: [Year]) -> List<Row> {
+  claim every next in result { later.has(:row(next)) }
+
   var rows = List<Row>()
   if row.status is :dead { return rows }
   for event in later {

@@ -12,6 +12,8 @@ pub fn is_middle_slip(previous: Measure?, trunk: Measure, next: Measure?) -> Boo
 
 // Leaves out each measure that's a slip between two that agree. `start` is the one before them all.
 pub fn without_middle_slips(start: Measure?, measures: [Measure]) -> List<Measure> {
+  claim every trunk in result { measures.has(trunk) }
+
   var kept = List<Measure>()
   for at, trunk in measures {
     if not is_middle_slip(kept.last() else start, trunk, measures.get(at + 1)) { kept.push(trunk) }

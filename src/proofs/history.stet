@@ -16,6 +16,27 @@ spec fn is_parted_at(retired: [Tree], current: Tree?, mark: Row) -> Bool {
   none_spans(retired, mark) and if current is some(tree) { is_wholly_after(tree, mark) }
 }
 
+spec fn all_stop_at(retired: [Tree], current: Tree?, mark: Year) -> Bool {
+  (every tree in retired { stops_at(tree, mark) })
+    and if current is some(tree) { stops_at(tree, mark) }
+}
+
+spec fn dates_from(current: Tree?, mark: Year) -> Bool {
+  current is some(tree) and (tree.since else 0) <= mark
+}
+
+// A tree from before a pinned mark has noted it, and is in doubt.
+spec fn is_wary(current: Tree?, has_lost_sight: Bool, withheld_mark: Year?, mark: Year) -> Bool {
+  if current is some(tree) and dates_from(current, mark) {
+    stops_at(tree, mark)
+      and tree.pinned_mark is some(noted)
+      and noted <= mark
+      and withheld_mark is some(first)
+      and first <= mark
+      and (has_lost_sight or tree.harvests.is_empty())
+  }
+}
+
 spec fn follow_each_other(retired: [Tree], current: Tree?) -> Bool {
   opaque
   trees.follow_each_other(retired)
