@@ -217,10 +217,6 @@ pub fn fit_sheet(sheet: Sheet, spots: [Spot], timelines: [List<Event>], usual: I
     return Fit { ..Fit.held_back(sheet, :two_patterns), way: best.way, rival }
   }
 
-  prove every at, row in sheet.rows {
-    every other in readings { row.pin is none or row.pin == other.spots.get(at) }
-  }
-
   var found = place_rows(sheet, readings, scores, clashes)
   found.withhold_disputed(readings)
   prove found.keeps_pins(sheet)

@@ -135,6 +135,8 @@ pub fn convert(plots: Map<Text, Plot>, rows: [Row], known: KnownWalks = Map()) -
     }
 
     invariant records.size == at and every i in 0..at { records[i].name.key == groups[i].key }
+
+    // A plot's record has the key by which its sheets' walks were looked up.
     invariant every record in records { record.keeps_walks(known) }
 
     years = sheets.by_year(plot_rows, known)
