@@ -88,3 +88,72 @@ These follow README.md or NOTES.md, or aren't ruled out by them, but could hurt.
 - **Should `missing` and `thinner_trunk` be as sure as they are?** A sheet that has lost its last 4
   rows of 10 made two living trees `missing`, and 50, 51, 5.2 cm is a sure replacement. README.md
   warns of both.
+
+## 2027-01-09, a second review of the same code
+
+This looked where the review above didn't. Its three bugs and its questions are still open.
+
+### What was tried
+- About 38,000 drawn plots with a known history, in some 70 kinds: young trees, blocks planted
+  later, ragged and staggered maps, censuses years apart, blank cells, and other ways of numbering.
+  None crashed. On 2,400 of them, mirroring the map never changed a harvest's tree.
+- One recorder's slip to a plot: rows swapped, doubled, reversed, lost or written last, a variety
+  spelled another way, girths in millimeters, and another plot's sheet.
+- 40,000 true histories of one dated position, with blanks, marks and held years. No seedling
+  inherited a harvest across a mark or a fall in girth.
+- Bare CRs, stray quotes, NULs and joined files are all refused, with their line. Odd file names
+  work, and of six runs at once into one folder, just one saves.
+
+### Bugs
+**1. Where the map has no planting year, a measured seedling inherits the old tree's harvests.** The
+map is `E,1,1,A,` with `planted` blank, which is allowed. Girths were only taken from 2019:
+
+    plot,year,number,variety,girth_cm,pods,status
+    E,2010,1,A,,40,
+    ...                  and the same for each year to 2018
+    E,2019,1,A,3,0,
+    E,2020,1,A,6,0,
+
+A tree that bore pods in 2010 isn't 3 cm around in 2019, so that row has to start a new tree
+(SPEC.md, rule 3). It does with `planted` as any year from 1900 to 2010: it's a `thinner_trunk`, and
+the rows before it are `unclear_tree`. Nor is this README.md's replacement that leaves no sign, as
+it's measured, and the tree before it was no seedling.
+
+The program writes one tree, `E-r1-p1`, `standing`, with all 11 rows and 360 pods. Nothing is
+withheld or `unconfirmed`. On 200 drawn plots with no marks, and no girths until the ninth year, all
+485 trunks under 8 cm in that year went to the tree of the first year. With `planted` filled in,
+none did.
+
+**2. A year that's been dragged down a spreadsheet's column takes six minutes, where the right
+sheets take 0.04 s.** Plot E is 30 by 30, planted in 1995, with varieties A to D and girths of 25 to
+60 cm at random. Each of 2010 to 2013 lists all 900 trees, `top-left-rows-straight`, 1 cm thicker
+than the year before. But the last sheet's years run 2013, 2014, 2015 and so on to 2912, as a
+spreadsheet fills them.
+
+That's 3,600 rows, and should take seconds: README.md gives two minutes for 760,000. A release build
+took 369 s. A drawn plot of 400 trees took 18 s. The records are spoiled too, as the first question
+below says.
+
+### For the owner to decide
+These follow README.md or NOTES.md, or aren't ruled out by them, but could hurt. Each was seen.
+- **Should one-row sheets set a plot's usual count, by outnumbering the real ones?** In bug 2, none
+  of the 900 is `too_few_rows`, and 899 are `placed`. So 898 of the 900 living trees are `missing`,
+  and gaps.csv has 636,393 lines. README.md warns of a plot where most sheets are short, but rule 7
+  reads otherwise.
+- **Should one gap be enough to settle a young plot?** NOTES.md says that it takes two. One does, if
+  a census comes the year after planting. Take one row with a gap at position 1, and variety A of
+  2018 at 2 to 6. The gap was planted and the last tree died, so from the left 2019 reads `2 4 5 6 7
+  dead` and 2020 `4 7 8 9 10 dead`. Both are placed as `top-right-rows-straight`, with leads of 71
+  and 51, and every harvest is on the wrong tree. If the map says 2017, both are held back.
+- **Should a slip on the first sheet outrank all the later ones?** Take three rows of five, of
+  varieties A, B and C, with girths 30 45 60 35 50, 65 40 55 32 47 and 62 37 52 67 42 that gain 1 cm
+  a year. The true walk, `top-left-rows-straight`, is given for each of four years. In the first,
+  the recorder missed the second tree and wrote it last. That sheet is placed whole, with 14 of its
+  15 rows on the wrong tree, and the three good ones are held as `no_pattern`. In any later year,
+  the same slip only holds back its own sheet. With one variety to a row, later years can also
+  follow the shift: one doubled row on a first sheet misplaced 107 of a drawn plot's 223 rows.
+- **Should a first girth that's too thick for the map's year be doubted?** For a tree of 2018, 45,
+  7.6 and 10.8 cm from 2019 is a sure `thinner_trunk`, though no tree of one year is 45 cm around.
+  So a first sheet in millimeters can split a young plot's trees in two, with none `unconfirmed`.
+- **Should `--out .` work in an empty folder?** It exits 3 with "the path or the operation is
+  invalid", though README.md allows an empty folder.
