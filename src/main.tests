@@ -983,3 +983,22 @@ test "same is still believed after a held row that isn't a pinned replanting" wi
     expect saved_lines("findings.csv", "same") == ["East,2021,1,1,1,same,used"]
   })
 }
+
+test "an option that's given twice is refused, even with the same value" with scenarios {
+  with_tool(() => {
+    write_file("walks.csv", "plot,year,walk\nA,,top-left-rows-straight\n")
+    write_file("found.csv", "plot,year,number,row,position,tree\nA,2019,1,1,1,\n")
+    (option, value) = each(
+      ("--map", "map.csv"),
+      ("--out", "records"),
+      ("--walks", "walks.csv"),
+      ("--findings", "found.csv"),
+    )
+    extra = "{option}{each(" ", "=")}{each(value, "other")}"
+    all = "--walks walks.csv --findings found.csv {convert}"
+    run = run_command(each("{extra} {all}", "{all} {extra}"))
+    expect run.exit_code == 2 and run.stdout == ""
+    expect run.stderr.contains("{option} was given twice")
+    expect read_file("records/trees.csv") is none and read_file("other/trees.csv") is none
+  })
+}
