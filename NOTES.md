@@ -29,6 +29,7 @@
 13. The order of the lines in the walks file never changes the records.
 14. `same` never overrules a mark that's pinned to its position. After a `replanted` or `new` row
     that's pinned there on a held sheet, it counts as blank for any tree from before that mark.
+15. No file that the command line names is silently ignored.
 
 ## Other rules
 - The first mistake in any file stops the run, and nothing is saved.

@@ -95,7 +95,10 @@ fn report_error(exit_code: u8, message: Str) -> u8 {
 }
 
 fn main() -> u8 {
-  options = cli.read<Options>("tree-histories") catch e { return cli.report(e) }
+  options = cli.read<Options>("tree-histories", reject_repeats: true) catch e {
+    return cli.report(e)
+  }
+
   run(options) catch e {
     return match e {
       BadInput(mistake) => report_error(1, "{mistake}")
