@@ -1,11 +1,7 @@
 # Notes
 
 ## Open questions about the spec
-- Does a line for a whole plot or year vouch for a short sheet, as the sheet's own line does? I say
-  not, by rule 7. Otherwise one row with the wrong year would be a census, and its plot's other trees
-  would go `missing`. The sheet stays `too_few_rows`, even if it's all pinned, until it has its own.
-- Does a `dead` or `gap` row that's pinned on a held sheet stop a later `same` too? I say not, as the
-  ticket names only `replanted` and `new`. Settle that sheet, and the row ends the tree.
+None.
 
 ## Rules that must always hold
 1. No tree receives two rows from the same census.
@@ -64,7 +60,9 @@
   that counts as blank adds no variety, even if its row joins the tree anyway.
 - A tree that the map dates to the year of a pinned mark is from before that mark.
 - A sheet's own line in the walks file vouches for it if it's short, even if all of its rows are
-  pinned. It's placed, and skips the rest.
+  pinned. It's placed, and skips the rest. Without that line it stays `too_few_rows`, pins or not.
+- A `dead` or `gap` row that's pinned on a held sheet doesn't stop a later `same`. Settle that sheet,
+  and the row ends the tree.
 - A pinned row that contradicts its position is placed, but still counts against the others. So its
   neighbors can be `out_of_step`, and the sheet `no_pattern` unless all are pinned.
 - `new` on a row that's already `replanted` makes the origin `checked`.
