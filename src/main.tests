@@ -1002,3 +1002,56 @@ test "an option that's given twice is refused, even with the same value" with sc
     expect read_file("records/trees.csv") is none and read_file("other/trees.csv") is none
   })
 }
+
+// The map's lines for a plot of 1995 with a variety to each position, and so many to a row.
+fn lettered_map(plot: Str, letters: Str, width: Int) -> Text {
+  List
+    .filled_by(
+      letters.size,
+      at => "{plot},{at / width + 1},{at % width + 1},{letters[at..at + 1]},1995\n",
+    )
+    .join("")
+}
+
+test "a year that was dragged down its column makes no censuses" with scenarios {
+  with_tool(() => {
+    letters = "ABCDEFGHIJKL"
+    var sheets: Text = header, expected = "East 2012: top-left-rows-straight, 0 gaps skipped\n"
+    for at, girth in [30, 45, 60, 35, 50, 65, 40, 55, 32, 47, 62, 37] {
+      sheets.add("East,2012,{at + 1},{letters[at..at + 1]},{girth},5,\n")
+      sheets.add("East,{2013 + at},{at + 1},{letters[at..at + 1]},{girth + 1},5,\n")
+      expected.add("East {2013 + at}: held back, as it has too few rows to be a whole census\n")
+    }
+
+    expect printed(lettered_map("East", letters, 4), sheets, "East,,top-left-rows-straight")
+      == expected + """
+        trees: 12 on the map + 0 new = 12
+        rows: 12 placed + 12 withheld = 24
+        pods: 60 placed + 60 withheld = 120
+
+        """
+    expect saved_lines("trees.csv").all(line => line.contains(",standing,"))
+  })
+}
+
+test "a plot's only sheet needs a tenth of the trees planted by then, or its own line"
+    with scenarios {
+  with_tool(() => {
+    map = ["East", "North", "South", "West"]
+        .map(plot => lettered_map(plot, "ABCDEFGHIJ", 10))
+        .join("")
+      + "East,1,11,K,\nSouth,1,11,K,2020\nWest,1,11,K,1995\n"
+    sheets = header
+      + "East,2019,1,A,40,1,\nNorth,2019,1,A,40,2,\nSouth,2019,1,A,40,4,\nWest,2019,1,A,40,8,\n"
+    expect printed(map, sheets, from_the_left([",2019", "West,2019"])) == """
+      East 2019: held back, as it has too few rows to be a whole census
+      North 2019: top-left-rows-straight, 9 gaps skipped
+      South 2019: top-left-rows-straight, 10 gaps skipped
+      West 2019: top-left-rows-straight, 10 gaps skipped
+      trees: 43 on the map + 0 new = 43
+      rows: 3 placed + 1 withheld = 4
+      pods: 14 placed + 1 withheld = 15
+
+      """
+  })
+}
