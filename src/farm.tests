@@ -329,6 +329,21 @@ test "a small part of a census, under any year, loses no tree and sways no other
     == whole.converted().censuses.map(census => census.fit)
 }
 
+test "rows with a year each, however many, lose no tree and sway no census" (
+  seed: u32,
+  layout: Layout,
+) {
+  whole = grow_farm(seed, Habits { layout, years: each(0, 1, 3) })
+  page = grow_farm(seed, Habits { layout, years: 1 }).rows.first_items(each(1, 5, 20))
+  dragged = List.filled_by(page.size, at => Row { ..page[at], year: Year(2020 + at) })
+
+  found = Farm { ..whole, rows: whole.rows + dragged }.converted()
+  expected = whole.converted()
+  real = expected.censuses.size
+  expect found.censuses[real..].all(census => census.fit.held == :too_few_rows)
+  expect found.censuses[..real] == expected.censuses and found.spots == expected.spots
+}
+
 test "a whole plot's or year's walk gives the records that a line for each sheet would" (
   seed: u32,
   layout: Layout,

@@ -2,6 +2,7 @@
 part proofs/sheets
 
 import ./cells { Name, Year }
+import ./planting { Spot }
 import ./reasons { Reason }
 import ./walks { KnownWalks, Walk }
 
@@ -81,6 +82,13 @@ pub fn Sheet.repeats_a_number(self) -> Bool {
 pub fn Sheet.fault(self, spot_count: Int) -> Reason? {
   if @repeats_a_number() { return :repeated_number }
   if @rows.size > spot_count { :too_many_rows } else { none }
+}
+
+// Whether the sheet has no line of its own, and rows for under a tenth of the trees that the map
+// has planted by its year.
+pub spec fn Sheet.is_unvouched_scrap(self, spots: [Spot]) -> Bool {
+  planted = spots.count(spot => spot.planting is some(tree) and (tree.year else 0) <= @year)
+  (@known_walk is none or @shares_walk) and 10 * @rows.size < planted
 }
 
 // Whether at least half of the sheets that count have more living trees than this.

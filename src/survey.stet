@@ -36,6 +36,13 @@ pub fn fit_all(plot: Plot, years: [Sheet]) -> List<Fit> {
     }
   }
 
+  // So is one with under a tenth of the map's trees, however short the other sheets are.
+  claim result.size == years.size and every at, sheet in years {
+    if sheet.is_unvouched_scrap(plot.spots) {
+      result[at].held is not none and result[at].skipped.is_empty()
+    }
+  }
+
   usual = sheets.usual_count(years, plot.spots.size)
   var fits = years.map(sheet => Fit.held_back(sheet, :two_patterns))
   var is_stale = List.filled(years.size, true)
