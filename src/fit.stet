@@ -126,7 +126,7 @@ pub fn fit_sheet(sheet: Sheet, spots: [Spot], timelines: [List<Event>], usual: I
 
   claim if sheet.is_all_pinned()
       and sheet.fault(spots.size) is none
-      and not sheet.is_too_short(usual) {
+      and not sheet.is_too_short(spots, usual) {
     result.held is none and result.way is none and result.rival is none
   }
 
@@ -191,10 +191,9 @@ pub fn fit_sheet(sheet: Sheet, spots: [Spot], timelines: [List<Event>], usual: I
   // A sheet is held back for fitting two patterns just when its rival is close.
   claim (result.held == :two_patterns) == (result.rival is some(rival) and rival.lead < 30)
 
-  claim if sheet.is_too_short(usual) { result.held is not none }
+  claim if sheet.is_too_short(spots, usual) { result.held is not none }
 
-  if sheet.fault(spots.size) is some(reason) { return Fit.held_back(sheet, reason) }
-  if sheet.is_too_short(usual) { return Fit.held_back(sheet, :too_few_rows) }
+  if sheet.why_no_census(spots, usual) is some(reason) { return Fit.held_back(sheet, reason) }
   if sheet.is_all_pinned() { return Fit.as_pinned(sheet, spots.size) }
 
   scores = Scores(sheet, spots, timelines)

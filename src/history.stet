@@ -137,7 +137,8 @@ pub spec fn History.is_sound(self) -> Bool {
   @lists_only_gaps() and trees.follow_each_other(@trees) and thinner_trunks_are_seedlings(@trees)
 }
 
-// A spot has one event for each census, so at most one row a year. The map plants it at most once.
+// A spot has at most one event for each census, and so one row a year. The map plants it at most
+// once.
 pub spec fn is_in_order(timeline: [Event]) -> Bool {
   every j in 0..timeline.size {
     every i in 0..j {

@@ -8,6 +8,12 @@ pub data Planting { variety: Name?, year: Year? }
 // A planting position. One with no planting is a gap on the map.
 pub data Spot { row: u32, position: u32, planting: Planting? }
 
+// Whether the map has a tree here by that year's census. One with no year is there from the start.
+pub fn Spot.is_planted_by(self, year: Year) -> Bool {
+  planted = @planting else return false
+  planted.year is not some(since) or since <= year
+}
+
 // The rest of the program refers to a spot by its index in `spots`, which go row by row.
 pub data Plot { name: Name, spots: List<Spot> }
 

@@ -92,18 +92,22 @@ pub spec fn Sheet.is_unvouched_scrap(self, spots: [Spot]) -> Bool {
 }
 
 // Whether at least half of the sheets that count have more living trees than this.
-pub spec fn is_under_usual(count: Int, years: [Sheet], spot_count: Int) -> Bool {
-  counted = years.filter(sheet => not sheet.repeats_a_number() and sheet.rows.size <= spot_count)
+pub spec fn is_under_usual(count: Int, years: [Sheet], spots: [Spot]) -> Bool {
+  counted = years.filter(
+    sheet => not sheet.repeats_a_number()
+      and sheet.rows.size <= spots.size
+      and not sheet.is_unvouched_scrap(spots)
+  )
   living = counted.map(sheet => sheet.rows.count(row => row.status is not :dead))
   living.size > 0 and 2 * living.count(other => other > count) >= living.size
 }
 
-// The median number of living trees on a plot's sheets, or 0 if every sheet has a fault. Of two
-// middle counts, it's the higher.
-pub fn usual_count(years: [Sheet], spot_count: Int) -> Int {
-  claim every count: Size { (count < result) == is_under_usual(count, years, spot_count) }
+// The median number of living trees on a plot's sheets, or 0 if the map alone rules them all out.
+// Of two middle counts, it's the higher.
+pub fn usual_count(years: [Sheet], spots: [Spot]) -> Int {
+  claim every count: Size { (count < result) == is_under_usual(count, years, spots) }
 
-  counted = years.filter(sheet => sheet.fault(spot_count) is none)
+  counted = years.filter(sheet => sheet.why_no_census(spots, usual: 0) is none)
   var counts = counted.map(sheet => sheet.rows.count(row => row.status is not :dead))
   spec unsorted = counts
   counts.sort()
@@ -120,8 +124,19 @@ pub fn usual_count(years: [Sheet], spot_count: Int) -> Int {
 
 // Whoever names one sheet's walk vouches for that sheet. A whole plot's or year's walk also covers
 // sheets that nobody knows of, such as one row with the wrong year.
-pub fn Sheet.is_too_short(self, usual: Int) -> Bool {
-  (@known_walk is none or @shares_walk) and 2 * @rows.size < usual
+pub fn Sheet.is_too_short(self, spots: [Spot], usual: Int) -> Bool {
+  claim result
+    == (@is_unvouched_scrap(spots)
+      or ((@known_walk is none or @shares_walk) and 2 * @rows.size < usual))
+
+  if @known_walk is not none and not @shares_walk { return false }
+  2 * @rows.size < usual or 10 * @rows.size < spots.count(spot => spot.is_planted_by(@year))
+}
+
+// Why the sheet is held back without trying any walk.
+pub fn Sheet.why_no_census(self, spots: [Spot], usual: Int) -> Reason? {
+  if @fault(spots.size) is some(reason) { return reason }
+  if @is_too_short(spots, usual) { :too_few_rows } else { none }
 }
 
 // How many numbers the recorder left out just before each row.

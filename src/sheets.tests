@@ -52,7 +52,7 @@ test "a sheet takes its own line's walk, else its plot's, else its year's, in an
   known = walks.read_known("w.csv", "plot,year,walk\n" + lines.join(""))
   [sheet] = by_year(read_rows("s.csv", header + "A,2019,1,,,,\n"), known) else panic("one sheet")
   expect sheet.known_walk == given.filter_map(walk => walk).first()
-  expect sheet.is_too_short(3) == (given[0] is none)
+  expect sheet.is_too_short([], 3) == (given[0] is none)
 }
 
 test "a girth that isn't a length is refused" {

@@ -4,7 +4,7 @@ part proofs/survey
 import ./cells { Year }
 import ./fit { Fit }
 import ./history { Event }
-import ./planting { Planting, Plot }
+import ./planting { Planting, Plot, Spot }
 import ./reasons { Reason }
 import ./sheets { Row, Sheet }
 
@@ -31,7 +31,7 @@ pub fn fit_all(plot: Plot, years: [Sheet]) -> List<Fit> {
   // A sheet that's too short to be a census is held back, and skips no tree.
   claim result.size == years.size and every at, sheet in years {
     if (sheet.known_walk is none or sheet.shares_walk)
-        and sheets.is_under_usual(2 * sheet.rows.size, years, plot.spots.size) {
+        and sheets.is_under_usual(2 * sheet.rows.size, years, plot.spots) {
       result[at].held is not none and result[at].skipped.is_empty()
     }
   }
@@ -43,15 +43,17 @@ pub fn fit_all(plot: Plot, years: [Sheet]) -> List<Fit> {
     }
   }
 
-  usual = sheets.usual_count(years, plot.spots.size)
-  var fits = years.map(sheet => Fit.held_back(sheet, :two_patterns))
-  var is_stale = List.filled(years.size, true)
+  usual = sheets.usual_count(years, plot.spots)
+  flaws = years.map(sheet => sheet.why_no_census(plot.spots, usual))
+  var fits =
+    List.filled_by(years.size, at => Fit.held_back(years[at], flaws[at] else :two_patterns))
+  var is_stale = flaws.map(flaw => flaw is none)
   for sweep in 0..max_sweeps {
     for at in sweep_order(years, sweep) {
       if not is_stale[at] { continue }
       found = fit.fit_sheet(years[at], plot.spots, lay_out(plot, years, fits).timelines, usual)
       if found.places != fits[at].places or found.skipped != fits[at].skipped {
-        is_stale = List.filled(years.size, true)
+        is_stale = flaws.map(flaw => flaw is none)
       }
 
       is_stale[at] = false
@@ -82,7 +84,7 @@ fn fills_a_gap(layout: Layout) -> Bool {
 // if none of them shows a walk, as a sheet of one row never does.
 fn held_without_gaps(plot: Plot, years: [Sheet], usual: Int) -> List<Fit>? {
   claim if result is some(fits) {
-    holds_short_sheets(fits, years, usual)
+    holds_short_sheets(fits, years, plot.spots, usual)
       and keep_pins(fits, years)
       and keep_walks(fits, years)
       and every found in fits { found.is_sound() }
@@ -258,15 +260,17 @@ fn Layout.add_sheet(edit self, sheet: Sheet, fitted: Fit) {
     invariant @is_in_order() and @ends_before(sheet.year + 1)
 
     if @timelines[spot].last()?.year() == sheet.year { continue }
-    @timelines[spot].push(
-      if pinned_marks.has(spot) {
-        :pinned_mark(sheet.year)
-      } else if skipped.has(spot) {
-        :skipped(sheet.year)
-      } else {
-        unknown
-      }
-    )
+    event: Event = if pinned_marks.has(spot) {
+      :pinned_mark(sheet.year)
+    } else if skipped.has(spot) {
+      :skipped(sheet.year)
+    } else {
+      unknown
+    }
+
+    // A run of unknown years says no more than its first, and a plot may have thousands.
+    if event is :unknown(_) and @timelines[spot].last() is some(:unknown(_)) { continue }
+    @timelines[spot].push(event)
   }
 }
 

@@ -83,7 +83,9 @@ data Tally { living: RowCount, dead: RowCount, repeats_a_number: Bool, has_known
 type RowCount = Int where 0 <= it <= 13
 type Tallies = List<Tally> where it.size <= 6
 
-test "a sheet is too short just when it has under half of the usual count" (tallies: Tallies) {
+test "a sheet is too short just when it's under half of the usual count, or a tenth of the map's" (
+  tallies: Tallies,
+) {
   var years = List<Sheet>(), counts = List<Int>()
   for at, tally in tallies {
     // The first row is dead, and has pods.
@@ -92,7 +94,9 @@ test "a sheet is too short just when it has under half of the usual count" (tall
     var rows = copy written.rows
     rows[0].status = :dead
     if tally.repeats_a_number { rows.push(copy rows[0]) }
-    if not tally.repeats_a_number and rows.size <= 12 { counts.push(tally.living) }
+    is_left_out =
+      tally.repeats_a_number or rows.size > 12 or (rows.size == 1 and not tally.has_known_walk)
+    if not is_left_out { counts.push(tally.living) }
     years.push(Sheet {
       ..written,
       rows,
@@ -104,7 +108,8 @@ test "a sheet is too short just when it has under half of the usual count" (tall
   counts.sort()
   while counts.size > 2 { counts = copy counts[1..counts.size - 1] }
   for at, found in fit_all(samples.plot("A".repeat(12)), years) {
-    is_short = counts.last() is some(usual) and F64(years[at].rows.size) < F64(usual) / 2.0
+    size = F64(years[at].rows.size)
+    is_short = size < 1.2 or (counts.last() is some(usual) and size < F64(usual) / 2.0)
     expect (found.held == :too_few_rows)
       == (is_short and not tallies[at].has_known_walk and not tallies[at].repeats_a_number)
   }

@@ -17,8 +17,8 @@ proof fn earlier_events_come_first(timeline: [Event], planted: Year?) {
   }
 }
 
-spec fn holds_short_sheets(fits: [Fit], years: [Sheet], usual: Int) -> Bool {
+spec fn holds_short_sheets(fits: [Fit], years: [Sheet], spots: [Spot], usual: Int) -> Bool {
   fits.size == years.size and every at, sheet in years {
-    if sheet.is_too_short(usual) { fits[at].held is not none }
+    if sheet.is_too_short(spots, usual) { fits[at].held is not none }
   }
 }
