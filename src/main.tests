@@ -1055,3 +1055,45 @@ test "a plot's only sheet needs a tenth of the trees planted by then, or its own
       """
   })
 }
+
+test "a seedling doesn't inherit the harvests of a tree with no planting year" with scenarios {
+  with_tool(() => {
+    var sheets: Text = header
+    for year in 2010..2019 { sheets.add("East,{year},1,A,,40,\n") }
+    sheets.add("East,2019,1,A,3,0,\nEast,2020,1,A,6,0,\n")
+    expect printed("East,1,1,A,\n", sheets).ends_with("""
+      trees: 1 on the map + 1 new = 2
+      rows: 2 placed + 9 withheld = 11
+      pods: 0 placed + 360 withheld = 360
+
+      """)
+    expect saved_lines("withheld.csv", "unclear_tree").size == 9
+    expect saved_lines("trees.csv") == [
+      "East-r1-p1,East,1,1,A,map,,,replaced,2019,,0",
+      "East-r1-p1-2019,East,1,1,A,thinner_trunk,2019,2020,standing,,East-r1-p1,0",
+    ]
+  })
+}
+
+test "an undated tree's first row sets the least that its girth can be, and no most"
+    with scenarios {
+  with_tool(() => {
+    sheets = header + """
+      East,2010,1,A,,1,
+      East,2019,1,A,8.9,2,
+      North,2010,1,A,,4,
+      North,2019,1,A,9,8,
+      South,2018,1,A,,16,
+      South,2019,1,A,3,32,
+      West,2018,1,A,,64,
+      West,2019,1,A,60,128,
+
+      """
+    expect printed("East,1,1,A,\nNorth,1,1,A,\nSouth,1,1,A,\nWest,1,1,A,\n", sheets).ends_with("""
+      trees: 4 on the map + 1 new = 5
+      rows: 7 placed + 1 withheld = 8
+      pods: 254 placed + 1 withheld = 255
+
+      """)
+  })
+}
