@@ -203,6 +203,28 @@ test "a sure replacement could have grown since the last harvest of a tree with 
   expect tried > 100
 }
 
+test "no tree's first girth is too thin for the rows since it came, even if they're withheld" {
+  var timelines: List<List<Event>> = [[planted(each(none, 2000, 2005))]], tried = 0
+  for year in [Year(2005), 2010, 2019, 2020, 2021] {
+    timelines = timelines.flat_map(start => possible_events(year).map(next => start + [next]))
+  }
+
+  for timeline in timelines {
+    for tree in trace(timeline).trees {
+      first = tree.harvests.first_where(harvest => harvest.girth is not none) else continue
+      girth = first.girth else continue
+      for event in timeline {
+        if event is :row(earlier) and (tree.since else 0) <= earlier.year < first.year {
+          expect girth >= 150 or girth >= 10 * (first.year - earlier.year)
+          tried += 1
+        }
+      }
+    }
+  }
+
+  expect tried > 1000
+}
+
 // The story of the map's tree, with these girths from 2019 on.
 fn story_of(girths: [Girth?]) -> Text {
   story([planted()] + List.filled_by(girths.size, at => seen(Year(2019 + at), girths[at])))

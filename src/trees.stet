@@ -52,6 +52,12 @@ pub type Tree {
       }
     }
   }
+  // No tree's first girth is too thin for the years that its harvests show it to have stood.
+  claim every j in 0..@harvests.size {
+    if @harvests[j].girth is some(girth) and every i in 0..j { @harvests[i].girth is none } {
+      girth >= min(10 * (@harvests[j].year - @harvests[0].year), 150)
+    }
+  }
 
 pub fn Tree.planted(planting: Planting) -> Tree {
   Tree { origin: :map, since: planting.year, variety: planting.variety }
