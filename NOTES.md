@@ -26,6 +26,8 @@ None.
 14. `same` never overrules a mark that's pinned to its position. After a `replanted` or `new` row
     that's pinned there on a held sheet, it counts as blank for any tree from before that mark.
 15. No file that the command line names is silently ignored.
+16. An unmeasured tree never takes a girth that's too thin for the years that it's known to have
+    stood.
 
 ## Other rules
 - The first mistake in any file stops the run, and nothing is saved.
@@ -98,6 +100,8 @@ None.
   passed over in judging a blank cell or an impossible rise.
 - A tree with no girth is judged by its age, even if that's because its first was withheld. So 50,
   12 and 15 cm for a tree of twenty years is an `odd_girth` and then a `thinner_trunk`.
+- An undated tree's first row counts toward its age even if it's withheld as `unclear_tree` or
+  `odd_girth`. A row of a held sheet doesn't, even if it's pinned.
 - A row that's withheld as `odd_girth` still counts in working out the walks and the positions.
 - The map's tree is taken to be planted before that year's census. Earlier rows are another tree's.
 - A tree's variety is the map's, or else the first that was written. harvests.csv has each row's own.

@@ -89,7 +89,7 @@ spec fn none_spans(found: [Tree], mark: Row) -> Bool {
 spec fn is_too_thin(row: Row, tree: Tree) -> Bool {
   girth = row.girth else return false
   if every earlier in tree.harvests { earlier.girth is none } {
-    return tree.since is some(since) and girth < 150 and girth < 10 * (row.year - since)
+    return tree.planted_by is some(year) and girth < 150 and girth < 10 * (row.year - year)
   }
 
   any earlier in tree.harvests { earlier.girth is some(was) and 4 * girth < 3 * was }
@@ -225,6 +225,7 @@ fn trace_without(end_slips: [Year], timeline: [Event]) -> History {
   // No slip is found twice.
   claim if fails EndSlip(slip) { not end_slips.has(slip.year) }
 
+  first_row = first_row_year(timeline)
   var history = History {}, current: Tree? = none
   var has_lost_sight = false  // Whether a census has missed the current tree since its last row.
   var withheld_mark: Year? = none  // The first census that may have marked that tree's replacement.
@@ -239,6 +240,7 @@ fn trace_without(end_slips: [Year], timeline: [Event]) -> History {
       every row in tree.harvests { not end_slips.has(row.year) }
     }
 
+    invariant if current is some(tree) and tree.since is none { tree.planted_by == first_row }
     invariant began_as_seedlings(history.trees, current)
     invariant every i in 0..at {
       if timeline[i] is :row(mark) and mark.status is not :alive {
@@ -274,7 +276,7 @@ fn trace_without(end_slips: [Year], timeline: [Event]) -> History {
           history.retire(current.take(), :replaced(year))
         }
 
-        current = Tree.planted(planting)
+        current = Tree.planted(planting, first_row)
         has_lost_sight = false
         withheld_mark = none
       }
@@ -315,6 +317,15 @@ fn trace_without(end_slips: [Year], timeline: [Event]) -> History {
   history
 }
 
+fn first_row_year(timeline: [Event]) -> Year? {
+  proved require is_in_order(timeline)
+  claim every event in timeline {
+    if event is :row(row) { result is some(first) and first <= row.year }
+  }
+
+  timeline.first_where(event => event is :row(_))?.year()
+}
+
 type Verdict = gap | same_tree | new_tree(Origin) | withhold(Reason)
 
 fn History.file(edit self, edit current: Tree?, row: Row, verdict: Verdict) {
@@ -322,6 +333,7 @@ fn History.file(edit self, edit current: Tree?, row: Row, verdict: Verdict) {
     current is some(tree)
       and tree.predates(trees.census_time(row.year))
       and tree.has_not_died()
+      and tree.is_planted_by(row.year)
       and tree.could_have(row)
   }
 

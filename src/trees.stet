@@ -20,6 +20,8 @@ pub type Tree {
   pub readonly origin: Origin,
   // The year of planting for a tree on the map, and for any other the year it was first seen.
   pub readonly since: Year?,
+  // The year from which its age is counted. That's `since`, or else that of its spot's first row.
+  pub readonly planted_by: Year?,
   pub readonly variety: Name?,
   pub readonly harvests: List<Row> = [],
   pub fate: Fate = :standing,
@@ -37,6 +39,8 @@ pub type Tree {
   // No tree has a harvest from before it was planted, or first seen.
   claim every row in @harvests { (@since else 0) <= row.year }
   claim @origin is :map or @since is not none
+  claim @since is none or @planted_by == @since
+  claim every row in @harvests { @planted_by is some(year) and year <= row.year }
   // A row that's marked as replanted is never the map's tree's, or any older tree's.
   claim every row in @harvests {
     if row.status is :replanted {
@@ -59,20 +63,26 @@ pub type Tree {
     }
   }
 
-pub fn Tree.planted(planting: Planting) -> Tree {
-  Tree { origin: :map, since: planting.year, variety: planting.variety }
+// `first_row` is the year of the first row at the spot, whether or not the tree is given it.
+pub fn Tree.planted(planting: Planting, first_row: Year?) -> Tree {
+  Tree {
+    origin: :map,
+    since: planting.year,
+    planted_by: planting.year else first_row,
+    variety: planting.variety,
+  }
 }
 
 pub fn Tree.found(origin: Origin, row: Row) -> Tree {
   proved require origin is not :map
     and (origin == marked_origin(row) or row.status is not :replanted)
 
-  Tree { origin, since: row.year, variety: row.variety, harvests: [row] }
+  Tree { origin, since: row.year, planted_by: row.year, variety: row.variety, harvests: [row] }
 }
 
 // A replacement that's known only from the mark on a row that's withheld.
 pub fn Tree.marked(row: Row) -> Tree {
-  Tree { origin: marked_origin(row), since: row.year, variety: none }
+  Tree { origin: marked_origin(row), since: row.year, planted_by: row.year, variety: none }
 }
 
 // The origin of the tree that a replanted row starts.
@@ -117,12 +127,17 @@ pub spec fn Tree.has_not_died(self) -> Bool {
   every row in @harvests { row.status is not :dead }
 }
 
+pub spec fn Tree.is_planted_by(self, year: Year) -> Bool {
+  @planted_by is some(first) and first <= year
+}
+
 pub spec fn Tree.could_have(self, row: Row) -> Bool {
-  row.status is not :replanted and not (row.girth is some(girth) and @was_much_thicker_than(girth))
+  row.status is not :replanted and not (trunks.measure(row) is some(trunk) and @has_outgrown(trunk))
 }
 
 pub fn Tree.add(edit self, row: Row) {
   proved require @predates(census_time(row.year)) and @has_not_died() and @could_have(row)
+  proved require @is_planted_by(row.year)
 
   @harvests.push(row)
   if @variety is none { @variety = row.variety }
@@ -147,7 +162,7 @@ pub fn Tree.was_much_thicker_than(self, girth: sheets.Girth) -> Bool {
 // Whether this trunk is too thin to be the tree's, going by its earlier measures or else its age.
 pub fn Tree.has_outgrown(self, trunk: Measure) -> Bool {
   if @last_measure() is not none { return @was_much_thicker_than(trunk.girth) }
-  @since is some(since) and trunk.is_too_thin_for(since)
+  @planted_by is some(year) and trunk.is_too_thin_for(year)
 }
 
 // Whether this trunk is too thin to be the tree's, and yet too thick for a seedling that was
