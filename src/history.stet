@@ -180,10 +180,11 @@ pub fn trace(timeline: [Event]) -> History {
 
   // A slip has already swayed the rows before it when it's found, so they're all judged again.
   var end_slips = List<Year>()
+  first_row = timeline.first_where(event => event is :row(_))?.year()
   loop {
     decreases years_left(end_slips)
 
-    return trace_without(end_slips, timeline) catch slip {
+    return trace_without(end_slips, timeline, first_row) catch slip {
       proof count_differs_at(
         range_list(1000, 10_000),
         slip.year - 1000,
@@ -197,9 +198,13 @@ pub fn trace(timeline: [Event]) -> History {
 }
 
 // Withholds the rows of the years in `end_slips`, and judges the others as if those had never been
-// written. Fails if it finds another such row.
-fn trace_without(end_slips: [Year], timeline: [Event]) -> History {
+// written. Fails if it finds another such row. `first_row` is the year of the timeline's first row.
+fn trace_without(end_slips: [Year], timeline: [Event], first_row: Year?) -> History {
   proved require is_in_order(timeline)
+  proved require every event in timeline {
+    if event is :row(row) { first_row is some(first) and first <= row.year }
+  }
+
   claim if succeeds {
     every row: Row { result.copies_of(row) == copies_along(timeline, row) }
   }
@@ -225,7 +230,6 @@ fn trace_without(end_slips: [Year], timeline: [Event]) -> History {
   // No slip is found twice.
   claim if fails EndSlip(slip) { not end_slips.has(slip.year) }
 
-  first_row = first_row_year(timeline)
   var history = History {}, current: Tree? = none
   var has_lost_sight = false  // Whether a census has missed the current tree since its last row.
   var withheld_mark: Year? = none  // The first census that may have marked that tree's replacement.
@@ -315,15 +319,6 @@ fn trace_without(end_slips: [Year], timeline: [Event]) -> History {
 
   if current is some(tree) { history.trees.push(tree) }
   history
-}
-
-fn first_row_year(timeline: [Event]) -> Year? {
-  proved require is_in_order(timeline)
-  claim every event in timeline {
-    if event is :row(row) { result is some(first) and first <= row.year }
-  }
-
-  timeline.first_where(event => event is :row(_))?.year()
 }
 
 type Verdict = gap | same_tree | new_tree(Origin) | withhold(Reason)
