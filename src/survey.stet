@@ -1,6 +1,7 @@
 // Fits all of a plot's sheets, each with the help of the others.
 part proofs/survey
 
+import ./board { Board }
 import ./cells { Year }
 import ./fit { Fit }
 import ./history { Event }
@@ -20,8 +21,7 @@ pub spec fn keep_walks(fits: [Fit], years: [Sheet]) -> Bool {
   fits.size == years.size and every at, sheet in years { fits[at].keeps_walk(sheet) }
 }
 
-// Returns a fit for each sheet. The sweeps go forward and backward through the years in turn, since
-// the girths on one placed sheet can settle the sheets before it as well as those after it.
+// Returns a fit for each sheet.
 pub fn fit_all(plot: Plot, years: [Sheet]) -> List<Fit> {
   proved require sheets.are_in_order(years)
   claim every found in result { found.is_sound() }
@@ -44,6 +44,24 @@ pub fn fit_all(plot: Plot, years: [Sheet]) -> List<Fit> {
   }
 
   usual = sheets.usual_count(years, plot.spots)
+  var known = Board(plot.spots)
+  fits = settle(plot, years, usual, edit known)
+  if not fills_a_gap(lay_out(plot, years, fits)) { return fits }
+
+  // A farm that has planted one of the map's gaps may have planted them all. The gaps that seem to
+  // match would then be dead trees that happen to mirror them, so they can't settle the walks.
+  held_without_gaps(plot, years, usual) else fits
+}
+
+// Fits each sheet to what the board has of the others, until none changes. The sweeps go forward
+// and backward through the years in turn, since the girths on one placed sheet can settle the
+// sheets before it as well as those after it.
+fn settle(plot: Plot, years: [Sheet], usual: Int, edit known: Board) -> List<Fit> {
+  proved require sheets.are_in_order(years)
+  claim every found in result { found.is_sound() }
+  claim keep_pins(result, years) and keep_walks(result, years)
+  claim holds_short_sheets(result, years, plot.spots, usual)
+
   flaws = years.map(sheet => sheet.why_no_census(plot.spots, usual))
   var fits =
     List.filled_by(years.size, at => Fit.held_back(years[at], flaws[at] else :two_patterns))
@@ -51,22 +69,15 @@ pub fn fit_all(plot: Plot, years: [Sheet]) -> List<Fit> {
   for sweep in 0..max_sweeps {
     for at in sweep_order(years, sweep) {
       if not is_stale[at] { continue }
-      found = fit.fit_sheet(years[at], plot.spots, lay_out(plot, years, fits).timelines, usual)
-      if found.places != fits[at].places or found.skipped != fits[at].skipped {
-        is_stale = flaws.map(flaw => flaw is none)
-      }
-
+      found = fit.fit_sheet(years[at], plot.spots, known.timelines, usual)
+      if known.write(years[at], found) { is_stale = flaws.map(flaw => flaw is none) }
       is_stale[at] = false
       fits[at] = found
     }
   }
 
   if is_stale.has(true) { hold_back_unsettled(plot, years, edit fits) }
-  if not fills_a_gap(lay_out(plot, years, fits)) { return fits }
-
-  // A farm that has planted one of the map's gaps may have planted them all. The gaps that seem to
-  // match would then be dead trees that happen to mirror them, so they can't settle the walks.
-  held_without_gaps(plot, years, usual) else fits
+  fits
 }
 
 // Whether a gap on the map already has a tree when it's first seen.
