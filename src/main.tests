@@ -1097,3 +1097,42 @@ test "an undated tree's first row sets the least that its girth can be, and no m
       """)
   })
 }
+
+// Four years of three rows of five, from 2010. In one, the second tree was missed and written last.
+fn sheets_with_a_slip(plot: Str, slipped: Int, pods: Int) -> Text {
+  girths = [30, 45, 60, 35, 50, 65, 40, 55, 32, 47, 62, 37, 52, 67, 42]
+  var text = ""
+  for year in 2010..2014 {
+    var route = List.filled_by(girths.size, spot => spot)
+    if year == slipped { route.push(route.remove(1)) }
+    for at, spot in route {
+      variety = ["A", "B", "C"][spot / 5]
+      text.add("{plot},{year},{at + 1},{variety},{girths[spot] + year - 2010},{pods},\n")
+    }
+  }
+
+  text
+}
+
+test "a slip on the first sheet holds back only that sheet, as one on the last does"
+    with scenarios {
+  with_tool(() => {
+    map = ["East", "West"].map(plot => lettered_map(plot, "AAAAABBBBBCCCCC", 5)).join("")
+    sheets = header + sheets_with_a_slip("East", 2010, 5) + sheets_with_a_slip("West", 2013, 7)
+    known = ["East", "West"].flat_map(plot => List.filled_by(4, age => "{plot},{2010 + age}"))
+    expect printed(map, sheets, from_the_left(known.map(sheet => sheet[..]))) == """
+      East 2010: held back, as no walking pattern fits it
+      East 2011: top-left-rows-straight, 0 gaps skipped
+      East 2012: top-left-rows-straight, 0 gaps skipped
+      East 2013: top-left-rows-straight, 0 gaps skipped
+      West 2010: top-left-rows-straight, 0 gaps skipped
+      West 2011: top-left-rows-straight, 0 gaps skipped
+      West 2012: top-left-rows-straight, 0 gaps skipped
+      West 2013: held back, as no walking pattern fits it
+      trees: 30 on the map + 0 new = 30
+      rows: 90 placed + 30 withheld = 120
+      pods: 540 placed + 180 withheld = 720
+
+      """
+  })
+}
