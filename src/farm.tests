@@ -14,14 +14,15 @@ pub data Habits {
   layout: Layout = :mixed,
   planted: Year = 2000,
   years: Int = 6,
-  slips: F64 = 0.02,        // How often a variety or a girth is wrong.
-  blanks: F64 = 0.05,       // How often one is left out.
-  marks: F64 = 0.5,         // How often a seedling is marked as replanted.
-  listers: F64 = 0.3,       // How many recorders list the gaps.
-  blunders: F64 = 0.0,      // How often a recorder walks one line backward, or writes a tree twice.
-  clearings: Int = 0,       // How many lines have no trees. Half of the snakes pass these by.
-  blight: F64 = 0.0,        // How often such a line has died, and isn't a gap on the map.
+  slips: F64 = 0.02,  // How often a variety or a girth is wrong.
+  blanks: F64 = 0.05,  // How often one is left out.
+  marks: F64 = 0.5,  // How often a seedling is marked as replanted.
+  listers: F64 = 0.3,  // How many recorders list the gaps.
+  blunders: F64 = 0.0,  // How often a recorder walks one line backward, or writes a tree twice.
+  clearings: Int = 0,  // How many lines have no trees. Half of the snakes pass these by.
+  blight: F64 = 0.0,  // How often such a line has died, and isn't a gap on the map.
   remembers: Bool = false,  // Whether every walk is known.
+  keeps_walk: Bool = false,  // Whether every year is walked along the rows from the top left.
 }
 
 data Living { id: Int, variety: Int, girth: F64, vigor: F64, is_new: Bool }
@@ -130,6 +131,13 @@ fn walk(
   habits: Habits,
   edit rng: Rng,
 ) -> (Walk, List<Int>) {
+  if habits.keeps_walk {
+    return (
+      Walk { start: :top_left, lines: :rows, turns: :straight },
+      List.filled_by(height * width, spot => spot),
+    )
+  }
+
   by_rows = rng.chance(0.7)
   var lines = if by_rows { rows_of(height, width) } else { columns_of(height, width) }
   from_last_line = rng.chance(0.5)
@@ -212,6 +220,43 @@ fn Living.describe(self, edit row: Row, habits: Habits, edit rng: Rng) {
   }
 }
 
+// The ways in which a recorder leaves the pattern.
+pub type Slip = written_last | written_twice | swapped | backward
+
+// Returns the order in which so many rows are written, with a slip that starts at this one.
+pub fn Slip.order(self, count: Int, at: Int) -> List<Int> {
+  require 0 <= at < count - 1
+
+  var order = List.filled_by(count, row => row)
+  match self {
+    :written_last => order.push(order.remove(at))
+    :written_twice => order.insert(at, at)
+    :swapped => order.swap(at, at + 1)
+    :backward => order[at..min(at + 6, count)].reverse()
+  }
+
+  order
+}
+
+fn Farm.with_slip(self, year: Int, slip: Slip, edit rng: Rng) -> Farm {
+  var farm = Farm { ..self, rows: [], truths: [] }
+  for sheet in @rows.chunks_by(row => row.year) {
+    at = rng.below(sheet.size - 1)
+    order = if sheet[0].year == year {
+      slip.order(sheet.size, at)
+    } else {
+      List.filled_by(sheet.size, row => row)
+    }
+
+    for count, row in order {
+      farm.rows.push(Row { ..sheet[row], line: farm.rows.size, number: u32(count + 1) })
+      farm.truths.push(@truths[sheet[row].line])
+    }
+  }
+
+  farm
+}
+
 pub fn Farm.converted(self) -> PlotRecord {
   records.convert(Map.of_pairs([("a", @plot)]), @rows, @known)[0]
 }
@@ -230,17 +275,17 @@ pub data Score {
 
 pub fn score(seeds: Int, habits: Habits) -> Score {
   var total = Score {}
-  for seed in 0..seeds {
-    farm = grow_farm(seed, habits)
-    plot = farm.converted()
-    total.sheets += plot.censuses.size
-    total.held_sheets += plot.censuses.count(census => census.fit.held is not none)
-    total.rows += farm.rows.size
-    total.withheld += plot.withheld.size
-    for spot, record in plot.spots { total.add_spot(spot, record.history.trees, farm) }
-  }
-
+  for seed in 0..seeds { total.add_farm(grow_farm(seed, habits)) }
   total
+}
+
+fn Score.add_farm(edit self, farm: Farm) {
+  plot = farm.converted()
+  @sheets += plot.censuses.size
+  @held_sheets += plot.censuses.count(census => census.fit.held is not none)
+  @rows += farm.rows.size
+  @withheld += plot.withheld.size
+  for spot, record in plot.spots { @add_spot(spot, record.history.trees, farm) }
 }
 
 fn are_opposite(spots: [Spot], first: Int, second: Int) -> Bool {
@@ -308,6 +353,20 @@ test "when recorders leave the pattern, the rows are withheld and seldom misplac
   found = score(30, Habits { blunders: 0.3 })
   expect found.withheld * 5 < found.rows
   expect found.misplaced * 200 < found.rows
+}
+
+test "whichever year has a slip, few rows are misplaced and the other years are kept" {
+  set_time_limit(120s)
+  habits = Habits { layout: :by_row, years: 8, remembers: true, keeps_walk: true }
+  year = first_census + each(0, 3, 7)
+  slip = each(Slip.all)
+  var found = Score {}, rng = random.new(1)
+  for seed in 0..60 {
+    found.add_farm(grow_farm(seed, habits).with_slip(year, slip, edit rng))
+  }
+
+  expect found.misplaced * 100 < found.rows
+  expect found.withheld * 8 < found.rows
 }
 
 test "a small part of a census, under any year, loses no tree and sways no other sheet" (

@@ -173,6 +173,41 @@ test "no row is misplaced if the sheets show a filled gap whichever way they're 
   }
 }
 
+// Three rows of five, whose girths are each far from those of the trees nearby.
+// Returns the sheet, and each row's true spot.
+fn clear_census(varieties: Str, age: Int, slip: farm.Slip?, at: Int) -> (Sheet, List<Int>) {
+  order = if slip is some(kind) { kind.order(15, at) } else { List.filled_by(15, spot => spot) }
+  letters = varieties.replace(" ", "")
+  words = order.map(spot => "{letters[spot..spot + 1]}{100 + 7 * (spot * 4 % 15) + age}")
+  (Sheet { ..samples.sheet(Year(2010 + age), words.join(" ")), known_walk: from_the_left }, order)
+}
+
+test "a slip in any one year costs the other years no row" {
+  varieties = each("AAAAA BBBBB CCCCC", "AAAAA AAAAA AAAAA")
+  count = each(3, 4, 5)
+  (slipped, slip, at) = (each(0..count), each(farm.Slip.all), each(0..14))
+  censuses = List.filled_by(
+    count,
+    age => clear_census(varieties, age, if age == slipped { slip } else { none }, at),
+  )
+  for age, found in fit_all(samples.plot(varieties), censuses.map(census => census.0)) {
+    if age != slipped {
+      expect found.places == censuses[age].1.map(spot => fit.Place.at(spot))
+    }
+  }
+}
+
+test "of two sheets that disagree, the first gets no more rows than it would as the second" {
+  varieties = each("AAAAA BBBBB CCCCC", "AAAAA AAAAA AAAAA")
+  (slip, at) = (each(farm.Slip.all), each(0..14))
+  plot = samples.plot(varieties)
+  early =
+    fit_all(plot, [clear_census(varieties, 0, slip, at).0, clear_census(varieties, 1, none, at).0])
+  late =
+    fit_all(plot, [clear_census(varieties, 0, none, at).0, clear_census(varieties, 1, slip, at).0])
+  expect early[0].places == late[1].places and early[1].places == late[0].places
+}
+
 // Expects each sheet that's placed to have the same walk when it's fitted to the finished records.
 fn expect_placed_sheets_to_stand(grown: farm.Farm) {
   years = sheets.by_year(grown.rows, grown.known)
