@@ -4,16 +4,17 @@
 // up, and only the difference between two readings of a sheet means anything.
 import ./cells { Name, Year }
 import ./history { Event }
+import ./planting { Planting }
 import ./sheets { Row, Status }
 import ./trunks { Measure }
 
-const wrong_variety = 15    // One tree is written down as two varieties.
-const any_variety = 5       // There's nothing to compare a variety with.
-const matching_girth = -11  // A girth is just as expected, which any other tree's seldom is.
-const wrong_girth = 17      // A girth is badly measured or copied.
-const missed_tree = 20      // A living tree is skipped, or taken for dead.
-const replanting = 5        // A tree that died is replaced.
-const filling_a_gap = 12    // A spot that the map leaves empty is planted.
+pub const wrong_variety = 15  // One tree is written down as two varieties.
+const any_variety = 5         // There's nothing to compare a variety with.
+const matching_girth = -11    // A girth is just as expected, which any other tree's seldom is.
+const wrong_girth = 17        // A girth is badly measured or copied.
+const missed_tree = 20        // A living tree is skipped, or taken for dead.
+const replanting = 5          // A tree that died is replaced.
+const filling_a_gap = 12      // A spot that the map leaves empty is planted.
 
 // What's known of a tree in some year. Varieties are numbered, so they're quick to compare.
 data Sight { year: Year?, status: Status, variety: Int?, trunk: Measure?, is_gap: Bool = false }
@@ -74,6 +75,42 @@ pub fn Evidence.clashes(self, row: Int, spot: Int) -> Int {
   )
 }
 
+// The cost of all that a spot's timeline supposes, from each year to the next.
+pub fn cost_of(timeline: [Event]) -> Int {
+  var varieties = Map<Text, Int>(), state = State.never_planted, cost = 0
+
+  // This is the same, if the recorders have only missed the tree since it was last seen.
+  var last_seen = State.never_planted, cost_if_missed = 0
+  for event in timeline {
+    if event is :row(row) and not row.is_gap() {
+      later: State = :tree(sight_of(row, edit varieties))
+      dying = if row.status is :dead { death_cost(row.year, row.year) } else { 0 }
+      cost += change_cost(state, later) + dying
+      cost_if_missed += change_cost(last_seen, later) + dying
+      if cost_if_missed < cost { state = last_seen }
+    } else if event is :row(Row { year, .. }) | :skipped(year) {
+      cost += change_cost(state, :empty(year))
+      cost_if_missed += missed_tree
+      state = state.followed_by(event, edit varieties)
+      continue
+    }
+
+    state = state.followed_by(event, edit varieties)
+    last_seen = state
+    cost = min(cost, cost_if_missed)
+    cost_if_missed = cost
+  }
+
+  min(cost, cost_if_missed)
+}
+
+// Whether the row has another variety than the map's tree, and isn't plainly its replacement.
+pub fn belies(row: Row, planting: Planting) -> Bool {
+  var varieties = Map<Text, Int>()
+  planted = sight_on_map(planting, edit varieties)
+  compare(:tree(planted), sight_of(row, edit varieties)).variety == false
+}
+
 // Each is none if there's nothing to compare.
 data Agreement { variety: Bool? = none, girth: Bool? = none }
 
@@ -120,6 +157,11 @@ fn sight_of(row: Row, edit varieties: Map<Text, Int>) -> Sight {
   }
 }
 
+fn sight_on_map(planting: Planting, edit varieties: Map<Text, Int>) -> Sight {
+  variety = number_of(planting.variety, edit varieties)
+  Sight { year: planting.year, status: :alive, variety, trunk: none }
+}
+
 // Fills this sight's blanks from another of what's taken to be the same tree.
 fn Sight.filled_from(self, other: Sight) -> Sight {
   Sight { ..self, variety: @variety else other.variety, trunk: @trunk else other.trunk }
@@ -132,29 +174,32 @@ fn state_before(year: Year, timeline: [Event], edit varieties: Map<Text, Int>) -
       break
     }
 
-    match event {
-      :planted(planting) => {
-        variety = number_of(planting.variety, edit varieties)
-        state = :tree(Sight { year: planting.year, status: :alive, variety, trunk: none })
-      }
-      :row(row) if row.status is not :dead => {
-        sight = sight_of(row, edit varieties)
-        state = :tree(
-          if state is :tree(earlier) and row.status is :alive {
-            sight.filled_from(earlier)
-          } else {
-            sight
-          }
-        )
-      }
-      :row(Row { year: when, .. }) | :skipped(when) => {
-        if state is not :never_planted { state = :empty(when) }
-      }
-      :unknown(_) | :maybe_marked(_) | :pinned_mark(_) => {}
-    }
+    state = state.followed_by(event, edit varieties)
   }
 
   state
+}
+
+fn State.followed_by(take self, event: Event, edit varieties: Map<Text, Int>) -> State {
+  match event {
+    :planted(planting) => :tree(sight_on_map(planting, edit varieties))
+    :row(row) if row.status is not :dead => {
+      sight = sight_of(row, edit varieties)
+      :tree(
+        if self is :tree(earlier) and row.status is :alive {
+          sight.filled_from(earlier)
+        } else {
+          sight
+        }
+      )
+    }
+    :row(Row { year, .. }) | :skipped(year) => if self is :never_planted {
+      self
+    } else {
+      :empty(year)
+    }
+    :unknown(_) | :maybe_marked(_) | :pinned_mark(_) => self
+  }
 }
 
 fn state_after(year: Year, timeline: [Event], edit varieties: Map<Text, Int>) -> State? {

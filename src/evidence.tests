@@ -61,3 +61,28 @@ test "a harvest shows that its tree stood there the year before" (girth: GrownGi
   own: List<Event> = [planted("X"), :row(harvest)]
   expect preference(row(2020, girth, "X"), own, [planted("X"), :skipped(2021)]) >= 20
 }
+
+test "a timeline costs less if its girths match, and more for a death or a new tree" {
+  start = measured(2018, 400)
+  steady = cost_of(start + [Event.row(row(2019, 415))])
+  expect steady == cost_of(start) + matching_girth
+  expect cost_of(start + [Event.row(row(2019, 600))]) == cost_of(start) + wrong_girth
+  expect cost_of(start + [Event.skipped(2019), Event.skipped(2020)]) == cost_of(start) + 14
+  expect cost_of(start + [Event.row(row(2019, 415, status: :dead))]) == steady + 14
+  expect cost_of([Event.skipped(2018), Event.row(row(2019, 30))]) == filling_a_gap
+}
+
+test "a tree that's back after a gap was only missed, and a seedling there is new" {
+  start = measured(2018, 400)
+  back = Event.row(row(2020, 430))
+  expect cost_of(start + [Event.skipped(2019), back]) == cost_of(start + [back]) + missed_tree
+  expect cost_of(start + [Event.skipped(2019), Event.row(row(2020, 30))])
+    == cost_of(start) + 14 + replanting
+}
+
+test "only a grown tree of another variety belies the map" {
+  tree = Planting { variety: Name("X"), year: 2000 }
+  expect belies(row(2020, each(400, none), "Y"), tree)
+  expect not belies(row(2020, 400, each("x", "")), tree)
+  expect not belies(row(2020, 30, "Y"), tree) and not belies(row(2020, none, "Y", :replanted), tree)
+}

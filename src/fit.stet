@@ -12,10 +12,20 @@ import ./walks { Walk, Way }
 
 // The lead, in the points of the evidence module, that the best walk needs over its rival: odds of
 // 1,000 to 1. One row's spot needs only 20 to 1, so that a variety can tell it from its neighbor.
-const wide_margin = 30
-const narrow_margin = 13
+pub const wide_margin = 30
+pub const narrow_margin = 13
 
 pub type Place = at(spot: Int) | withheld(Reason)
+
+pub fn Place.spot(self) -> Int? {
+  if self is :at(spot) { spot } else { none }
+}
+
+// Whether the row is withheld for contradicting the map or the other years.
+pub fn Place.is_astray(self) -> Bool { self is :withheld(:out_of_step | :no_pattern) }
+
+// Whether it's withheld for any other reason, which says nothing against any spot.
+pub fn Place.is_unsure(self) -> Bool { self is :withheld(_) and not @is_astray() }
 
 // The best walk that would put the rows elsewhere, and how many points it's behind.
 pub data Rival { way: Way, lead: Int }
