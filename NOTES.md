@@ -28,6 +28,7 @@ None.
 15. No file that the command line names is silently ignored.
 16. An unmeasured tree never takes a girth that's too thin for the years that it's known to have
     stood.
+17. A sheet doesn't outrank other years just by coming first.
 
 ## Other rules
 - The first mistake in any file stops the run, and nothing is saved.
@@ -55,6 +56,9 @@ None.
   are held back, unless one has a known walk or would be placed if every gap had been planted.
 - Sheets with a known walk or a pin are fitted first, and the others to them. A known walk doesn't
   force rows in. Those that don't fit it are still withheld.
+- Where two fits of a plot differ, each sheet that one of them has out of step costs it 30 points, or
+  less if the stretch is under a quarter of the longest there. The map's varieties only break a tie.
+- Another fit of a plot keeps the pins, and the walk of each sheet that's placed.
 - A gap is in doubt beside a row that's withheld as `out_of_step`, but not beside a pinned one.
 - `same` says whose a row is, and changes nothing in how rows are weighed for their positions.
 - `same` doesn't settle the rows before it. A blank row that was `unclear_tree` needs its own finding.

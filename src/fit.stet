@@ -92,6 +92,32 @@ fn Fit.as_pinned(sheet: Sheet, spot_count: Int) -> Fit {
   }
 }
 
+// The rows and the gaps of one sheet that another fit of the whole plot has put in doubt.
+pub data Doubts { rows: Map<Int, Reason> = Map(), spots: Set<Int> = Set() }
+
+// Withholds those rows, apart from any that are pinned, and skips none of those spots.
+pub fn Fit.withhold_doubted(edit self, sheet: Sheet, doubts: Doubts) {
+  claim if (old self).is_sound() { @is_sound() }
+  claim if (old self).keeps_pins(sheet) { @keeps_pins(sheet) }
+  claim if (old self).keeps_walk(sheet) { @keeps_walk(sheet) }
+  claim if old @held is not none { @held is not none }
+
+  if @held is not none { return }
+  for row, edit place in @places {
+    reason = doubts.rows.get(row) else continue
+    if sheet.rows[row].pin is none and not place.is_astray() { place = :withheld(reason) }
+  }
+
+  @skipped.retain(spot => not doubts.spots.has(spot))
+  if fits_no_pattern(@places.map(place => place.is_astray())) {
+    self = Fit.held_back(sheet, :no_pattern)
+  }
+}
+
+fn fits_no_pattern(is_astray: [Bool]) -> Bool {
+  is_astray.count(astray => astray) * 2 > is_astray.size
+}
+
 // One way's best account of the sheet, with a spot for each row.
 data Reading { way: Way, course: Course, route: List<Int>, cost: Int, spots: List<Int> }
 
@@ -217,9 +243,7 @@ pub fn fit_sheet(sheet: Sheet, spots: [Spot], timelines: [List<Event>], usual: I
 
   clashes = List.filled_by(sheet.rows.size, row => scores.evidence.clashes(row, best.spots[row]))
   is_astray = stretches.find_astray(clashes)
-  if is_astray.count(astray => astray) * 2 > sheet.rows.size {
-    return Fit.held_back(sheet, :no_pattern)
-  }
+  if fits_no_pattern(is_astray) { return Fit.held_back(sheet, :no_pattern) }
 
   rival = find_rival(readings)
   if rival is some(second) and second.lead < wide_margin {
@@ -235,6 +259,32 @@ pub fn fit_sheet(sheet: Sheet, spots: [Spot], timelines: [List<Event>], usual: I
   )
   prove every row, place in found.places { place is :withheld(_) or place == :at(best.spots[row]) }
   Fit { ..found, way: best.way, rival }
+}
+
+// Places the rows by the best layout, however close another is, and only withholds those that are
+// astray. That's for checking other fits against, and never for the records.
+pub fn guess_sheet(sheet: Sheet, spots: [Spot], timelines: [List<Event>]) -> Fit {
+  require sheet.rows.size > 0, timelines.size == spots.size
+
+  if sheet.is_all_pinned() { return Fit.as_pinned(sheet, spots.size) }
+  scores = Scores(sheet, spots, timelines)
+  [best, ..] = read_every_way(sheet, spots, scores) else return Fit.held_back(sheet, :against_pins)
+  is_astray = stretches.find_astray(
+    List.filled_by(sheet.rows.size, row => scores.evidence.clashes(row, best.spots[row]))
+  )
+  if fits_no_pattern(is_astray) { return Fit.held_back(sheet, :no_pattern) }
+
+  taken = Set.of(best.spots)
+  var found = Fit {
+    places: best.spots.map(spot => Place.at(spot)),
+    skipped: best.route.filter(spot => not taken.has(spot)),
+  }
+
+  found.withhold_astray(
+    best,
+    List.filled_by(is_astray.size, row => is_astray[row] and sheet.rows[row].pin is none),
+  )
+  found
 }
 
 // Returns a reading for each way that the sheet allows and that can keep its pins, with the

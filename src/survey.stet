@@ -3,10 +3,11 @@ part proofs/survey
 
 import ./board { Board }
 import ./cells { Year }
-import ./fit { Fit }
+import ./fit { Doubts, Fit }
 import ./history { Event }
 import ./planting { Planting, Plot, Spot }
 import ./reasons { Reason }
+import ./review
 import ./sheets { Row, Sheet }
 
 // The fits nearly always settle in three or four sweeps. This ends the rare case in which a row on
@@ -45,7 +46,12 @@ pub fn fit_all(plot: Plot, years: [Sheet]) -> List<Fit> {
 
   usual = sheets.usual_count(years, plot.spots)
   var known = Board(plot.spots)
-  fits = settle(plot, years, usual, edit known)
+  var fits = settle(plot, years, usual, edit known, List.filled(years.size, Doubts {}))
+  if review.check(plot.spots, years, fits) is some(reviewed) {
+    for at, sheet in years { _ = known.write(sheet, reviewed.fits[at]) }
+    fits = settle(plot, years, usual, edit known, reviewed.doubts)
+  }
+
   if not fills_a_gap(lay_out(plot, years, fits)) { return fits }
 
   // A farm that has planted one of the map's gaps may have planted them all. The gaps that seem to
@@ -56,7 +62,13 @@ pub fn fit_all(plot: Plot, years: [Sheet]) -> List<Fit> {
 // Fits each sheet to what the board has of the others, until none changes. The sweeps go forward
 // and backward through the years in turn, since the girths on one placed sheet can settle the
 // sheets before it as well as those after it.
-fn settle(plot: Plot, years: [Sheet], usual: Int, edit known: Board) -> List<Fit> {
+fn settle(
+  plot: Plot,
+  years: [Sheet],
+  usual: Int,
+  edit known: Board,
+  doubts: [Doubts],
+) -> List<Fit> {
   proved require sheets.are_in_order(years)
   claim every found in result { found.is_sound() }
   claim keep_pins(result, years) and keep_walks(result, years)
@@ -69,7 +81,8 @@ fn settle(plot: Plot, years: [Sheet], usual: Int, edit known: Board) -> List<Fit
   for sweep in 0..max_sweeps {
     for at in sweep_order(years, sweep) {
       if not is_stale[at] { continue }
-      found = fit.fit_sheet(years[at], plot.spots, known.timelines, usual)
+      var found = fit.fit_sheet(years[at], plot.spots, known.timelines, usual)
+      found.withhold_doubted(years[at], doubts[at])
       if known.write(years[at], found) { is_stale = flaws.map(flaw => flaw is none) }
       is_stale[at] = false
       fits[at] = found

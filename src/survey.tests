@@ -256,3 +256,33 @@ test "a planting takes its place among the censuses" {
   [timeline] = lay_out(plot, years, fit_all(plot, years)).timelines else panic("there's one spot")
   expect timeline is [:row(_), :planted(_), :row(_), :unknown(2001)]
 }
+
+test "a first sheet's pins hold when the other years are fitted without it" {
+  // By the map alone, the later years would skip the gap. But it was planted, and the last tree
+  // died.
+  years = ["A30@0 A50@1 A70@2 A90", "A31 A51 A71 A91", "A32 A52 A72 A92"]
+  written = List.filled_by(3, age => Sheet {
+    ..samples.sheet(Year(2010 + age), years[age]),
+    known_walk: from_the_left,
+  })
+
+  for found in fit_all(samples.plot(".AAAA"), written) {
+    expect found.places[..3] == [:at(0), :at(1), :at(2)]
+  }
+}
+
+test "of two sheets that disagree, only a pinned row is placed there" {
+  years = [
+    "A30 A50 A70 A90 A110 A130 A150 A170 A190 A210 A230",
+    "A31 A51 A71 A91 A111 A131 A151 A171 A191 A231 A211",
+  ]
+  var written = List.filled_by(2, age => Sheet {
+    ..samples.sheet(Year(2010 + age), years[age]),
+    known_walk: from_the_left,
+  })
+
+  written[0].rows[10].pin = 10
+  [first, second] = fit_all(samples.plot("A".repeat(11)), written) else panic("there are two")
+  expect first.places[10] == :at(10) and first.places[9] == :withheld(:out_of_step)
+  expect second.places[9..].all(place => place == :withheld(:out_of_step))
+}

@@ -1,0 +1,121 @@
+// Checks a plot's settled sheets against fits that began in other ways. The sweeps move one sheet
+// at a time, so they keep a mistake in the sheet that they began with.
+import ./board { Board }
+import ./conflicts { Conflict }
+import ./fit { Doubts, Fit, Place }
+import ./planting { Spot }
+import ./sheets { Sheet }
+
+// Where the fits are to start again from, and what each sheet then has to withhold.
+pub data Review { fits: List<Fit>, doubts: List<Doubts> }
+
+// Returns none if the settled fits stand.
+pub fn check(spots: [Spot], years: [Sheet], settled: [Fit]) -> Review? {
+  require settled.size == years.size
+
+  var found = Review { fits: settled, doubts: List.filled(years.size, Doubts {}) }, stands = true
+  for other in other_fits(spots, years, settled) {
+    for conflict in conflicts.find(spots, years, found.fits, other) {
+      if conflict.lead >= fit.narrow_margin { continue }
+      found.heed(conflict, other)
+      stands = false
+    }
+  }
+
+  if stands { return none }
+
+  // The other fits may have guessed, so only the sweeps can place a row that was withheld.
+  for at, edit fitted in found.fits {
+    for row, place in settled[at].places {
+      if place is :withheld(_) { fitted.places[row] = place }
+    }
+  }
+
+  found
+}
+
+// The other fit takes over where it's far better. Where it's only close, neither is believed.
+fn Review.heed(edit self, conflict: Conflict, other: [Fit]) {
+  has_lost = conflict.lead <= -fit.wide_margin
+  var doubted = Set<Int>()
+  for (at, row) in conflict.rows {
+    (own, theirs) = (@fits[at].places[row], other[at].places[row])
+    if own.is_unsure() or (theirs.is_unsure() and not has_lost) { continue }
+    @fits[at].places[row] = if has_lost { theirs } else { :withheld(:unsure_position) }
+    if has_lost and not theirs.is_astray() { continue }
+    @doubts[at].rows[row] = if own.is_astray() or theirs.is_astray() {
+      :out_of_step
+    } else {
+      :unsure_position
+    }
+
+    _ = doubted.add(at)
+  }
+
+  spots = Set.of(conflict.spots)
+  for edit fitted in @fits { fitted.skipped.retain(spot => not spots.has(spot)) }
+  for at in doubted { @doubts[at].spots.add_all(spots) }
+}
+
+// Only the sheets that are placed, or that fit no pattern, are fitted again.
+fn other_fits(spots: [Spot], years: [Sheet], settled: [Fit]) -> List<List<Fit>> {
+  open =
+    List.filled_by(years.size, at => at).filter(at => settled[at].held is none | some(:no_pattern))
+  [first, _, ..] = open else return []
+  start = Attempt(spots, years, settled, open)
+
+  // The first sheet comes last, so that it has to fit the others.
+  middle = open.size / 2
+  var from_middle = copy start
+  from_middle.fit(copy open[middle..] + open[1..middle].reversed() + open.reversed())
+
+  // Rows that are unsure contradict nothing, so the first sheet also has to fit the best guess at
+  // them.
+  var guessed = copy from_middle
+  guessed.forget(first)
+  guessed.guess(copy open[1..] + [first])
+
+  [from_middle.fits, guessed.fits]
+}
+
+// A new fit of a plot's sheets, which starts from the map and the pins.
+type Attempt { spots: [Spot], years: Frozen<List<Sheet>>, fits: List<Fit>, known: Board }
+
+// A sheet that's placed keeps its walk.
+fn Attempt.new(spots: [Spot], years: [Sheet], settled: [Fit], open: [Int]) -> Attempt {
+  walked = List.filled_by(years.size, at => Sheet {
+    ..years[at],
+    known_walk: settled[at].way?.walk else years[at].known_walk,
+  })
+
+  var attempt = Attempt { spots, years: Frozen.of(walked), fits: settled, known: Board(spots) }
+  for at in open { attempt.forget(at) }
+  attempt
+}
+
+fn Attempt.put(edit self, at: Int, take found: Fit) {
+  _ = @known.write(@years[at], found)
+  @fits[at] = found
+}
+
+fn Attempt.forget(edit self, at: Int) {
+  places: List<Place> = @years[at].rows.map(row => if row.pin is some(spot) {
+    :at(spot)
+  } else {
+    :withheld(:unsure_position)
+  })
+
+  @put(at, Fit { places })
+}
+
+fn Attempt.fit(edit self, order: [Int]) {
+  for at in order {
+    @put(at, fit.fit_sheet(@years[at], @spots, @known.timelines))
+  }
+}
+
+fn Attempt.guess(edit self, order: [Int]) {
+  for at in order {
+    @put(at, fit.guess_sheet(@years[at], @spots, @known.timelines))
+  }
+}
