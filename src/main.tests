@@ -1136,3 +1136,36 @@ test "a slip on the first sheet holds back only that sheet, as one on the last d
       """
   })
 }
+
+test "later years don't outvote clear girths by agreeing with each other" with scenarios {
+  with_tool(() => {
+    // Position 4 died after 2010, and the gap at 9 was planted. Positions 2 and 10 died after 2012.
+    years = [
+      ("44 34 52 48 46 41 36 58 31", "1 2 3 4 5 6 7 8 10"),
+      ("46 36 53 47 42 38 60 4 32", "1 2 3 5 6 7 8 9 10"),
+      ("47 38 54 49 44 39 61 7 34", "1 2 3 5 6 7 8 9 10"),
+      ("48 56 50 46 40 62 10", "1 3 5 6 7 8 9"),
+    ]
+
+    var sheets: Text = header, truths = List<Text>()
+    for age, (girths, positions) in years {
+      for at, girth in girths.words().list() {
+        sheets.add("E,{2010 + age},{at + 1},A,{girth},5,\n")
+      }
+
+      truths.extend(positions.words().map(position => "E-r1-p{position}"))
+    }
+
+    map = lettered_map("E", "AAAAAAAAAA", 10).replace("E,1,9,A,1995", "E,1,9,,")
+    _ = printed(map, sheets, "E,,top-left-rows-straight")
+    for harvest in saved_lines("harvests.csv") {
+      line = harvest.cut_last(',').1?.to_int() else panic("a harvest ends with its line")
+      expect harvest.starts_with("{truths[line - 2]},")
+        or harvest.starts_with("{truths[line - 2]}-")
+    }
+
+    expect saved_lines("harvests.csv", "E-r1-p8,").map(harvest => "{harvest[..19]}") == [
+      "E-r1-p8,2010,5,58.0", "E-r1-p8,2011,5,60.0", "E-r1-p8,2012,5,61.0", "E-r1-p8,2013,5,62.0",
+    ]
+  })
+}
