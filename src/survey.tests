@@ -1,5 +1,7 @@
+import random
 import ./farm { Habits }
 import ./samples
+import ./trunks
 import ./walks { Walk }
 
 // The map can't tell left from right here, except by a census that lists both of its gaps.
@@ -285,4 +287,53 @@ test "of two sheets that disagree, only a pinned row is placed there" {
   [first, second] = fit_all(samples.plot("A".repeat(11)), written) else panic("there are two")
   expect first.places[10] == :at(10) and first.places[9] == :withheld(:out_of_step)
   expect second.places[9..].all(place => place == :withheld(:out_of_step))
+}
+
+// Draws faultless sheets of a line of one variety, whose gap is planted and whose trees die.
+fn changing_line(seed: Int, count: Int) -> (Plot, List<Sheet>) {
+  var rng = random.new(seed), years = List<Sheet>()
+  var girths: List<Int?> = List.filled_by(rng.between(8, 14), _ => rng.between(30, 60))
+  (gap, planted) = (rng.below(girths.size), rng.between(1, 2))
+  girths[gap] = none
+  plot = samples.plot(girths.map(girth => if girth is none { "." } else { "A" }).join(""))
+  for age in 0..count {
+    if age == planted { girths[gap] = 4 }
+    words = girths.filter_map(girth => "A{try girth}").join(" ")
+    years.push(Sheet { ..samples.sheet(Year(2010 + age), words), known_walk: from_the_left })
+    for edit girth in girths {
+      was = girth else continue
+      girth = if was < 25 {
+        was + 3
+      } else if rng.chance(0.08) {
+        none
+      } else {
+        was + rng.between(1, 2)
+      }
+    }
+  }
+
+  (plot, years)
+}
+
+test "however many years follow, faultless sheets give no grown tree a girth that's 10 cm out" {
+  set_time_limit(120s)
+  count = each(3, 4, 6)
+  var placed = 0, written = 0, jumps = List<Int>()
+  for seed in 0..1000 {
+    (plot, years) = changing_line(seed, count)
+    written += years.sum(sheet => sheet.rows.size)
+    for timeline in lay_out(plot, years, fit_all(plot, years)).timelines {
+      found =
+        timeline.filter_map(event => if event is :row(row) { trunks.measure(row) } else { none })
+      placed += found.size
+      for at in 1..found.size {
+        (last, next) = (found[at - 1], found[at])
+        expected = last.girth + 15 * (next.year - last.year)
+        if next.girth >= 300 and (next.girth - expected).abs() >= 100 { jumps.push_unique(seed) }
+      }
+    }
+  }
+
+  expect jumps == []
+  expect placed * 100 > written * 85
 }
