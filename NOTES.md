@@ -28,7 +28,8 @@ None.
 15. No file that the command line names is silently ignored.
 16. An unmeasured tree never takes a girth that's too thin for the years that it's known to have
     stood.
-17. A sheet doesn't outrank other years just by coming first.
+17. A sheet doesn't outrank other years just by coming first, and later years don't outvote clear
+    girths just by agreeing with each other.
 
 ## Other rules
 - The first mistake in any file stops the run, and nothing is saved.

@@ -1,5 +1,6 @@
 // Checks a plot's settled sheets against fits that began in other ways. The sweeps move one sheet
-// at a time, so they keep a mistake in the sheet that they began with.
+// at a time, so they keep a mistake in the sheet that they began with, or one that several years
+// share.
 import ./board { Board }
 import ./conflicts { Conflict }
 import ./fit { Doubts, Fit, Place }
@@ -75,7 +76,12 @@ fn other_fits(spots: [Spot], years: [Sheet], settled: [Fit]) -> List<List<Fit>> 
   guessed.forget(first)
   guessed.guess(copy open[1..] + [first])
 
-  [from_middle.fits, guessed.fits]
+  // Each year is first guessed from those before it alone, with no row withheld for being unsure.
+  // So the girths on every sheet are heard before the later years can agree on something else.
+  var in_order = copy start
+  in_order.guess(open + open.reversed()[1..])
+
+  [from_middle.fits, in_order.fits, guessed.fits]
 }
 
 // A new fit of a plot's sheets, which starts from the map and the pins.
