@@ -8,9 +8,12 @@ import ./courses { Costs, Course }
 // A chance that's this many points behind another adds only a millionth to it.
 const negligible = 60.0
 
-fn chance_of(cost: F64) -> F64 { 10.0.pow(-cost / 10.0) }
+// Powers of e are much quicker than powers of 10. A chance falls by that factor in so many points.
+const points_per_e = 10.0 / 10.0.ln()
 
-fn cost_of(chance: F64) -> F64 { -10.0 * chance.log10() }
+fn chance_of(cost: F64) -> F64 { (-cost / points_per_e).exp() }
+
+fn cost_of(chance: F64) -> F64 { -points_per_e * chance.ln() }
 
 // The cost of "one or the other", whose chance is the sum of theirs. Both may be infinite.
 fn either(first: F64, second: F64) -> F64 {

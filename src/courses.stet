@@ -73,9 +73,10 @@ pub fn Course.reach<T: Copy + Owned>(
   own = costs[lane]
   other = costs[@other_lane(lane)]
   var found = List.filled(own.size, barred), along = barred, turned = barred, any_other = barred
+  has_turns = @lines.size > 1 or row == 0  // The first row comes from before the first line.
   for offset in skips..own.size {
     latest = offset - skips
-    any_other = either(any_other, other[latest])
+    if has_turns { any_other = either(any_other, other[latest]) }
     if row - 1 + latest < @line_starts[row + offset] {
       along = barred
       turned = any_other
