@@ -78,7 +78,7 @@ fn other_fits(spots: [Spot], years: [Sheet], settled: [Fit]) -> List<List<Fit>> 
 
   // Each year is first guessed from those before it alone, with no row withheld for being unsure.
   // So the girths on every sheet are heard before the later years can agree on something else.
-  var in_order = copy start
+  var in_order = start
   in_order.guess(open + open.reversed()[1..])
 
   [from_middle.fits, in_order.fits, guessed.fits]
