@@ -51,8 +51,8 @@ None.
 - If a plot's sheets keep changing each other's fit, any whose walk doesn't stand against the
   finished records is held back. If it would now take another walk or way, or a snake's other way
   now disputes a placed row, it's `two_patterns` with no rival.
-- Two gaps are enough to settle a walk, if none of the map's gaps has a tree. So if both were planted,
-  and two dead trees mirror them, the whole plot is mirrored.
+- Two gaps are enough to settle a walk, if none of the map's gaps has a tree. So is one, in the year
+  after the plot was planted.
 - If a gap on the map has a tree when it's first seen, gaps alone can't settle that plot. Its sheets
   are held back, unless one has a known walk or would be placed if every gap had been planted.
 - Sheets with a known walk or a pin are fitted first, and the others to them. A known walk doesn't
