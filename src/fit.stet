@@ -102,6 +102,15 @@ pub fn Fit.withhold_doubted(edit self, sheet: Sheet, doubts: Doubts) {
   claim if (old self).keeps_walk(sheet) { @keeps_walk(sheet) }
   claim if old @held is not none { @held is not none }
 
+  // It moves no row and skips no other spot, and a sheet that's all pinned stays placed.
+  claim every row, place in @places { place is :withheld(_) or (old @places).get(row) == place }
+  claim every spot in @skipped { (old @skipped).has(spot) }
+  claim if sheet.is_all_pinned()
+      and (old self).keeps_pins(sheet)
+      and old @places.size == sheet.rows.size {
+    @held == old @held
+  }
+
   if @held is not none { return }
   for row, edit place in @places {
     reason = doubts.rows.get(row) else continue
