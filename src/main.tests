@@ -2,12 +2,13 @@
 import server/scenarios {
   CommandResult, check_all_or_nothing, check_concurrent, read_file, run_command, write_file,
 }
+import ./command/runs { failure, saved_lines }
 import ./samples
 
 const header = "plot,year,number,variety,girth_cm,pods,status\n"
 const convert = "--map map.csv --out records 2019.csv 2020.csv"
 
-fn with_tool(scene: fn()) {
+pub fn with_tool(scene: fn()) {
   scenarios.run(
     main,
     autostart: false,
@@ -24,10 +25,6 @@ fn with_tool(scene: fn()) {
     ],
     scene,
   )
-}
-
-fn failure(exit_code: u8, message: Str) -> CommandResult {
-  CommandResult { exit_code, stderr: "tree-histories: {message}\n" }
 }
 
 test "it saves the records, and prints what became of each sheet" with scenarios {
@@ -213,157 +210,6 @@ fn printed(map: Str, sheets: Str, walk: Str = "") -> Text {
   run = run_command("--map map.csv --out records {option}sheets.csv")
   expect run.exit_code == 0
   run.stdout
-}
-
-// Expects every sheet to be placed, and returns the totals that are printed after them.
-fn convert_east(sheets: Str) -> Text {
-  var placed = ""
-  for age in 0..sheets.count("East") / east_varieties.size {
-    placed.add("East {2019 + age}: top-left-rows-straight, 0 gaps skipped\n")
-  }
-
-  text = printed(east_map(["East"]), sheets)
-  expect text.starts_with(placed)
-  text[placed.size..]
-}
-
-// The lines of a saved file, after its header, that contain `word`.
-fn saved_lines(file: Str, word: Str = "") -> List<Text> {
-  text = read_file("records/{file}") else panic("{file} wasn't saved")
-  text.lines()[1..].filter(line => line.contains(word)).map(line => "{line}")
-}
-
-test "a miswritten first girth is withheld" with scenarios {
-  with_tool(() => {
-    expect convert_east(east_sheets(["500", "51", "52"])) == """
-      trees: 6 on the map + 0 new = 6
-      rows: 17 placed + 1 withheld = 18
-      pods: 411 placed + 12 withheld = 423
-
-      """
-    expect saved_lines("withheld.csv")
-      == ["odd_girth,East,2019,12,500.0,ICS 1,alive,2,sheets.csv,3,1,2"]
-  })
-}
-
-test "a miswritten last girth is withheld" with scenarios {
-  with_tool(() => {
-    expect convert_east(east_sheets(["50", "51", "25.2"])) == """
-      trees: 6 on the map + 0 new = 6
-      rows: 17 placed + 1 withheld = 18
-      pods: 391 placed + 32 withheld = 423
-
-      """
-    expect saved_lines("withheld.csv")
-      == ["odd_girth,East,2021,32,25.2,ICS 1,alive,2,sheets.csv,15,1,2"]
-  })
-}
-
-test "a year after the last measure, 11.0 cm is a seedling and 11.1 is a slip" with scenarios {
-  with_tool(() => {
-    sheets = east_sheets(["50", "51", "11.0"])
-    expect convert_east(sheets.replace("11.0,32", "11.0,0").replace("57,35", "11.1,1")) == """
-      trees: 6 on the map + 1 new = 7
-      rows: 17 placed + 1 withheld = 18
-      pods: 356 placed + 1 withheld = 357
-
-      """
-    expect saved_lines("trees.csv", "p2-2021")
-      == ["East-r1-p2-2021,East,1,2,ICS 1,thinner_trunk,2021,2021,standing,,East-r1-p2,0"]
-  })
-}
-
-test "a row with no girth is placed after a miswritten first girth" with scenarios {
-  with_tool(() => {
-    expect convert_east(east_sheets(["500", "", "52", "53"])) == """
-      trees: 6 on the map + 0 new = 6
-      rows: 23 placed + 1 withheld = 24
-      pods: 672 placed + 12 withheld = 684
-
-      """
-  })
-}
-
-test "a row with no girth is placed before a miswritten last girth" with scenarios {
-  with_tool(() => {
-    expect convert_east(east_sheets(["50", "51", "", "25.3"])) == """
-      trees: 6 on the map + 0 new = 6
-      rows: 23 placed + 1 withheld = 24
-      pods: 642 placed + 42 withheld = 684
-
-      """
-  })
-}
-
-test "two measures can't settle an impossible drop" with scenarios {
-  with_tool(() => {
-    expect convert_east(east_sheets(["50", "25.1"])) == """
-      trees: 6 on the map + 1 new = 7
-      rows: 12 placed + 0 withheld = 12
-      pods: 222 placed + 0 withheld = 222
-
-      """
-    expect saved_lines("trees.csv", "p2-2020")
-      == ["East-r1-p2-2020,East,1,2,ICS 1,unconfirmed,2020,2020,standing,,East-r1-p2,22"]
-  })
-}
-
-test "an impossible drop that lasts is an unconfirmed tree" with scenarios {
-  with_tool(() => {
-    expect convert_east(east_sheets(["50", "51", "30", "31"])) == """
-      trees: 6 on the map + 1 new = 7
-      rows: 24 placed + 0 withheld = 24
-      pods: 684 placed + 0 withheld = 684
-
-      """
-    expect saved_lines("trees.csv", "p2-2021")
-      == ["East-r1-p2-2021,East,1,2,ICS 1,unconfirmed,2021,2022,standing,,East-r1-p2,74"]
-  })
-}
-
-test "a tree that's marked as replanted is new, however thick it is" with scenarios {
-  with_tool(() => {
-    sheets = east_sheets(["50", "51", "25.2"])
-    expect convert_east(sheets.replace("25.2,32,", "25.2,32,replanted")) == """
-      trees: 6 on the map + 1 new = 7
-      rows: 18 placed + 0 withheld = 18
-      pods: 423 placed + 0 withheld = 423
-
-      """
-    expect saved_lines("trees.csv", "p2-2021")
-      == ["East-r1-p2-2021,East,1,2,ICS 1,marked,2021,2021,standing,,East-r1-p2,32"]
-  })
-}
-
-test "a girth of 0 doesn't replace a tree, and is written out as a blank" with scenarios {
-  with_tool(() => {
-    sheets = east_sheets(["50", "51", "0"])
-      .replace("45,14", "0,14")
-      .replace("46,24", "0,24")
-      .replace("56,25", "0,25")
-      .replace("47,34", "0.0,34")
-      .replace("37,36,", "0,36,dead")
-    expect convert_east(sheets) == """
-      trees: 6 on the map + 0 new = 6
-      rows: 18 placed + 0 withheld = 18
-      pods: 423 placed + 0 withheld = 423
-
-      """
-    expect saved_lines("harvests.csv", "p2,2021") == ["East-r1-p2,2021,32,,ICS 1,2,sheets.csv,15"]
-  })
-}
-
-test "a girth of 0 before a seedling could be either tree's" with scenarios {
-  with_tool(() => {
-    expect convert_east(east_sheets(["50", "0", "4"]).replace(",4,32", ",4,0")) == """
-      trees: 6 on the map + 1 new = 7
-      rows: 17 placed + 1 withheld = 18
-      pods: 369 placed + 22 withheld = 391
-
-      """
-    expect saved_lines("withheld.csv")
-      == ["unclear_tree,East,2020,22,,ICS 1,alive,2,sheets.csv,9,1,2"]
-  })
 }
 
 test "one row with the wrong year isn't taken for a census" with scenarios {

@@ -23,17 +23,23 @@ pub fn row(
   }
 }
 
-// Draws plot A with a word for each row and a letter for each variety. A dot is a gap.
-pub fn map_text(picture: Str) -> Text {
-  var text = "plot,row,position,variety,planted\n"
+// Returns the map's lines for a plot that's drawn with a word for each row and a letter for each
+// variety. A dot is a gap.
+pub fn map_of(name: Str, picture: Str, planted: Year = 2000) -> Text {
+  var text = ""
   for row_index, word in picture.words().list() {
     for position, letter in word.char_list() {
-      planting = if letter == '.' { "," } else { "{letter},2000" }
-      text.add("A,{row_index + 1},{position + 1},{planting}\n")
+      planting = if letter == '.' { "," } else { "{letter},{planted}" }
+      text.add("{name},{row_index + 1},{position + 1},{planting}\n")
     }
   }
 
   text
+}
+
+// A whole map, of plot A alone.
+pub fn map_text(picture: Str) -> Text {
+  "plot,row,position,variety,planted\n" + map_of("A", picture)
 }
 
 pub fn plot(picture: Str) -> planting.Plot {
