@@ -178,29 +178,6 @@ test "the round of checking in the README" with scenarios {
 
 const east_varieties: List<Text> = ["Amelonado", "ICS 1", "IMC 67", "SCA 6", "PA 150", "UF 613"]
 
-// The sheets of six grown trees from 2019 on, with a year for each of the second tree's girths.
-fn east_sheets(girths: [Str]) -> Text {
-  var text: Text = header
-  for age, second in girths {
-    for at, first_girth in [40, 50, 60, 45, 55, 35] {
-      girth = if at == 1 { "{second}" } else { "{first_girth + age}" }
-      text.add("East,{2019 + age},{at + 1},{east_varieties[at]},{girth},{10 * age + at + 11},\n")
-    }
-  }
-
-  text
-}
-
-// The map's lines for plots that are each laid out like East.
-fn east_map(plots: [Str], planted: [Int] = [2000; 6]) -> Text {
-  var map = ""
-  for plot in plots {
-    for at, variety in east_varieties { map.add("{plot},1,{at + 1},{variety},{planted[at]}\n") }
-  }
-
-  map
-}
-
 // Expects the run to succeed, and returns what it prints. Only `sheets` has a header.
 fn printed(map: Str, sheets: Str, walk: Str = "") -> Text {
   write_file("map.csv", "plot,row,position,variety,planted\n{map}")
@@ -210,104 +187,6 @@ fn printed(map: Str, sheets: Str, walk: Str = "") -> Text {
   run = run_command("--map map.csv --out records {option}sheets.csv")
   expect run.exit_code == 0
   run.stdout
-}
-
-test "one row with the wrong year isn't taken for a census" with scenarios {
-  with_tool(() => {
-    sheets = east_sheets(["50", "51", "52"]).replace("2021,6", "2012,6")
-    expect printed(east_map(["East"]), sheets) == """
-      East 2012: held back, as it has too few rows to be a whole census
-      East 2019: top-left-rows-straight, 0 gaps skipped
-      East 2020: top-left-rows-straight, 0 gaps skipped
-      East 2021: top-left-rows-straight, 1 gap skipped
-      trees: 6 on the map + 0 new = 6
-      rows: 17 placed + 1 withheld = 18
-      pods: 387 placed + 36 withheld = 423
-
-      """
-    expect saved_lines("withheld.csv")
-      == ["too_few_rows,East,2012,36,37.0,UF 613,alive,6,sheets.csv,19,,"]
-  })
-}
-
-// The first rows of East's sheets, with no header, as those of another plot.
-fn first_rows(plot: Str, count: Int) -> Text {
-  east_sheets(["50", "51", "52"]).replace("East", plot).lines()[1..count + 1].join("\n") + "\n"
-}
-
-test "half of the usual count is a whole census, and dead rows count toward it" with scenarios {
-  with_tool(() => {
-    var sheets = header + first_rows("East", 15) + first_rows("South", 14) + first_rows("West", 8)
-    for at in 2..6 {
-      sheets.add("South,2021,{at + 1},{east_varieties[at]},,,dead\n")
-    }
-
-    expect printed(east_map(["East", "South", "West"]), sheets) == """
-      East 2019: top-left-rows-straight, 0 gaps skipped
-      East 2020: top-left-rows-straight, 0 gaps skipped
-      East 2021: top-left-rows-straight, 3 gaps skipped
-      South 2019: top-left-rows-straight, 0 gaps skipped
-      South 2020: top-left-rows-straight, 0 gaps skipped
-      South 2021: top-left-rows-straight, 0 gaps skipped
-      West 2019: top-left-rows-straight, 0 gaps skipped
-      West 2020: held back, as it has too few rows to be a whole census
-      trees: 18 on the map + 0 new = 18
-      rows: 39 placed + 2 withheld = 41
-      pods: 684 placed + 43 withheld = 727
-
-      """
-    expect saved_lines("trees.csv", "West").all(line => line.contains(",standing,"))
-  })
-}
-
-test "a short sheet with a known walk is taken to be whole" with scenarios {
-  with_tool(() => {
-    sheets = header + first_rows("West", 8)
-    expect printed(east_map(["West"]), sheets, "West,2020,top-left-rows-straight") == """
-      West 2019: top-left-rows-straight, 0 gaps skipped
-      West 2020: top-left-rows-straight, 4 gaps skipped
-      trees: 6 on the map + 0 new = 6
-      rows: 8 placed + 0 withheld = 8
-      pods: 124 placed + 0 withheld = 124
-
-      """
-  })
-}
-
-test "a seedling that only a held sheet marks doesn't get the map's identity" with scenarios {
-  with_tool(() => {
-    east = """
-      East,2019,1,Amelonado,40,11,
-      East,2019,2,ICS 1,3,0,replanted
-      East,2019,3,IMC 67,60,13,
-      East,2019,4,SCA 6,14,14,
-      East,2019,5,PA 150,55,15,
-      East,2019,5,UF 613,14,16,
-      East,2020,1,Amelonado,41,21,
-      East,2020,2,ICS 1,6,0,
-      East,2020,3,IMC 67,61,23,
-      East,2020,4,SCA 6,17.0,24,
-      East,2020,5,PA 150,56,25,
-      East,2020,6,UF 613,17.1,26,
-
-      """
-    west = east.replace("East", "West").replace("replanted", "")
-    map = east_map(["East", "West"], [2000, 2018, 2000, 2015, 2000, 2015])
-    expect printed(map, header + east + west) == """
-      East 2019: held back, as two rows have the same number
-      East 2020: top-left-rows-straight, 0 gaps skipped
-      West 2019: held back, as two rows have the same number
-      West 2020: top-left-rows-straight, 0 gaps skipped
-      trees: 12 on the map + 2 new = 14
-      rows: 12 placed + 12 withheld = 24
-      pods: 238 placed + 138 withheld = 376
-
-      """
-    expect saved_lines("trees.csv", "unconfirmed") == [
-      "East-r1-p2-2020,East,1,2,ICS 1,unconfirmed,2020,2020,standing,,East-r1-p2,0",
-      "East-r1-p4-2020,East,1,4,SCA 6,unconfirmed,2020,2020,standing,,East-r1-p4,24",
-    ]
-  })
 }
 
 test "a snake may turn at an empty row in one year, and pass it by in another" with scenarios {
@@ -753,17 +632,6 @@ test "a mistake in the walks is reported, and nothing is saved" with scenarios {
   })
 }
 
-test "a whole plot's or year's walk doesn't make a census of a stray row" with scenarios {
-  with_tool(() => {
-    sheets = unmeasured(["East,2019", "East,2020"]) + plain_sheet("East,2091", ",9")
-    known = from_the_left(["East,2019", "East,2020", each("East,", ",2091")])
-    run = run_with_findings(plain_map("East", 2, 3), sheets, each("", "East,2091,1,1,1,"), known)
-    expect run.stdout.lines()[2]
-      == "East 2091: held back, as it has too few rows to be a whole census"
-    expect saved_lines("trees.csv", ",standing,").size == 6
-  })
-}
-
 // East's map and sheets from 2019 on, with these words for its first tree's rows. The sheet of 2020
 // repeats a number, and so is held back.
 fn around_a_held_sheet(first: [Str]) -> (Text, Text) {
@@ -857,91 +725,6 @@ fn lettered_map(plot: Str, letters: Str, width: Int) -> Text {
       at => "{plot},{at / width + 1},{at % width + 1},{letters[at..at + 1]},1995\n",
     )
     .join("")
-}
-
-test "a year that was dragged down its column makes no censuses" with scenarios {
-  with_tool(() => {
-    letters = "ABCDEFGHIJKL"
-    var sheets: Text = header, expected = "East 2012: top-left-rows-straight, 0 gaps skipped\n"
-    for at, girth in [30, 45, 60, 35, 50, 65, 40, 55, 32, 47, 62, 37] {
-      sheets.add("East,2012,{at + 1},{letters[at..at + 1]},{girth},5,\n")
-      sheets.add("East,{2013 + at},{at + 1},{letters[at..at + 1]},{girth + 1},5,\n")
-      expected.add("East {2013 + at}: held back, as it has too few rows to be a whole census\n")
-    }
-
-    expect printed(lettered_map("East", letters, 4), sheets, "East,,top-left-rows-straight")
-      == expected + """
-        trees: 12 on the map + 0 new = 12
-        rows: 12 placed + 12 withheld = 24
-        pods: 60 placed + 60 withheld = 120
-
-        """
-    expect saved_lines("trees.csv").all(line => line.contains(",standing,"))
-  })
-}
-
-test "a plot's only sheet needs a tenth of the trees planted by then, or its own line"
-    with scenarios {
-  with_tool(() => {
-    map = ["East", "North", "South", "West"]
-        .map(plot => lettered_map(plot, "ABCDEFGHIJ", 10))
-        .join("")
-      + "East,1,11,K,\nSouth,1,11,K,2020\nWest,1,11,K,1995\n"
-    sheets = header
-      + "East,2019,1,A,40,1,\nNorth,2019,1,A,40,2,\nSouth,2019,1,A,40,4,\nWest,2019,1,A,40,8,\n"
-    expect printed(map, sheets, from_the_left([",2019", "West,2019"])) == """
-      East 2019: held back, as it has too few rows to be a whole census
-      North 2019: top-left-rows-straight, 9 gaps skipped
-      South 2019: top-left-rows-straight, 10 gaps skipped
-      West 2019: top-left-rows-straight, 10 gaps skipped
-      trees: 43 on the map + 0 new = 43
-      rows: 3 placed + 1 withheld = 4
-      pods: 14 placed + 1 withheld = 15
-
-      """
-  })
-}
-
-test "a seedling doesn't inherit the harvests of a tree with no planting year" with scenarios {
-  with_tool(() => {
-    var sheets: Text = header
-    for year in 2010..2019 { sheets.add("East,{year},1,A,,40,\n") }
-    sheets.add("East,2019,1,A,3,0,\nEast,2020,1,A,6,0,\n")
-    expect printed("East,1,1,A,\n", sheets).ends_with("""
-      trees: 1 on the map + 1 new = 2
-      rows: 2 placed + 9 withheld = 11
-      pods: 0 placed + 360 withheld = 360
-
-      """)
-    expect saved_lines("withheld.csv", "unclear_tree").size == 9
-    expect saved_lines("trees.csv") == [
-      "East-r1-p1,East,1,1,A,map,,,replaced,2019,,0",
-      "East-r1-p1-2019,East,1,1,A,thinner_trunk,2019,2020,standing,,East-r1-p1,0",
-    ]
-  })
-}
-
-test "an undated tree's first row sets the least that its girth can be, and no most"
-    with scenarios {
-  with_tool(() => {
-    sheets = header + """
-      East,2010,1,A,,1,
-      East,2019,1,A,8.9,2,
-      North,2010,1,A,,4,
-      North,2019,1,A,9,8,
-      South,2018,1,A,,16,
-      South,2019,1,A,3,32,
-      West,2018,1,A,,64,
-      West,2019,1,A,60,128,
-
-      """
-    expect printed("East,1,1,A,\nNorth,1,1,A,\nSouth,1,1,A,\nWest,1,1,A,\n", sheets).ends_with("""
-      trees: 4 on the map + 1 new = 5
-      rows: 7 placed + 1 withheld = 8
-      pods: 254 placed + 1 withheld = 255
-
-      """)
-  })
 }
 
 // Four years of three rows of five, from 2010. In one, the second tree was missed and written last.

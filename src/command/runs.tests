@@ -32,6 +32,11 @@ pub fn six_trees(plot: Str, girths: [Str]) -> Text {
   sheets_of(plot, 2019, years)
 }
 
+// Lines of the walks file, for sheets that were all walked the plainest way.
+pub fn walked_from_the_left(sheets: [Text]) -> Text {
+  sheets.map(sheet => "{sheet},top-left-rows-straight\n").join("")
+}
+
 // Saves the records in records/. `--walks` and `--findings` are only given if their text is.
 pub fn run_on(map: Str, sheets: Str, walks: Str? = none, findings: Str? = none) -> CommandResult {
   write_file("map.csv", "plot,row,position,variety,planted\n{map}")
