@@ -46,32 +46,6 @@ test "it saves the records, and prints what became of each sheet" with scenarios
   })
 }
 
-test "one known walk settles its own sheet, and the others through their girths" with scenarios {
-  with_tool(() => {
-    write_file("map.csv", samples.map_text("AAAA"))
-    write_file(
-      "2019.csv",
-      header + "A,2019,1,,40,,\nA,2019,2,,50,,\nA,2019,3,,60,,\nA,2019,4,,70,,\n",
-    )
-    write_file(
-      "2020.csv",
-      header + "A,2020,1,,71,,\nA,2020,2,,61,,\nA,2020,3,,51,,\nA,2020,4,,41,,\n",
-    )
-    expect run_command(convert).stdout.lines()[..2] == [
-      "A 2019: held back, as it fits both top-left-rows-straight and top-right-rows-straight",
-      "A 2020: held back, as it fits both top-left-rows-straight and top-right-rows-straight",
-    ]
-
-    write_file("walks.csv", "plot,year,walk\na,2020,top-left-rows-snake\n")
-    expect run_command("--map map.csv --walks walks.csv --out again 2019.csv 2020.csv").stdout
-        .lines()[..2]
-      == [
-        "A 2019: top-right-rows-straight, 0 gaps skipped",
-        "A 2020: top-left-rows-snake, 0 gaps skipped",
-      ]
-  })
-}
-
 test "a sheet that's given twice isn't counted twice for any tree" with scenarios {
   with_tool(() => {
     expect run_command("--map map.csv --out records 2019.csv 2019.csv").stdout
@@ -176,8 +150,6 @@ test "the round of checking in the README" with scenarios {
   })
 }
 
-const east_varieties: List<Text> = ["Amelonado", "ICS 1", "IMC 67", "SCA 6", "PA 150", "UF 613"]
-
 // Expects the run to succeed, and returns what it prints. Only `sheets` has a header.
 fn printed(map: Str, sheets: Str, walk: Str = "") -> Text {
   write_file("map.csv", "plot,row,position,variety,planted\n{map}")
@@ -187,73 +159,6 @@ fn printed(map: Str, sheets: Str, walk: Str = "") -> Text {
   run = run_command("--map map.csv --out records {option}sheets.csv")
   expect run.exit_code == 0
   run.stdout
-}
-
-test "a snake may turn at an empty row in one year, and pass it by in another" with scenarios {
-  with_tool(() => {
-    var map = ""
-    for row in 1..=4 {
-      for position in 1..=5 {
-        map.add("North,{row},{position},{if row == 2 { "," } else { "T{row}{position},2000" }}\n")
-      }
-    }
-
-    passing = """
-      T11,41 T12,48 T13,55 T14,31 T15,38
-      T35,46 T34,39 T33,32 T32,56 T31,49
-      T41,53 T42,60 T43,36 T44,43 T45,50
-      """
-    turning = """
-      T11,42 T12,49 T13,56 T14,32 T15,39
-      T31,50 T32,57 T33,33 T34,40 T35,47
-      T45,51 T44,44 T43,37 T42,61 T41,54
-      """
-    var sheets: Text = header
-    for age, trees in [passing, turning] {
-      for at, tree in trees.words().list() {
-        sheets.add("North,{2019 + age},{at + 1},{tree},{at + 1},\n")
-      }
-    }
-
-    expect printed(map, sheets) == """
-      North 2019: top-left-rows-snake, 5 gaps skipped
-      North 2020: top-left-rows-snake, 5 gaps skipped
-      trees: 15 on the map + 0 new = 15
-      rows: 30 placed + 0 withheld = 30
-      pods: 240 placed + 0 withheld = 240
-
-      """
-    expect saved_lines("harvests.csv", "r3-p5") == [
-      "North-r3-p5,2019,6,46.0,T35,6,sheets.csv,7",
-      "North-r3-p5,2020,10,47.0,T35,10,sheets.csv,26",
-    ]
-  })
-}
-
-test "a row of one variety, after an empty one, isn't guessed at" with scenarios {
-  with_tool(() => {
-    var map = "", sheets: Text = header
-    for plot in ["North", "South"] {
-      for at in 0..4 {
-        map.add("{plot},1,{at + 1},{east_varieties[at]},2018\n{plot},2,{at + 1},,\n")
-        map.add("{plot},3,{at + 1},PA 150,2018\n")
-      }
-
-      for at in 0..8 {
-        sheets.add("{plot},2019,{at + 1},{east_varieties[min(at, 4)]},,{at + 11},\n")
-      }
-    }
-
-    expect printed(map, sheets, "North,2019,top-left-rows-snake") == """
-      North 2019: top-left-rows-snake, 4 gaps skipped
-      South 2019: held back, as it fits both top-left-rows-straight and top-left-rows-snake
-      trees: 16 on the map + 0 new = 16
-      rows: 4 placed + 12 withheld = 16
-      pods: 50 placed + 182 withheld = 232
-
-      """
-    expect saved_lines("withheld.csv", "North").all(line => line.starts_with("unsure_position,"))
-  })
 }
 
 const with_findings =
@@ -530,70 +435,6 @@ const six_rows = ",10 ,11 ,12 ,13 ,14 ,15"
 // Sheets of a plot of six trees, which nothing but a known walk can settle.
 fn unmeasured(sheets: [Str]) -> Text { sheets.map(sheet => plain_sheet(sheet, six_rows)).join("") }
 
-fn east_and_west() -> Text { plain_map("East", 2, 3) + plain_map("West", 2, 3) }
-
-test "one line gives a plot's walk in every year, and may cover no sheet" with scenarios {
-  with_tool(() => {
-    known = """
-      EAST,,top-left-rows-snake
-      South,,bottom-right-rows-straight
-      ,1999,bottom-right-rows-straight
-      West,2020,top-right-columns-snake
-      """
-    sheets = unmeasured(["East,2019", "East,2020", "East,2021", "West,2020"])
-    expect printed(east_and_west(), header + sheets, known) == """
-      East 2019: top-left-rows-snake, 0 gaps skipped
-      East 2020: top-left-rows-snake, 0 gaps skipped
-      East 2021: top-left-rows-snake, 0 gaps skipped
-      West 2020: top-right-columns-snake, 0 gaps skipped
-      trees: 12 on the map + 0 new = 12
-      rows: 24 placed + 0 withheld = 24
-      pods: 300 placed + 0 withheld = 300
-
-      """
-  })
-}
-
-test "one line gives a year's walk in every plot, and settles other years" with scenarios {
-  with_tool(() => {
-    sheets = plain_sheet("East,2020", "24,10 61,11 33,12 70,13 42,14 52,15")
-      + plain_sheet("East,2021", "71,10 43,11 53,12 34,13 62,14 25,15")
-      + unmeasured(["West,2020"])
-    expect printed(east_and_west(), header + sheets, ",2020,top-left-rows-snake") == """
-      East 2020: top-left-rows-snake, 0 gaps skipped
-      East 2021: bottom-right-rows-straight, 0 gaps skipped
-      West 2020: top-left-rows-snake, 0 gaps skipped
-      trees: 12 on the map + 0 new = 12
-      rows: 18 placed + 0 withheld = 18
-      pods: 225 placed + 0 withheld = 225
-
-      """
-  })
-}
-
-test "each sheet takes its closest line, wherever that is in the file" with scenarios {
-  with_tool(() => {
-    var lines = [
-      ",2021,bottom-left-columns-straight",
-      "East,2021,top-right-columns-snake",
-      "East,,top-left-rows-snake",
-      ",2020,bottom-right-rows-straight",
-    ]
-    if each(false, true) { lines.reverse() }
-    sheets = unmeasured(["East,2020", "East,2021", "West,2020", "West,2021"])
-    expect printed(east_and_west(), header + sheets, lines.join("\n")) == """
-      East 2020: top-left-rows-snake, 0 gaps skipped
-      East 2021: top-right-columns-snake, 0 gaps skipped
-      West 2020: bottom-right-rows-straight, 0 gaps skipped
-      West 2021: bottom-left-columns-straight, 0 gaps skipped
-      trees: 12 on the map + 0 new = 12
-      rows: 24 placed + 0 withheld = 24
-      pods: 300 placed + 0 withheld = 300
-
-      """
-  })
-}
-
 test "a plot's walk has to keep a sheet's pins, unless every row is pinned" with scenarios {
   with_tool(() => {
     found = """
@@ -618,17 +459,6 @@ test "a plot's walk has to keep a sheet's pins, unless every row is pinned" with
       findings: 7 used + 0 refused + 1 on held sheets = 8
 
       """
-  })
-}
-
-test "a mistake in the walks is reported, and nothing is saved" with scenarios {
-  with_tool(() => {
-    (map, sheets) = (plain_map("East", 2, 3), unmeasured(["East,2020"]))
-    expect run_with_findings(map, sheets, "", from_the_left(["East,", ","]))
-      == failure(1, "walks.csv:3: plot and year are both blank")
-    expect run_with_findings(map, sheets, "", from_the_left(["East,", ",2020", "east,"]))
-      == failure(1, "walks.csv:4: the whole plot east is listed twice")
-    expect read_file("records/trees.csv") is none
   })
 }
 

@@ -32,16 +32,25 @@ pub fn six_trees(plot: Str, girths: [Str]) -> Text {
   sheets_of(plot, 2019, years)
 }
 
+// A year of six trees of one variety, which nothing but a known walk or a pin can settle.
+pub const unmeasured = "A,,10 A,,11 A,,12 A,,13 A,,14 A,,15"
+
 // Lines of the walks file, for sheets that were all walked the plainest way.
 pub fn walked_from_the_left(sheets: [Text]) -> Text {
   sheets.map(sheet => "{sheet},top-left-rows-straight\n").join("")
 }
 
-// Saves the records in records/. `--walks` and `--findings` are only given if their text is.
-pub fn run_on(map: Str, sheets: Str, walks: Str? = none, findings: Str? = none) -> CommandResult {
+// `--walks` and `--findings` are only given if their text is.
+pub fn run_on(
+  map: Str,
+  sheets: Str,
+  walks: Str? = none,
+  findings: Str? = none,
+  out: Str = "records",
+) -> CommandResult {
   write_file("map.csv", "plot,row,position,variety,planted\n{map}")
   write_file("sheets.csv", "plot,year,number,variety,girth_cm,pods,status\n{sheets}")
-  var options = "--map map.csv --out records"
+  var options = "--map map.csv --out {out}"
   if walks is some(lines) {
     write_file("walks.csv", "plot,year,walk\n{lines}")
     options.add(" --walks walks.csv")

@@ -2,7 +2,9 @@
 import server/scenarios
 import ../main { with_tool }
 import ../samples { map_of }
-import ./runs { printed, run_on, saved_lines, sheets_of, six_trees, walked_from_the_left }
+import ./runs {
+  printed, run_on, saved_lines, sheets_of, six_trees, unmeasured, walked_from_the_left,
+}
 
 test "one row with the wrong year isn't taken for a census" with scenarios {
   with_tool(() => {
@@ -69,8 +71,7 @@ test "a short sheet with a known walk is taken to be whole" with scenarios {
 
 test "a whole plot's or year's walk doesn't make a census of a stray row" with scenarios {
   with_tool(() => {
-    whole = "A,,10 A,,11 A,,12 A,,13 A,,14 A,,15"
-    sheets = sheets_of("East", 2019, [whole, whole]) + sheets_of("East", 2091, ["A,,9"])
+    sheets = sheets_of("East", 2019, [unmeasured, unmeasured]) + sheets_of("East", 2091, ["A,,9"])
     walks = walked_from_the_left(["East,2019", "East,2020", each("East,", ",2091")])
     run = run_on(map_of("East", "AAA AAA"), sheets, walks, findings: each("", "East,2091,1,1,1,"))
     expect run.stdout.lines()[2]
