@@ -6,7 +6,7 @@ import ./command/runs { failure, saved_lines }
 import ./samples
 
 const header = "plot,year,number,variety,girth_cm,pods,status\n"
-const convert = "--map map.csv --out records 2019.csv 2020.csv"
+pub const convert = "--map map.csv --out records 2019.csv 2020.csv"
 
 pub fn with_tool(scene: fn()) {
   scenarios.run(
@@ -173,151 +173,9 @@ fn run_with_findings(map: Str, sheets: Str, found: Str, known: Str = "") -> Comm
   run_command(with_findings)
 }
 
-// The map's lines for a plot of one variety.
-fn plain_map(plot: Str, height: Int, width: Int) -> Text {
-  List
-    .filled_by(height * width, at => "{plot},{at / width + 1},{at % width + 1},Amelonado,2000\n")
-    .join("")
-}
-
-// A sheet of that variety, with a word for each row's girth and pods.
-fn plain_sheet(sheet: Str, words: Str) -> Text {
-  var text = ""
-  for at, word in words.words().list() { text.add("{sheet},{at + 1},Amelonado,{word},\n") }
-  text
-}
-
 // Lines of the walks file, for sheets that were all walked the plainest way.
 fn from_the_left(sheets: [Str]) -> Text {
   sheets.map(sheet => "{sheet},top-left-rows-straight\n").join("")
-}
-
-test "two pins settle a walk, and the next year's through its girths" with scenarios {
-  with_tool(() => {
-    sheets = plain_sheet("East,2019", "30,10 62,11 41,12 75,13 52,14 22,15")
-      + plain_sheet("East,2020", "76.2,20 53.2,21 23.2,22 42.2,23 63.2,24 31.2,25")
-    found = "East,2019,1,1,1,\neast,2019,4,2,3,\n"
-    expect run_with_findings(plain_map("East", 2, 3), sheets, found).stdout == """
-      East 2019: top-left-rows-snake, 0 gaps skipped
-      East 2020: bottom-right-rows-straight, 0 gaps skipped
-      trees: 6 on the map + 0 new = 6
-      rows: 12 placed + 0 withheld = 12
-      pods: 210 placed + 0 withheld = 210
-      findings: 2 used + 0 refused + 0 on held sheets = 2
-
-      """
-    expect read_file("records/findings.csv") == """
-      plot,year,number,row,position,tree,result
-      East,2019,1,1,1,,used
-      east,2019,4,2,3,,used
-
-      """
-  })
-}
-
-test "pins settle the rows around them" with scenarios {
-  with_tool(() => {
-    expect run_with_findings(
-      plain_map("East", 1, 6) + plain_map("West", 1, 6),
-      plain_sheet("East,2019", ",1 ,2 ,4 ,8 ,16")
-        + plain_sheet("West,2019", ",10 ,20 ,40 ,80 ,160"),
-      "East,2019,2,1,2,\nEast,2019,3,1,4,\nWest,2019,3,1,3,\n",
-      from_the_left(["East,2019", "West,2019"]),
-    ).stdout == """
-      East 2019: top-left-rows-straight, 1 gap skipped
-      West 2019: top-left-rows-straight, 0 gaps skipped
-      trees: 12 on the map + 0 new = 12
-      rows: 8 placed + 2 withheld = 10
-      pods: 101 placed + 240 withheld = 341
-      findings: 3 used + 0 refused + 0 on held sheets = 3
-
-      """
-  })
-}
-
-test "a sheet that's all pinned needs no walk, but has to be a whole census" with scenarios {
-  with_tool(() => {
-    expect run_with_findings(
-      plain_map("East", 2, 3),
-      plain_sheet("East,2019", "40,10 43,11 46,12 49,13 52,14") + plain_sheet("East,2020", "41,9"),
-      """
-        East,2019,1,1,2,
-        East,2019,2,2,3,
-        East,2019,3,1,1,
-        East,2019,4,2,1,
-        East,2019,5,1,3,
-        East,2020,1,1,2,
-        """,
-      from_the_left(["East,2019"]),
-    ).stdout == """
-      East 2019: pinned, 1 gap skipped
-      East 2020: held back, as it has too few rows to be a whole census
-      trees: 6 on the map + 0 new = 6
-      rows: 5 placed + 1 withheld = 6
-      pods: 60 placed + 9 withheld = 69
-      findings: 5 used + 0 refused + 1 on held sheets = 6
-
-      """
-    expect saved_lines("findings.csv", "2020") == ["East,2020,1,1,2,,sheet_held"]
-  })
-}
-
-test "a mistake in the findings is reported, and nothing is saved" with scenarios {
-  with_tool(() => {
-    sheets = plain_sheet("East,2019", ",10 ,11 ,12 ,13 ,14 ,15")
-    expect run_with_findings(
-      plain_map("East", 2, 3),
-      sheets,
-      "East,2019,1,1,1,\nEast,2019,2,1,1,\n",
-    ) == failure(1, "found.csv:3: another row of East 2019 is already pinned to that position")
-    expect read_file("records/trees.csv") is none
-  })
-}
-
-test "findings are reported just when the option is given, even if there are none" with scenarios {
-  with_tool(() => {
-    plain = run_command(convert).stdout
-    expect read_file("records/findings.csv") is none
-    again = "--map map.csv --findings found.csv --out again 2019.csv 2020.csv"
-    expect run_command(again) == failure(2, "found.csv: no such file or folder")
-
-    write_file("found.csv", "plot,year,number,row,position,tree\n")
-    expect run_command(again).stdout
-      == plain + "findings: 0 used + 0 refused + 0 on held sheets = 0\n"
-    expect read_file("again/findings.csv") == "plot,year,number,row,position,tree,result\n"
-  })
-}
-
-test "a held sheet withholds its pinned rows, and a new one is a withheld mark" with scenarios {
-  with_tool(() => {
-    west = """
-      West,2019,1,ICS1,,0,
-      West,2019,2,SCA6,,2,
-      West,2019,3,NA33,,3,
-      West,2020,1,ICS1,6,0,
-      West,2020,2,SCA6,18,5,
-      West,2020,3,NA33,19,7,
-      """
-    expect run_with_findings(
-      plain_map("East", 2, 3) + "West,1,1,ICS1,2018\nWest,1,2,SCA6,2018\nWest,1,3,NA33,2018\n",
-      plain_sheet("East,2019", ",10 ,11 ,12 ,13 ,14 ,15") + west,
-      "East,2019,4,2,3,\nWest,2019,1,1,2,new\n",
-      from_the_left(["West,2020"]),
-    ).stdout == """
-      East 2019: held back, as it fits both top-right-rows-straight and top-left-rows-snake
-      West 2019: held back, as no walk fits its pins
-      West 2020: top-left-rows-straight, 0 gaps skipped
-      trees: 9 on the map + 1 new = 10
-      rows: 3 placed + 9 withheld = 12
-      pods: 12 placed + 80 withheld = 92
-      findings: 0 used + 0 refused + 2 on held sheets = 2
-
-      """
-    expect saved_lines("withheld.csv", "ICS1")
-      == ["against_pins,West,2019,0,,ICS1,alive,1,sheets.csv,8,,"]
-    expect saved_lines("trees.csv", "unconfirmed")
-      == ["West-r1-p1-2020,West,1,1,ICS1,unconfirmed,2020,2020,standing,,West-r1-p1,0"]
-  })
 }
 
 const five_varieties: List<Text> = ["ICS1", "SCA6", "NA33", "PA7", "IMC67"]
@@ -427,38 +285,6 @@ test "same is refused for a seedling's girth, a dead tree and a slip" with scena
       "East,2021,3,1,3,same,refused",
       "East,2020,5,1,5,same,refused",
     ]
-  })
-}
-
-const six_rows = ",10 ,11 ,12 ,13 ,14 ,15"
-
-// Sheets of a plot of six trees, which nothing but a known walk can settle.
-fn unmeasured(sheets: [Str]) -> Text { sheets.map(sheet => plain_sheet(sheet, six_rows)).join("") }
-
-test "a plot's walk has to keep a sheet's pins, unless every row is pinned" with scenarios {
-  with_tool(() => {
-    found = """
-      East,2019,4,2,3,
-      East,2020,1,2,2,
-      East,2020,2,1,1,
-      East,2020,3,2,3,
-      East,2020,4,1,3,
-      East,2020,5,2,1,
-      East,2020,6,1,2,
-      East,2021,1,2,3,
-      """
-    sheets = unmeasured(["East,2019", "East,2020", "East,2021"])
-    run = run_with_findings(plain_map("East", 2, 3), sheets, found, "East,,top-left-rows-snake")
-    expect run.stdout == """
-      East 2019: top-left-rows-snake, 0 gaps skipped
-      East 2020: pinned, 0 gaps skipped
-      East 2021: held back, as no walk fits its pins
-      trees: 6 on the map + 0 new = 6
-      rows: 12 placed + 6 withheld = 18
-      pods: 150 placed + 75 withheld = 225
-      findings: 7 used + 0 refused + 1 on held sheets = 8
-
-      """
   })
 }
 
