@@ -1,5 +1,6 @@
 import random
 import ./chances
+import ./samples { layouts }
 
 fn Alignment.best_spots(self) -> List<Int> {
   stops = @best_stops()
@@ -28,17 +29,6 @@ test "a course turns only at the lines that have a row" {
   expect course.route([0, 2, 4, 6]) == [0, 1, 3, 2, 4, 5, 7, 6]
   expect course.route([0, 4, 6]) == [0, 1, 3, 2, 5, 4, 6, 7]
   expect course.route([2, 4]) == [0, 1, 2, 3, 5, 4, 6, 7]
-}
-
-// Every way to choose `count` of the route's stops, in order.
-fn layouts(stops: Int, count: Int) -> List<List<Int>> {
-  var found = List<List<Int>>()
-  for mask in 0..(1 << stops) {
-    chosen = List.filled_by(stops, stop => stop).filter(stop => ((mask >> stop) & 1) == 1)
-    if chosen.size == count { found.push(chosen) }
-  }
-
-  found
 }
 
 fn price(layout: [Int], route: [Int], unwritten: [Int], costs: [List<Int>]) -> Int {

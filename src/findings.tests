@@ -101,8 +101,9 @@ fn rows_in(history: History) -> List<Row> {
     + history.withheld.map(((row, _)) => row)
 }
 
-// The tree that `same` gives this row to, unless one of the ticket's reasons refuses it. The map's
-// trees are all older than the sheets.
+// The tree that `same` gives this row to. There's none if the row is `odd_girth`, if no tree is
+// there yet, if a dead row ended it, or if the girth is too thin for it. The map's trees are all
+// older than the sheets.
 fn tree_for(row: Row, history: History) -> Int? {
   if history.withheld.has((row, :odd_girth)) { return none }
   at = try history.trees.find_last_where(tree => tree.since is some(year) and year < row.year)

@@ -1,6 +1,6 @@
 import random
 import ./evidence { Evidence }
-import ./samples
+import ./samples { from_the_left, layouts }
 
 // Fits a sheet against the map alone.
 fn fitted(picture: Str, words: Str, known_walk: Walk? = none) -> Fit {
@@ -175,19 +175,11 @@ test "a dead tree's last harvest doesn't go to the gap next door" {
 test "a row isn't sure of its spot if many unlikely layouts together dispute it" {
   // The gap may have been filled, and any one of the 99 trees may have died.
   picture = "." + "A".repeat(99)
-  walk = Walk { start: :top_left, lines: :rows, turns: :straight }
-  sheet = Sheet { ..samples.sheet(2020, "A ".repeat(99)), known_walk: walk }
+  sheet = Sheet { ..samples.sheet(2020, "A ".repeat(99)), known_walk: from_the_left }
   timelines = after_census(picture, ". " + "A ".repeat(99))
   found = fit_sheet(sheet, samples.plot(picture).spots, timelines)
   expect found.places[0] == :withheld(:unsure_position) and found.skipped.is_empty()
   expect found.places[98] == :at(99)
-}
-
-// Every way to put `count` rows on a route of this many stops, in order.
-fn layouts(stops: Int, count: Int) -> List<List<Int>> {
-  if count == 0 { return [[]] }
-  if stops < count { return [] }
-  layouts(stops - 1, count) + layouts(stops - 1, count - 1).map(layout => layout + [stops - 1])
 }
 
 data Account { way: Way, spots: List<Int>, cost: Int }
@@ -333,7 +325,6 @@ test "a placed row's spot is 20 times likelier than any other, over all of its w
   var rng = random.new(1), placed = 0
   picture = "A".repeat(10)
   spots = samples.plot(picture).spots
-  walk = Walk { start: :top_left, lines: :rows, turns: :straight }
   for _ in 0..200 {
     before = spots.map(_ => rng.choice([".", "A", "A", "A", "A9"]) else panic("there are five"))
     var words: List<Text> = ["A"]
@@ -344,7 +335,7 @@ test "a placed row's spot is 20 times likelier than any other, over all of its w
     }
 
     timelines = after_census(picture, before.join(" "))
-    sheet = Sheet { ..samples.sheet(2020, words.join(" ")), known_walk: walk }
+    sheet = Sheet { ..samples.sheet(2020, words.join(" ")), known_walk: from_the_left }
     evidence = Evidence(sheet, timelines)
     unwritten = sheet.unwritten_numbers()
     var odds = List.filled(sheet.rows.size, List.filled(spots.size, 0.0))
@@ -379,8 +370,6 @@ test "pins settle a walk, and one that can't keep them is no rival" {
   open = fitted("AAA AAA", "A A A A@5 A A")
   expect open.held == :two_patterns and open.summary() == "? ? ? ? ? ?"
 }
-
-const from_the_left = Walk { ..snake, turns: :straight }
 
 test "a pin settles the rows that have no room to move" {
   expect fitted("AAAAAA", "A A A@2 A A", from_the_left).summary() == "0 1 2 ? ?"

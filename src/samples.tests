@@ -2,6 +2,7 @@
 import ./cells { Name, Year }
 import ./planting
 import ./sheets { Girth, Row, Status }
+import ./walks { Walk }
 
 pub fn row(
   year: Year,
@@ -65,4 +66,13 @@ pub fn sheet(year: Year, words: Str) -> sheets.Sheet {
   for at, edit written in rows { written.pin = pins[at] }
 
   sheets.Sheet { year, rows }
+}
+
+pub const from_the_left = Walk { start: :top_left, lines: :rows, turns: :straight }
+
+// Every way to put `count` rows on a route of this many stops, in order.
+pub fn layouts(stops: Int, count: Int) -> List<List<Int>> {
+  if count == 0 { return [[]] }
+  if stops < count { return [] }
+  layouts(stops - 1, count) + layouts(stops - 1, count - 1).map(layout => layout + [stops - 1])
 }

@@ -1,6 +1,6 @@
 import random
 import ./farm { Habits }
-import ./samples
+import ./samples { from_the_left }
 import ./trunks
 import ./walks { Walk }
 
@@ -29,8 +29,6 @@ test "sheets that agree only with each other are all held back" {
   ]
   expect fit_all(samples.plot(picture), years).all(found => found.held == :two_patterns)
 }
-
-const from_the_left = Walk { start: :top_left, lines: :rows, turns: :straight }
 
 test "a known walk isn't overruled by a guess at an earlier year" {
   // Both gaps have been planted, and the two trees at the far end have died.
