@@ -3,8 +3,8 @@
 import server/scenarios {
   CommandResult, check_all_or_nothing, check_concurrent, read_file, run_command, write_file,
 }
-import ./command/runs { failure, saved_lines }
-import ./samples
+import ./command/runs { failure, printed, run_on, saved_lines, sheets_of }
+import ./samples { map_of }
 
 const header = "plot,year,number,variety,girth_cm,pods,status\n"
 pub const convert = "--map map.csv --out records 2019.csv 2020.csv"
@@ -66,6 +66,17 @@ test "bad input is reported, and nothing is saved" with scenarios {
   })
 }
 
+test "a mistake in a sheet is reported with its line, and nothing is saved" with scenarios {
+  with_tool(() => {
+    expect run_on(map_of("East", "ABCD"), sheets_of("East", 2019, ["A,40,5 B,50,5,sick"]))
+      == failure(
+        1,
+        `sheets.csv:3: status should be alive, dead, gap, replanted or blank, but is "sick"`,
+      )
+    expect read_file("records/trees.csv") is none
+  })
+}
+
 test "an option that's given twice is refused, even with the same value" with scenarios {
   with_tool(() => {
     write_file("walks.csv", "plot,year,walk\nA,,top-left-rows-straight\n")
@@ -115,6 +126,45 @@ test "a sheet is the same however its rows are spread over the files" with scena
     expect run_command("--map map.csv --out parts late.csv early.csv") == whole
     expect whole.stdout.ends_with("pods: 100 placed + 0 withheld = 100\n")
     expect read_file("parts/trees.csv") == read_file("whole/trees.csv")
+  })
+}
+
+test "a sheet in two files is placed, beside plots that can't be walked" with scenarios {
+  with_tool(() => {
+    plots = map_of("West", "AB") + map_of("East", "ABCD") + map_of("North", "AB")
+    write_file("map.csv", "plot,row,position,variety,planted\n{plots}")
+    write_file(
+      "a.csv",
+      header + """
+        West,2019,1,A,40,32,
+        West,2019,2,B,50,64,
+        West,2019,3,B,60,128,
+        EAST,2019,3,c,60,4,
+        East,2019,1,A,40,1,
+
+        """,
+    )
+    write_file(
+      "b.csv",
+      """
+        notes,status,pods,girth_cm,variety,number,year,plot
+        wet,alive,8,70,D,4,2019,east
+        ,,2,50,b,2,2019,east
+        ,,16,30,A,1,2019,South
+
+        """,
+    )
+    expect printed(run_command("--map map.csv --out records a.csv b.csv")) == """
+      East 2019: top-left-rows-straight, 0 gaps skipped
+      South 2019: held back, as the plot isn't on the map
+      West 2019: held back, as it has more rows than the plot has positions
+      trees: 8 on the map + 0 new = 8
+      rows: 4 placed + 4 withheld = 8
+      pods: 15 placed + 240 withheld = 255
+
+      """
+    expect saved_lines("withheld.csv").map(line => "{line.cut(',').0}")
+      == ["unknown_plot", "too_many_rows", "too_many_rows", "too_many_rows"]
   })
 }
 

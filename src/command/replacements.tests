@@ -2,7 +2,31 @@
 import server/scenarios
 import ../main { with_tool }
 import ../samples { map_of }
-import ./runs { printed, run_on, saved_lines }
+import ./runs { printed, run_on, saved_lines, sheets_of }
+
+test "a dead tree keeps its last pods, and the seedling in its gap gets none of them"
+    with scenarios {
+  with_tool(() => {
+    sheets = sheets_of("East", 2019, [
+      "A,40,1 B,50,64,dead C,60,1 D,45,1 E,55,1 F,35,",
+      "A,41,2 ,,,gap C,61,2 D,46,2 E,56,2 F,36,2",
+      "F,37,4 E,57,4 D,47,4 C,62,4 B,4,0 A,42,4",
+    ])
+    expect printed(run_on(map_of("East", "ABCDEF"), sheets)) == """
+      East 2019: top-left-rows-straight, 0 gaps skipped
+      East 2020: top-left-rows-straight, 0 gaps skipped
+      East 2021: top-right-rows-straight, 0 gaps skipped
+      trees: 6 on the map + 1 new = 7
+      rows: 18 placed + 0 withheld = 18
+      pods: 98 placed + 0 withheld = 98
+
+      """
+    expect saved_lines("trees.csv", "r1-p2") == [
+      "East-r1-p2,East,1,2,B,map,2000,2019,dead,2019,,64",
+      "East-r1-p2-2021,East,1,2,B,filled_gap,2021,2021,standing,,East-r1-p2,0",
+    ]
+  })
+}
 
 test "a seedling that only a held sheet marks doesn't get the map's identity" with scenarios {
   with_tool(() => {

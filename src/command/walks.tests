@@ -1,8 +1,42 @@
-// How a sheet was walked: snakes that meet an empty row, and the lines of the walks file.
+// How a sheet was walked: gaps, blunders, snakes that meet an empty row, and the walks file.
 import server/scenarios { read_file }
 import ../main { with_tool }
 import ../samples { map_of }
 import ./runs { failure, printed, run_on, saved_lines, sheets_of, unmeasured, walked_from_the_left }
+
+test "a number that was left out shows which tree was skipped" with scenarios {
+  with_tool(() => {
+    map = map_of("East", "ABBBC") + map_of("West", "ABBBC")
+    sheets = sheets_of("East", 2019, ["A,,1 B,,1 - B,,1 C,,1"])
+      + sheets_of("West", 2019, ["A,,10 B,,10 B,,10 C,,10"])
+    expect printed(run_on(map, sheets, walks: walked_from_the_left([",2019"]))) == """
+      East 2019: top-left-rows-straight, 1 gap skipped
+      West 2019: top-left-rows-straight, 0 gaps skipped
+      trees: 10 on the map + 0 new = 10
+      rows: 6 placed + 2 withheld = 8
+      pods: 24 placed + 20 withheld = 44
+
+      """
+    expect saved_lines("gaps.csv") == ["East,1,3,2019,skipped,,,"]
+    expect saved_lines("withheld.csv", "unsure_position,West").size == 2
+  })
+}
+
+test "a line that was walked backward is withheld, with two rows on each side" with scenarios {
+  with_tool(() => {
+    words = "ABCDEFGHLKJIMNOPQRST".char_list().map(letter => "{letter},,5").join(" ")
+    (map, sheets) = (map_of("East", "ABCD EFGH IJKL MNOP QRST"), sheets_of("East", 2019, [words]))
+    expect printed(run_on(map, sheets, walks: walked_from_the_left(["East,"]))) == """
+      East 2019: top-left-rows-straight, 0 gaps skipped
+      trees: 20 on the map + 0 new = 20
+      rows: 12 placed + 8 withheld = 20
+      pods: 60 placed + 40 withheld = 100
+
+      """
+    expect saved_lines("withheld.csv", "out_of_step").map(line => "{line.split(',').list()[5]}")
+      == ["G", "H", "L", "K", "J", "I", "M", "N"]
+  })
+}
 
 test "a snake may turn at an empty row in one year, and pass it by in another" with scenarios {
   with_tool(() => {

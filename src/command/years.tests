@@ -4,6 +4,11 @@ import ../main { with_tool }
 import ../samples { map_of }
 import ./runs { printed, run_on, saved_lines, sheets_of, walked_from_the_left }
 
+// The words for a year of one variety, with these girths and the same pods on every tree.
+fn measured(girths: Str, pods: Int) -> Text {
+  girths.words().map(girth => "A,{girth},{pods}").join(" ")
+}
+
 // Four years of three rows of five, from 2010. In one, the second tree was missed and written last.
 fn sheets_with_a_slip(plot: Str, slipped: Int, pods: Int) -> Text {
   girths = [30, 45, 60, 35, 50, 65, 40, 55, 32, 47, 62, 37, 52, 67, 42]
@@ -43,6 +48,32 @@ test "a slip on the first sheet holds back only that sheet, as one on the last d
   })
 }
 
+test "two years that contradict each other both lose those rows, unless a third sides with one"
+    with scenarios {
+  with_tool(() => {
+    girths = [
+      "30 40 50 60 80 70 90 100 110 120",
+      "31 41 51 61 71 81 91 101 111 121",
+      "32 42 52 62 72 82 92 102 112 122",
+    ]
+    sheets = sheets_of("East", 2019, [measured(girths[0], 1), measured(girths[1], 10)])
+      + sheets_of("West", 2019, List.filled_by(3, age => measured(girths[age], 100 << age)))
+    map = ["East", "West"].map(plot => map_of(plot, "AAAAAAAAAA", planted: 1980)).join("")
+    expect printed(run_on(map, sheets, walks: walked_from_the_left(["East,", "West,"]))) == """
+      East 2019: top-left-rows-straight, 0 gaps skipped
+      East 2020: top-left-rows-straight, 0 gaps skipped
+      West 2019: top-left-rows-straight, 0 gaps skipped
+      West 2020: top-left-rows-straight, 0 gaps skipped
+      West 2021: top-left-rows-straight, 0 gaps skipped
+      trees: 20 on the map + 0 new = 20
+      rows: 44 placed + 6 withheld = 50
+      pods: 6888 placed + 222 withheld = 7110
+
+      """
+    expect saved_lines("withheld.csv", "out_of_step").size == 6
+  })
+}
+
 test "later years don't outvote clear girths by agreeing with each other" with scenarios {
   with_tool(() => {
     // Position 4 died after 2010, and the gap at 9 was planted. Positions 2 and 10 died after 2012.
@@ -55,12 +86,21 @@ test "later years don't outvote clear girths by agreeing with each other" with s
 
     var sheets = "", truths = List<Text>()
     for age, (girths, positions) in years {
-      sheets.add(sheets_of("E", 2010 + age, [girths.words().map(girth => "A,{girth},5").join(" ")]))
+      sheets.add(sheets_of("E", 2010 + age, [measured(girths, 5)]))
       truths.extend(positions.words().map(position => "E-r1-p{position}"))
     }
 
     map = map_of("E", "AAAAAAAA.A", planted: 1995)
-    _ = printed(run_on(map, sheets, walks: "E,,top-left-rows-straight"))
+    expect printed(run_on(map, sheets, walks: "E,,top-left-rows-straight")) == """
+      E 2010: top-left-rows-straight, 1 gap skipped
+      E 2011: top-left-rows-straight, 1 gap skipped
+      E 2012: top-left-rows-straight, 1 gap skipped
+      E 2013: top-left-rows-straight, 3 gaps skipped
+      trees: 9 on the map + 1 new = 10
+      rows: 34 placed + 0 withheld = 34
+      pods: 170 placed + 0 withheld = 170
+
+      """
     for harvest in saved_lines("harvests.csv") {
       line = harvest.cut_last(',').1?.to_int() else panic("a harvest ends with its line")
       expect harvest.starts_with("{truths[line - 2]},")
