@@ -9,8 +9,8 @@ import ./planting { Spot }
 import ./sheets { Sheet }
 
 // The cost, in the points of the evidence module, of supposing that a recorder left the pattern.
-// It's the same for a whole sheet as for two rows, since one slip can shift any number.
-const slip = 30
+// It's the same for a whole sheet as for two rows, since one blunder can shift any number.
+const blunder = 30
 
 // The rows that two fits treat differently in one part of a plot, and all of their spots in either.
 // Each pair is a sheet and a row. `lead` is how many points better the first fit is there.
@@ -29,7 +29,7 @@ pub fn find(spots: [Spot], years: [Sheet], first: [Fit], second: [Fit]) -> List<
 
   boards = [shared_rows(spots, years, first, second), shared_rows(spots, years, second, first)]
   for edit conflict in found {
-    conflict.lead = conflict.lead_by_trees(boards) + conflict.lead_by_slips(first, second)
+    conflict.lead = conflict.lead_by_trees(boards) + conflict.lead_by_blunders(first, second)
     if conflict.lead.abs() < fit.narrow_margin {
       conflict.lead += conflict.lead_by_map(spots, years, first, second)
     }
@@ -70,8 +70,8 @@ fn group_differences(spot_count: Int, first: [Fit], second: [Fit]) -> List<Confl
   groups.values()
 }
 
-// Lays out the rows that both fits place, where `own` has them. Every girth that matches is a gain,
-// so a fit would otherwise win just by placing more rows.
+// A board of the rows that both fits place, where `own` has them. Every girth that matches is a
+// gain, so a fit would otherwise win just by placing more rows.
 fn shared_rows(spots: [Spot], years: [Sheet], own: [Fit], other: [Fit]) -> Board {
   var found = Board(spots)
   for at, sheet in years {
@@ -109,7 +109,7 @@ fn Conflict.lead_by_trees(self, boards: [Board; 2]) -> Int {
 }
 
 // Each sheet counts against the fit that has more of its rows astray, whatever its year.
-fn Conflict.lead_by_slips(self, first: [Fit], second: [Fit]) -> Int {
+fn Conflict.lead_by_blunders(self, first: [Fit], second: [Fit]) -> Int {
   var more_astray = Map<Int, Int>()
   for (at, row) in @rows {
     more_astray.get_or_insert(at, 0) += Int(second[at].places[row].is_astray())
@@ -120,11 +120,11 @@ fn Conflict.lead_by_slips(self, first: [Fit], second: [Fit]) -> Int {
   // that any large sheet has would outvote a sheet that doesn't fit at all.
   counts = more_astray.values().filter(count => count != 0)
   longest = counts.map(count => count.abs()).max() else return 0
-  counts.sum(count => (4 * slip * count / longest).clamp(-slip, slip))
+  counts.sum(count => (4 * blunder * count / longest).clamp(-blunder, blunder))
 }
 
 // Where each fit keeps a sheet that the other blames, the map's varieties may show which one
-// slipped. Any sheet has a few wrong ones, so the two counts have to differ by more than chance
+// blundered. Any sheet has a few wrong ones, so the two counts have to differ by more than chance
 // would make them.
 fn Conflict.lead_by_map(self, spots: [Spot], years: [Sheet], first: [Fit], second: [Fit]) -> Int {
   against_first = @count_off_the_map(spots, years, first, second)

@@ -8,10 +8,11 @@ import ./sheets { Row }
 import ./trees
 import ./walks { KnownWalks, Walk }
 
-pub type Layout = mixed | by_row | one_variety
+// How a plot's varieties are spread over it.
+pub type Mixture = mixed | by_row | one_variety
 
 pub data Habits {
-  layout: Layout = :mixed,
+  mixture: Mixture = :mixed,
   planted: Year = 2000,
   years: Int = 6,
   slips: F64 = 0.02,  // How often a variety or a girth is wrong.
@@ -57,7 +58,7 @@ pub fn grow_farm(seed: Int, habits: Habits) -> Farm {
   width = rng.between(5, 11)
   var spots = List<Spot>(), standing = List<Living?>()
   for at in 0..height * width {
-    variety = match habits.layout {
+    variety = match habits.mixture {
       :mixed => rng.below(varieties)
       :by_row => (at / width) % varieties
       :one_variety => 0
@@ -221,10 +222,10 @@ fn Living.describe(self, edit row: Row, habits: Habits, edit rng: Rng) {
 }
 
 // The ways in which a recorder leaves the pattern.
-pub type Slip = written_last | written_twice | swapped | backward
+pub type Blunder = written_last | written_twice | swapped | backward
 
-// Returns the order in which so many rows are written, with a slip that starts at this one.
-pub fn Slip.order(self, count: Int, at: Int) -> List<Int> {
+// Returns the order in which so many rows are written, with a blunder that starts at this one.
+pub fn Blunder.order(self, count: Int, at: Int) -> List<Int> {
   require 0 <= at < count - 1
 
   var order = List.filled_by(count, row => row)
@@ -238,12 +239,12 @@ pub fn Slip.order(self, count: Int, at: Int) -> List<Int> {
   order
 }
 
-fn Farm.with_slip(self, year: Int, slip: Slip, edit rng: Rng) -> Farm {
+fn Farm.with_blunder(self, year: Int, blunder: Blunder, edit rng: Rng) -> Farm {
   var farm = Farm { ..self, rows: [], truths: [] }
   for sheet in @rows.chunks_by(row => row.year) {
     at = rng.below(sheet.size - 1)
     order = if sheet[0].year == year {
-      slip.order(sheet.size, at)
+      blunder.order(sheet.size, at)
     } else {
       List.filled_by(sheet.size, row => row)
     }
@@ -333,15 +334,15 @@ test "with careless sheets, nearly every row is still placed, and placed rightly
 }
 
 test "in plots that look alike from several corners, sheets are held back and not misplaced" {
-  found = score(30, Habits { layout: each(Layout.by_row, Layout.one_variety) })
+  found = score(30, Habits { mixture: each(Mixture.by_row, Mixture.one_variety) })
   expect 0 < found.held_sheets < found.sheets
   expect found.misplaced * 1000 < found.rows
 }
 
 test "where whole lines are empty, rows are placed rightly whether or not a snake turns there" {
-  layout = each(Layout.mixed, Layout.by_row)
+  mixture = each(Mixture.mixed, Mixture.by_row)
   blight = each(0.0, 0.5)
-  found = score(30, Habits { layout, clearings: each(1, 2), blight, remembers: true })
+  found = score(30, Habits { mixture, clearings: each(1, 2), blight, remembers: true })
   expect found.mirrored == 0
   expect found.withheld * 10 < found.rows
 
@@ -355,14 +356,14 @@ test "when recorders leave the pattern, the rows are withheld and seldom misplac
   expect found.misplaced * 200 < found.rows
 }
 
-test "whichever year has a slip, few rows are misplaced and the other years are kept" {
+test "whichever year has a blunder, few rows are misplaced and the other years are kept" {
   set_time_limit(120s)
-  habits = Habits { layout: :by_row, years: 8, remembers: true, keeps_walk: true }
+  habits = Habits { mixture: :by_row, years: 8, remembers: true, keeps_walk: true }
   year = first_census + each(0, 3, 7)
-  slip = each(Slip.all)
+  blunder = each(Blunder.all)
   var found = Score {}, rng = random.new(1)
   for seed in 0..60 {
-    found.add_farm(grow_farm(seed, habits).with_slip(year, slip, edit rng))
+    found.add_farm(grow_farm(seed, habits).with_blunder(year, blunder, edit rng))
   }
 
   expect found.misplaced * 100 < found.rows
@@ -371,9 +372,9 @@ test "whichever year has a slip, few rows are misplaced and the other years are 
 
 test "a small part of a census, under any year, loses no tree and sways no other sheet" (
   seed: u32,
-  layout: Layout,
+  mixture: Mixture,
 ) {
-  whole = grow_farm(seed, Habits { layout, years: 3 })
+  whole = grow_farm(seed, Habits { mixture, years: 3 })
   var rng = random.new(seed)
   page = whole.rows.filter(row => row.year == first_census)
   size = each(1, rng.between(2, page.size / 3))
@@ -390,10 +391,10 @@ test "a small part of a census, under any year, loses no tree and sways no other
 
 test "rows with a year each, however many, lose no tree and sway no census" (
   seed: u32,
-  layout: Layout,
+  mixture: Mixture,
 ) {
-  whole = grow_farm(seed, Habits { layout, years: each(0, 1, 3) })
-  page = grow_farm(seed, Habits { layout, years: 1 }).rows.first_items(each(1, 5, 20))
+  whole = grow_farm(seed, Habits { mixture, years: each(0, 1, 3) })
+  page = grow_farm(seed, Habits { mixture, years: 1 }).rows.first_items(each(1, 5, 20))
   dragged = List.filled_by(page.size, at => Row { ..page[at], year: Year(2020 + at) })
 
   found = Farm { ..whole, rows: whole.rows + dragged }.converted()
@@ -405,9 +406,9 @@ test "rows with a year each, however many, lose no tree and sway no census" (
 
 test "a whole plot's or year's walk gives the records that a line for each sheet would" (
   seed: u32,
-  layout: Layout,
+  mixture: Mixture,
 ) {
-  listed = grow_farm(seed, Habits { layout, years: 3, remembers: true })
+  listed = grow_farm(seed, Habits { mixture, years: 3, remembers: true })
   first = listed.known[("a", first_census)]
   var by_year: KnownWalks = Map(), by_plot: KnownWalks = Map()
   by_plot[("a", none)] = first
@@ -431,12 +432,12 @@ type Percent = Int where 0 <= it <= 100
 
 test "however bad the sheets are, the three rules hold" (
   seed: u32,
-  layout: Layout,
+  mixture: Mixture,
   slips: Percent,
   blanks: Percent,
 ) {
   habits = Habits {
-    layout,
+    mixture,
     slips: F64(slips) / 100.0,
     blanks: F64(blanks) / 100.0,
     blunders: 0.2,

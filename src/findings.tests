@@ -193,10 +193,10 @@ fn expect_rules_to_hold(seed: Int, habits: Habits) -> List<Outcome> {
 
 test "whatever the findings say, each row is at its pin or held, and is reported truly" (
   seed: u32,
-  layout: farm.Layout,
+  mixture: farm.Mixture,
   remembers: Bool,
 ) {
-  habits = Habits { layout, remembers, slips: 0.2, blanks: 0.3, blunders: 0.2, years: 4 }
+  habits = Habits { mixture, remembers, slips: 0.2, blanks: 0.3, blunders: 0.2, years: 4 }
   _ = expect_rules_to_hold(seed, Habits { ..habits, clearings: each(0, 1) })
 }
 

@@ -1,4 +1,5 @@
-// Finds where a recorder left the pattern, as by walking one line backward or writing a tree twice.
+// Finds blunders, where a recorder left the pattern, as by walking one line backward or writing a
+// tree twice. A slip, on the other hand, is one miswritten variety or girth.
 //
 // A row scores 3 for each clash, and -2 if it has none. So a lone slip is let through, but two
 // clashes together aren't, and a long stretch takes in the rows that agree only by chance.

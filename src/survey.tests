@@ -175,23 +175,23 @@ test "no row is misplaced if the sheets show a filled gap whichever way they're 
 
 // Three rows of five, whose girths are each far from those of the trees nearby.
 // Returns the sheet, and each row's true spot.
-fn clear_census(varieties: Str, age: Int, slip: farm.Slip?, at: Int) -> (Sheet, List<Int>) {
-  order = if slip is some(kind) { kind.order(15, at) } else { List.filled_by(15, spot => spot) }
+fn clear_census(varieties: Str, age: Int, blunder: farm.Blunder?, at: Int) -> (Sheet, List<Int>) {
+  order = if blunder is some(kind) { kind.order(15, at) } else { List.filled_by(15, spot => spot) }
   letters = varieties.replace(" ", "")
   words = order.map(spot => "{letters[spot..spot + 1]}{100 + 7 * (spot * 4 % 15) + age}")
   (Sheet { ..samples.sheet(Year(2010 + age), words.join(" ")), known_walk: from_the_left }, order)
 }
 
-test "a slip in any one year costs the other years no row" {
+test "a blunder in any one year costs the other years no row" {
   varieties = each("AAAAA BBBBB CCCCC", "AAAAA AAAAA AAAAA")
   count = each(3, 4, 5)
-  (slipped, slip, at) = (each(0..count), each(farm.Slip.all), each(0..14))
+  (bad_year, blunder, at) = (each(0..count), each(farm.Blunder.all), each(0..14))
   censuses = List.filled_by(
     count,
-    age => clear_census(varieties, age, if age == slipped { slip } else { none }, at),
+    age => clear_census(varieties, age, if age == bad_year { blunder } else { none }, at),
   )
   for age, found in fit_all(samples.plot(varieties), censuses.map(census => census.0)) {
-    if age != slipped {
+    if age != bad_year {
       expect found.places == censuses[age].1.map(spot => fit.Place.at(spot))
     }
   }
@@ -199,12 +199,16 @@ test "a slip in any one year costs the other years no row" {
 
 test "of two sheets that disagree, the first gets no more rows than it would as the second" {
   varieties = each("AAAAA BBBBB CCCCC", "AAAAA AAAAA AAAAA")
-  (slip, at) = (each(farm.Slip.all), each(0..14))
+  (blunder, at) = (each(farm.Blunder.all), each(0..14))
   plot = samples.plot(varieties)
-  early =
-    fit_all(plot, [clear_census(varieties, 0, slip, at).0, clear_census(varieties, 1, none, at).0])
-  late =
-    fit_all(plot, [clear_census(varieties, 0, none, at).0, clear_census(varieties, 1, slip, at).0])
+  early = fit_all(plot, [
+    clear_census(varieties, 0, blunder, at).0,
+    clear_census(varieties, 1, none, at).0,
+  ])
+  late = fit_all(plot, [
+    clear_census(varieties, 0, none, at).0,
+    clear_census(varieties, 1, blunder, at).0,
+  ])
   expect early[0].places == late[1].places and early[1].places == late[0].places
 }
 
@@ -224,7 +228,7 @@ fn expect_placed_sheets_to_stand(grown: farm.Farm) {
 test "a sheet isn't left placed on evidence that has since changed" {
   // These farms never settle. The first had a sheet placed whose rival was only 4 points behind.
   (seed, habits) = each(
-    (269, Habits { layout: :by_row, slips: 0.25, blunders: 0.2 }),
+    (269, Habits { mixture: :by_row, slips: 0.25, blunders: 0.2 }),
     (398, Habits { slips: 0.1, blanks: 0.5, blunders: 0.2 }),
     (38, Habits { blanks: 0.3, blunders: 0.2 }),
   )
@@ -234,7 +238,7 @@ test "a sheet isn't left placed on evidence that has since changed" {
 test "a snake isn't left placed one way when the other has since come close, or ahead" {
   // These never settle either. In the first, the other way comes to dispute a placed row.
   habits = Habits {
-    layout: :by_row,
+    mixture: :by_row,
     slips: 0.25,
     blanks: 0.5,
     clearings: 1,
@@ -245,8 +249,8 @@ test "a snake isn't left placed one way when the other has since come close, or 
   expect_placed_sheets_to_stand(farm.grow_farm(each(1865, 1981), habits))
 }
 
-test "on any farm, the placed sheets fit the finished records" (seed: u32, layout: farm.Layout) {
-  habits = Habits { layout, slips: 0.2, blunders: 0.2, years: 4, clearings: each(0, 1) }
+test "on any farm, the placed sheets fit the finished records" (seed: u32, mixture: farm.Mixture) {
+  habits = Habits { mixture, slips: 0.2, blunders: 0.2, years: 4, clearings: each(0, 1) }
   expect_placed_sheets_to_stand(farm.grow_farm(seed, habits))
 }
 

@@ -10,12 +10,12 @@ fn measured(girths: Str, pods: Int) -> Text {
 }
 
 // Four years of three rows of five, from 2010. In one, the second tree was missed and written last.
-fn sheets_with_a_slip(plot: Str, slipped: Int, pods: Int) -> Text {
+fn sheets_with_a_blunder(plot: Str, bad_year: Int, pods: Int) -> Text {
   girths = [30, 45, 60, 35, 50, 65, 40, 55, 32, 47, 62, 37, 52, 67, 42]
   var text = ""
   for year in 2010..2014 {
     var route = List.filled_by(girths.size, spot => spot)
-    if year == slipped { route.push(route.remove(1)) }
+    if year == bad_year { route.push(route.remove(1)) }
     for at, spot in route {
       variety = ["A", "B", "C"][spot / 5]
       text.add("{plot},{year},{at + 1},{variety},{girths[spot] + year - 2010},{pods},\n")
@@ -25,11 +25,11 @@ fn sheets_with_a_slip(plot: Str, slipped: Int, pods: Int) -> Text {
   text
 }
 
-test "a slip on the first sheet holds back only that sheet, as one on the last does"
+test "a blunder on the first sheet holds back only that sheet, as one on the last does"
     with scenarios {
   with_tool(() => {
     map = ["East", "West"].map(plot => map_of(plot, "AAAAA BBBBB CCCCC", planted: 1995)).join("")
-    sheets = sheets_with_a_slip("East", 2010, 5) + sheets_with_a_slip("West", 2013, 7)
+    sheets = sheets_with_a_blunder("East", 2010, 5) + sheets_with_a_blunder("West", 2013, 7)
     known = ["East", "West"].flat_map(plot => List.filled_by(4, age => "{plot},{2010 + age}"))
     expect printed(run_on(map, sheets, walks: walked_from_the_left(known))) == """
       East 2010: held back, as no walking pattern fits it
