@@ -156,7 +156,7 @@ fn expect_rules_to_hold(seed: Int, habits: Habits) -> List<Outcome> {
     homes = plot.spots.filter(record => rows_in(record.history).has(row))
     if reported[at] is :sheet_held {
       expect homes.is_empty() and plot.censuses.any(census => {
-        census.fit.held is some(reason) and plot.withheld.has((row, reason))
+        census.fit.held is some(reason) and plot.withheld.has((row, :held(reason)))
       })
 
       continue

@@ -4,7 +4,7 @@ import ./chances
 import ./courses { Course }
 import ./history { Event }
 import ./planting { Spot }
-import ./reasons { Reason }
+import ./reasons { Reason, SheetReason }
 import ./scores { Scores, WalkScores }
 import ./sheets { Sheet }
 import ./stretches
@@ -22,7 +22,7 @@ pub fn Place.spot(self) -> Int? {
 }
 
 // Whether the row is withheld for contradicting the map or the other years.
-pub fn Place.is_astray(self) -> Bool { self is :withheld(:out_of_step | :no_pattern) }
+pub fn Place.is_astray(self) -> Bool { self is :withheld(:out_of_step | :held(:no_pattern)) }
 
 // Whether it's withheld for any other reason, which says nothing against any spot.
 pub fn Place.is_unsure(self) -> Bool { self is :withheld(_) and not @is_astray() }
@@ -32,7 +32,7 @@ pub data Rival { way: Way, lead: Int }
 
 pub data Fit {
   places: List<Place>,  // There's one for each of the sheet's rows.
-  held: Reason? = none,
+  held: SheetReason? = none,
   way: Way? = none,  // A sheet that's placed has one, unless all of its rows are pinned.
   rival: Rival? = none,
   skipped: List<Int> = [],   // The spots that surely have no row.
@@ -70,8 +70,8 @@ pub spec fn Fit.keeps_walk(self, sheet: Sheet) -> Bool {
     }
 }
 
-pub fn Fit.held_back(sheet: Sheet, reason: Reason) -> Fit {
-  Fit { places: List.filled(sheet.rows.size, Place.withheld(reason)), held: reason }
+pub fn Fit.held_back(sheet: Sheet, reason: SheetReason) -> Fit {
+  Fit { places: List.filled(sheet.rows.size, Place.withheld(:held(reason))), held: reason }
 }
 
 // A sheet with every row pinned needs no walk.

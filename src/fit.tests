@@ -48,7 +48,7 @@ test "a sheet that fits two walks is held back" {
   found = fitted("ABA CDC EFE", "A B A C D C E F E")
   expect found.held == :two_patterns
   expect found.rival?.lead == 0
-  expect found.places.all(place => place == :withheld(:two_patterns))
+  expect found.places.all(place => place == :withheld(:held(:two_patterns)))
   expect found.skipped.is_empty()
 }
 

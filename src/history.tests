@@ -14,7 +14,7 @@ fn gap(year: Year) -> Event { :row(row(year, none, status: :dead, pods: 0)) }
 fn story(timeline: [Event]) -> Text {
   history = trace(timeline)
   told = history.trees.map(tree => "{tree.origin.name} {tree.harvests.map(each => each.year)}")
-  (told + history.withheld.map(((held, reason)) => "{reason.name} {held.year}")).join(", ")
+  (told + history.withheld.map(((held, reason)) => "{reason.name()} {held.year}")).join(", ")
 }
 
 test "a tree that keeps growing keeps its identity" {

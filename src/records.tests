@@ -21,7 +21,7 @@ test "a plot with no sheets keeps its trees, and a sheet with no plot is withhel
   stray = Row { ..samples.row(2020, none), plot: Name("B") }
   found = converted("A.A", [Sheet { year: 2020, rows: [stray] }])
   expect found.map(plot => plot.ids()) == [["A-r1-p1", "A-r1-p3"], []]
-  expect found[1].withheld == [(stray, :unknown_plot)]
+  expect found[1].withheld == [(stray, :held(:unknown_plot))]
 }
 
 test "a row with a spot but no tree is withheld too" {
@@ -126,7 +126,7 @@ test "a marked seedling never gets an older tree's identity, however its mark is
     mishap is :unsure_position and measured.has(true) and trees.any(tree => tree.origin is :marked)
   expect is_settled
     or found.withheld.any(
-      ((row, reason)) => row.status is :replanted and reason.name == mishap.name
+      ((row, reason)) => row.status is :replanted and reason.name() == mishap.name
     )
   expect trees.any(tree => tree.harvests.any(row => row.year > 2019))
   for tree in trees {

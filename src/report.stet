@@ -244,7 +244,7 @@ fn withheld_file(plots: [PlotRecord]) -> Output {
 
       spot = spots.get((row.year, row.number))
       out.add(
-        [reason.name, plot.name.text, "{row.year}", number_cell(row.pods), girth_cell(row)]
+        [reason.name(), plot.name.text, "{row.year}", number_cell(row.pods), girth_cell(row)]
           + [name_cell(row.variety), row.written_status().name]
           + source_cells(row)
           + [number_cell(spot?.row), number_cell(spot?.position)]

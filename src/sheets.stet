@@ -3,7 +3,7 @@ part proofs/sheets
 
 import ./cells { Name, Year }
 import ./planting { Spot }
-import ./reasons { Reason }
+import ./reasons { SheetReason }
 import ./walks { KnownWalks, Walk }
 
 // A trunk's girth in millimeters. No tree is 100 meters around.
@@ -79,7 +79,7 @@ pub fn Sheet.repeats_a_number(self) -> Bool {
 }
 
 // Why this can't be a walk of a plot with so many spots, whatever the other sheets say.
-pub fn Sheet.fault(self, spot_count: Int) -> Reason? {
+pub fn Sheet.fault(self, spot_count: Int) -> SheetReason? {
   if @repeats_a_number() { return :repeated_number }
   if @rows.size > spot_count { :too_many_rows } else { none }
 }
@@ -134,7 +134,7 @@ pub fn Sheet.is_too_short(self, spots: [Spot], usual: Int) -> Bool {
 }
 
 // Why the sheet is held back without trying any walk.
-pub fn Sheet.why_no_census(self, spots: [Spot], usual: Int) -> Reason? {
+pub fn Sheet.why_no_census(self, spots: [Spot], usual: Int) -> SheetReason? {
   if @fault(spots.size) is some(reason) { return reason }
   if @is_too_short(spots, usual) { :too_few_rows } else { none }
 }
