@@ -170,7 +170,8 @@ pub fn fit_sheet(sheet: Sheet, spots: [Spot], timelines: [List<Event>], usual: I
   }
 
   claim if sheet.is_all_pinned()
-      and sheet.fault(spots.size) is none
+      and not sheet.repeats_a_number()
+      and sheet.rows.size <= spots.size
       and not sheet.is_too_short(spots, usual) {
     result.held is none and result.way is none and result.rival is none
   }

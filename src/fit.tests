@@ -5,7 +5,7 @@ import ./samples { from_the_left, layouts }
 // Fits a sheet against the map alone.
 fn fitted(picture: Str, words: Str, known_walk: Walk? = none) -> Fit {
   spots = samples.plot(picture).spots
-  fit_sheet(Sheet { ..samples.sheet(2020, words), known_walk }, spots, map_alone(spots))
+  fit_sheet(samples.sheet(2020, words, known_walk), spots, map_alone(spots))
 }
 
 fn map_alone(spots: [Spot]) -> List<List<Event>> {
@@ -175,7 +175,7 @@ test "a dead tree's last harvest doesn't go to the gap next door" {
 test "a row isn't sure of its spot if many unlikely layouts together dispute it" {
   // The gap may have been filled, and any one of the 99 trees may have died.
   picture = "." + "A".repeat(99)
-  sheet = Sheet { ..samples.sheet(2020, "A ".repeat(99)), known_walk: from_the_left }
+  sheet = samples.sheet(2020, "A ".repeat(99), from_the_left)
   timelines = after_census(picture, ". " + "A ".repeat(99))
   found = fit_sheet(sheet, samples.plot(picture).spots, timelines)
   expect found.places[0] == :withheld(:unsure_position) and found.skipped.is_empty()
@@ -209,7 +209,7 @@ fn passing_by(walk: Walk, spots: [Spot], stops: [Int]) -> List<Int> {
 fn every_account(sheet: Sheet, spots: [Spot], evidence: Evidence) -> List<Account> {
   var found = List<Account>()
   for walk in walks.all() {
-    if sheet.known_walk is some(known) and known != walk { continue }
+    if sheet.fixed_walk is some(fixed) and fixed.walk != walk { continue }
     route = walk.route(spots)
     for layout in layouts(spots.size, sheet.rows.size) {
       var tried: List<(Way, List<Int>)> = [(Way { walk }, layout.map(stop => route[stop]))]
@@ -293,7 +293,7 @@ test "no row is placed that a snake's other way could more easily put elsewhere,
     if words.is_empty() { continue }
 
     known_walk: Walk? = if rng.chance(0.7) { walk } else { none }
-    sheet = Sheet { ..samples.sheet(2020, words), known_walk }
+    sheet = samples.sheet(2020, words, known_walk)
     found = fitted(picture, words, known_walk)
     (none, some(chosen)) = (found.held, found.way) else continue
     accounts = every_account(sheet, spots, Evidence(sheet, map_alone(spots)))
@@ -335,7 +335,7 @@ test "a placed row's spot is 20 times likelier than any other, over all of its w
     }
 
     timelines = after_census(picture, before.join(" "))
-    sheet = Sheet { ..samples.sheet(2020, words.join(" ")), known_walk: from_the_left }
+    sheet = samples.sheet(2020, words.join(" "), from_the_left)
     evidence = Evidence(sheet, timelines)
     unwritten = sheet.unwritten_numbers()
     var odds = List.filled(sheet.rows.size, List.filled(spots.size, 0.0))
@@ -409,12 +409,11 @@ test "a sheet with every row pinned is placed in any order, whatever its walk an
 
 test "a repeated number, and too few rows, come before the pins" {
   spots = samples.plot("ABCDE").spots
-  var sheet = samples.sheet(2020, each("A@2 B@0", "A@4 B"))
-  sheet.known_walk = from_the_left
+  var sheet = samples.sheet(2020, each("A@2 B@0", "A@4 B"), from_the_left)
   expect fit_sheet(sheet, spots, map_alone(spots), 5).held
     == if sheet.is_all_pinned() { none } else { :against_pins }
 
-  sheet.known_walk = none
+  sheet.fixed_walk = none
   expect fit_sheet(sheet, spots, map_alone(spots), 5).held == :too_few_rows
   sheet.rows[1].number = 1
   expect fit_sheet(sheet, spots, map_alone(spots), 5).held == :repeated_number
@@ -439,7 +438,7 @@ test "with pins, a sheet is fitted as if there were only the layouts that keep t
     })
 
     known_walk: Walk? = if rng.chance(0.3) { walk } else { none }
-    sheet = Sheet { ..samples.sheet(2020, words.join(" ")), known_walk }
+    sheet = samples.sheet(2020, words.join(" "), known_walk)
     found = fit_sheet(sheet, spots, map_alone(spots))
     evidence = Evidence(sheet, map_alone(spots))
     accounts = every_account(sheet, spots, evidence)

@@ -5,7 +5,7 @@ import ./board { Board }
 import ./conflicts { Conflict }
 import ./fit { Doubts, Fit, Place }
 import ./planting { Spot }
-import ./sheets { Sheet }
+import ./sheets { FixedWalk, Sheet }
 
 // Where the fits are to start again from, and what each sheet then has to withhold.
 pub data Review { fits: List<Fit>, doubts: List<Doubts> }
@@ -89,10 +89,11 @@ type Attempt { spots: [Spot], years: Frozen<List<Sheet>>, fits: List<Fit>, known
 
 // A sheet that's placed keeps its walk.
 fn Attempt.new(spots: [Spot], years: [Sheet], settled: [Fit], open: [Int]) -> Attempt {
-  walked = List.filled_by(years.size, at => Sheet {
-    ..years[at],
-    known_walk: settled[at].way?.walk else years[at].known_walk,
-  })
+  var walked = copy years
+  for at, edit sheet in walked {
+    way = settled[at].way else continue
+    sheet.fixed_walk = FixedWalk { walk: way.walk, source: :earlier_fit }
+  }
 
   var attempt = Attempt { spots, years: Frozen.of(walked), fits: settled, known: Board(spots) }
   for at in open { attempt.forget(at) }

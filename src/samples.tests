@@ -1,7 +1,7 @@
 // Helpers for the tests of several modules.
 import ./cells { Name, Year }
 import ./planting
-import ./sheets { Girth, Row, Status }
+import ./sheets { FixedWalk, Girth, Row, Status }
 import ./walks { Walk }
 
 pub fn row(
@@ -50,8 +50,8 @@ pub fn plot(picture: Str) -> planting.Plot {
 
 // Writes a sheet of plot A with a word for each row. That's a variety's letter and maybe a girth in
 // centimeters, or a dot for a dead tree. A dash uses up a number without writing a row. A word that
-// ends in @3 is pinned to spot 3.
-pub fn sheet(year: Year, words: Str) -> sheets.Sheet {
+// ends in @3 is pinned to spot 3. `known_walk` is on the sheet's own line.
+pub fn sheet(year: Year, words: Str, known_walk: Walk? = none) -> sheets.Sheet {
   var text = "plot,year,number,variety,girth_cm,pods,status\n"
   var pins = List<Int?>()
   for at, whole in words.words().list() {
@@ -65,7 +65,11 @@ pub fn sheet(year: Year, words: Str) -> sheets.Sheet {
   var rows = sheets.read_rows("sheet.csv", text) catch e { panic("{e}") }
   for at, edit written in rows { written.pin = pins[at] }
 
-  sheets.Sheet { year, rows }
+  sheets.Sheet { year, rows, fixed_walk: own_line(known_walk) }
+}
+
+pub fn own_line(known_walk: Walk?) -> FixedWalk? {
+  FixedWalk { walk: try known_walk, source: :own_line }
 }
 
 pub const from_the_left = Walk { start: :top_left, lines: :rows, turns: :straight }

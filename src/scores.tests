@@ -15,10 +15,7 @@ test "every spot that a way can give a row has the evidence's cost" (
     _ => List.filled(1, Event.row(samples.row(2019, sheets.Girth(rng.between(300, 400)))))
   )
   words = List.filled_by(rng.between(1, spots.size), _ => "A{rng.between(30, 40)}")
-  sheet = Sheet {
-    ..samples.sheet(2020, words.join(" ")),
-    known_walk: if is_known { way.walk } else { none },
-  }
+  sheet = samples.sheet(2020, words.join(" "), if is_known { way.walk } else { none })
 
   found = Scores(sheet, spots, timelines)
   for lane in way.course(spots).lanes {

@@ -54,20 +54,32 @@ pub spec fn pods_of(row: Row) -> Int {
 
 pub spec fn pods_in(rows: [Row]) -> Int { rows.sum(row => pods_of(row)) }
 
-// One census, which is all the rows of one plot in one year, in walking order.
-pub data Sheet {
-  year: Year,
-  rows: List<Row>,
-  known_walk: Walk? = none,
-  shares_walk: Bool = false,  // Whether that was only given for its whole plot or year.
-}
+// The only walk that a sheet is tried with, and where that came from.
+pub data FixedWalk { walk: Walk, source: WalkSource }
 
-pub spec fn Sheet.allows(self, walk: Walk) -> Bool { @known_walk is none or @known_walk == walk }
+pub type WalkSource =
+  | own_line     // A person gave it for this sheet.
+  | shared_line  // A person gave it for the sheet's whole plot or year.
+  | earlier_fit  // The program chose it, and keeps to it while it checks that fit.
+
+// One census, which is all the rows of one plot in one year, in walking order.
+pub data Sheet { year: Year, rows: List<Row>, fixed_walk: FixedWalk? = none }
+
+// Whoever names one sheet's walk vouches that it's a census. A whole plot's or year's line also
+// covers sheets that nobody knows of, such as one row with the wrong year.
+pub fn Sheet.has_own_line(self) -> Bool { @fixed_walk?.source is some(:own_line) }
+
+// Whether a person has said how it was walked.
+pub fn Sheet.has_known_walk(self) -> Bool { @fixed_walk?.source is some(:own_line | :shared_line) }
+
+pub spec fn Sheet.allows(self, walk: Walk) -> Bool {
+  @fixed_walk is not some(fixed) or fixed.walk == walk
+}
 
 pub fn Sheet.possible_walks(self) -> List<Walk> {
   claim every walk: Walk { result.has(walk) == @allows(walk) }
 
-  if @known_walk is some(walk) { [walk] } else { walks.all() }
+  if @fixed_walk is some(fixed) { [fixed.walk] } else { walks.all() }
 }
 
 pub fn Sheet.has_pins(self) -> Bool { @rows.any(row => row.pin is not none) }
@@ -78,17 +90,23 @@ pub fn Sheet.repeats_a_number(self) -> Bool {
   Set.of(@rows.map(row => row.number)).size < @rows.size
 }
 
-// Why this can't be a walk of a plot with so many spots, whatever the other sheets say.
-pub fn Sheet.fault(self, spot_count: Int) -> SheetReason? {
+// Why the sheet can't be a census of the plot, going by the map and not by the other sheets.
+fn Sheet.why_map_rules_out(self, spots: [Spot]) -> SheetReason? {
+  claim (result is none)
+    == (not @repeats_a_number() and @rows.size <= spots.size and not @is_unvouched_scrap(spots))
+
   if @repeats_a_number() { return :repeated_number }
-  if @rows.size > spot_count { :too_many_rows } else { none }
+  if @rows.size > spots.size { return :too_many_rows }
+  if @has_own_line() { return none }
+  planted = spots.count(spot => spot.is_planted_by(@year))
+  if 10 * @rows.size < planted { :too_few_rows } else { none }
 }
 
 // Whether the sheet has no line of its own, and rows for under a tenth of the trees that the map
 // has planted by its year.
 pub spec fn Sheet.is_unvouched_scrap(self, spots: [Spot]) -> Bool {
   planted = spots.count(spot => spot.planting is some(tree) and (tree.year else 0) <= @year)
-  (@known_walk is none or @shares_walk) and 10 * @rows.size < planted
+  not @has_own_line() and 10 * @rows.size < planted
 }
 
 // Whether at least half of the sheets that count have more living trees than this.
@@ -107,7 +125,7 @@ pub spec fn is_under_usual(count: Int, years: [Sheet], spots: [Spot]) -> Bool {
 pub fn usual_count(years: [Sheet], spots: [Spot]) -> Int {
   claim every count: Size { (count < result) == is_under_usual(count, years, spots) }
 
-  counted = years.filter(sheet => sheet.why_no_census(spots, usual: 0) is none)
+  counted = years.filter(sheet => sheet.why_map_rules_out(spots) is none)
   var counts = counted.map(sheet => sheet.rows.count(row => row.status is not :dead))
   spec unsorted = counts
   counts.sort()
@@ -122,21 +140,17 @@ pub fn usual_count(years: [Sheet], spots: [Spot]) -> Int {
   if counts.is_empty() { 0 } else { counts[counts.size / 2] }
 }
 
-// Whoever names one sheet's walk vouches for that sheet. A whole plot's or year's walk also covers
-// sheets that nobody knows of, such as one row with the wrong year.
-pub fn Sheet.is_too_short(self, spots: [Spot], usual: Int) -> Bool {
-  claim result
-    == (@is_unvouched_scrap(spots)
-      or ((@known_walk is none or @shares_walk) and 2 * @rows.size < usual))
-
-  if @known_walk is not none and not @shares_walk { return false }
-  2 * @rows.size < usual or 10 * @rows.size < spots.count(spot => spot.is_planted_by(@year))
+pub spec fn Sheet.is_too_short(self, spots: [Spot], usual: Int) -> Bool {
+  @is_unvouched_scrap(spots) or (not @has_own_line() and 2 * @rows.size < usual)
 }
 
-// Why the sheet is held back without trying any walk.
+// Why the sheet is held back without trying any walk. `usual` is its plot's usual count.
 pub fn Sheet.why_no_census(self, spots: [Spot], usual: Int) -> SheetReason? {
-  if @fault(spots.size) is some(reason) { return reason }
-  if @is_too_short(spots, usual) { :too_few_rows } else { none }
+  claim (result is none)
+    == (not @repeats_a_number() and @rows.size <= spots.size and not @is_too_short(spots, usual))
+
+  if @why_map_rules_out(spots) is some(reason) { return reason }
+  if not @has_own_line() and 2 * @rows.size < usual { :too_few_rows } else { none }
 }
 
 // How many numbers the recorder left out just before each row.
@@ -165,7 +179,7 @@ pub spec fn are_in_order(years: [Sheet]) -> Bool {
 // Whether the sheet allows just the walks that its closest line does, and knows if that's its own.
 pub spec fn Sheet.follows(self, known: KnownWalks, plot: Text) -> Bool {
   (every walk: Walk { @allows(walk) == walks.permits(known, plot, @year, walk) })
-    and known.has((plot, @year)) == (@known_walk is not none and not @shares_walk)
+    and known.has((plot, @year)) == @has_own_line()
 }
 
 // Sorts one plot's rows into its sheets, oldest first.
@@ -197,9 +211,9 @@ pub fn by_year(rows: [Row], known: KnownWalks) -> List<Sheet> {
 
     year = run[0].year
     plot = run[0].plot.key
-    known_walk = walks.closest(known, plot, year)
-    shares_walk = known_walk is not none and not known.has((plot, year))
-    found.push(Sheet { year, rows: copy run, known_walk, shares_walk })
+    source: WalkSource = if known.has((plot, year)) { :own_line } else { :shared_line }
+    fixed_walk = walks.closest(known, plot, year).map(walk => FixedWalk { walk, source })
+    found.push(Sheet { year, rows: copy run, fixed_walk })
   }
 
   found

@@ -1,4 +1,5 @@
 import random
+import ./samples
 
 const header = "plot,year,number,variety,girth_cm,pods,status\n"
 
@@ -51,8 +52,10 @@ test "a sheet takes its own line's walk, else its plot's, else its year's, in an
   rng.shuffle(edit lines)
   known = walks.read_known("w.csv", "plot,year,walk\n" + lines.join(""))
   [sheet] = by_year(read_rows("s.csv", header + "A,2019,1,,,,\n"), known) else panic("one sheet")
-  expect sheet.known_walk == given.filter_map(walk => walk).first()
-  expect sheet.is_too_short([], 3) == (given[0] is none)
+  expect sheet.fixed_walk?.walk == given.filter_map(walk => walk).first()
+  expect sheet.has_known_walk() == given.any(walk => walk is not none)
+  expect sheet.why_no_census(samples.plot(".").spots, usual: 3)
+    == if given[0] is none { :too_few_rows } else { none }
 }
 
 test "a girth that isn't a length is refused" {

@@ -31,8 +31,7 @@ pub fn fit_all(plot: Plot, years: [Sheet]) -> List<Fit> {
 
   // A sheet that's too short to be a census is held back, and skips no tree.
   claim result.size == years.size and every at, sheet in years {
-    if (sheet.known_walk is none or sheet.shares_walk)
-        and sheets.is_under_usual(2 * sheet.rows.size, years, plot.spots) {
+    if not sheet.has_own_line() and sheets.is_under_usual(2 * sheet.rows.size, years, plot.spots) {
       result[at].held is not none and result[at].skipped.is_empty()
     }
   }
@@ -134,7 +133,7 @@ fn held_without_gaps(plot: Plot, years: [Sheet], usual: Int) -> List<Fit>? {
 fn sweep_order(years: [Sheet], sweep: Int) -> List<Int> {
   var order = List.filled_by(years.size, at => at)
   if sweep % 2 == 1 { order.reverse() }
-  order.sorted_by(at => years[at].known_walk is none and not years[at].has_pins())
+  order.sorted_by(at => not years[at].has_known_walk() and not years[at].has_pins())
 }
 
 // When the sweeps run out, a sheet may be placed on evidence that has since changed. This holds

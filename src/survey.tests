@@ -34,7 +34,7 @@ test "a known walk isn't overruled by a guess at an earlier year" {
   // Both gaps have been planted, and the two trees at the far end have died.
   years = [
     samples.sheet(2018, "A20 A30 A40 A50 A60 A70 . ."),
-    Sheet { ..samples.sheet(2019, "A21 A31 A41 A51 A61 A71 . ."), known_walk: from_the_left },
+    samples.sheet(2019, "A21 A31 A41 A51 A61 A71 . .", from_the_left),
   ]
   for found in fit_all(samples.plot(picture), years) {
     expect found.places[2..6] == [:at(2), :at(3), :at(4), :at(5)]
@@ -100,7 +100,7 @@ test "a sheet is too short just when it's under half of the usual count, or a te
     years.push(Sheet {
       ..written,
       rows,
-      known_walk: if tally.has_known_walk { from_the_left } else { none },
+      fixed_walk: samples.own_line(if tally.has_known_walk { from_the_left } else { none }),
     })
   }
 
@@ -156,10 +156,10 @@ test "any year's known walk settles the others, however misleading the map's gap
 ) {
   known = each(0..3)
   var years = line.sheets()
-  years[known].known_walk = Walk {
+  years[known].fixed_walk = samples.own_line(Walk {
     ..from_the_left,
     start: if line.is_from_right[known] { :top_right } else { :top_left },
-  }
+  })
 
   fits = fit_all(line.plot(), years)
   expect fits.all(found => found.held is none) and line.is_never_misplaced(fits)
@@ -179,7 +179,7 @@ fn clear_census(varieties: Str, age: Int, blunder: farm.Blunder?, at: Int) -> (S
   order = if blunder is some(kind) { kind.order(15, at) } else { List.filled_by(15, spot => spot) }
   letters = varieties.replace(" ", "")
   words = order.map(spot => "{letters[spot..spot + 1]}{100 + 7 * (spot * 4 % 15) + age}")
-  (Sheet { ..samples.sheet(Year(2010 + age), words.join(" ")), known_walk: from_the_left }, order)
+  (samples.sheet(Year(2010 + age), words.join(" "), from_the_left), order)
 }
 
 test "a blunder in any one year costs the other years no row" {
@@ -265,10 +265,7 @@ test "a first sheet's pins hold when the other years are fitted without it" {
   // By the map alone, the later years would skip the gap. But it was planted, and the last tree
   // died.
   years = ["A30@0 A50@1 A70@2 A90", "A31 A51 A71 A91", "A32 A52 A72 A92"]
-  written = List.filled_by(3, age => Sheet {
-    ..samples.sheet(Year(2010 + age), years[age]),
-    known_walk: from_the_left,
-  })
+  written = List.filled_by(3, age => samples.sheet(Year(2010 + age), years[age], from_the_left))
 
   for found in fit_all(samples.plot(".AAAA"), written) {
     expect found.places[..3] == [:at(0), :at(1), :at(2)]
@@ -280,10 +277,7 @@ test "of two sheets that disagree, only a pinned row is placed there" {
     "A30 A50 A70 A90 A110 A130 A150 A170 A190 A210 A230",
     "A31 A51 A71 A91 A111 A131 A151 A171 A191 A231 A211",
   ]
-  var written = List.filled_by(2, age => Sheet {
-    ..samples.sheet(Year(2010 + age), years[age]),
-    known_walk: from_the_left,
-  })
+  var written = List.filled_by(2, age => samples.sheet(Year(2010 + age), years[age], from_the_left))
 
   written[0].rows[10].pin = 10
   [first, second] = fit_all(samples.plot("A".repeat(11)), written) else panic("there are two")
@@ -301,7 +295,7 @@ fn changing_line(seed: Int, count: Int) -> (Plot, List<Sheet>) {
   for age in 0..count {
     if age == planted { girths[gap] = 4 }
     words = girths.filter_map(girth => "A{try girth}").join(" ")
-    years.push(Sheet { ..samples.sheet(Year(2010 + age), words), known_walk: from_the_left })
+    years.push(samples.sheet(Year(2010 + age), words, from_the_left))
     for edit girth in girths {
       was = girth else continue
       girth = if was < 25 {
