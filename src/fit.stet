@@ -70,6 +70,15 @@ pub spec fn Fit.keeps_walk(self, sheet: Sheet) -> Bool {
     }
 }
 
+// Whether the sheet is placed with no walk.
+pub spec fn Fit.is_as_pinned(self, sheet: Sheet) -> Bool {
+  @held is none
+    and @way is none
+    and @rival is none
+    and @disputed.is_empty()
+    and @places.size == sheet.rows.size
+}
+
 pub fn Fit.held_back(sheet: Sheet, reason: SheetReason) -> Fit {
   Fit { places: List.filled(sheet.rows.size, Place.withheld(:held(reason))), held: reason }
 }
@@ -108,7 +117,7 @@ pub fn Fit.withhold_doubted(edit self, sheet: Sheet, doubts: Doubts) {
   claim if sheet.is_all_pinned()
       and (old self).keeps_pins(sheet)
       and old @places.size == sheet.rows.size {
-    @held == old @held
+    @held == old @held and if (old self).is_as_pinned(sheet) { @is_as_pinned(sheet) }
   }
 
   if @held is not none { return }
@@ -147,10 +156,10 @@ spec fn Fit.heeds(self, best: Reading, other: Reading) -> Bool {
   }
 }
 
-// `timelines` has what's known so far about each spot. `usual` is the plot's usual count of trees,
-// which a sheet that's fitted by itself doesn't have.
-pub fn fit_sheet(sheet: Sheet, spots: [Spot], timelines: [List<Event>], usual: Int = 0) -> Fit {
-  require sheet.rows.size > 0, timelines.size == spots.size
+// `timelines` has what's known so far about each spot. The sheet has to be a census, which the
+// caller finds out from `Sheet.why_no_census`.
+pub fn fit_sheet(sheet: Sheet, spots: [Spot], timelines: [List<Event>]) -> Fit {
+  require 0 < sheet.rows.size <= spots.size, timelines.size == spots.size
 
   // No two rows share a spot, and no row of a sheet that's held back is placed.
   claim result.is_sound()
@@ -169,12 +178,7 @@ pub fn fit_sheet(sheet: Sheet, spots: [Spot], timelines: [List<Event>], usual: I
     }
   }
 
-  claim if sheet.is_all_pinned()
-      and not sheet.repeats_a_number()
-      and sheet.rows.size <= spots.size
-      and not sheet.is_too_short(spots, usual) {
-    result.held is none and result.way is none and result.rival is none
-  }
+  claim if sheet.is_all_pinned() { result.is_as_pinned(sheet) }
 
   // A sheet that's placed fits no way better, and no other walk's about as well, unless that agrees
   // with it.
@@ -237,9 +241,6 @@ pub fn fit_sheet(sheet: Sheet, spots: [Spot], timelines: [List<Event>], usual: I
   // A sheet is held back for fitting two patterns just when its rival is close.
   claim (result.held == :two_patterns) == (result.rival is some(rival) and rival.lead < 30)
 
-  claim if sheet.is_too_short(spots, usual) { result.held is not none }
-
-  if sheet.why_no_census(spots, usual) is some(reason) { return Fit.held_back(sheet, reason) }
   if sheet.is_all_pinned() { return Fit.as_pinned(sheet, spots.size) }
 
   scores = Scores(sheet, spots, timelines)
@@ -274,7 +275,7 @@ pub fn fit_sheet(sheet: Sheet, spots: [Spot], timelines: [List<Event>], usual: I
 // Places the rows by the best layout, however close another is, and only withholds those that are
 // astray. That's for checking other fits against, and never for the records.
 pub fn guess_sheet(sheet: Sheet, spots: [Spot], timelines: [List<Event>]) -> Fit {
-  require sheet.rows.size > 0, timelines.size == spots.size
+  require 0 < sheet.rows.size <= spots.size, timelines.size == spots.size
 
   if sheet.is_all_pinned() { return Fit.as_pinned(sheet, spots.size) }
   scores = Scores(sheet, spots, timelines)

@@ -75,13 +75,6 @@ test "a number that was left out settles where the gap is" {
   expect found.skipped == [3]
 }
 
-test "a sheet that can't be a walk of this plot is held back" {
-  expect fitted("AB", "A B A").held == :too_many_rows
-  twice = samples.sheet(2020, "A").rows + samples.sheet(2020, "B").rows
-  expect fit_sheet(Sheet { year: 2020, rows: twice }, samples.plot("AB").spots, [[], []]).held
-    == :repeated_number
-}
-
 test "a line that was walked backward is withheld, and the rest is placed" {
   found = fitted(
     "ABCDEF GHIJKL MNOPQR STUVWX YZabcd",
@@ -390,7 +383,6 @@ test "a pin outweighs a variety, a gap on the map and a number that was left out
 test "a sheet is held back if no walk that it allows can keep its pins" {
   expect fitted("ABC", "A@1 B C").held == :against_pins
   expect fitted("ABCD", "A@3 B C D", from_the_left).held == :against_pins
-  expect fitted("ABCD", "A@1 B C D A").held == :too_many_rows
 }
 
 test "a pinned row is placed in a stretch that doesn't fit, and the gap between two is sure" {
@@ -405,18 +397,6 @@ test "a sheet with every row pinned is placed in any order, whatever its walk an
   known_walk: Walk? = each(none, snake)
   expect fitted("ABC DEF", "W@1 X@5 Y@0 .@3 Z@2", known_walk)
     == Fit { places: [:at(1), :at(5), :at(0), :at(3), :at(2)], skipped: [4] }
-}
-
-test "a repeated number, and too few rows, come before the pins" {
-  spots = samples.plot("ABCDE").spots
-  var sheet = samples.sheet(2020, each("A@2 B@0", "A@4 B"), from_the_left)
-  expect fit_sheet(sheet, spots, map_alone(spots), 5).held
-    == if sheet.is_all_pinned() { none } else { :against_pins }
-
-  sheet.fixed_walk = none
-  expect fit_sheet(sheet, spots, map_alone(spots), 5).held == :too_few_rows
-  sheet.rows[1].number = 1
-  expect fit_sheet(sheet, spots, map_alone(spots), 5).held == :repeated_number
 }
 
 test "with pins, a sheet is fitted as if there were only the layouts that keep them" {

@@ -6,7 +6,7 @@ import ./cells { Year }
 import ./fit { Doubts, Fit }
 import ./history { Event }
 import ./planting { Planting, Plot, Spot }
-import ./reasons { Reason }
+import ./reasons { Reason, SheetReason }
 import ./review
 import ./sheets { Row, Sheet }
 
@@ -43,44 +43,68 @@ pub fn fit_all(plot: Plot, years: [Sheet]) -> List<Fit> {
     }
   }
 
+  // A sheet with every row pinned needs no walk, and is placed if it's a census at all.
+  claim result.size == years.size and every at, sheet in years {
+    if sheet.is_all_pinned()
+        and not sheet.repeats_a_number()
+        and sheet.rows.size <= plot.spots.size
+        and not sheet.is_too_short(plot.spots, sheets.usual_count(years, plot.spots)) {
+      result[at].is_as_pinned(sheet)
+    }
+  }
+
   usual = sheets.usual_count(years, plot.spots)
+  flaws = years.map(sheet => sheet.why_no_census(plot.spots, usual))
   var known = Board(plot.spots)
-  var fits = settle(plot, years, usual, edit known, List.filled(years.size, Doubts {}))
+  var fits = settle(plot, years, flaws, edit known, List.filled(years.size, Doubts {}))
   if review.check(plot.spots, years, fits) is some(reviewed) {
     for at, sheet in years { _ = known.write(sheet, reviewed.fits[at]) }
-    fits = settle(plot, years, usual, edit known, reviewed.doubts)
+    fits = settle(plot, years, flaws, edit known, reviewed.doubts)
   }
 
   if not fills_a_gap(lay_out(plot, years, fits)) { return fits }
 
   // A farm that has planted one of the map's gaps may have planted them all. The gaps that seem to
   // match would then be dead trees that happen to mirror them, so they can't settle the walks.
-  held_without_gaps(plot, years, usual) else fits
+  held_without_gaps(plot, years, flaws) else fits
 }
 
 // Fits each sheet to what the board has of the others, until none changes. The sweeps go forward
 // and backward through the years in turn, since the girths on one placed sheet can settle the
-// sheets before it as well as those after it.
+// sheets before it as well as those after it. A sheet with a flaw is no census, and isn't fitted.
 fn settle(
   plot: Plot,
   years: [Sheet],
-  usual: Int,
+  flaws: [SheetReason?],
   edit known: Board,
   doubts: [Doubts],
 ) -> List<Fit> {
-  proved require sheets.are_in_order(years)
+  proved require sheets.are_in_order(years), flaws.size == years.size
   claim every found in result { found.is_sound() }
   claim keep_pins(result, years) and keep_walks(result, years)
-  claim holds_short_sheets(result, years, plot.spots, usual)
+  claim holds_flawed_sheets(result, flaws) and places_pinned_sheets(result, years, flaws)
 
-  flaws = years.map(sheet => sheet.why_no_census(plot.spots, usual))
   var fits =
     List.filled_by(years.size, at => Fit.held_back(years[at], flaws[at] else :two_patterns))
   var is_stale = flaws.map(flaw => flaw is none)
   for sweep in 0..max_sweeps {
-    for at in sweep_order(years, sweep) {
+    invariant holds_flawed_sheets(fits, flaws) and is_stale.size == years.size
+    invariant every i, flaw in flaws { flaw is none or not is_stale[i] }
+    invariant every i, sheet in years {
+      is_placed_if_pinned(fits[i], sheet, flaws[i]) or (sweep == 0 and is_stale[i])
+    }
+
+    order = sweep_order(years, sweep)
+    for turn, at in order {
+      invariant holds_flawed_sheets(fits, flaws) and is_stale.size == years.size
+      invariant every i, flaw in flaws { flaw is none or not is_stale[i] }
+      invariant every i, sheet in years {
+        is_placed_if_pinned(fits[i], sheet, flaws[i])
+          or (sweep == 0 and is_stale[i] and order[turn..].has(i))
+      }
+
       if not is_stale[at] { continue }
-      var found = fit.fit_sheet(years[at], plot.spots, known.timelines, usual)
+      var found = fit.fit_sheet(years[at], plot.spots, known.timelines)
       found.withhold_doubted(years[at], doubts[at])
       if known.write(years[at], found) { is_stale = flaws.map(flaw => flaw is none) }
       is_stale[at] = false
@@ -105,9 +129,11 @@ fn fills_a_gap(layout: Layout) -> Bool {
 
 // Fits each sheet to the map alone, as if its gaps had been planted with the rest. Returns the fits
 // if none of them shows a walk, as a sheet of one row never does.
-fn held_without_gaps(plot: Plot, years: [Sheet], usual: Int) -> List<Fit>? {
+fn held_without_gaps(plot: Plot, years: [Sheet], flaws: [SheetReason?]) -> List<Fit>? {
+  proved require flaws.size == years.size
   claim if result is some(fits) {
-    holds_short_sheets(fits, years, plot.spots, usual)
+    holds_flawed_sheets(fits, flaws)
+      and places_pinned_sheets(fits, years, flaws)
       and keep_pins(fits, years)
       and keep_walks(fits, years)
       and every found in fits { found.is_sound() }
@@ -120,8 +146,13 @@ fn held_without_gaps(plot: Plot, years: [Sheet], usual: Int) -> List<Fit>? {
 
   timelines = plot.spots.map(spot => List.filled(1, Event.planted(spot.planting else filler)))
   var fits = List<Fit>()
-  for sheet in years {
-    found = fit.fit_sheet(sheet, plot.spots, timelines, usual)
+  for at, sheet in years {
+    found = if flaws[at] is some(flaw) {
+      Fit.held_back(sheet, flaw)
+    } else {
+      fit.fit_sheet(sheet, plot.spots, timelines)
+    }
+
     if found.held is none and sheet.rows.size > 1 { return none }
     fits.push(found)
   }
@@ -131,6 +162,8 @@ fn held_without_gaps(plot: Plot, years: [Sheet], usual: Int) -> List<Fit>? {
 
 // Sheets with a known walk or a pin come first, so that the others are fitted to them.
 fn sweep_order(years: [Sheet], sweep: Int) -> List<Int> {
+  claim every at in 0..years.size { result.has(at) }
+
   var order = List.filled_by(years.size, at => at)
   if sweep % 2 == 1 { order.reverse() }
   order.sorted_by(at => not years[at].has_known_walk() and not years[at].has_pins())
@@ -146,6 +179,10 @@ fn hold_back_unsettled(plot: Plot, years: [Sheet], edit fits: List<Fit>) {
   claim if keep_walks(old fits, years) { keep_walks(fits, years) }
   claim fits.size == old fits.size and every at, found in old fits {
     if found.held is not none { fits[at].held is not none }
+  }
+
+  claim every at, sheet in years {
+    if sheet.is_all_pinned() and (old fits)[at].is_as_pinned(sheet) { fits[at].is_as_pinned(sheet) }
   }
 
   loop {

@@ -78,6 +78,27 @@ test "a short sheet is held back as such, and doesn't settle a plot whose gaps c
     == [:two_patterns, :two_patterns, :too_few_rows]
 }
 
+test "a sheet that can't be a walk of this plot is held back, whatever its pins" {
+  expect fit_all(samples.plot("AB"), [samples.sheet(2020, "A B A")])[0].held == :too_many_rows
+  expect fit_all(samples.plot("ABCD"), [samples.sheet(2020, "A@1 B C D A")])[0].held
+    == :too_many_rows
+  twice = samples.sheet(2020, "A").rows + samples.sheet(2020, "B").rows
+  expect fit_all(samples.plot("AB"), [Sheet { year: 2020, rows: twice }])[0].held
+    == :repeated_number
+}
+
+test "a repeated number, and too few rows, come before the pins" {
+  (plot, whole) = (samples.plot("ABCDE"), samples.sheet(2019, "A B C D E"))
+  var sheet = samples.sheet(2020, each("A@2 B@0", "A@4 B"), from_the_left)
+  expect fit_all(plot, [whole, sheet])[1].held
+    == if sheet.is_all_pinned() { none } else { :against_pins }
+
+  sheet.fixed_walk = none
+  expect fit_all(plot, [whole, sheet])[1].held == :too_few_rows
+  sheet.rows[1].number = 1
+  expect fit_all(plot, [whole, sheet])[1].held == :repeated_number
+}
+
 // How many rows of each kind a sheet has, on a plot of 12 spots.
 data Tally { living: RowCount, dead: RowCount, repeats_a_number: Bool, has_known_walk: Bool }
 type RowCount = Int where 0 <= it <= 13
