@@ -4,6 +4,7 @@
 import ./board { Board }
 import ./conflicts { Conflict }
 import ./fit { Doubts, Fit, Place }
+import ./fitting
 import ./planting { Spot }
 import ./sheets { FixedWalk, Sheet }
 
@@ -117,12 +118,12 @@ fn Attempt.forget(edit self, at: Int) {
 
 fn Attempt.fit(edit self, order: [Int]) {
   for at in order {
-    @put(at, fit.fit_sheet(@years[at], @spots, @known.timelines))
+    @put(at, fitting.fit_sheet(@years[at], @spots, @known.timelines))
   }
 }
 
 fn Attempt.guess(edit self, order: [Int]) {
   for at in order {
-    @put(at, fit.guess_sheet(@years[at], @spots, @known.timelines))
+    @put(at, fitting.guess_sheet(@years[at], @spots, @known.timelines))
   }
 }

@@ -4,6 +4,7 @@ part proofs/survey
 import ./board { Board }
 import ./cells { Year }
 import ./fit { Doubts, Fit }
+import ./fitting
 import ./history { Event }
 import ./planting { Planting, Plot, Spot }
 import ./reasons { Reason, SheetReason }
@@ -104,7 +105,7 @@ fn settle(
       }
 
       if not is_stale[at] { continue }
-      var found = fit.fit_sheet(years[at], plot.spots, known.timelines)
+      var found = fitting.fit_sheet(years[at], plot.spots, known.timelines)
       found.withhold_doubted(years[at], doubts[at])
       if known.write(years[at], found) { is_stale = flaws.map(flaw => flaw is none) }
       is_stale[at] = false
@@ -150,7 +151,7 @@ fn held_without_gaps(plot: Plot, years: [Sheet], flaws: [SheetReason?]) -> List<
     found = if flaws[at] is some(flaw) {
       Fit.held_back(sheet, flaw)
     } else {
-      fit.fit_sheet(sheet, plot.spots, timelines)
+      fitting.fit_sheet(sheet, plot.spots, timelines)
     }
 
     if found.held is none and sheet.rows.size > 1 { return none }
@@ -195,7 +196,7 @@ fn hold_back_unsettled(plot: Plot, years: [Sheet], edit fits: List<Fit>) {
       invariant fits.count(found => found.held is none) <= placed - Int(not is_settled)
 
       if fits[at].held is not none { continue }
-      again = fit.fit_sheet(sheet, plot.spots, timelines)
+      again = fitting.fit_sheet(sheet, plot.spots, timelines)
       is_disputed = again.disputed.any(row => fits[at].places[row] is :at(_))
       if again.held is none and again.way == fits[at].way and not is_disputed { continue }
       fits[at] = if again.held is none { Fit.held_back(sheet, :two_patterns) } else { again }

@@ -240,7 +240,7 @@ fn expect_placed_sheets_to_stand(grown: farm.Farm) {
   timelines = lay_out(grown.plot, years, fits).timelines
   for at, sheet in years {
     if fits[at].held is not none { continue }
-    again = fit.fit_sheet(sheet, grown.plot.spots, timelines)
+    again = fitting.fit_sheet(sheet, grown.plot.spots, timelines)
     expect again.held is none and again.way == fits[at].way
     expect again.disputed.all(row => fits[at].places[row] is :withheld(_))
   }

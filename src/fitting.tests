@@ -1,6 +1,8 @@
 import random
 import ./evidence { Evidence }
+import ./fit { Fit }
 import ./samples { from_the_left, layouts }
+import ./walks { Walk }
 
 // Fits a sheet against the map alone.
 fn fitted(picture: Str, words: Str, known_walk: Walk? = none) -> Fit {
