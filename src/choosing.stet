@@ -1,10 +1,13 @@
 // Chooses a sheet's walk, by reading the sheet in every way that it allows.
 import ./align { Alignment }
 import ./courses { Course }
-import ./fit { Rival }
+import ./fit { Rival, fits_no_pattern }
+import ./history { Event }
 import ./planting { Spot }
+import ./reasons { SheetReason }
 import ./scores { Scores, WalkScores }
 import ./sheets { Sheet }
+import ./stretches
 import ./walks { Way }
 
 // One way's best account of the sheet, with a spot for each row.
@@ -19,9 +22,35 @@ pub spec fn Reading.keeps_pins(self, sheet: Sheet) -> Bool {
   every at, row in sheet.rows { row.pin is none or row.pin == @spots.get(at) }
 }
 
+// The readings of a sheet, and how well its rows fit the best one.
+pub data Choice {
+  scores: Scores,
+  readings: List<Reading>,  // The cheapest is first.
+  clashes: List<Int>,       // How many of each row's cells contradict its spot.
+  is_astray: List<Bool>,    // A pinned row never is.
+}
+
+// Fails with the reason to hold the sheet back, if even its best reading is no good.
+pub fn choose(sheet: Sheet, spots: [Spot], timelines: [List<Event>]) -> Choice {
+  require 0 < sheet.rows.size <= spots.size, timelines.size == spots.size
+
+  scores = Scores(sheet, spots, timelines)
+  readings = read_every_way(sheet, spots, scores)
+  if readings.is_empty() { fail SheetReason.against_pins }
+
+  best = readings[0]
+  clashes = List.filled_by(sheet.rows.size, row => scores.evidence.clashes(row, best.spots[row]))
+  is_in_stretch = stretches.find_astray(clashes)
+  if fits_no_pattern(is_in_stretch) { fail SheetReason.no_pattern }
+
+  is_astray =
+    List.filled_by(clashes.size, row => is_in_stretch[row] and sheet.rows[row].pin is none)
+  Choice { scores, readings, clashes, is_astray }
+}
+
 // Returns a reading for each way that the sheet allows and that can keep its pins, with the
 // cheapest first.
-pub fn read_every_way(sheet: Sheet, spots: [Spot], scores: Scores) -> List<Reading> {
+fn read_every_way(sheet: Sheet, spots: [Spot], scores: Scores) -> List<Reading> {
   claim every reading in result {
     sheet.allows(reading.way.walk)
       and reading.keeps_pins(sheet)

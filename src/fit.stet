@@ -94,37 +94,7 @@ pub fn Fit.as_pinned(sheet: Sheet, spot_count: Int) -> Fit {
   }
 }
 
-// The rows and the gaps of one sheet that another fit of the whole plot has put in doubt.
-pub data Doubts { rows: Map<Int, Reason> = Map(), spots: Set<Int> = Set() }
-
-// Withholds those rows, apart from any that are pinned, and skips none of those spots.
-pub fn Fit.withhold_doubted(edit self, sheet: Sheet, doubts: Doubts) {
-  claim if (old self).is_sound() { @is_sound() }
-  claim if (old self).keeps_pins(sheet) { @keeps_pins(sheet) }
-  claim if (old self).keeps_walk(sheet) { @keeps_walk(sheet) }
-  claim if old @held is not none { @held is not none }
-
-  // It moves no row and skips no other spot, and a sheet that's all pinned stays placed.
-  claim every row, place in @places { place is :withheld(_) or (old @places).get(row) == place }
-  claim every spot in @skipped { (old @skipped).has(spot) }
-  claim if sheet.is_all_pinned()
-      and (old self).keeps_pins(sheet)
-      and old @places.size == sheet.rows.size {
-    @held == old @held and if (old self).is_as_pinned(sheet) { @is_as_pinned(sheet) }
-  }
-
-  if @held is not none { return }
-  for row, edit place in @places {
-    reason = doubts.rows.get(row) else continue
-    if sheet.rows[row].pin is none and not place.is_astray() { place = :withheld(reason) }
-  }
-
-  @skipped.retain(spot => not doubts.spots.has(spot))
-  if fits_no_pattern(@places.map(place => place.is_astray())) {
-    self = Fit.held_back(sheet, :no_pattern)
-  }
-}
-
+// Whether most of a sheet's rows are astray.
 pub fn fits_no_pattern(is_astray: [Bool]) -> Bool {
   is_astray.count(astray => astray) * 2 > is_astray.size
 }

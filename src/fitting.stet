@@ -1,12 +1,11 @@
 // Works out how one sheet was walked, and which spot each of its rows is on.
-import ./choosing { find_rival, read_as, read_every_way }
-import ./fit { Fit, Place, fits_no_pattern, wide_margin }
+import ./choosing { Choice, read_as }
+import ./fit { Fit, wide_margin }
 import ./history { Event }
 import ./placing
 import ./planting { Spot }
 import ./scores { Scores }
 import ./sheets { Sheet }
-import ./stretches
 import ./walks { Way }
 
 // `timelines` has what's known so far about each spot. The sheet has to be a census, which the
@@ -96,20 +95,17 @@ pub fn fit_sheet(sheet: Sheet, spots: [Spot], timelines: [List<Event>]) -> Fit {
 
   if sheet.is_all_pinned() { return Fit.as_pinned(sheet, spots.size) }
 
-  scores = Scores(sheet, spots, timelines)
-  readings = read_every_way(sheet, spots, scores)
-  if readings.is_empty() { return Fit.held_back(sheet, :against_pins) }
+  choice = choosing.choose(sheet, spots, timelines) catch reason {
+    return Fit.held_back(sheet, reason)
+  }
 
+  Choice { scores, readings, clashes, is_astray } = choice
   best = readings[0]
   prove every j in 0..best.spots.size {
     every i in 0..j { best.spots[i] != best.spots[j] }
   }
 
-  clashes = List.filled_by(sheet.rows.size, row => scores.evidence.clashes(row, best.spots[row]))
-  is_astray = stretches.find_astray(clashes)
-  if fits_no_pattern(is_astray) { return Fit.held_back(sheet, :no_pattern) }
-
-  rival = find_rival(readings)
+  rival = choosing.find_rival(readings)
   if rival is some(second) and second.lead < wide_margin {
     return Fit { ..Fit.held_back(sheet, :two_patterns), way: best.way, rival }
   }
@@ -117,38 +113,7 @@ pub fn fit_sheet(sheet: Sheet, spots: [Spot], timelines: [List<Event>]) -> Fit {
   var found = placing.place_rows(sheet, readings, scores, clashes)
   placing.withhold_disputed(edit found, readings)
   prove found.keeps_pins(sheet)
-  placing.withhold_astray(
-    edit found,
-    best,
-    List.filled_by(is_astray.size, row => is_astray[row] and sheet.rows[row].pin is none),
-  )
+  placing.withhold_astray(edit found, best, is_astray)
   prove every row, place in found.places { place is :withheld(_) or place == :at(best.spots[row]) }
   Fit { ..found, way: best.way, rival }
-}
-
-// Places the rows by the best layout, however close another is, and only withholds those that are
-// astray. That's for checking other fits against, and never for the records.
-pub fn guess_sheet(sheet: Sheet, spots: [Spot], timelines: [List<Event>]) -> Fit {
-  require 0 < sheet.rows.size <= spots.size, timelines.size == spots.size
-
-  if sheet.is_all_pinned() { return Fit.as_pinned(sheet, spots.size) }
-  scores = Scores(sheet, spots, timelines)
-  [best, ..] = read_every_way(sheet, spots, scores) else return Fit.held_back(sheet, :against_pins)
-  is_astray = stretches.find_astray(
-    List.filled_by(sheet.rows.size, row => scores.evidence.clashes(row, best.spots[row]))
-  )
-  if fits_no_pattern(is_astray) { return Fit.held_back(sheet, :no_pattern) }
-
-  taken = Set.of(best.spots)
-  var found = Fit {
-    places: best.spots.map(spot => Place.at(spot)),
-    skipped: best.route.filter(spot => not taken.has(spot)),
-  }
-
-  placing.withhold_astray(
-    edit found,
-    best,
-    List.filled_by(is_astray.size, row => is_astray[row] and sheet.rows[row].pin is none),
-  )
-  found
 }

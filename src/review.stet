@@ -2,11 +2,50 @@
 // at a time, so they keep a mistake in the sheet that they began with, or one that several years
 // share.
 import ./board { Board }
+import ./choosing
 import ./conflicts { Conflict }
-import ./fit { Doubts, Fit, Place }
+import ./fit { Fit, Place, fits_no_pattern }
 import ./fitting
+import ./history { Event }
+import ./placing
 import ./planting { Spot }
+import ./reasons { Reason }
 import ./sheets { FixedWalk, Sheet }
+
+// The rows and the gaps of one sheet that another fit of the whole plot has put in doubt.
+pub data Doubts { rows: Map<Int, Reason> = Map(), spots: Set<Int> = Set() }
+
+// Withholds those rows, apart from any that are pinned, and skips none of those spots.
+pub fn withhold_doubted(edit found: Fit, sheet: Sheet, doubts: Doubts) {
+  claim if (old found).is_sound() { found.is_sound() }
+  claim if (old found).keeps_pins(sheet) { found.keeps_pins(sheet) }
+  claim if (old found).keeps_walk(sheet) { found.keeps_walk(sheet) }
+  claim if old found.held is not none { found.held is not none }
+
+  // It moves no row and skips no other spot, and a sheet that's all pinned stays placed.
+  claim every row, place in found.places {
+    place is :withheld(_) or (old found.places).get(row) == place
+  }
+
+  claim every spot in found.skipped { (old found.skipped).has(spot) }
+  claim if sheet.is_all_pinned()
+      and (old found).keeps_pins(sheet)
+      and old found.places.size == sheet.rows.size {
+    found.held == old found.held
+      and if (old found).is_as_pinned(sheet) { found.is_as_pinned(sheet) }
+  }
+
+  if found.held is not none { return }
+  for row, edit place in found.places {
+    reason = doubts.rows.get(row) else continue
+    if sheet.rows[row].pin is none and not place.is_astray() { place = :withheld(reason) }
+  }
+
+  found.skipped.retain(spot => not doubts.spots.has(spot))
+  if fits_no_pattern(found.places.map(place => place.is_astray())) {
+    found = Fit.held_back(sheet, :no_pattern)
+  }
+}
 
 // Where the fits are to start again from, and what each sheet then has to withhold.
 pub data Review { fits: List<Fit>, doubts: List<Doubts> }
@@ -123,7 +162,24 @@ fn Attempt.fit(edit self, order: [Int]) {
 }
 
 fn Attempt.guess(edit self, order: [Int]) {
-  for at in order {
-    @put(at, fitting.guess_sheet(@years[at], @spots, @known.timelines))
+  for at in order { @put(at, guess_sheet(@years[at], @spots, @known.timelines)) }
+}
+
+// Places the rows by the best layout, however close another is, and only withholds those that are
+// astray. That's for checking other fits against, and never for the records.
+fn guess_sheet(sheet: Sheet, spots: [Spot], timelines: [List<Event>]) -> Fit {
+  if sheet.is_all_pinned() { return Fit.as_pinned(sheet, spots.size) }
+  choice = choosing.choose(sheet, spots, timelines) catch reason {
+    return Fit.held_back(sheet, reason)
   }
+
+  best = choice.readings[0]
+  taken = Set.of(best.spots)
+  var found = Fit {
+    places: best.spots.map(spot => Place.at(spot)),
+    skipped: best.route.filter(spot => not taken.has(spot)),
+  }
+
+  placing.withhold_astray(edit found, best, choice.is_astray)
+  found
 }

@@ -3,12 +3,12 @@ part proofs/survey
 
 import ./board { Board }
 import ./cells { Year }
-import ./fit { Doubts, Fit }
+import ./fit { Fit }
 import ./fitting
 import ./history { Event }
 import ./planting { Planting, Plot, Spot }
 import ./reasons { Reason, SheetReason }
-import ./review
+import ./review { Doubts }
 import ./sheets { Row, Sheet }
 
 // The fits nearly always settle in three or four sweeps. This ends the rare case in which a row on
@@ -106,7 +106,7 @@ fn settle(
 
       if not is_stale[at] { continue }
       var found = fitting.fit_sheet(years[at], plot.spots, known.timelines)
-      found.withhold_doubted(years[at], doubts[at])
+      review.withhold_doubted(edit found, years[at], doubts[at])
       if known.write(years[at], found) { is_stale = flaws.map(flaw => flaw is none) }
       is_stale[at] = false
       fits[at] = found
