@@ -1,5 +1,6 @@
 // What's known of each spot while a plot's sheets are being fitted. A sheet's rows can be put on
-// it, moved and taken off again, in any order of the years.
+// it, moved and taken off again, in any order of the years. It has only what the evidence module
+// weighs: plantings, placed rows and skipped spots. The records are made from a Chronicle instead.
 import ./cells { Year }
 import ./fit { Fit }
 import ./history { Event }

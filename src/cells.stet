@@ -13,7 +13,11 @@ pub data Name { text: Text, key: Text }
 
 pub fn Name.new(text: Str) -> Name { Name { text, key: unicode.name_key(text) } }
 
-pub type Year = Int where 1000 <= it <= 9999
+// A year has four digits.
+pub const first_year = 1000
+pub const after_last_year = 10_000
+
+pub type Year = Int where first_year <= it < after_last_year
 
 // One line of a file, with its cells by column name.
 pub type Line { pub readonly file: Text, pub readonly number: Int, cells: Map<Text, Text> }

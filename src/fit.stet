@@ -63,6 +63,14 @@ pub spec fn Fit.keeps_walk(self, sheet: Sheet) -> Bool {
     }
 }
 
+pub spec fn keep_pins(fits: [Fit], years: [Sheet]) -> Bool {
+  fits.size == years.size and every at, sheet in years { fits[at].keeps_pins(sheet) }
+}
+
+pub spec fn keep_walks(fits: [Fit], years: [Sheet]) -> Bool {
+  fits.size == years.size and every at, sheet in years { fits[at].keeps_walk(sheet) }
+}
+
 // Whether the sheet is placed with no walk.
 pub spec fn Fit.is_as_pinned(self, sheet: Sheet) -> Bool {
   @held is none

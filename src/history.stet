@@ -1,7 +1,7 @@
 // Splits what happened at one spot into the trees that have stood there.
 part proofs/history
 
-import ./cells { Year }
+import ./cells { Year, after_last_year, first_year }
 import ./planting { Planting }
 import ./reasons { Reason }
 import ./sheets { Row }
@@ -186,8 +186,8 @@ pub fn trace(timeline: [Event]) -> History {
 
     return trace_without(end_slips, timeline, first_row) catch slip {
       proof count_differs_at(
-        range_list(1000, 10_000),
-        slip.year - 1000,
+        range_list(first_year, after_last_year),
+        slip.year - first_year,
         year => every known in end_slips { known != year },
         year => every known in end_slips + [slip.year] { known != year },
       )

@@ -2,6 +2,7 @@
 part proofs/records
 
 import ./cells { Name, Year }
+import ./chronicle { Chronicle }
 import ./fit { Fit }
 import ./history { History }
 import ./planting { Plot, Spot }
@@ -184,7 +185,7 @@ pub fn convert(plots: Map<Text, Plot>, rows: [Row], known: KnownWalks = Map()) -
 fn record_plot(plot: Plot, years: [Sheet], fits: [Fit]) -> PlotRecord {
   proved require sheets.are_in_order(years), every found in fits { found.is_sound() }
   claim every row: Row { result.copies_of(row) == sheets.copies_in(years, row) }
-  proved require plot.lists_each_spot_once(), survey.keep_pins(fits, years)
+  proved require plot.lists_each_spot_once(), fit.keep_pins(fits, years)
   claim identical(result.censuses.map(census => census.sheet), years)
   claim every at, census in result.censuses {
     identical(census.sheet, years[at]) and identical(census.fit, fits[at])
@@ -192,7 +193,7 @@ fn record_plot(plot: Plot, years: [Sheet], fits: [Fit]) -> PlotRecord {
 
   claim result.is_sound() and result.name == plot.name and result.spots.size == plot.spots.size
 
-  survey.Layout { timelines, unplaced } = survey.lay_out(plot, years, fits)
+  Chronicle { timelines, unplaced } = Chronicle(plot, years, fits)
   censuses = List.filled_by(years.size, at => Census { sheet: years[at], fit: fits[at] })
   spec unplaced_rows = history.withheld_rows(unplaced)
   var record = PlotRecord { name: plot.name, spots: [], censuses, withheld: unplaced }

@@ -2,26 +2,17 @@
 part proofs/survey
 
 import ./board { Board }
-import ./cells { Year }
-import ./fit { Fit }
+import ./chronicle { Chronicle }
+import ./fit { Fit, keep_pins, keep_walks }
 import ./fitting
-import ./history { Event }
 import ./planting { Planting, Plot, Spot }
-import ./reasons { Reason, SheetReason }
+import ./reasons { SheetReason }
 import ./review { Doubts }
-import ./sheets { Row, Sheet }
+import ./sheets { Sheet }
 
 // The fits nearly always settle in three or four sweeps. This ends the rare case in which a row on
 // the margin goes in and out forever.
 const max_sweeps = 8
-
-pub spec fn keep_pins(fits: [Fit], years: [Sheet]) -> Bool {
-  fits.size == years.size and every at, sheet in years { fits[at].keeps_pins(sheet) }
-}
-
-pub spec fn keep_walks(fits: [Fit], years: [Sheet]) -> Bool {
-  fits.size == years.size and every at, sheet in years { fits[at].keeps_walk(sheet) }
-}
 
 // Returns a fit for each sheet.
 pub fn fit_all(plot: Plot, years: [Sheet]) -> List<Fit> {
@@ -63,7 +54,7 @@ pub fn fit_all(plot: Plot, years: [Sheet]) -> List<Fit> {
     fits = settle(plot, years, flaws, edit known, reviewed.doubts)
   }
 
-  if not fills_a_gap(lay_out(plot, years, fits)) { return fits }
+  if not fills_a_gap(Chronicle(plot, years, fits)) { return fits }
 
   // A farm that has planted one of the map's gaps may have planted them all. The gaps that seem to
   // match would then be dead trees that happen to mirror them, so they can't settle the walks.
@@ -85,6 +76,8 @@ fn settle(
   claim keep_pins(result, years) and keep_walks(result, years)
   claim holds_flawed_sheets(result, flaws) and places_pinned_sheets(result, years, flaws)
 
+  // A sheet with no flaw starts as held for `two_patterns`, since no walk has been chosen for it.
+  // That's only a stand-in, as the sheet also starts stale, and so is fitted in the first sweep.
   var fits =
     List.filled_by(years.size, at => Fit.held_back(years[at], flaws[at] else :two_patterns))
   var is_stale = flaws.map(flaw => flaw is none)
@@ -118,8 +111,8 @@ fn settle(
 }
 
 // Whether a gap on the map already has a tree when it's first seen.
-fn fills_a_gap(layout: Layout) -> Bool {
-  layout.timelines.any(timeline => {
+fn fills_a_gap(fitted: Chronicle) -> Bool {
+  fitted.timelines.any(timeline => {
     not timeline.any(event => event is :planted(_))
       and timeline.first_where(
         event => event is not (:unknown(_) | :maybe_marked(_) | :pinned_mark(_))
@@ -145,13 +138,14 @@ fn held_without_gaps(plot: Plot, years: [Sheet], flaws: [SheetReason?]) -> List<
     year: plot.spots.filter_map(spot => spot.planting?.year).min(),
   }
 
-  timelines = plot.spots.map(spot => List.filled(1, Event.planted(spot.planting else filler)))
+  // No sheet is ever written on this board, so none can sway another.
+  filled = Board(plot.spots.map(spot => Spot { ..spot, planting: spot.planting else filler }))
   var fits = List<Fit>()
   for at, sheet in years {
     found = if flaws[at] is some(flaw) {
       Fit.held_back(sheet, flaw)
     } else {
-      fitting.fit_sheet(sheet, plot.spots, timelines)
+      fitting.fit_sheet(sheet, plot.spots, filled.timelines)
     }
 
     if found.held is none and sheet.rows.size > 1 { return none }
@@ -171,7 +165,8 @@ fn sweep_order(years: [Sheet], sweep: Int) -> List<Int> {
 }
 
 // When the sweeps run out, a sheet may be placed on evidence that has since changed. This holds
-// back each one whose walk no longer stands, which may in turn unsettle others.
+// back each one whose walk no longer stands, which may in turn unsettle others. The walks have to
+// stand against the finished records, so it asks the chronicle that those would be made from.
 fn hold_back_unsettled(plot: Plot, years: [Sheet], edit fits: List<Fit>) {
   proved require sheets.are_in_order(years), every found in fits { found.is_sound() }
   proved require keep_pins(fits, years)
@@ -189,7 +184,7 @@ fn hold_back_unsettled(plot: Plot, years: [Sheet], edit fits: List<Fit>) {
   loop {
     decreases fits.count(found => found.held is none)
 
-    timelines = lay_out(plot, years, fits).timelines
+    timelines = Chronicle(plot, years, fits).timelines
     spec placed = fits.count(found => found.held is none)
     var is_settled = true
     for at, sheet in years {
@@ -205,148 +200,4 @@ fn hold_back_unsettled(plot: Plot, years: [Sheet], edit fits: List<Fit>) {
 
     if is_settled { return }
   }
-}
-
-// What the map and the fitted sheets say about each spot, and the rows that found no spot.
-pub data Layout { timelines: List<List<Event>>, unplaced: List<(Row, Reason)> = [] }
-
-pub spec fn Layout.copies_of(self, row: Row) -> Int {
-  @timelines.sum(timeline => history.copies_along(timeline, row))
-    + history.withheld_rows(@unplaced).count_of(row)
-}
-
-pub spec fn Layout.is_in_order(self) -> Bool {
-  every timeline in @timelines { history.is_in_order(timeline) }
-}
-
-// Whether no spot has a row that's pinned to another.
-pub spec fn Layout.keeps_pins(self) -> Bool {
-  every spot, timeline in @timelines { has_only_rows_for(timeline, spot) }
-}
-
-spec fn has_only_rows_for(timeline: [Event], spot: Int) -> Bool {
-  every event in timeline {
-    if event is :row(row) { row.may_be_on(spot) }
-  }
-}
-
-// Whether the timeline has only censuses so far, and all from before this year.
-spec fn ends_before(timeline: [Event], year: Int) -> Bool {
-  every event in timeline { event is not :planted(_) and event.time() <= 2 * year }
-}
-
-spec fn Layout.ends_before(self, year: Int) -> Bool {
-  every timeline in @timelines { ends_before(timeline, year) }
-}
-
-pub fn lay_out(plot: Plot, years: [Sheet], fits: [Fit]) -> Layout {
-  require fits.size == years.size
-  proved require sheets.are_in_order(years), every found in fits { found.is_sound() }
-  proved require keep_pins(fits, years)
-  claim result.timelines.size == plot.spots.size
-  claim result.keeps_pins()
-  claim result.is_in_order()
-  claim every at, sheet in years {
-    if fits[at].held is not none { history.withholds_all(result.unplaced, sheet.rows) }
-  }
-
-  claim every row: Row { result.copies_of(row) == sheets.copies_in(years, row) }
-
-  var layout = Layout { timelines: List.filled(plot.spots.size, List<Event>()) }
-  for at, sheet in years {
-    // The layout has just the rows of the sheets so far.
-    invariant every row: Row { layout.copies_of(row) == sheets.copies_in(years[..at], row) }
-
-    invariant layout.ends_before(if at < years.size { years[at].year } else { 10_000 })
-
-    layout.add_sheet(sheet, fits[at])
-  }
-
-  for at, spot in plot.spots {
-    invariant every row: Row { layout.copies_of(row) == sheets.copies_in(years, row) }
-
-    if spot.planting is some(planted) { add_planting(edit layout.timelines[at], planted) }
-  }
-
-  layout
-}
-
-fn Layout.add_sheet(edit self, sheet: Sheet, fitted: Fit) {
-  proved require fitted.is_sound(), every row in sheet.rows { row.year == sheet.year }
-  proved require @is_in_order() and @ends_before(sheet.year)
-  proved require fitted.keeps_pins(sheet) and @keeps_pins()
-  claim @keeps_pins()
-  claim @is_in_order() and @ends_before(sheet.year + 1)
-  claim (old @unplaced).is_prefix_of(@unplaced)
-  claim if fitted.held is not none { history.withholds_all(@unplaced, sheet.rows) }
-  claim @timelines.size == old @timelines.size
-  claim every row: Row {
-    @copies_of(row) == (old self).copies_of(row) + sheet.rows.count_of(row)
-  }
-
-  var has_withheld_mark = false, pinned_marks = Set<Int>()
-  for at, row in sheet.rows {
-    invariant every other: Row {
-      @copies_of(other) == (old self).copies_of(other) + sheet.rows[..at].count_of(other)
-    }
-
-    invariant @is_in_order() and @ends_before(sheet.year + 1)
-    invariant (old @unplaced).is_prefix_of(@unplaced)
-    invariant if fitted.held is not none { history.withholds_all(@unplaced, sheet.rows[..at]) }
-    invariant every i in at..fitted.places.size {
-      if fitted.places[i] is :at(spot) and 0 <= spot < @timelines.size {
-        ends_before(@timelines[spot], sheet.year)
-      }
-    }
-
-    match fitted.places[at] {
-      :at(spot) => @timelines[spot].push(:row(row))
-      :withheld(reason) => {
-        @unplaced.push((row, reason))
-        if row.status is :replanted {
-          has_withheld_mark = true
-          if row.pin is some(spot) { _ = pinned_marks.add(spot) }
-        }
-      }
-    }
-  }
-
-  skipped = Set.of(fitted.skipped)
-  unknown: Event = if has_withheld_mark { :maybe_marked(sheet.year) } else { :unknown(sheet.year) }
-  for spot in 0..@timelines.size {
-    invariant every row: Row {
-      @copies_of(row) == (old self).copies_of(row) + sheet.rows.count_of(row)
-    }
-
-    invariant @is_in_order() and @ends_before(sheet.year + 1)
-
-    if @timelines[spot].last()?.year() == sheet.year { continue }
-    event: Event = if pinned_marks.has(spot) {
-      :pinned_mark(sheet.year)
-    } else if skipped.has(spot) {
-      :skipped(sheet.year)
-    } else {
-      unknown
-    }
-
-    // A run of unknown years says no more than its first, and a plot may have thousands.
-    if event is :unknown(_) and @timelines[spot].last() is some(:unknown(_)) { continue }
-    @timelines[spot].push(event)
-  }
-}
-
-// A tree is taken to be planted before that year's census, or before all of them if it has no year.
-fn add_planting(edit timeline: List<Event>, planted: Planting) {
-  proved require history.is_in_order(timeline) and ends_before(timeline, 10_000)
-  claim history.is_in_order(timeline)
-  claim every event in timeline { event is :planted(_) or (old timeline).has(event) }
-  claim every row: Row {
-    history.copies_along(timeline, row) == history.copies_along(old timeline, row)
-  }
-
-  earlier = timeline.count(
-    event => event.year() is some(seen) and planted.year is some(year) and seen < year
-  )
-  proof earlier_events_come_first(timeline, planted.year)
-  timeline.insert(earlier, :planted(planted))
 }

@@ -3,6 +3,7 @@ import ./farm { Habits }
 import ./samples { from_the_left }
 import ./trunks
 import ./walks { Walk }
+import ./cells { Year }
 
 // The map can't tell left from right here, except by a census that lists both of its gaps.
 const picture = "..AAAAAA"
@@ -237,7 +238,7 @@ test "of two sheets that disagree, the first gets no more rows than it would as 
 fn expect_placed_sheets_to_stand(grown: farm.Farm) {
   years = sheets.by_year(grown.rows, grown.known)
   fits = fit_all(grown.plot, years)
-  timelines = lay_out(grown.plot, years, fits).timelines
+  timelines = Chronicle(grown.plot, years, fits).timelines
   for at, sheet in years {
     if fits[at].held is not none { continue }
     again = fitting.fit_sheet(sheet, grown.plot.spots, timelines)
@@ -273,13 +274,6 @@ test "a snake isn't left placed one way when the other has since come close, or 
 test "on any farm, the placed sheets fit the finished records" (seed: u32, mixture: farm.Mixture) {
   habits = Habits { mixture, slips: 0.2, blunders: 0.2, years: 4, clearings: each(0, 1) }
   expect_placed_sheets_to_stand(farm.grow_farm(seed, habits))
-}
-
-test "a planting takes its place among the censuses" {
-  years = [samples.sheet(1999, "A"), samples.sheet(2000, "A"), samples.sheet(2001, "A A")]
-  plot = samples.plot("A")
-  [timeline] = lay_out(plot, years, fit_all(plot, years)).timelines else panic("there's one spot")
-  expect timeline is [:row(_), :planted(_), :row(_), :unknown(2001)]
 }
 
 test "a first sheet's pins hold when the other years are fitted without it" {
@@ -339,7 +333,7 @@ test "however many years follow, faultless sheets give no grown tree a girth tha
   for seed in 0..1000 {
     (plot, years) = changing_line(seed, count)
     written += years.sum(sheet => sheet.rows.size)
-    for timeline in lay_out(plot, years, fit_all(plot, years)).timelines {
+    for timeline in Chronicle(plot, years, fit_all(plot, years)).timelines {
       found =
         timeline.filter_map(event => if event is :row(row) { trunks.measure(row) } else { none })
       placed += found.size

@@ -60,5 +60,5 @@ spec fn began_as_seedlings(retired: [Tree], current: Tree?) -> Bool {
 
 // How many years could still turn out to have a slip.
 spec fn years_left(end_slips: [Year]) -> Int {
-  range_list(1000, 10_000).count(year => every slip in end_slips { slip != year })
+  range_list(first_year, after_last_year).count(year => every slip in end_slips { slip != year })
 }
