@@ -2,6 +2,7 @@
 part proofs/history
 
 import ./cells { Year, after_last_year, first_year }
+import ./occupant { Occupant }
 import ./planting { Planting }
 import ./reasons { Reason }
 import ./sheets { Row }
@@ -180,11 +181,11 @@ pub fn trace(timeline: [Event]) -> History {
 
   // A slip has already swayed the rows before it when it's found, so they're all judged again.
   var end_slips = List<Year>()
-  first_row = timeline.first_where(event => event is :row(_))?.year()
+  first_row_year = timeline.first_where(event => event is :row(_))?.year()
   loop {
     decreases years_left(end_slips)
 
-    return trace_without(end_slips, timeline, first_row) catch slip {
+    return trace_without(end_slips, timeline, first_row_year) catch slip {
       proof count_differs_at(
         range_list(first_year, after_last_year),
         slip.year - first_year,
@@ -198,11 +199,11 @@ pub fn trace(timeline: [Event]) -> History {
 }
 
 // Withholds the rows of the years in `end_slips`, and judges the others as if those had never been
-// written. Fails if it finds another such row. `first_row` is the year of the timeline's first row.
-fn trace_without(end_slips: [Year], timeline: [Event], first_row: Year?) -> History {
+// written. Fails if it finds another such row.
+fn trace_without(end_slips: [Year], timeline: [Event], first_row_year: Year?) -> History {
   proved require is_in_order(timeline)
   proved require every event in timeline {
-    if event is :row(row) { first_row is some(first) and first <= row.year }
+    if event is :row(row) { first_row_year is some(first) and first <= row.year }
   }
 
   claim if succeeds {
@@ -230,47 +231,50 @@ fn trace_without(end_slips: [Year], timeline: [Event], first_row: Year?) -> Hist
   // No slip is found twice.
   claim if fails EndSlip(slip) { not end_slips.has(slip.year) }
 
-  var history = History {}, current: Tree? = none
-  var has_lost_sight = false  // Whether a census has missed the current tree since its last row.
-  var withheld_mark: Year? = none  // The first census that may have marked that tree's replacement.
+  var history = History {}, current: Occupant? = none
   for at, event in timeline {
     invariant every row: Row {
-      history.copies_of(row) + copies_on(current, row) == copies_along(timeline[..at], row)
+      history.copies_of(row) + copies_on(current?.tree, row) == copies_along(timeline[..at], row)
     }
 
     // A tree is retired as soon as a row says that it's dead.
-    invariant if current is some(tree) { tree.has_not_died() }
-    invariant if current is some(tree) {
+    invariant if current?.tree is some(tree) { tree.has_not_died() }
+    invariant if current?.tree is some(tree) {
       every row in tree.harvests { not end_slips.has(row.year) }
     }
 
-    invariant if current is some(tree) and tree.since is none { tree.planted_by == first_row }
-    invariant began_as_seedlings(history.trees, current)
+    invariant if current?.tree is some(tree) and tree.since is none {
+      tree.planted_by == first_row_year
+    }
+
+    invariant began_as_seedlings(history.trees, current?.tree)
     invariant every i in 0..at {
       if timeline[i] is :row(mark) and mark.status is not :alive {
-        is_parted_at(history.trees, current, mark)
+        is_parted_at(history.trees, current?.tree, mark)
       }
     }
 
-    invariant if current is some(tree) and tree.pinned_mark is some(first) and at < timeline.size {
+    invariant if current?.pinned_mark is some(first) and at < timeline.size {
       trees.census_time(first) < timeline[at].time()
     }
 
-    invariant if withheld_mark is some(first) and at < timeline.size {
+    invariant if current?.withheld_mark is some(first) and at < timeline.size {
       trees.census_time(first) < timeline[at].time()
     }
 
     invariant every i in 0..at {
       if timeline[i] is :pinned_mark(mark) and not tape_disputes(timeline, mark) {
-        all_stop_at(history.trees, current, mark)
-          and is_wary(current, has_lost_sight, withheld_mark, mark)
+        all_stop_at(history.trees, current?.tree, mark) and is_wary(current, mark)
       }
     }
 
-    invariant follow_each_other(history.trees, current)
-    invariant if at < timeline.size { all_predate(history.trees, current, timeline[at].time()) }
+    invariant follow_each_other(history.trees, current?.tree)
+    invariant if at < timeline.size {
+      all_predate(history.trees, current?.tree, timeline[at].time())
+    }
+
     invariant every i in at..timeline.size {
-      if timeline[i] is :planted(_) { none_is_on_map(history.trees, current) }
+      if timeline[i] is :planted(_) { none_is_on_map(history.trees, current?.tree) }
     }
 
     match event {
@@ -280,52 +284,48 @@ fn trace_without(end_slips: [Year], timeline: [Event], first_row: Year?) -> Hist
           history.retire(current.take(), :replaced(year))
         }
 
-        current = Tree.planted(planting, first_row)
-        has_lost_sight = false
-        withheld_mark = none
+        current = Occupant { tree: Tree.planted(planting, first_row_year) }
       }
       :skipped(year) => {
         history.skipped.push(year)
-        if edit current is some(tree) and tree.fate is :standing { tree.fate = :missing(year) }
-        has_lost_sight = true
+        edit there = current else continue
+        if there.tree.fate is :standing { there.tree.fate = :missing(year) }
+        there.has_lost_sight = true
       }
       // Until a tree has a harvest, a withheld census with no mark is like one never taken.
       :unknown(year) | :maybe_marked(year) | :pinned_mark(year) => {
-        if current is some(tree) and tree.harvests.size > 0 { has_lost_sight = true }
-        if event is not :unknown(_) and withheld_mark is none { withheld_mark = year }
-        if event is :pinned_mark(_) and edit current is some(tree) and tree.pinned_mark is none {
-          tree.pinned_mark = year
-        }
+        edit there = current else continue
+        if there.tree.harvests.size > 0 { there.has_lost_sight = true }
+        if event is not :unknown(_) and there.withheld_mark is none { there.withheld_mark = year }
+        if event is :pinned_mark(_) and there.pinned_mark is none { there.pinned_mark = year }
       }
       :row(row) if end_slips.has(row.year) => {
         // Its mark still counts.
         if row.status is :replanted {
           history.retire(current.take(), :replaced(row.year))
-          current = Tree.marked(row)
-          has_lost_sight = false
-          withheld_mark = none
+          current = Occupant { tree: Tree.marked(row) }
         }
 
         history.file(edit current, row, :withhold(:odd_girth))
       }
       :row(row) => {
         ahead = rows_ahead(row, timeline[at + 1..], end_slips)
-        verdict = judge(current, has_lost_sight, withheld_mark, row, ahead)
+        verdict = judge(current, row, ahead)
         history.file(edit current, row, verdict)
-        has_lost_sight = verdict is :withhold(_)
+        if edit current is some(there) { there.has_lost_sight = verdict is :withhold(_) }
       }
     }
   }
 
-  if current is some(tree) { history.trees.push(tree) }
+  if take current is some(there) { history.trees.push(take there.tree) }
   history
 }
 
 type Verdict = gap | same_tree | new_tree(Origin) | withhold(Reason)
 
-fn History.file(edit self, edit current: Tree?, row: Row, verdict: Verdict) {
+fn History.file(edit self, edit current: Occupant?, row: Row, verdict: Verdict) {
   proved require if verdict is :same_tree {
-    current is some(tree)
+    current?.tree is some(tree)
       and tree.predates(trees.census_time(row.year))
       and tree.has_not_died()
       and tree.is_planted_by(row.year)
@@ -337,70 +337,70 @@ fn History.file(edit self, edit current: Tree?, row: Row, verdict: Verdict) {
   }
 
   proved require if verdict is :new_tree(:thinner_trunk) {
-    current is some(previous) and is_seedling(row, previous)
+    current?.tree is some(previous) and is_seedling(row, previous)
   }
 
-  claim if began_as_seedlings(old @trees, old current) { began_as_seedlings(@trees, current) }
+  claim if began_as_seedlings(old @trees, old current?.tree) {
+    began_as_seedlings(@trees, current?.tree)
+  }
+
   claim every mark: Row {
-    if mark.year < row.year and is_parted_at(old @trees, old current, mark) {
-      is_parted_at(@trees, current, mark)
+    if mark.year < row.year and is_parted_at(old @trees, old current?.tree, mark) {
+      is_parted_at(@trees, current?.tree, mark)
     }
   }
 
   claim every mark: Year {
-    if mark < row.year and all_stop_at(old @trees, old current, mark) {
-      all_stop_at(@trees, current, mark)
-        or (verdict is :same_tree and dates_from(old current, mark))
+    if mark < row.year and all_stop_at(old @trees, old current?.tree, mark) {
+      all_stop_at(@trees, current?.tree, mark)
+        or (verdict is :same_tree and dates_from(old current?.tree, mark))
     }
   }
 
-  claim if follow_each_other(old @trees, old current)
-      and all_predate(old @trees, old current, trees.census_time(row.year)) {
-    follow_each_other(@trees, current)
+  claim if follow_each_other(old @trees, old current?.tree)
+      and all_predate(old @trees, old current?.tree, trees.census_time(row.year)) {
+    follow_each_other(@trees, current?.tree)
   }
 
   claim every other: Row {
-    @copies_of(other) + copies_on(current, other)
-      == (old self).copies_of(other) + copies_on(old current, other) + Int(other == row)
+    @copies_of(other) + copies_on(current?.tree, other)
+      == (old self).copies_of(other) + copies_on(old current?.tree, other) + Int(other == row)
   }
 
   match verdict {
     :gap => @listed_gaps.push(row)
     :withhold(reason) => @withheld.push((row, reason))
     :same_tree => {
-      edit tree = current else panic("only a tree that's there can be the same one")
-      tree.add(row)
-      tree.fate = :standing
+      edit there = current else panic("only a tree that's there can be the same one")
+      there.tree.add(row)
+      there.tree.fate = :standing
     }
     :new_tree(origin) => {
       @retire(current.take(), :replaced(row.year))
-      current = Tree.found(origin, row)
+      current = Occupant { tree: Tree.found(origin, row) }
     }
   }
 
   if row.status is :dead { @retire(current.take(), :dead(row.year)) }
 }
 
-fn History.retire(edit self, take current: Tree?, fate: trees.Fate) {
-  var tree = current else return
-  tree.fate = fate
-  @trees.push(tree)
+fn History.retire(edit self, take current: Occupant?, fate: trees.Fate) {
+  var gone = current else return
+  gone.tree.fate = fate
+  @trees.push(take gone.tree)
 }
 
 // Decides whose row this is. Where it could be the old tree's or a replacement's, only a finding
 // gives it to the old tree, since two identities can be joined later but mixed harvests can't be
 // parted.
-fn judge(
-  current: Tree?,
-  has_lost_sight: Bool,
-  withheld_mark: Year?,
-  row: Row,
-  ahead: [Row],
-) -> Verdict fails EndSlip {
+fn judge(current: Occupant?, row: Row, ahead: [Row]) -> Verdict fails EndSlip {
   claim if succeeds and result is :gap { row.status is :dead and sheets.pods_of(row) == 0 }
-  claim if succeeds and result is :same_tree { current is some(same) and same.could_have(row) }
+  claim if succeeds and result is :same_tree {
+    current?.tree is some(same) and same.could_have(row)
+  }
+
   claim if succeeds and result is :new_tree(:thinner_trunk) {
-    current is some(previous) and is_seedling(row, previous)
+    current?.tree is some(previous) and is_seedling(row, previous)
   }
 
   // Unless its girth is a slip, or a mark has been pinned here since the tree began, `same` gives a
@@ -408,9 +408,10 @@ fn judge(
   claim if succeeds
       and row.check is some(:same)
       and row.status is :alive
-      and not (current is some(doubted) and doubted.pinned_mark is not none) {
+      and current?.pinned_mark is none {
     result is :withhold(:odd_girth)
-      or (result is :same_tree) == (current is some(there) and not is_too_thin(row, there))
+      or (result is :same_tree)
+        == (current?.tree is some(standing) and not is_too_thin(row, standing))
   }
 
   // Only the tape takes a tree past a pinned mark.
@@ -418,20 +419,22 @@ fn judge(
     if succeeds
         and result is :same_tree
         and mark < row.year
-        and dates_from(current, mark)
-        and is_wary(current, has_lost_sight, withheld_mark, mark) {
+        and dates_from(current?.tree, mark)
+        and is_wary(current, mark) {
       outgrows(row, mark) or any next in ahead { outgrows(next, mark) }
     }
   }
 
   claim if fails EndSlip(slip) {
     slip.year == row.year
-      or (current is some(measured) and measured.harvests.any(earlier => earlier.year == slip.year))
+      or (current?.tree is some(measured)
+        and measured.harvests.any(earlier => earlier.year == slip.year))
   }
 
   if row.is_gap() { return :gap }
   if row.status is :replanted { return :new_tree(trees.marked_origin(row)) }
-  tree = current else return :new_tree(:filled_gap)
+  there = current else return :new_tree(:filled_gap)
+  tree = there.tree
 
   next_trunks = ahead.filter_map(next => trunks.measure(next))
   own_trunk = trunks.measure(row)
@@ -462,16 +465,15 @@ fn judge(
   }
 
   // Neither a mark nor the tape is against it, and a person's word outranks the doubts below.
-  if tree.is_vouched_for_by(row) { return :same_tree }
+  if there.is_vouched_for_by(row) { return :same_tree }
 
   if own_trunk is none and next_trunk is some(trunk) and tree.has_outgrown(trunk) {
     // The tree was replaced before the next measure, but that may be before or after this row.
     return :withhold(:unclear_tree)
   }
 
-  match signs.find_replacement(tree, has_lost_sight, row, ahead, trusted) {
-    :no_sign if signs.could_be_marked(tree, withheld_mark, own_trunk else next_trunk) =>
-      :new_tree(:unconfirmed)
+  match signs.find_replacement(there, row, ahead, trusted) {
+    :no_sign if signs.could_be_marked(there, own_trunk else next_trunk) => :new_tree(:unconfirmed)
     :no_sign => :same_tree
     :before_row => :new_tree(:unconfirmed)
     :before_or_after => :withhold(:unclear_tree)

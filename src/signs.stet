@@ -1,8 +1,7 @@
 // The doubtful signs that a tree was replaced: a missed census, another variety or a thinner trunk.
 // Where a row leaves a cell blank, the sign may only show on a later one.
-import ./cells { Year }
+import ./occupant { Occupant }
 import ./sheets { Row }
-import ./trees { Tree }
 import ./trunks { Measure }
 
 // When the tree may have been replaced, as seen from one row.
@@ -10,12 +9,12 @@ pub type Replacement = no_sign | before_row | before_or_after
 
 // `ahead` has the rows that follow this one, and `next_trunks` their measures, apart from slips.
 pub fn find_replacement(
-  tree: Tree,
-  has_lost_sight: Bool,
+  there: Occupant,
   row: Row,
   ahead: [Row],
   next_trunks: [Measure],
 ) -> Replacement {
+  tree = there.tree
   var measures = copy next_trunks
   if trunks.measure(row) is some(own) { measures.insert(0, own) }
   if not could_be_planted_since(tree.last_seen(), measures.first()) { return :no_sign }
@@ -25,7 +24,7 @@ pub fn find_replacement(
   if has_thinned and row.girth is not none { return :before_row }
 
   rows = until_girth_drops([row] + ahead, measures)
-  if find_variety_change(tree, rows) is some(at) {
+  if find_variety_change(there, rows) is some(at) {
     could_be_later = rows[..at].any(blank => {
       could_be_planted_since(blank.year, measures.first_where(trunk => trunk.year > blank.year))
     })
@@ -33,14 +32,14 @@ pub fn find_replacement(
     return if could_be_later { :before_or_after } else { :before_row }
   }
 
-  if has_thinned { :before_or_after } else if has_lost_sight { :before_row } else { :no_sign }
+  if has_thinned { :before_or_after } else if there.has_lost_sight { :before_row } else { :no_sign }
 }
 
 // Whether the next trunk after a withheld mark could be that seedling's, and not this tree's. For a
 // tree with a harvest, that census is already one that missed it.
-pub fn could_be_marked(tree: Tree, withheld_mark: Year?, trunk: Measure?) -> Bool {
-  year = withheld_mark else return false
-  tree.harvests.is_empty() and could_be_planted_since(year - 1, trunk)
+pub fn could_be_marked(there: Occupant, trunk: Measure?) -> Bool {
+  year = there.withheld_mark else return false
+  there.tree.harvests.is_empty() and could_be_planted_since(year - 1, trunk)
 }
 
 fn could_be_planted_since(year: Int?, trunk: Measure?) -> Bool {
@@ -63,9 +62,9 @@ fn until_girth_drops(take rows: List<Row>, measures: [Measure]) -> List<Row> {
 
 // Finds the first row with a variety, if that isn't the tree's. One that's back to the old variety
 // at its next mention was only a slip of the pen.
-fn find_variety_change(tree: Tree, rows: [Row]) -> Int? {
-  if tree.variety is none { return none }
+fn find_variety_change(there: Occupant, rows: [Row]) -> Int? {
+  if there.tree.variety is none { return none }
   at = try rows.find_where(row => row.variety is not none)
   mentions = rows[at..].filter_map(row => row.variety)
-  if mentions.first_items(2).any(variety => tree.goes_by(variety)) { none } else { at }
+  if mentions.first_items(2).any(variety => there.goes_by(variety)) { none } else { at }
 }

@@ -25,8 +25,6 @@ pub type Tree {
   pub readonly variety: Name?,
   pub readonly harvests: List<Row> = [],
   pub fate: Fate = :standing,
-  // The first year in which a held sheet had a mark pinned to the spot while this tree was there.
-  pub pinned_mark: Year? = none,
 }
   // No tree receives two rows from the same census.
   claim every j in 0..@harvests.size {
@@ -63,12 +61,12 @@ pub type Tree {
     }
   }
 
-// `first_row` is the year of the first row at the spot, whether or not the tree is given it.
-pub fn Tree.planted(planting: Planting, first_row: Year?) -> Tree {
+// The first row at the spot counts whether or not the tree is given it.
+pub fn Tree.planted(planting: Planting, first_row_year: Year?) -> Tree {
   Tree {
     origin: :map,
     since: planting.year,
-    planted_by: planting.year else first_row,
+    planted_by: planting.year else first_row_year,
     variety: planting.variety,
   }
 }
@@ -141,18 +139,6 @@ pub fn Tree.add(edit self, row: Row) {
 
   @harvests.push(row)
   if @variety is none { @variety = row.variety }
-}
-
-// Whether a person has found this row to be the tree's. After a pinned mark, `same` may only mean
-// the same as that seedling, and so counts as blank.
-pub fn Tree.is_vouched_for_by(self, row: Row) -> Bool {
-  row.check is some(:same) and not (@pinned_mark is some(year) and year < row.year)
-}
-
-// Whether this is the tree's variety, or that of a row that a person has found to be the tree's.
-pub fn Tree.goes_by(self, variety: Name) -> Bool {
-  @variety?.key == variety.key
-    or @harvests.any(row => @is_vouched_for_by(row) and row.variety?.key == variety.key)
 }
 
 pub fn Tree.was_much_thicker_than(self, girth: sheets.Girth) -> Bool {

@@ -10,7 +10,7 @@ test "a tree takes the first variety that's given for it" {
 }
 
 test "a tree is judged by its age until it has been measured" {
-  var tree = Tree.planted(Planting { variety: none, year: 2000 }, first_row: 2019)
+  var tree = Tree.planted(Planting { variety: none, year: 2000 }, first_row_year: 2019)
   expect tree.last_seen() == 2000
   expect tree.has_outgrown(Measure { year: 2019, girth: 100 })
   expect not tree.has_outgrown(Measure { year: 2019, girth: 200 })

@@ -26,14 +26,14 @@ spec fn dates_from(current: Tree?, mark: Year) -> Bool {
 }
 
 // A tree from before a pinned mark has noted it, and is in doubt.
-spec fn is_wary(current: Tree?, has_lost_sight: Bool, withheld_mark: Year?, mark: Year) -> Bool {
-  if current is some(tree) and dates_from(current, mark) {
-    stops_at(tree, mark)
-      and tree.pinned_mark is some(noted)
+spec fn is_wary(current: Occupant?, mark: Year) -> Bool {
+  if current is some(there) and dates_from(there.tree, mark) {
+    stops_at(there.tree, mark)
+      and there.pinned_mark is some(noted)
       and noted <= mark
-      and withheld_mark is some(first)
+      and there.withheld_mark is some(first)
       and first <= mark
-      and (has_lost_sight or tree.harvests.is_empty())
+      and (there.has_lost_sight or there.tree.harvests.is_empty())
   }
 }
 
