@@ -39,8 +39,6 @@ These are the ones that neither SPEC.md nor README.md gives.
 - Girths are kept to the millimeter. One that comes to 0 is a blank, and is written out as one.
 - A blank pod count stays blank, and adds nothing to a total.
 - findings.csv has the cells as they were typed, without the spaces around them.
-- Each run works from all of its input. More sheets can move a row, or change the year in a
-  replacement's id, so import the records once the held sheets are settled.
 
 ### Choosing a walk
 - The growth and error rates are the estimates for cocoa in src/trunks.stet and src/evidence.stet.

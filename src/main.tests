@@ -192,6 +192,10 @@ test "the example in the README" with scenarios {
       pods: 478 placed + 127 withheld = 605
 
       """
+    expect saved_lines("harvests.csv", "North-r1-p2") == [
+      "North-r1-p2,2019,18,35.5,ICS 1,2,2019.csv,3",
+      "North-r1-p2-2020,2020,0,3.5,ICS 1,9,2020.csv,10",
+    ]
     expect run_command("--map map.csv --walks walks.csv --out settled 2019.csv 2020.csv").stdout
       .ends_with("pods: 605 placed + 0 withheld = 605\n")
   })
