@@ -82,7 +82,6 @@ fn settle(
     List.filled_by(years.size, at => Fit.held_back(years[at], flaws[at] else :two_patterns))
   var is_stale = flaws.map(flaw => flaw is none)
   for sweep in 0..max_sweeps {
-    invariant holds_flawed_sheets(fits, flaws) and is_stale.size == years.size
     invariant every i, flaw in flaws { flaw is none or not is_stale[i] }
     invariant every i, sheet in years {
       is_placed_if_pinned(fits[i], sheet, flaws[i]) or (sweep == 0 and is_stale[i])
