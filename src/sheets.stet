@@ -90,16 +90,18 @@ pub fn Sheet.repeats_a_number(self) -> Bool {
   Set.of(@rows.map(row => row.number)).size < @rows.size
 }
 
-// Why the sheet can't be a census of the plot, going by the map and not by the other sheets.
-fn Sheet.why_map_rules_out(self, spots: [Spot]) -> SheetReason? {
-  claim (result is none)
-    == (not @repeats_a_number() and @rows.size <= spots.size and not @is_unvouched_scrap(spots))
-
+// Why the rows can't be a walk of so many spots. A sheet that passes may still be too short to be a
+// census, which `why_no_census` checks too.
+fn Sheet.why_no_walk(self, spot_count: Int) -> SheetReason? {
   if @repeats_a_number() { return :repeated_number }
-  if @rows.size > spots.size { return :too_many_rows }
-  if @has_own_line() { return none }
-  planted = spots.count(spot => spot.is_planted_by(@year))
-  if 10 * @rows.size < planted { :too_few_rows } else { none }
+  if @rows.size > spot_count { :too_many_rows } else { none }
+}
+
+// Whether the map alone shows that the sheet is too short, whatever the other sheets have.
+fn Sheet.is_short_for_map(self, spots: [Spot]) -> Bool {
+  claim result == @is_unvouched_scrap(spots)
+
+  not @has_own_line() and 10 * @rows.size < spots.count(spot => spot.is_planted_by(@year))
 }
 
 // Whether the sheet has no line of its own, and rows for under a tenth of the trees that the map
@@ -125,7 +127,9 @@ pub spec fn is_under_usual(count: Int, years: [Sheet], spots: [Spot]) -> Bool {
 pub fn usual_count(years: [Sheet], spots: [Spot]) -> Int {
   claim every count: Size { (count < result) == is_under_usual(count, years, spots) }
 
-  counted = years.filter(sheet => sheet.why_map_rules_out(spots) is none)
+  counted = years.filter(
+    sheet => sheet.why_no_walk(spots.size) is none and not sheet.is_short_for_map(spots)
+  )
   var counts = counted.map(sheet => sheet.rows.count(row => row.status is not :dead))
   spec unsorted = counts
   counts.sort()
@@ -140,6 +144,7 @@ pub fn usual_count(years: [Sheet], spots: [Spot]) -> Int {
   if counts.is_empty() { 0 } else { counts[counts.size / 2] }
 }
 
+// Whether the sheet has no line of its own, and is short for the map or for the usual count.
 pub spec fn Sheet.is_too_short(self, spots: [Spot], usual: Int) -> Bool {
   @is_unvouched_scrap(spots) or (not @has_own_line() and 2 * @rows.size < usual)
 }
@@ -149,8 +154,9 @@ pub fn Sheet.why_no_census(self, spots: [Spot], usual: Int) -> SheetReason? {
   claim (result is none)
     == (not @repeats_a_number() and @rows.size <= spots.size and not @is_too_short(spots, usual))
 
-  if @why_map_rules_out(spots) is some(reason) { return reason }
-  if not @has_own_line() and 2 * @rows.size < usual { :too_few_rows } else { none }
+  if @why_no_walk(spots.size) is some(reason) { return reason }
+  is_short_for_usual = not @has_own_line() and 2 * @rows.size < usual
+  if is_short_for_usual or @is_short_for_map(spots) { :too_few_rows } else { none }
 }
 
 // How many numbers the recorder left out just before each row.
